@@ -1,0 +1,24 @@
+# Notes
+
+## Open questions about the spec
+
+- **Is a manifest true?** The service never sees a script, so it takes the author's list of calls
+  at its word. The engine has to stop a feature that uses an ability outside its `needs`.
+- **Does a new use of an old ability need a new grant?** We say no. A grant is for one mod and one
+  ability, so it also covers a feature that an update adds. An ability that an update stops using
+  loses its grant, and is asked for again if it comes back.
+- **What has a player "seen"?** The requests of the version that they have installed, which the
+  reply to an install shows. A grant has to name that version and one ability.
+- **Which abilities are there?** The spec names two. We chose eight, in src/abilities.stet.
+- **Who is the engine?** It signs in as the player, so it has to keep its token from the scripts.
+
+## Rules that must always hold
+
+1. A feature never starts unless I've granted every ability that it can reach, through any library
+   or circle of calls. If I've granted them all, it may start.
+2. When I'm asked for an ability, the chain of calls that I'm shown is really in the manifests.
+3. An update never gets an ability that I wasn't shown and didn't grant.
+4. What I grant for one session counts in no other, and ends with it.
+5. When I withdraw an ability, I'm told truly which features survive, and the others stop.
+6. Nobody can change a version after it's published, or publish under another author's name.
+7. Nobody else can see or change my mods, grants and sessions.
