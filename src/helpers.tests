@@ -1,0 +1,18 @@
+// What the scenes share. They run the real server on a simulated network, disk and clock.
+import server/scenarios { Reply, TestClient, anonymous, as_user }
+
+pub fn sign_up(name: Str) -> TestClient {
+  as_user(name).with_login(anonymous().post("/join", "name={name}&password={name}+password", :form))
+}
+
+pub fn log_in(name: Str) -> TestClient {
+  as_user(name)
+    .with_login(anonymous().post("/login", "name={name}&password={name}+password", :form))
+}
+
+pub fn refusal(reply: Reply) -> Text { "{reply.status()} {reply.text_at("error")}" }
+
+pub const audio_library = `
+  {"name": "audio", "version": "1", "functions": {
+    "record": ["open", "wait"], "wait": ["record"], "open": ["engine/microphone"], "beep": []}}
+  `

@@ -1,0 +1,36 @@
+// Tests of the server as a whole. Each group of routes has its own scenes beside it.
+import server/access_test { Customer }
+import server/request_search
+import server/scenarios { day, wait }
+import ./helpers { audio_library, log_in, sign_up }
+
+with scenarios
+
+pub fn with_server(scene: fn()) { scenarios.run(main, scene) }
+
+// The tests that use this find each route by themselves, and copy its requests where they can't
+// make up one that works.
+fn set_up_customer(name: Str) -> Customer {
+  (owner, spare) = (sign_up(name), log_in(name))
+  expect owner.post("/libraries", audio_library.replace("audio", "{name}-audio")).status() == 201
+  Customer { people: [owner], leavers: [(spare, spare.new_request("POST", "/logout", ""))] }
+}
+
+test "each route keeps players apart" {
+  set_time_limit(5m)
+  access_test.run(with_server, set_up_customer)
+}
+
+// This fails if a generated request breaks a rule in state.stet, causes a panic or gets a 500.
+test "no sequence of requests breaks a rule" (seed: request_search.Seed) {
+  request_search.run(with_server, seed, set_up_customer)
+}
+
+test "an old login needs the password to delete the account" {
+  with_server(() => {
+    ann = sign_up("ann")
+    wait(day)
+    expect ann.delete("/me").status() == 403
+    expect ann.call("DELETE", "/me", `{"password":"ann password"}`).status() == 204
+  })
+}

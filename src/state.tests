@@ -1,0 +1,24 @@
+// These tests break each rule in `State.rules` on purpose. The routes never do, so nothing else
+// would notice if a rule were weakened or removed.
+
+fn sample_state() -> State {
+  var state = State {}
+  state.libraries.put(("audio", "1"), Library { functions: Map() })
+  state
+}
+
+// Returns whether the rules let `user_id` make this edit to the sample.
+fn is_allowed(user_id: Str, make_edit: fn(edit State)) -> Bool {
+  before = sample_state()
+  var after = copy before, tx = saved_state.fake_tx(user_id, Moment.epoch())
+  make_edit(edit after)
+  saved_state.run_rules(before, after, edit tx)
+  tx.broken_rule is none
+}
+
+test "a published library never changes" {
+  changed = Library { functions: Map.of_pairs([("record", [])]) }
+  expect is_allowed("ann", state => state.libraries.put(("audio", "2"), changed))
+  expect not is_allowed("ann", state => state.libraries.put(("audio", "1"), changed))
+  expect not is_allowed("ann", state => state.libraries.remove(("audio", "1")))
+}
