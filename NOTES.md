@@ -22,3 +22,8 @@
 5. When I withdraw an ability, I'm told truly which features survive, and the others stop.
 6. Nobody can change a version after it's published, or publish under another author's name.
 7. Nobody else can see or change my mods, grants and sessions.
+
+## Other rules
+
+- Mods and libraries share one set of names, and "engine" is reserved.
+- When an author deletes their account, what they published stays, and nobody can take their names.

@@ -1,4 +1,5 @@
-import server/scenarios { anonymous, kill, start }
+import tasks
+import server/scenarios { anonymous, kill, start, wait }
 import ./helpers { audio_library, refusal, sign_up }
 import ./main { with_server }
 
@@ -28,5 +29,29 @@ test "a function that's listed twice can't hide its calls" {
   with_server(() => {
     twice = `{"name":"audio","version":"1","functions":{"a":["engine/camera"],"a":[]}}`
     expect sign_up("ann").post("/libraries", twice).status() == 400
+  })
+}
+
+test "a name stays its author's, even after they leave" {
+  with_server(() => {
+    (ann, bo) = (sign_up("ann"), sign_up("bo"))
+    update = audio_library.replace(`"1"`, `"2"`)
+    expect ann.post("/libraries", audio_library).status() == 201
+    expect refusal(bo.post("/libraries", update)) == "403 name_taken"
+
+    expect ann.delete("/me").status() == 204
+    wait(1h)
+    expect refusal(sign_up("ann").post("/libraries", update)) == "403 name_taken"
+  })
+}
+
+test "when two authors race for a name, one gets it" {
+  with_server(() => {
+    authors = [sign_up("ann"), sign_up("bo")]
+    statuses = simulate(only: [], () => tasks.map_index(2, i => {
+      authors[i].post("/libraries", audio_library.replace(`"1"`, "\"{i}\"")).status()
+    }))
+
+    expect statuses.sorted() == [201, 403]
   })
 }

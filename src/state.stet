@@ -6,6 +6,8 @@ import ./manifest { Functions }
 pub data Library { functions: Functions }
 
 pub type State {
+  // Mods and libraries share one set of names.
+  pub authors: store.Table<Text, Text> = store.Table(),  // a member's id, by package name
   pub libraries: store.Table<(Text, Text), Library> = store.Table(),  // by name and version
 }
 
@@ -13,19 +15,34 @@ pub State is store.Tables
 
 pub const database = saved_state.Database<State>.new()
 
-// Deletes a removed member's data. What they published stays, since others depend on it.
+// Deletes a removed member's data. What they published stays, since others depend on it. So do
+// their names, or a stranger could publish an update that inherits players' grants.
 pub fn State.remove_member(edit self, edit _tx: Tx, _member_id: Str) {
-  State { libraries: _ } = self  // A new table won't compile until it's listed here.
+  State { authors: _, libraries: _ } = self  // A new table won't compile until it's listed here.
 }
 
 pub State is saved_state.Stored {
   keeps_members = true
 
   fn rules(before: State, after: State, edit tx: Tx) {
-    State { libraries } = after  // A new table won't compile until it's listed here.
+    State { authors, libraries } = after  // A new table won't compile until it's listed here.
 
     versions_are_fixed = libraries.all_old_rows(before.libraries, _ => false)
     kept_versions = tx.keeps_rule("a published version never changes", versions_are_fixed)
     proved require kept_versions
+
+    names_are_kept = authors.all_changes(before.authors, (_, old_author, author) => {
+      old_author is none and author == tx.user_id
+    })
+
+    kept_names = tx.keeps_rule("a name stays with whoever first published it", names_are_kept)
+    proved require kept_names
+
+    is_by_author = libraries.all_changes(before.libraries, ((name, _), _, _) => {
+      authors.get(name) == tx.user_id
+    })
+
+    kept_authors = tx.keeps_rule("only a name's author publishes under it", is_by_author)
+    proved require kept_authors
   }
 }

@@ -3,6 +3,7 @@
 
 fn sample_state() -> State {
   var state = State {}
+  state.authors.put("audio", "ann")
   state.libraries.put(("audio", "1"), Library { functions: Map() })
   state
 }
@@ -21,4 +22,16 @@ test "a published library never changes" {
   expect is_allowed("ann", state => state.libraries.put(("audio", "2"), changed))
   expect not is_allowed("ann", state => state.libraries.put(("audio", "1"), changed))
   expect not is_allowed("ann", state => state.libraries.remove(("audio", "1")))
+}
+
+test "a name stays with whoever first published it" {
+  expect is_allowed("bo", state => state.authors.put("net", "bo"))
+  expect not is_allowed("bo", state => state.authors.put("net", "ann"))
+  expect not is_allowed("bo", state => state.authors.put("audio", "bo"))
+  expect not is_allowed("ann", state => state.authors.remove("audio"))
+}
+
+test "only a name's author publishes under it" {
+  key: (Text, Text) = each(("audio", "2"), ("nobodys", "1"))
+  expect not is_allowed("bo", state => state.libraries.put(key, Library { functions: Map() }))
 }
