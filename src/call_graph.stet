@@ -1,0 +1,153 @@
+// Which functions call which, and the search for all that lead to one of them. Functions go by
+// their full names.
+
+// The search runs backward from an ability, so it takes one pass however many features there are.
+pub type CallGraph { callers: Map<Text, List<Text>> = Map() }
+
+pub spec fn CallGraph.has_call(self, caller: Text, callee: Text) -> Bool {
+  @callers.get(callee) is some(callers) and callers.has(caller)
+}
+
+// Whether each function in the chain calls the next.
+pub spec fn CallGraph.is_chain(self, chain: [Text]) -> Bool {
+  every i in 1..chain.size { @has_call(chain[i - 1], chain[i]) }
+}
+
+// Whether some number of calls lead from `start` to `goal`. They may go around any circles.
+pub spec fn CallGraph.reaches(self, start: Text, goal: Text) -> Bool {
+  any calls: Int { @reaches_within(start, goal, calls) }
+}
+
+spec fn CallGraph.reaches_within(self, start: Text, goal: Text, calls: Int) -> Bool {
+  decreases calls
+
+  if calls <= 0 { return start == goal }
+  any next: Text {
+    @has_call(start, next) and @reaches_within(next, goal, calls - 1)
+  }
+}
+
+pub fn CallGraph.new() -> CallGraph {
+  claim every caller: Text, callee: Text { not result.has_call(caller, callee) }
+
+  CallGraph {}
+}
+
+pub fn CallGraph.add_call(edit self, caller: Text, callee: Text) {
+  claim every from: Text, to: Text {
+    @has_call(from, to) == ((old self).has_call(from, to) or (from == caller and to == callee))
+  }
+
+  @callers.get_or_insert(callee, []).push(caller)
+}
+
+// The first call on a function's shortest way to the goal, and how many calls that way has.
+data Step { next: Text, distance: Size }
+
+// Every function that leads to `goal`, and how.
+pub type Routes { pub readonly goal: Text, steps: Map<Text, Step> }
+
+pub fn Routes.has(self, function: Text) -> Bool { @steps.has(function) }
+
+pub spec fn Routes.follow_calls_in(self, graph: CallGraph) -> Bool {
+  every function, step in @steps { function == @goal or graph.has_call(function, step.next) }
+}
+
+pub fn CallGraph.routes_to(self, goal: Text) -> Routes {
+  claim result.goal == goal and result.follow_calls_in(self)
+  claim every function: Text { result.has(function) == @reaches(function, goal) }
+
+  var steps = Map<Text, Step>(), found: List<Text> = [goal], done = 0
+  steps[goal] = Step { next: goal, distance: 0 }
+  while done < found.size {
+    invariant steps.has(goal) and @are_real(steps, goal)
+    invariant every function: Text { steps.has(function) == found.has(function) }
+    invariant every i in 0..done { @has_callers_in(steps, found[i]) }
+
+    callee = copy found[done]
+    distance = steps[callee].distance + 1
+    if @callers.get(callee) is some(callers) {
+      for at, caller in callers {
+        invariant steps.has(goal) and @are_real(steps, goal)
+        invariant every function: Text { steps.has(function) == found.has(function) }
+        invariant done < found.size and found[done] == callee
+        invariant every i in 0..done { @has_callers_in(steps, found[i]) }
+        invariant every i in 0..at { steps.has(callers[i]) }
+
+        if steps.has(caller) { continue }
+        steps[caller] = Step { next: callee, distance }
+        found.push(caller)
+      }
+    }
+
+    done += 1
+  }
+
+  prove every function: Text, calls: Int {
+    if @reaches_within(function, goal, calls) { steps.has(function) }
+  } by {
+    misses_none(self, steps, function, goal, calls)
+  }
+
+  Routes { goal, steps }
+}
+
+spec fn CallGraph.are_real(self, steps: Map<Text, Step>, goal: Text) -> Bool {
+  every function, step in steps {
+    @reaches_within(function, goal, step.distance)
+      and (function == goal or @has_call(function, step.next))
+  }
+}
+
+spec fn CallGraph.has_callers_in(self, steps: Map<Text, Step>, callee: Text) -> Bool {
+  every caller: Text {
+    if @has_call(caller, callee) { steps.has(caller) }
+  }
+}
+
+// A set that has the goal, and the callers of all its members, has everything that reaches the
+// goal.
+proof fn misses_none(
+  graph: CallGraph,
+  steps: Map<Text, Step>,
+  start: Text,
+  goal: Text,
+  calls: Int,
+) {
+  require steps.has(goal), every callee, _ in steps { graph.has_callers_in(steps, callee) }
+  decreases calls
+  claim if graph.reaches_within(start, goal, calls) { steps.has(start) }
+
+  if calls > 0 {
+    prove every next: Text {
+      if graph.reaches_within(next, goal, calls - 1) { steps.has(next) }
+    } by {
+      misses_none(graph, steps, next, goal, calls - 1)
+    }
+  }
+}
+
+// The number of calls in `chain_from(start)`, or none if `start` doesn't lead to the goal.
+pub fn Routes.distance_from(self, start: Text) -> Size? { @steps.get(start)?.distance }
+
+// A shortest chain of calls from `start` to the goal, including both.
+pub fn Routes.chain_from(self, start: Text) -> List<Text> {
+  require @has(start)
+  claim result.first() == start and result.last() == @goal
+  claim every graph: CallGraph {
+    if @follow_calls_in(graph) { graph.is_chain(result) }
+  }
+
+  var chain: List<Text> = [start], function = copy start
+  while function != @goal {
+    invariant chain.size > 0 and chain[0] == start and chain[chain.size - 1] == function
+    invariant every i in 1..chain.size {
+      chain[i - 1] != @goal and @steps.get(chain[i - 1])?.next == chain[i]
+    }
+
+    function = @steps.get(function)?.next else panic("each step leads to another, up to the goal")
+    chain.push(function)
+  }
+
+  chain
+}
