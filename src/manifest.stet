@@ -45,7 +45,14 @@ pub data LibraryManifest is Json { name: PackageName, version: Version, function
 // A call that can't be followed might lead to any ability, so it's refused and never skipped.
 pub data UnknownCall { caller: Text, callee: Text }
 
+// Whether `full` is the function that's meant where `package` writes `function`.
+pub spec fn is_full_name(full: Str, package: Str, function: Str) -> Bool {
+  full.bytes == if function.has('/') { function.bytes } else { package.bytes + ['/'] + function.bytes }
+}
+
 pub fn full_name(package: Str, function: Str) -> Text {
+  claim is_full_name(result, package, function)
+
   if function.has('/') { function } else { "{package}/{function}" }
 }
 

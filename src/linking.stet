@@ -1,0 +1,95 @@
+// Joins a mod and its libraries into one graph of calls.
+import ./abilities { Ability }
+import ./call_graph { CallGraph }
+import ./manifest { Functions, UnknownCall, full_name, is_full_name }
+
+pub data Package { name: Text, functions: Functions }
+
+// Whether the package's manifest says that `caller` calls `callee`.
+pub spec fn Package.lists_call(self, caller: Text, callee: Text) -> Bool {
+  any function, callees in @functions {
+    is_full_name(caller, @name, function) and names_one_of(callee, @name, callees)
+  }
+}
+
+spec fn names_one_of(full: Text, package: Text, functions: [Text]) -> Bool {
+  any function in functions { is_full_name(full, package, function) }
+}
+
+// Fails if any function of any package calls one that none of them has, and nor does the engine.
+pub fn link(packages: [Package]) -> CallGraph {
+  claim if succeeds {
+    every caller: Text, callee: Text {
+      result.has_call(caller, callee)
+        == any package in packages { package.lists_call(caller, callee) }
+    }
+  }
+
+  check_calls(packages)
+  var graph = CallGraph()
+  for at, package in packages {
+    invariant every caller: Text, callee: Text {
+      graph.has_call(caller, callee) == any i in 0..at { packages[i].lists_call(caller, callee) }
+    }
+
+    add_package(edit graph, package)
+  }
+
+  graph
+}
+
+fn add_package(edit graph: CallGraph, package: Package) {
+  claim every caller: Text, callee: Text {
+    graph.has_call(caller, callee)
+      == ((old graph).has_call(caller, callee) or package.lists_call(caller, callee))
+  }
+
+  for function, callees in package.functions {
+    invariant every caller: Text, callee: Text {
+      graph.has_call(caller, callee)
+        == ((old graph).has_call(caller, callee) or any done, calls in package.functions {
+          not _rest.has(done)
+            and is_full_name(caller, package.name, done)
+            and names_one_of(callee, package.name, calls)
+        })
+    }
+
+    add_function(edit graph, package.name, full_name(package.name, function), callees)
+  }
+}
+
+fn add_function(edit graph: CallGraph, package: Text, function: Text, callees: [Text]) {
+  claim every caller: Text, callee: Text {
+    graph.has_call(caller, callee)
+      == ((old graph).has_call(caller, callee)
+        or (caller == function and names_one_of(callee, package, callees)))
+  }
+
+  for at, written in callees {
+    invariant every caller: Text, callee: Text {
+      graph.has_call(caller, callee)
+        == ((old graph).has_call(caller, callee)
+          or (caller == function and names_one_of(callee, package, callees[..at])))
+    }
+
+    graph.add_call(function, full_name(package, written))
+  }
+}
+
+fn check_calls(packages: [Package]) {
+  var known = Set.of(Ability.all.map(ability => ability.function()))
+  for package in packages {
+    for function, _ in package.functions { known.add(full_name(package.name, function)) }
+  }
+
+  for package in packages {
+    for function, callees in package.functions {
+      for written in callees {
+        callee = full_name(package.name, written)
+        if not known.has(callee) {
+          fail UnknownCall { caller: full_name(package.name, function), callee }
+        }
+      }
+    }
+  }
+}
