@@ -1,7 +1,7 @@
 // Joins a mod and its libraries into one graph of calls.
 import ./abilities { Ability }
 import ./call_graph { CallGraph }
-import ./manifest { Functions, UnknownCall, full_name, is_full_name }
+import ./manifest { Functions, UnknownCall, full_name, is_full_name, names_one_of }
 
 pub data Package { name: Text, functions: Functions }
 
@@ -10,10 +10,6 @@ pub spec fn Package.lists_call(self, caller: Text, callee: Text) -> Bool {
   any function, callees in @functions {
     is_full_name(caller, @name, function) and names_one_of(callee, @name, callees)
   }
-}
-
-spec fn names_one_of(full: Text, package: Text, functions: [Text]) -> Bool {
-  any function in functions { is_full_name(full, package, function) }
 }
 
 // Fails if any function of any package calls one that none of them has, and nor does the engine.

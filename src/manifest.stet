@@ -42,12 +42,28 @@ pub type Functions = Map<Name, List<Callee>>
 
 pub data LibraryManifest is Json { name: PackageName, version: Version, functions: Functions }
 
+// The mod's own functions that start a feature.
+pub type Starts = List<Name> where not it.is_empty(), "must name a function"
+
+// `libraries` has the version of each library that the mod uses, directly or through another.
+pub data ModManifest is Json {
+  name: PackageName,
+  version: Version,
+  libraries: Map<PackageName, Version> = Map(),
+  functions: Functions,
+  features: Map<Name, Starts>,
+}
+
 // A call that can't be followed might lead to any ability, so it's refused and never skipped.
 pub data UnknownCall { caller: Text, callee: Text }
 
 // Whether `full` is the function that's meant where `package` writes `function`.
 pub spec fn is_full_name(full: Str, package: Str, function: Str) -> Bool {
   full.bytes == if function.has('/') { function.bytes } else { package.bytes + ['/'] + function.bytes }
+}
+
+pub spec fn names_one_of(full: Text, package: Text, functions: [Text]) -> Bool {
+  any function in functions { is_full_name(full, package, function) }
 }
 
 pub fn full_name(package: Str, function: Str) -> Text {

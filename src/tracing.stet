@@ -1,0 +1,119 @@
+// Works out which abilities each of a mod's features needs, and the chain of calls that shows why.
+import json { Json }
+import ./abilities { Ability }
+import ./call_graph { CallGraph, Routes }
+import ./manifest { ModManifest, full_name, names_one_of }
+
+// `starts` has the full names of the functions that start it.
+pub data Feature is Json { name: Text, starts: List<Text>, needs: List<Ability> }
+
+// What a player is asked for. `chain` goes from a start of `feature` to the ability's function.
+pub data AbilityRequest { ability: Ability, feature: Text, chain: List<Text> }
+
+pub data Trace { features: List<Feature>, requests: List<AbilityRequest> }
+
+pub spec fn Feature.can_reach(self, ability: Ability, graph: CallGraph) -> Bool {
+  any start in @starts { graph.reaches(start, ability.function()) }
+}
+
+pub spec fn Feature.is_listed_in(self, mod: ModManifest) -> Bool {
+  mod.features.get(@name) is some(starts)
+    and every start: Text { @starts.has(start) == names_one_of(start, mod.name, starts) }
+}
+
+pub spec fn AbilityRequest.is_real(self, features: [Feature], graph: CallGraph) -> Bool {
+  @chain.size > 0
+    and graph.is_chain(@chain)
+    and @chain.last() == @ability.function()
+    and any feature in features { feature.name == @feature and feature.starts.has(@chain[0]) }
+}
+
+// `graph` has the calls of the mod and its libraries.
+pub fn trace_mod(mod: ModManifest, graph: CallGraph) -> Trace {
+  claim result.features.map(feature => feature.name) == mod.features.keys()
+  claim every feature in result.features { feature.is_listed_in(mod) }
+  claim every feature in result.features {
+    every ability: Ability {
+      feature.needs.has(ability) == feature.can_reach(ability, graph)
+    }
+  }
+
+  // A player is asked for all that the features need, and for nothing else.
+  claim every ability: Ability {
+    result.requests.any(request => request.ability == ability)
+      == result.features.any(feature => feature.needs.has(ability))
+  }
+
+  claim every request in result.requests { request.is_real(result.features, graph) }
+
+  routes = Ability.all.map(ability => graph.routes_to(ability.function()))
+  features = mod.features.map((name, written) => {
+    starts = full_names(mod.name, written)
+    Feature { name, starts, needs: needs_of(starts, routes) }
+  })
+
+  prove every feature in features {
+    every ability: Ability {
+      feature.needs.has(ability) == feature.starts.any(start => routes[Int(ability)].has(start))
+    }
+  }
+
+  prove every ability: Ability {
+    routes[Int(ability)].goal == ability.function() and routes[Int(ability)].follow_calls_in(graph)
+  }
+
+  prove every ability: Ability, start: Text {
+    routes[Int(ability)].has(start) == graph.reaches(start, ability.function())
+  }
+
+  requests = Ability.all.filter_map(ability => request_for(ability, features, routes[Int(ability)]))
+  Trace { features, requests }
+}
+
+fn full_names(package: Text, functions: [Text]) -> List<Text> {
+  claim every full: Text { result.has(full) == names_one_of(full, package, functions) }
+
+  functions.map(function => full_name(package, function))
+}
+
+// `routes` has the routes to each ability, in order.
+fn needs_of(starts: [Text], routes: [Routes]) -> List<Ability> {
+  require routes.size == Ability.all.size
+  claim every ability: Ability {
+    result.has(ability) == starts.any(start => routes[Int(ability)].has(start))
+  }
+
+  Ability.all.filter(ability => starts.any(start => routes[Int(ability)].has(start)))
+}
+
+// Shows the shortest chain of any feature, which is the easiest for a player to follow.
+fn request_for(ability: Ability, features: [Feature], routes: Routes) -> AbilityRequest? {
+  claim (result is not none)
+    == features.any(feature => feature.starts.any(start => routes.has(start)))
+  claim if result is some(request) {
+    request.ability == ability and every graph: CallGraph {
+      if routes.goal == ability.function() and routes.follow_calls_in(graph) {
+        request.is_real(features, graph)
+      }
+    }
+  }
+
+  ways_in = features.filter_map(feature => feature.nearest_start(routes))
+  nearest = try ways_in.min_by(way => way.distance)
+  AbilityRequest { ability, feature: nearest.feature, chain: routes.chain_from(nearest.start) }
+}
+
+data WayIn { feature: Text, start: Text, distance: Size }
+
+fn Feature.nearest_start(self, routes: Routes) -> WayIn? {
+  claim (result is not none) == @starts.any(start => routes.has(start))
+  claim if result is some(way) { way.feature == @name and @starts.has(way.start) }
+
+  ways_in = @starts.filter_map(start => WayIn {
+    feature: @name,
+    start,
+    distance: try routes.distance_from(start),
+  })
+
+  ways_in.min_by(way => way.distance)
+}
