@@ -16,3 +16,11 @@ pub const audio_library = `
   {"name": "audio", "version": "1", "functions": {
     "record": ["open", "wait"], "wait": ["record"], "open": ["engine/microphone"], "beep": []}}
   `
+
+pub const chat_mod = `
+  {"name": "chat", "version": "1", "libraries": {"audio": "1"},
+   "functions": {
+     "talk": ["audio/wait", "send"], "type": ["send"], "send": ["engine/network"],
+     "chime": ["audio/beep"]},
+   "features": {"voice": ["talk"], "text": ["type"], "bell": ["chime"]}}
+  `

@@ -2,7 +2,7 @@
 import server/access_test { Customer }
 import server/request_search
 import server/scenarios { day, wait }
-import ./helpers { audio_library, log_in, sign_up }
+import ./helpers { audio_library, chat_mod, log_in, sign_up }
 
 with scenarios
 
@@ -13,6 +13,8 @@ pub fn with_server(scene: fn()) { scenarios.run(main, scene) }
 fn set_up_customer(name: Str) -> Customer {
   (owner, spare) = (sign_up(name), log_in(name))
   expect owner.post("/libraries", audio_library.replace("audio", "{name}-audio")).status() == 201
+  mod = chat_mod.replace("audio", "{name}-audio").replace("chat", "{name}-chat")
+  expect owner.post("/mods", mod).status() == 201
   Customer { people: [owner], leavers: [(spare, spare.new_request("POST", "/logout", ""))] }
 }
 

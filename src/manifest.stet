@@ -59,7 +59,8 @@ pub data UnknownCall { caller: Text, callee: Text }
 
 // Whether `full` is the function that's meant where `package` writes `function`.
 pub spec fn is_full_name(full: Str, package: Str, function: Str) -> Bool {
-  full.bytes == if function.has('/') { function.bytes } else { package.bytes + ['/'] + function.bytes }
+  full.bytes
+    == if function.has('/') { function.bytes } else { package.bytes + ['/'] + function.bytes }
 }
 
 pub spec fn names_one_of(full: Text, package: Text, functions: [Text]) -> Bool {

@@ -1,6 +1,6 @@
 import tasks
 import server/scenarios { anonymous, kill, start, wait }
-import ./helpers { audio_library, refusal, sign_up }
+import ./helpers { audio_library, chat_mod, refusal, sign_up }
 import ./main { with_server }
 
 with scenarios
@@ -53,5 +53,56 @@ test "when two authors race for a name, one gets it" {
     }))
 
     expect statuses.sorted() == [201, 403]
+  })
+}
+
+test "a mod is traced through the library version that it names" {
+  with_server(() => {
+    (ann, bo) = (sign_up("ann"), sign_up("bo"))
+    expect ann.post("/libraries", audio_library).status() == 201
+    filming = audio_library.replace(`"1"`, `"2"`).replace("microphone", "camera")
+    expect ann.post("/libraries", filming).status() == 201
+
+    reply = bo.post("/mods", chat_mod)
+    expect reply.status() == 201
+    expect reply.json_at("features.0")
+      == `{"name":"voice","starts":["chat/talk"],"needs":["network","microphone"]}`
+    expect reply.int_at("requests.size") == 2
+    expect reply.json_at("requests.0.needed_by") == `["voice","text"]`
+    expect reply.text_at("requests.1.meaning") == "Listen through your microphone"
+    expect reply.json_at("requests.1.chain")
+      == `["chat/talk","audio/wait","audio/record","audio/open","engine/microphone"]`
+
+    expect refusal(bo.post("/mods", chat_mod)) == "409 version_exists"
+    update = chat_mod.replace(`"1"`, `"2"`)
+    expect refusal(ann.post("/mods", update)) == "403 name_taken"
+    expect bo.post("/mods", update).json_at("features.0.needs") == `["network","camera"]`
+  })
+}
+
+test "a mod that can't be traced is refused, and its name stays free" {
+  (from, to, message) = each(
+    (`"audio": "1"`, `"audio": "9"`, "there's no version 9 of the library audio"),
+    (`"audio": "1"`, "", "chat/talk calls audio/wait, which doesn't exist"),
+    (`"audio": "1"`, `"chat": "1"`, "a mod can't use a library of its own name"),
+    (`["send"]`, `["sent"]`, "chat/type calls chat/sent, which doesn't exist"),
+    (`["chime"]`, `["chime", "ring"]`, "bell starts at ring, which doesn't exist"),
+  )
+
+  with_server(() => {
+    (ann, bo) = (sign_up("ann"), sign_up("bo"))
+    expect ann.post("/libraries", audio_library).status() == 201
+    reply = ann.post("/mods", chat_mod.replace(from, to))
+    expect reply.status() == 422 and reply.text_at("message") == message
+    expect bo.post("/mods", chat_mod).status() == 201
+  })
+}
+
+test "a feature has to start at one of the mod's own functions" {
+  with_server(() => {
+    ann = sign_up("ann")
+    for starts in [`[]`, `["audio/beep"]`, `["engine/camera"]`] {
+      expect ann.post("/mods", chat_mod.replace(`["chime"]`, starts)).status() == 400
+    }
   })
 }

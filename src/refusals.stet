@@ -15,10 +15,26 @@ pub fn respond(request: Request, failure: Error) -> Response {
   http.json(failure.status, json.encode(Refusal { error: failure.client_code(), message }))
 }
 
+// Refuses a manifest that's well formed, but can't be traced.
+fn untraceable(code: error.Sentence, sentence: Literal, values: [(Text, Text)]) -> Error {
+  error.with_sentence(error.new(422, code: code), sentence, values)
+}
+
 pub fn unknown_call(call: UnknownCall) -> Error {
-  error.with_sentence(
-    error.new(422, code: "unknown_function"),
-    `{caller} calls {callee}, which doesn't exist`,
-    [("caller", call.caller), ("callee", call.callee)],
-  )
+  names: List<(Text, Text)> = [("caller", call.caller), ("callee", call.callee)]
+  untraceable("unknown_function", `{caller} calls {callee}, which doesn't exist`, names)
+}
+
+pub fn unknown_start(feature: Str, start: Str) -> Error {
+  names: List<(Text, Text)> = [("feature", feature), ("start", start)]
+  untraceable("unknown_function", `{feature} starts at {start}, which doesn't exist`, names)
+}
+
+pub fn unknown_library(name: Str, version: Str) -> Error {
+  names: List<(Text, Text)> = [("name", name), ("version", version)]
+  untraceable("unknown_library", `there's no version {version} of the library {name}`, names)
+}
+
+pub fn version_exists() -> Error {
+  error.conflict("that version is already published", code: "version_exists")
 }

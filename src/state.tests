@@ -1,10 +1,20 @@
 // These tests break each rule in `State.rules` on purpose. The routes never do, so nothing else
 // would notice if a rule were weakened or removed.
+import ./manifest { Version }
+
+fn release(version: Version) -> Release {
+  Release {
+    manifest: ModManifest { name: "chat", version, functions: Map(), features: Map() },
+    trace: Trace { features: [], requests: [] },
+  }
+}
 
 fn sample_state() -> State {
   var state = State {}
   state.authors.put("audio", "ann")
   state.libraries.put(("audio", "1"), Library { functions: Map() })
+  state.authors.put("chat", "ann")
+  state.releases.put(("chat", "1"), release("1"))
   state
 }
 
@@ -24,6 +34,12 @@ test "a published library never changes" {
   expect not is_allowed("ann", state => state.libraries.remove(("audio", "1")))
 }
 
+test "a published mod never changes" {
+  expect is_allowed("ann", state => state.releases.put(("chat", "2"), release("2")))
+  expect not is_allowed("ann", state => state.releases.put(("chat", "1"), release("2")))
+  expect not is_allowed("ann", state => state.releases.remove(("chat", "1")))
+}
+
 test "a name stays with whoever first published it" {
   expect is_allowed("bo", state => state.authors.put("net", "bo"))
   expect not is_allowed("bo", state => state.authors.put("net", "ann"))
@@ -34,4 +50,5 @@ test "a name stays with whoever first published it" {
 test "only a name's author publishes under it" {
   key: (Text, Text) = each(("audio", "2"), ("nobodys", "1"))
   expect not is_allowed("bo", state => state.libraries.put(key, Library { functions: Map() }))
+  expect not is_allowed("bo", state => state.releases.put(key, release("2")))
 }

@@ -1,0 +1,34 @@
+// How a mod's version is shown, to its author and to players.
+import json { Json }
+import ./abilities { Ability }
+import ./state { Release }
+import ./tracing { Feature }
+
+// `chain` starts in the feature `chain_feature`, which is one of those in `needed_by`.
+pub data RequestView is Json {
+  ability: Ability,
+  meaning: Text,
+  needed_by: List<Text>,
+  chain_feature: Text,
+  chain: List<Text>,
+}
+
+pub data ReleaseView is Json {
+  name: Text,
+  version: Text,
+  features: List<Feature>,
+  requests: List<RequestView>,
+}
+
+pub fn ReleaseView.of(release: Release) -> ReleaseView {
+  features = release.trace.features
+  requests = release.trace.requests.map(request => RequestView {
+    ability: request.ability,
+    meaning: request.ability.meaning,
+    needed_by: features.filter(it => it.needs.has(request.ability)).map(it => it.name),
+    chain_feature: request.feature,
+    chain: request.chain,
+  })
+
+  ReleaseView { name: release.manifest.name, version: release.manifest.version, features, requests }
+}
