@@ -20,7 +20,12 @@ fn set_up_customer(name: Str) -> Customer {
 
 test "each route keeps players apart" {
   set_time_limit(5m)
-  access_test.run(with_server, set_up_customer)
+
+  // What's published is for every member to see.
+  access_test.run(with_server, set_up_customer, [
+    :shared("GET /libraries/*"),
+    :shared("GET /mods/*"),
+  ])
 }
 
 // This fails if a generated request breaks a rule in state.stet, causes a panic or gets a 500.

@@ -1,8 +1,14 @@
-// How a mod's version is shown, to its author and to players.
+// The parts of requests and replies that several groups of routes share.
 import json { Json }
+import server/http
 import ./abilities { Ability }
 import ./state { Release }
 import ./tracing { Feature }
+
+pub type PageSize = Int where 1 <= it <= 200
+
+// `from` is the `next` of the page before.
+pub data Paging is http.Query { from: Text = "", limit: PageSize = 50 }
 
 // `chain` starts in the feature `chain_feature`, which is one of those in `needed_by`.
 pub data RequestView is Json {
