@@ -15,16 +15,30 @@ pub spec fn CallGraph.is_chain(self, chain: [Text]) -> Bool {
 
 // Whether some number of calls lead from `start` to `goal`. They may go around any circles.
 pub spec fn CallGraph.reaches(self, start: Text, goal: Text) -> Bool {
-  any calls: Int { @reaches_within(start, goal, calls) }
+  any calls: Int { @reaches_in(start, goal, calls) }
 }
 
-spec fn CallGraph.reaches_within(self, start: Text, goal: Text, calls: Int) -> Bool {
+spec fn CallGraph.reaches_in(self, start: Text, goal: Text, calls: Int) -> Bool {
   decreases calls
 
   if calls <= 0 { return start == goal }
   any next: Text {
-    @has_call(start, next) and @reaches_within(next, goal, calls - 1)
+    @has_call(start, next) and @reaches_in(next, goal, calls - 1)
   }
+}
+
+pub proof fn chain_reaches(graph: CallGraph, chain: [Text]) {
+  require chain.size > 0 and graph.is_chain(chain)
+  claim graph.reaches(chain[0], chain[chain.size - 1])
+
+  chain_has_calls(graph, chain)
+}
+
+proof fn chain_has_calls(graph: CallGraph, chain: [Text]) {
+  require chain.size > 0 and graph.is_chain(chain)
+  claim graph.reaches_in(chain[0], chain[chain.size - 1], chain.size - 1)
+
+  if chain.size > 1 { chain_has_calls(graph, chain[1..]) }
 }
 
 pub fn CallGraph.new() -> CallGraph {
@@ -84,7 +98,7 @@ pub fn CallGraph.routes_to(self, goal: Text) -> Routes {
   }
 
   prove every function: Text, calls: Int {
-    if @reaches_within(function, goal, calls) { steps.has(function) }
+    if @reaches_in(function, goal, calls) { steps.has(function) }
   } by {
     misses_none(self, steps, function, goal, calls)
   }
@@ -94,7 +108,7 @@ pub fn CallGraph.routes_to(self, goal: Text) -> Routes {
 
 spec fn CallGraph.are_real(self, steps: Map<Text, Step>, goal: Text) -> Bool {
   every function, step in steps {
-    @reaches_within(function, goal, step.distance)
+    @reaches_in(function, goal, step.distance)
       and (function == goal or @has_call(function, step.next))
   }
 }
@@ -116,11 +130,11 @@ proof fn misses_none(
 ) {
   require steps.has(goal), every callee, _ in steps { graph.has_callers_in(steps, callee) }
   decreases calls
-  claim if graph.reaches_within(start, goal, calls) { steps.has(start) }
+  claim if graph.reaches_in(start, goal, calls) { steps.has(start) }
 
   if calls > 0 {
     prove every next: Text {
-      if graph.reaches_within(next, goal, calls - 1) { steps.has(next) }
+      if graph.reaches_in(next, goal, calls - 1) { steps.has(next) }
     } by {
       misses_none(graph, steps, next, goal, calls - 1)
     }

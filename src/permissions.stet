@@ -1,0 +1,130 @@
+// What one player has granted to one mod, and which of its features that enables.
+import server/store
+import ./abilities { Ability }
+import ./call_graph { CallGraph }
+import ./tracing { Feature }
+
+pub type Scope = for_good | session(Text)
+pub data Grant { ability: Ability, scope: Scope }
+
+// `requested` is what the installed version asks for, which is what the player was shown.
+pub type Install {
+  pub readonly version: Text,
+  pub readonly requested: List<Ability>,
+  pub readonly grants: List<Grant>,
+}
+  // allow(slow-guard): `requested` has each of the engine's few abilities at most once.
+  claim every grant in @grants { @requested.has(grant.ability) }
+
+pub Install is store.Row, Equal
+
+pub fn Install.new(version: Text, requested: [Ability]) -> Install {
+  claim result.version == version and result.requested == requested and result.grants.is_empty()
+
+  Install { version, requested, grants: [] }
+}
+
+// A `session` of none stands for a new session, which has no grants of its own.
+pub fn Install.allows(self, ability: Ability, session: Text?) -> Bool {
+  claim result
+    == (@grants.has(Grant { ability, scope: :for_good })
+      or (session is some(id) and @grants.has(Grant { ability, scope: :session(id) })))
+
+  @grants.any(
+    grant => grant.ability == ability and match grant.scope {
+      :for_good => true
+      :session(id) => session == id
+    }
+  )
+}
+
+pub fn Install.enables(self, feature: Feature, session: Text?) -> Bool {
+  claim result == every ability in feature.needs { @allows(ability, session) }
+
+  feature.needs.all(ability => @allows(ability, session))
+}
+
+// The harm that tracing is there to prevent: no chain of calls, however long or circular, takes an
+// enabled feature to an ability that isn't granted. `trace_mod` proves the first `require`.
+pub proof fn no_way_around(
+  install: Install,
+  feature: Feature,
+  session: Text?,
+  graph: CallGraph,
+  chain: [Text],
+  ability: Ability,
+) {
+  require feature.needs.has(ability) == feature.can_reach(ability, graph)
+  require chain.size > 0 and graph.is_chain(chain)
+  require feature.starts.has(chain[0]) and chain.last() == ability.function()
+  claim if install.enables(feature, session) { install.allows(ability, session) }
+
+  call_graph.chain_reaches(graph, chain)
+}
+
+pub type GrantError = other_version | not_requested
+
+// `seen_version` is the version whose request the player is answering. A grant for a session
+// replaces one for good, and the other way around, so the player's latest answer counts.
+pub fn Install.grant(edit self, seen_version: Text, ability: Ability, scope: Scope) {
+  claim succeeds == (seen_version == old @version and (old @requested).has(ability))
+  claim if fails { self == old self }
+  claim @version == old @version and @requested == old @requested
+  claim if succeeds {
+    every other: Ability, session: Text? {
+      @allows(other, session)
+        == if other != ability {
+          (old self).allows(other, session)
+        } else if scope is :session(id) {
+          session == id
+            or (session is some(other_id)
+              and (old @grants).has(Grant { ability, scope: :session(other_id) }))
+        } else {
+          true
+        }
+    }
+  }
+
+  if seen_version != @version { fail GrantError.other_version }
+  if not @requested.has(ability) { fail GrantError.not_requested }
+  @grants.retain(held => held.ability != ability or are_different_sessions(held.scope, scope))
+  @grants.push(Grant { ability, scope })
+}
+
+fn are_different_sessions(a: Scope, b: Scope) -> Bool {
+  a is :session(_) and b is :session(_) and a != b
+}
+
+// Takes the ability away in every session.
+pub fn Install.withdraw(edit self, ability: Ability) {
+  claim @version == old @version and @requested == old @requested
+  claim every other: Ability, session: Text? {
+    @allows(other, session) == (other != ability and (old self).allows(other, session))
+  }
+
+  @grants.retain(grant => grant.ability != ability)
+}
+
+pub fn Install.end_session(edit self, id: Text) {
+  claim @version == old @version and @requested == old @requested
+  claim every grant: Grant {
+    @grants.has(grant) == ((old @grants).has(grant) and grant.scope != :session(id))
+  }
+
+  @grants.retain(grant => grant.scope != :session(id))
+}
+
+// Moves to another version, which keeps the grants that both versions ask for, and has no others.
+pub fn Install.update(edit self, version: Text, requested: [Ability]) {
+  claim @version == version and @requested == requested
+  claim every ability: Ability, session: Text? {
+    @allows(ability, session) == ((old self).allows(ability, session) and requested.has(ability))
+  }
+
+  // It never inherits an ability that the player hasn't seen.
+  claim every grant in @grants { (old @requested).has(grant.ability) }
+
+  @grants.retain(grant => requested.has(grant.ability))
+  @version = version
+  @requested = requested
+}

@@ -1,0 +1,46 @@
+const voice = Feature { name: "voice", starts: ["chat/talk"], needs: [:network, :microphone] }
+
+fn with_network() -> Install {
+  var install = Install("1", [:network, :microphone])
+  install.grant("1", :network, :for_good)
+  install
+}
+
+test "a feature needs all of its abilities in the same session" {
+  var install = Install("1", [:network, :microphone])
+  install.grant("1", :network, :session("a"))
+  install.grant("1", :microphone, :session("b"))
+  expect not install.enables(voice, each(none, "a", "b"))
+
+  install.grant("1", :microphone, :session("a"))
+  expect install.enables(voice, "a") and not install.enables(voice, "b")
+}
+
+test "a grant for a session narrows one for good, and ends with the session" {
+  var install = with_network()
+  install.grant("1", :network, :session("a"))
+  expect install.allows(:network, "a") and not install.allows(:network, "b")
+
+  install.end_session("a")
+  expect install.grants.is_empty()
+}
+
+test "granting twice keeps one grant" {
+  var install = Install("1", [:network])
+  scope: Scope = each(:for_good, :session("a"))
+  for _ in 0..2 { install.grant("1", :network, scope) }
+  expect install.grants == [Grant { ability: :network, scope }]
+}
+
+test "only what the installed version asks for can be granted" {
+  var install = with_network()
+  expect install.grant("1", :camera, :for_good) fails :not_requested
+  expect install.grant("2", :microphone, :for_good) fails :other_version
+}
+
+test "an ability that's dropped and comes back is asked for again" {
+  var install = with_network()
+  install.update("2", [:microphone])
+  install.update("3", [:network, :microphone])
+  expect not install.allows(:network, none)
+}
