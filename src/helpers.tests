@@ -24,3 +24,14 @@ pub const chat_mod = `
      "chime": ["audio/beep"]},
    "features": {"voice": ["talk"], "text": ["type"], "bell": ["chime"]}}
   `
+
+// Publishes two versions of chat. The second one's voice feature uses the camera in place of the
+// microphone.
+pub fn publish_chat() {
+  author = sign_up("author")
+  filming = audio_library.replace(`"1"`, `"2"`).replace("microphone", "camera")
+  expect author.post("/libraries", audio_library).status() == 201
+  expect author.post("/libraries", filming).status() == 201
+  expect author.post("/mods", chat_mod).status() == 201
+  expect author.post("/mods", chat_mod.replace(`"1"`, `"2"`)).status() == 201
+}

@@ -9,17 +9,24 @@ import server/auth
 import server/config
 import server/http
 import server/members
+import server/private_rows
 import server/saved_state
+import ./access
 import ./accounts
 import ./catalog
+import ./installs
 import ./publishing
 import ./refusals
 import ./state { database }
+
+// A player's rows can only be read for that player, or to check a change against the rules.
+claim never uses private_rows.read_as except [access.reading, access.writing, state.State.rules]
 
 fn add_routes(edit router: http.Router<Text>) {
   accounts.add_routes(edit router)
   publishing.add_routes(edit router)
   catalog.add_routes(edit router)
+  installs.add_routes(edit router)
   router.health("/healthz", () => true)
 }
 

@@ -1,7 +1,10 @@
 // The stored data, and the rules that every change to it has to follow.
+import server/private_rows { Private }
 import server/saved_state { Tx }
 import server/store
+import ./abilities { Ability }
 import ./manifest { Functions, ModManifest }
+import ./permissions { Install }
 import ./tracing { Trace }
 
 pub data Library { functions: Functions }
@@ -14,17 +17,24 @@ pub type State {
   pub authors: store.Table<Text, Text> = store.Table(),  // a member's id, by package name
   pub libraries: store.Table<(Text, Text), Library> = store.Table(),  // by name and version
   pub releases: store.Table<(Text, Text), Release> = store.Table(),  // by name and version
+  pub installs: store.Table<(Text, Text), Private<Install>> = store.Table(),  // by player and mod
 }
 
 pub State is store.Tables
 
 pub const database = saved_state.Database<State>.new()
 
+// The abilities that a mod's version asks for, or none if it isn't published.
+pub fn State.requested_by(self, mod: Str, version: Str) -> List<Ability>? {
+  @releases.read((mod, version), release => release.trace.requests.map(request => request.ability))
+}
+
 // Deletes a removed member's data. What they published stays, since others depend on it. So do
 // their names, or a stranger could publish an update that inherits players' grants.
-pub fn State.remove_member(edit self, edit _tx: Tx, _member_id: Str) {
+pub fn State.remove_member(edit self, edit tx: Tx, _member_id: Str) {
   // A new table won't compile until it's listed here.
-  State { authors: _, libraries: _, releases: _ } = self
+  State { authors: _, libraries: _, releases: _, installs: _ } = self
+  _ = @installs.remove_range(:under(tx.user_id))
 }
 
 pub State is saved_state.Stored {
@@ -32,7 +42,7 @@ pub State is saved_state.Stored {
 
   fn rules(before: State, after: State, edit tx: Tx) {
     // A new table won't compile until it's listed here.
-    State { authors, libraries, releases } = after
+    State { authors, libraries, releases, installs } = after
 
     versions_are_fixed = libraries.all_old_rows(before.libraries, _ => false)
       and releases.all_old_rows(before.releases, _ => false)
@@ -52,5 +62,34 @@ pub State is saved_state.Stored {
     ) and releases.all_changes(before.releases, (key, _, _) => authors.get(key.0) == tx.user_id)
     kept_authors = tx.keeps_rule("only a name's author publishes under it", is_by_author)
     proved require kept_authors
+
+    are_own_rows =
+      installs.all_changes(before.installs, (key, _, row) => is_own(key, row, tx.user_id))
+    kept_own_rows = tx.keeps_rule("players change only their own rows", are_own_rows)
+    proved require kept_own_rows
+
+    reader = private_rows.read_as(tx.user_id)
+    grants_follow_requests = installs.all_changes(before.installs, ((_, mod), old_row, row) => {
+      install = row?.read(reader) else return true
+      after.may_follow(mod, old_row?.read(reader), install)
+    })
+
+    kept_grants =
+      tx.keeps_rule("a version's requests come before its grants", grants_follow_requests)
+    proved require kept_grants
   }
+}
+
+fn is_own<T>(key: (Text, Text), row: Private<T>?, player: Str) -> Bool {
+  key.0 == player and (row is none or row?.owner == player)
+}
+
+// A change that installs a version asks for just what that version does, and adds no grant.
+fn State.may_follow(self, mod: Str, earlier: Install?, install: Install) -> Bool {
+  if earlier is some(same) and same.version == install.version {
+    return install.requested == same.requested
+  }
+
+  @requested_by(mod, install.version) == install.requested
+    and install.grants.all(grant => earlier is some(held) and held.grants.has(grant))
 }

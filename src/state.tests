@@ -1,12 +1,27 @@
 // These tests break each rule in `State.rules` on purpose. The routes never do, so nothing else
 // would notice if a rule were weakened or removed.
 import ./manifest { Version }
+import ./tracing { AbilityRequest }
 
+// A version of chat, which asks for the network.
 fn release(version: Version) -> Release {
   Release {
     manifest: ModManifest { name: "chat", version, functions: Map(), features: Map() },
-    trace: Trace { features: [], requests: [] },
+    trace: Trace {
+      features: [],
+      requests: [AbilityRequest { ability: :network, feature: "text", chain: [] }],
+    },
   }
+}
+
+fn put_install(edit state: State, player: Str, install: Install) {
+  state.installs.put((player, "chat"), Private(player, install))
+}
+
+fn with_network(version: Text) -> Install {
+  var install = Install(version, [:network])
+  install.grant(version, :network, :for_good)
+  install
 }
 
 fn sample_state() -> State {
@@ -15,6 +30,8 @@ fn sample_state() -> State {
   state.libraries.put(("audio", "1"), Library { functions: Map() })
   state.authors.put("chat", "ann")
   state.releases.put(("chat", "1"), release("1"))
+  state.releases.put(("chat", "0"), release("0"))
+  put_install(edit state, "bo", Install("0", [:network]))
   state
 }
 
@@ -51,4 +68,33 @@ test "only a name's author publishes under it" {
   key: (Text, Text) = each(("audio", "2"), ("nobodys", "1"))
   expect not is_allowed("bo", state => state.libraries.put(key, Library { functions: Map() }))
   expect not is_allowed("bo", state => state.releases.put(key, release("2")))
+}
+
+test "players change only their own installs" {
+  expect is_allowed("bo", state => state.installs.remove(("bo", "chat")))
+  expect not is_allowed("ann", state => state.installs.remove(("bo", "chat")))
+  expect not is_allowed("ann", state => put_install(edit state, "bo", with_network("0")))
+
+  row = Private("bo", Install("1", [:network]))
+  expect not is_allowed("ann", state => state.installs.put(("ann", "chat"), row))
+}
+
+test "an install or an update brings no grant with it" {
+  expect is_allowed("bo", state => put_install(edit state, "bo", with_network("0")))
+  expect not is_allowed("bo", state => put_install(edit state, "bo", with_network("1")))
+  expect not is_allowed("cy", state => put_install(edit state, "cy", with_network("1")))
+}
+
+test "an install asks for just what its version does" {
+  version = each("0", "1")
+  expect is_allowed("bo", state => put_install(edit state, "bo", Install(version, [:network])))
+  expect not is_allowed("bo", state => put_install(edit state, "bo", Install(version, [:camera])))
+  expect not is_allowed("bo", state => put_install(edit state, "bo", Install("9", [])))
+}
+
+test "a removed member's installs are deleted, and nobody else's are" {
+  var state = sample_state(), tx = saved_state.fake_tx("ann", Moment.epoch())
+  put_install(edit state, "ann", with_network("1"))
+  state.remove_member(edit tx, "ann")
+  expect state.installs.all().keys() == [("bo", "chat")] and state.releases.size() == 2
 }

@@ -2,7 +2,8 @@
 import json { Json }
 import server/http
 import ./abilities { Ability }
-import ./state { Release }
+import ./permissions { Install }
+import ./state { Release, State }
 import ./tracing { Feature }
 
 pub type PageSize = Int where 1 <= it <= 200
@@ -37,4 +38,25 @@ pub fn ReleaseView.of(release: Release) -> ReleaseView {
   })
 
   ReleaseView { name: release.manifest.name, version: release.manifest.version, features, requests }
+}
+
+// A grant with no `session` is for good.
+pub data GrantView { ability: Ability, session: Text? }
+pub GrantView is Json { writes_null = true }
+
+// `ungranted` has the requests that have no grant, for good or for any session.
+pub data InstallView is Json { mod: ReleaseView, grants: List<GrantView>, ungranted: List<Ability> }
+
+pub fn InstallView.of(state: State, mod: Str, install: Install) -> InstallView {
+  release = state.releases.read((mod, install.version), ReleaseView.of)
+    else panic("an installed version stays published")
+  grants = install.grants.map(grant => {
+    GrantView {
+      ability: grant.ability,
+      session: if grant.scope is :session(id) { id } else { none },
+    }
+  })
+
+  ungranted = install.requested.filter(ability => not grants.any(grant => grant.ability == ability))
+  InstallView { mod: release, grants, ungranted }
 }

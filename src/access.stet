@@ -1,0 +1,44 @@
+// A player may see and change only their own installs. Handlers look inside those rows only through
+// these functions.
+import error
+import server/http
+import server/private_rows { Private, Reader }
+import server/saved_state { Tx }
+import ./permissions { Install }
+import ./state { State }
+
+// Who is asking. The field is private, so that handlers can't read a row themselves.
+pub check Player { reader: Reader }
+
+pub fn reading(caller: http.SignedIn<Text>) -> Player {
+  claim result.reader.owner == caller.id
+
+  Player { reader: private_rows.read_as(caller.id) }
+}
+
+// Who a change is for, which a handler can't set.
+pub fn writing(tx: Tx) -> Player {
+  claim result.reader.owner == tx.user_id
+
+  Player { reader: private_rows.read_as(tx.user_id) }
+}
+
+pub fn Player.id(self) -> Str { @reader.owner }
+
+// The key of one of the player's rows.
+pub fn Player.key(self, id: Str) -> (Text, Text) { (@id(), id) }
+
+// Opens a row that was found under the player's own key.
+pub fn Player.open<T: Copy>(self, stored: Private<T>) -> T {
+  claim stored.owner == @reader.owner
+
+  stored.read(@reader) else panic("a row belongs to the player in its key")
+}
+
+pub fn Player.install(self, state: State, mod: Str) -> Install {
+  @open(error.found(state.installs.get(@key(mod))))
+}
+
+pub fn Player.save(self, edit state: State, mod: Str, install: Install) {
+  state.installs.put(@key(mod), Private(@id(), install))
+}

@@ -1,0 +1,72 @@
+// The routes by which a player installs, updates and removes mods.
+import error
+import json { Json }
+import server/http { Request, Response, SignedIn }
+import server/verbs { Verbs }
+import ./access
+import ./manifest { PackageName, Version }
+import ./permissions { Install }
+import ./state { database }
+import ./views { InstallView, Paging }
+
+pub fn add_routes(edit router: http.Router<Text>) {
+  router.read("GET /installs", list)
+  router.read("GET /installs/:mod", show)
+  router.write("PUT /installs/:mod", install_or_update)
+  router.write("DELETE /installs/:mod", uninstall)
+}
+
+data Listed is Json { mod: Text, version: Text }
+data Listing { installs: List<Listed>, next: Text? }
+Listing is Json { writes_null = true }
+
+fn list(caller: SignedIn<Text>, request: Request, paging: Paging) -> Listing {
+  database.read(request, state => {
+    player = access.reading(caller)
+    rows = state.installs.all().under(player.id())
+    page = rows.page(paging.from, paging.limit, ((_, mod), stored) => {
+      Listed { mod, version: player.open(stored).version }
+    })
+
+    Listing { installs: page.items, next: page.next }
+  })
+}
+
+fn show(caller: SignedIn<Text>, request: Request, mod: PackageName) -> InstallView {
+  database.read(request, state => {
+    InstallView.of(state, mod, access.reading(caller).install(state, mod))
+  })
+}
+
+data Choice is Json { version: Version }
+
+// The reply shows each of the version's requests, before the player can grant it.
+fn install_or_update(
+  caller: SignedIn<Text>,
+  request: Request,
+  mod: PackageName,
+  choice: Choice,
+) -> Response {
+  database.write(request, caller, (state, tx) => {
+    player = access.writing(tx)
+    requested = error.found(state.requested_by(mod, choice.version))
+    var install = Install(choice.version, requested)
+    if state.installs.has(player.key(mod)) {
+      install = player.install(state, mod)
+      if install.version != choice.version { install.update(choice.version, requested) }
+    }
+
+    player.save(edit state, mod, install)
+    http.json_of(200, InstallView.of(state, mod, install))
+  })
+}
+
+// The mod's grants go with it.
+fn uninstall(caller: SignedIn<Text>, request: Request, mod: PackageName) -> Response {
+  database.write(request, caller, (state, tx) => {
+    key = access.writing(tx).key(mod)
+    if not state.installs.has(key) { fail error.not_found() }
+    state.installs.remove(key)
+    http.empty(204)
+  })
+}

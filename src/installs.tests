@@ -1,0 +1,41 @@
+import server/scenarios { kill, start }
+import ./helpers { publish_chat, sign_up }
+import ./main { with_server }
+
+with scenarios
+
+test "an install shows its requests, grants nothing, and outlasts a crash" {
+  with_server(() => {
+    publish_chat()
+    ann = sign_up("ann")
+    installed = ann.put("/installs/chat", `{"version":"1"}`)
+    expect installed.json_at("mod") == ann.get("/mods/chat/1").body
+    expect installed.json_at("grants") == "[]"
+    expect installed.json_at("ungranted") == `["network","microphone"]`
+
+    kill()
+    start([])
+    expect ann.get("/installs/chat").body == installed.body
+    expect sign_up("bo").get("/installs/chat").status() == 404
+  })
+}
+
+test "a player chooses when to update, and can go back or uninstall" {
+  with_server(() => {
+    publish_chat()
+    ann = sign_up("ann")
+    for version in ["1", "2", "2", "1"] {
+      expect ann.put("/installs/chat", "\{\"version\":\"{version}\"}").status() == 200
+      expect ann.get("/installs").json_at("installs")
+        == "[\{\"mod\":\"chat\",\"version\":\"{version}\"}]"
+    }
+
+    expect ann.put("/installs/chat", `{"version":"9"}`).status() == 404
+    expect ann.put("/installs/audio", `{"version":"1"}`).status() == 404
+    expect ann.get("/installs/chat").text_at("mod.version") == "1"
+
+    expect ann.delete("/installs/chat").status() == 204
+    expect ann.delete("/installs/chat").status() == 404
+    expect ann.get("/installs").int_at("installs.size") == 0
+  })
+}
