@@ -29,3 +29,4 @@
 - When an author deletes their account, what they published stays, and nobody can take their names.
 - A manifest with a call that can't be followed is refused, even if no feature reaches that call.
 - A request shows one chain, the shortest from any feature, and lists every feature that needs it.
+- A session doesn't expire. A player's 21st open session ends their oldest.

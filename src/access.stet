@@ -1,5 +1,5 @@
-// A player may see and change only their own installs. Handlers look inside those rows only through
-// these functions.
+// A player may see and change only their own installs and sessions. Handlers look inside those rows
+// only through these functions.
 import error
 import server/http
 import server/private_rows { Private, Reader }
@@ -41,4 +41,36 @@ pub fn Player.install(self, state: State, mod: Str) -> Install {
 
 pub fn Player.save(self, edit state: State, mod: Str, install: Install) {
   state.installs.put(@key(mod), Private(@id(), install))
+}
+
+// The player's open sessions, oldest first.
+pub fn Player.session_ids(self, state: State) -> List<Text> {
+  state.sessions.all().under(@id()).keys().map(((_, id)) => id)
+}
+
+// A session that has ended, or is someone else's, gets 404.
+pub fn Player.check_session(self, state: State, session: Str) {
+  if not state.sessions.has(@key(session)) { fail error.not_found("that session isn't open") }
+}
+
+// The session's grants go with it.
+pub fn Player.end_session(self, edit state: State, session: Str) {
+  state.sessions.remove(@key(session))
+  spec before = state.installs
+  for key in state.installs.all().under(@id()).keys() {
+    invariant every other: (Text, Text) {
+      identical(state.installs.row(other), before.row(other))
+        or (other.0 == @id()
+          and state.installs.row(other)?.read(@reader) is some(now)
+          and before.row(other)?.read(@reader) is some(earlier)
+          and now.version == earlier.version
+          and now.requested == earlier.requested)
+    }
+
+    var install = @install(state, key.1)
+    if install.grants.any(grant => grant.scope == :session(session)) {
+      install.end_session(session)
+      @save(edit state, key.1, install)
+    }
+  }
 }

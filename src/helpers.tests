@@ -35,3 +35,5 @@ pub fn publish_chat() {
   expect author.post("/mods", chat_mod).status() == 201
   expect author.post("/mods", chat_mod.replace(`"1"`, `"2"`)).status() == 201
 }
+
+pub fn new_session(player: TestClient) -> Text { player.post("/sessions", "").text_at("id") }

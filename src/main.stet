@@ -17,6 +17,7 @@ import ./catalog
 import ./installs
 import ./publishing
 import ./refusals
+import ./sessions
 import ./state { database }
 
 // A player's rows can only be read for that player, or to check a change against the rules.
@@ -27,6 +28,7 @@ fn add_routes(edit router: http.Router<Text>) {
   publishing.add_routes(edit router)
   catalog.add_routes(edit router)
   installs.add_routes(edit router)
+  sessions.add_routes(edit router)
   router.health("/healthz", () => true)
 }
 

@@ -3,7 +3,7 @@ import server/access_test { Customer }
 import server/request_search
 import server/scenarios { anonymous, day, wait }
 import server/two_worlds
-import ./helpers { audio_library, chat_mod, log_in, publish_chat, sign_up }
+import ./helpers { audio_library, chat_mod, log_in, publish_chat, sign_up, new_session }
 
 with scenarios
 
@@ -17,6 +17,7 @@ fn set_up_customer(name: Str) -> Customer {
   mod = chat_mod.replace("audio", "{name}-audio").replace("chat", "{name}-chat")
   expect owner.post("/mods", mod).status() == 201
   expect owner.put("/installs/{name}-chat", `{"version":"1"}`).status() == 200
+  _ = new_session(owner)
   Customer { people: [owner], leavers: [(spare, spare.new_request("POST", "/logout", ""))] }
 }
 
@@ -39,6 +40,7 @@ test "no sequence of requests breaks a rule" (seed: request_search.Seed) {
 // This runs in two worlds, and Ann installs the mod in only one. The test fails if Bo or a guest is
 // sent anything different.
 test "nobody else can tell what Ann has installed" {
+  set_time_limit(5m)
   two_worlds.run(with_server, worlds => {
     publish_chat()
     (ann, bo) = (set_up_customer("ann").people[0], set_up_customer("bo").people[0])

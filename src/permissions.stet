@@ -44,6 +44,15 @@ pub fn Install.enables(self, feature: Feature, session: Text?) -> Bool {
   feature.needs.all(ability => @allows(ability, session))
 }
 
+// The features that the engine may start.
+pub fn Install.enabled(self, features: [Feature], session: Text?) -> List<Feature> {
+  claim every feature: Feature {
+    result.has(feature) == (features.has(feature) and @enables(feature, session))
+  }
+
+  features.filter(feature => @enables(feature, session))
+}
+
 // The harm that tracing is there to prevent: no chain of calls, however long or circular, takes an
 // enabled feature to an ability that isn't granted. `trace_mod` proves the first `require`.
 pub proof fn no_way_around(

@@ -5,12 +5,15 @@ import server/store
 import ./abilities { Ability }
 import ./manifest { Functions, ModManifest }
 import ./permissions { Install }
-import ./tracing { Trace }
+import ./tracing { Feature, Trace }
 
 pub data Library { functions: Functions }
 
 // One version of a mod. Its libraries' versions never change, so its trace is never out of date.
 pub data Release { manifest: ModManifest, trace: Trace }
+
+// One run of a player's game.
+pub data Session { started_at: Moment }
 
 pub type State {
   // Mods and libraries share one set of names.
@@ -18,6 +21,7 @@ pub type State {
   pub libraries: store.Table<(Text, Text), Library> = store.Table(),  // by name and version
   pub releases: store.Table<(Text, Text), Release> = store.Table(),  // by name and version
   pub installs: store.Table<(Text, Text), Private<Install>> = store.Table(),  // by player and mod
+  pub sessions: store.Table<(Text, Text), Private<Session>> = store.Table(),  // by player and id
 }
 
 pub State is store.Tables
@@ -29,12 +33,18 @@ pub fn State.requested_by(self, mod: Str, version: Str) -> List<Ability>? {
   @releases.read((mod, version), release => release.trace.requests.map(request => request.ability))
 }
 
+pub fn State.features_of(self, mod: Str, install: Install) -> List<Feature> {
+  features = @releases.read((mod, install.version), release => release.trace.features)
+  features else panic("an installed version stays published")
+}
+
 // Deletes a removed member's data. What they published stays, since others depend on it. So do
 // their names, or a stranger could publish an update that inherits players' grants.
 pub fn State.remove_member(edit self, edit tx: Tx, _member_id: Str) {
   // A new table won't compile until it's listed here.
-  State { authors: _, libraries: _, releases: _, installs: _ } = self
+  State { authors: _, libraries: _, releases: _, installs: _, sessions: _ } = self
   _ = @installs.remove_range(:under(tx.user_id))
+  _ = @sessions.remove_range(:under(tx.user_id))
 }
 
 pub State is saved_state.Stored {
@@ -42,7 +52,7 @@ pub State is saved_state.Stored {
 
   fn rules(before: State, after: State, edit tx: Tx) {
     // A new table won't compile until it's listed here.
-    State { authors, libraries, releases, installs } = after
+    State { authors, libraries, releases, installs, sessions } = after
 
     versions_are_fixed = libraries.all_old_rows(before.libraries, _ => false)
       and releases.all_old_rows(before.releases, _ => false)
@@ -63,8 +73,10 @@ pub State is saved_state.Stored {
     kept_authors = tx.keeps_rule("only a name's author publishes under it", is_by_author)
     proved require kept_authors
 
-    are_own_rows =
-      installs.all_changes(before.installs, (key, _, row) => is_own(key, row, tx.user_id))
+    are_own_rows = installs.all_changes(
+      before.installs,
+      (key, _, row) => is_own(key, row, tx.user_id),
+    ) and sessions.all_changes(before.sessions, (key, _, row) => is_own(key, row, tx.user_id))
     kept_own_rows = tx.keeps_rule("players change only their own rows", are_own_rows)
     proved require kept_own_rows
 

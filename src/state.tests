@@ -18,6 +18,10 @@ fn put_install(edit state: State, player: Str, install: Install) {
   state.installs.put((player, "chat"), Private(player, install))
 }
 
+fn put_session(edit state: State, player: Str) {
+  state.sessions.put((player, "s"), Private(player, Session { started_at: Moment.epoch() }))
+}
+
 fn with_network(version: Text) -> Install {
   var install = Install(version, [:network])
   install.grant(version, :network, :for_good)
@@ -79,6 +83,11 @@ test "players change only their own installs" {
   expect not is_allowed("ann", state => state.installs.put(("ann", "chat"), row))
 }
 
+test "players change only their own sessions" {
+  expect is_allowed("bo", state => put_session(edit state, "bo"))
+  expect not is_allowed("ann", state => put_session(edit state, "bo"))
+}
+
 test "an install or an update brings no grant with it" {
   expect is_allowed("bo", state => put_install(edit state, "bo", with_network("0")))
   expect not is_allowed("bo", state => put_install(edit state, "bo", with_network("1")))
@@ -92,9 +101,11 @@ test "an install asks for just what its version does" {
   expect not is_allowed("bo", state => put_install(edit state, "bo", Install("9", [])))
 }
 
-test "a removed member's installs are deleted, and nobody else's are" {
+test "a removed member's installs and sessions are deleted, and nobody else's are" {
   var state = sample_state(), tx = saved_state.fake_tx("ann", Moment.epoch())
   put_install(edit state, "ann", with_network("1"))
+  for player in ["ann", "bo"] { put_session(edit state, player) }
   state.remove_member(edit tx, "ann")
+  expect state.sessions.all().keys() == [("bo", "s")]
   expect state.installs.all().keys() == [("bo", "chat")] and state.releases.size() == 2
 }
