@@ -30,3 +30,5 @@
 - A manifest with a call that can't be followed is refused, even if no feature reaches that call.
 - A request shows one chain, the shortest from any feature, and lists every feature that needs it.
 - A session doesn't expire. A player's 21st open session ends their oldest.
+- The latest answer counts: a grant for a session replaces one for good, and the other way around.
+- Uninstalling a mod drops its grants. Going back to an older version counts as an update.

@@ -37,3 +37,21 @@ pub fn publish_chat() {
 }
 
 pub fn new_session(player: TestClient) -> Text { player.post("/sessions", "").text_at("id") }
+
+pub const v1 = `{"version":"1"}`
+pub const v2 = `{"version":"2"}`
+
+// Publishes chat, and returns a player who has installed its first version.
+pub fn chat_player(name: Str) -> TestClient {
+  publish_chat()
+  player = sign_up(name)
+  expect player.put("/installs/chat", v1).status() == 200
+  player
+}
+
+// The names of the features that the engine may start, in the player's first mod.
+pub fn enabled(player: TestClient, session: Str) -> Text {
+  reply = player.get("/sessions/{session}/features")
+  count = reply.int_at("mods.0.features.size")
+  List.filled_by(count, i => reply.text_at("mods.0.features.{i}.name")).join(" ")
+}

@@ -14,6 +14,7 @@ import server/saved_state
 import ./access
 import ./accounts
 import ./catalog
+import ./grants
 import ./installs
 import ./publishing
 import ./refusals
@@ -29,6 +30,7 @@ fn add_routes(edit router: http.Router<Text>) {
   catalog.add_routes(edit router)
   installs.add_routes(edit router)
   sessions.add_routes(edit router)
+  grants.add_routes(edit router)
   router.health("/healthz", () => true)
 }
 

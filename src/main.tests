@@ -3,7 +3,7 @@ import server/access_test { Customer }
 import server/request_search
 import server/scenarios { anonymous, day, wait }
 import server/two_worlds
-import ./helpers { audio_library, chat_mod, log_in, publish_chat, sign_up, new_session }
+import ./helpers { audio_library, chat_mod, log_in, new_session, sign_up, v1 }
 
 with scenarios
 
@@ -13,21 +13,32 @@ pub fn with_server(scene: fn()) { scenarios.run(main, scene) }
 // make up one that works.
 fn set_up_customer(name: Str) -> Customer {
   (owner, spare) = (sign_up(name), log_in(name))
-  expect owner.post("/libraries", audio_library.replace("audio", "{name}-audio")).status() == 201
-  mod = chat_mod.replace("audio", "{name}-audio").replace("chat", "{name}-chat")
+  for library in ["{name}-audio", "{name}-spare"] {
+    expect owner.post("/libraries", audio_library.replace("audio", library)).status() == 201
+  }
+
+  mod = chat_mod
+    .replace(`"audio": "1"`, `"audio": "1", "spare": "1"`)
+    .replace("spare", "{name}-spare")
+    .replace("audio", "{name}-audio")
+    .replace("chat", "{name}-chat")
   expect owner.post("/mods", mod).status() == 201
-  expect owner.put("/installs/{name}-chat", `{"version":"1"}`).status() == 200
-  _ = new_session(owner)
+  expect owner.put("/installs/{name}-chat", v1).status() == 200
+  session = new_session(owner)
+  expect owner.put("/installs/{name}-chat/grants/network", v1).status() == 200
+  expect owner.put("/sessions/{session}/grants/{name}-chat/microphone", v1).status() == 200
   Customer { people: [owner], leavers: [(spare, spare.new_request("POST", "/logout", ""))] }
 }
 
 test "each route keeps players apart" {
   set_time_limit(5m)
 
-  // What's published is for every member to see and to install.
+  // The abilities are a fixed list, and what's published is for every member to see and use.
   access_test.run(with_server, set_up_customer, [
+    :shared("GET /abilities"),
     :shared("GET /libraries/*"),
     :shared("GET /mods/*"),
+    :shared("POST /mods"),  // A mod may use anyone's library. publishing.tests covers its name.
     :shared_input("PUT /installs/:mod", "mod"),
   ])
 }
@@ -37,18 +48,22 @@ test "no sequence of requests breaks a rule" (seed: request_search.Seed) {
   request_search.run(with_server, seed, set_up_customer)
 }
 
-// This runs in two worlds, and Ann installs the mod in only one. The test fails if Bo or a guest is
-// sent anything different.
-test "nobody else can tell what Ann has installed" {
+const small_mod =
+  `{"name":"chat","version":"1","functions":{"a":["engine/network"]},"features":{"a":["a"]}}`
+
+// This runs in two worlds, and Ann uses Bo's mod in only one. The test fails if Bo or a guest is
+// sent anything different. It tries every word of the scene in each input, so the scene is small.
+test "nobody else can tell what Ann has installed or granted" {
   set_time_limit(5m)
   two_worlds.run(with_server, worlds => {
-    publish_chat()
-    (ann, bo) = (set_up_customer("ann").people[0], set_up_customer("bo").people[0])
-    _ = worlds.secretly(
-      owner: ann,
-      outsiders: [bo, anonymous()],
-      () => ann.put("/installs/chat", `{"version":"1"}`),
-    )
+    (ann, bo) = (sign_up("ann"), sign_up("bo"))
+    expect bo.post("/mods", small_mod).status() == 201
+    expect bo.put("/installs/chat", v1).status() == 200
+    expect bo.put("/sessions/{new_session(bo)}/grants/chat/network", v1).status() == 200
+    _ = worlds.secretly(owner: ann, outsiders: [bo, anonymous()], () => {
+      expect ann.put("/installs/chat", v1).status() == 200
+      ann.put("/sessions/{new_session(ann)}/grants/chat/network", v1)
+    })
   })
 }
 
