@@ -32,3 +32,4 @@
 - A session doesn't expire. A player's 21st open session ends their oldest.
 - The latest answer counts: a grant for a session replaces one for good, and the other way around.
 - Uninstalling a mod drops its grants. Going back to an older version counts as an update.
+- A withdrawal covers every session. The engine learns of it when it next fetches its list.

@@ -20,6 +20,7 @@ import ./publishing
 import ./refusals
 import ./sessions
 import ./state { database }
+import ./withdrawals
 
 // A player's rows can only be read for that player, or to check a change against the rules.
 claim never uses private_rows.read_as except [access.reading, access.writing, state.State.rules]
@@ -31,6 +32,7 @@ fn add_routes(edit router: http.Router<Text>) {
   installs.add_routes(edit router)
   sessions.add_routes(edit router)
   grants.add_routes(edit router)
+  withdrawals.add_routes(edit router)
   router.health("/healthz", () => true)
 }
 

@@ -1,4 +1,5 @@
 // What one player has granted to one mod, and which of its features that enables.
+import json { Json }
 import server/store
 import ./abilities { Ability }
 import ./call_graph { CallGraph }
@@ -111,7 +112,52 @@ pub fn Install.withdraw(edit self, ability: Ability) {
     @allows(other, session) == (other != ability and (old self).allows(other, session))
   }
 
+  // Just the features that `outlook_without` calls surviving are enabled afterward.
+  claim every feature: Feature, session: Text? {
+    @enables(feature, session) == (old self).survives(feature, ability, session)
+  }
+
   @grants.retain(grant => grant.ability != ability)
+}
+
+pub spec fn Install.survives(self, feature: Feature, withdrawn: Ability, session: Text?) -> Bool {
+  @enables(feature, session) and not feature.needs.has(withdrawn)
+}
+
+// The names of a mod's features, by what a withdrawal does to them.
+pub data Outlook is Json { surviving: List<Text>, stopping: List<Text>, already_off: List<Text> }
+
+pub fn Install.outlook_without(
+  self,
+  ability: Ability,
+  features: [Feature],
+  session: Text?,
+) -> Outlook {
+  claim every name: Text {
+    result.surviving.has(name) == any feature in features {
+      feature.name == name and @survives(feature, ability, session)
+    }
+  }
+
+  claim every name: Text {
+    result.stopping.has(name) == any feature in features {
+      feature.name == name
+        and @enables(feature, session)
+        and not @survives(feature, ability, session)
+    }
+  }
+
+  claim every name: Text {
+    result.already_off.has(name)
+      == any feature in features { feature.name == name and not @enables(feature, session) }
+  }
+
+  running = @enabled(features, session)
+  Outlook {
+    surviving: running.filter(it => not it.needs.has(ability)).map(it => it.name),
+    stopping: running.filter(it => it.needs.has(ability)).map(it => it.name),
+    already_off: features.filter(it => not @enables(it, session)).map(it => it.name),
+  }
 }
 
 pub fn Install.end_session(edit self, id: Text) {

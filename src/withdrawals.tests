@@ -1,0 +1,66 @@
+import tasks
+import server/scenarios
+import ./helpers { chat_player, enabled, new_session, v1, v2 }
+import ./main { with_server }
+
+with scenarios
+
+test "a preview changes nothing, and the withdrawal does what it said" {
+  with_server(() => {
+    ann = chat_player("ann")
+    session = new_session(ann)
+    expect ann.put("/installs/chat/grants/network", v1).status() == 200
+    expect ann.put("/sessions/{session}/grants/chat/microphone", v1).status() == 200
+
+    previewed = ann.get("/installs/chat/grants/microphone/withdrawal")
+    expect previewed.json_at("in_new_sessions")
+      == `{"surviving":["text","bell"],"stopping":[],"already_off":["voice"]}`
+    expect previewed.json_at("in_open_sessions.{session}")
+      == `{"surviving":["text","bell"],"stopping":["voice"],"already_off":[]}`
+    expect enabled(ann, session) == "voice text bell"
+
+    expect ann.delete("/installs/chat/grants/microphone").body == previewed.body
+    expect enabled(ann, session) == "text bell"
+  })
+}
+
+test "a withdrawal reaches every session, and may be repeated" {
+  with_server(() => {
+    ann = chat_player("ann")
+    sessions = [new_session(ann), new_session(ann)]
+    for id in sessions {
+      expect ann.put("/sessions/{id}/grants/chat/network", v1).status() == 200
+    }
+
+    for stopping in [`["text"]`, "[]"] {
+      reply = ann.delete("/installs/chat/grants/network")
+      for id in sessions {
+        expect reply.json_at("in_open_sessions.{id}.stopping") == stopping
+        expect enabled(ann, id) == "bell"
+      }
+    }
+
+    expect ann.delete("/installs/chat/grants/telepathy").status() == 404
+    expect ann.delete("/installs/other/grants/network").status() == 404
+  })
+}
+
+// This runs many times, with a crash, a power loss or a disk fault at each write in turn.
+test "whatever fails, a withdrawal that was acknowledged holds, even against an update" {
+  with_server(() => {
+    ann = chat_player("ann")
+    session = new_session(ann)
+    expect ann.put("/installs/chat/grants/network", v1).status() == 200
+    replies = simulate(() => tasks.map_index(3, i => match i {
+      0 => ann.delete("/installs/chat/grants/network")
+      1 => ann.put("/installs/chat", v2)
+      else => ann.put("/installs/chat/grants/microphone", v1)
+    }))
+
+    if replies[0].end is :status(200) { expect enabled(ann, session) == "bell" }
+    if replies[1].end is :status(200) {
+      expect ann.get("/installs/chat").text_at("mod.version") == "2"
+      expect not ann.get("/installs/chat").json_at("grants").contains("microphone")
+    }
+  })
+}
