@@ -6,6 +6,7 @@ import server/verbs { Verbs }
 import ./access
 import ./manifest { PackageName, Version }
 import ./permissions { Install }
+import ./quotas
 import ./state { database }
 import ./views { InstallView, Paging }
 
@@ -54,6 +55,8 @@ fn install_or_update(
     if state.installs.has(player.key(mod)) {
       install = player.install(state, mod)
       if install.version != choice.version { install.update(choice.version, requested) }
+    } else {
+      quotas.check_room_to_install(state, player.id())
     }
 
     player.save(edit state, mod, install)

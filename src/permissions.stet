@@ -152,12 +152,16 @@ pub fn Install.outlook_without(
       == any feature in features { feature.name == name and not @enables(feature, session) }
   }
 
-  running = @enabled(features, session)
   Outlook {
-    surviving: running.filter(it => not it.needs.has(ability)).map(it => it.name),
-    stopping: running.filter(it => it.needs.has(ability)).map(it => it.name),
-    already_off: features.filter(it => not @enables(it, session)).map(it => it.name),
+    surviving: names_where(features, it => @enables(it, session) and not it.needs.has(ability)),
+    stopping: names_where(features, it => @enables(it, session) and it.needs.has(ability)),
+    already_off: names_where(features, it => not @enables(it, session)),
   }
+}
+
+// A `filter` would copy each feature's starts, and there may be very many.
+fn names_where(features: [Feature], is_wanted: fn(Feature) -> Bool) -> List<Text> {
+  features.filter_map(feature => if is_wanted(feature) { feature.name } else { none })
 }
 
 pub fn Install.end_session(edit self, id: Text) {

@@ -18,6 +18,7 @@ pub data Session { started_at: Moment }
 pub type State {
   // Mods and libraries share one set of names.
   pub authors: store.Table<Text, Text> = store.Table(),  // a member's id, by package name
+  pub published_bytes: store.Table<Text, Int> = store.Table(),  // for the quota, by author
   pub libraries: store.Table<(Text, Text), Library> = store.Table(),  // by name and version
   pub releases: store.Table<(Text, Text), Release> = store.Table(),  // by name and version
   pub installs: store.Table<(Text, Text), Private<Install>> = store.Table(),  // by player and mod
@@ -42,7 +43,9 @@ pub fn State.features_of(self, mod: Str, install: Install) -> List<Feature> {
 // their names, or a stranger could publish an update that inherits players' grants.
 pub fn State.remove_member(edit self, edit tx: Tx, _member_id: Str) {
   // A new table won't compile until it's listed here.
-  State { authors: _, libraries: _, releases: _, installs: _, sessions: _ } = self
+  State { authors: _, published_bytes: _, libraries: _, releases: _, installs: _, sessions: _ } =
+    self
+  @published_bytes.remove(tx.user_id)
   _ = @installs.remove_range(:under(tx.user_id))
   _ = @sessions.remove_range(:under(tx.user_id))
 }
@@ -52,7 +55,7 @@ pub State is saved_state.Stored {
 
   fn rules(before: State, after: State, edit tx: Tx) {
     // A new table won't compile until it's listed here.
-    State { authors, libraries, releases, installs, sessions } = after
+    State { authors, published_bytes, libraries, releases, installs, sessions } = after
 
     versions_are_fixed = libraries.all_old_rows(before.libraries, _ => false)
       and releases.all_old_rows(before.releases, _ => false)
@@ -76,8 +79,10 @@ pub State is saved_state.Stored {
     are_own_rows = installs.all_changes(
       before.installs,
       (key, _, row) => is_own(key, row, tx.user_id),
-    ) and sessions.all_changes(before.sessions, (key, _, row) => is_own(key, row, tx.user_id))
-    kept_own_rows = tx.keeps_rule("players change only their own rows", are_own_rows)
+    )
+      and sessions.all_changes(before.sessions, (key, _, row) => is_own(key, row, tx.user_id))
+      and published_bytes.all_changes(before.published_bytes, (id, _, _) => id == tx.user_id)
+    kept_own_rows = tx.keeps_rule("members change only their own rows", are_own_rows)
     proved require kept_own_rows
 
     reader = private_rows.read_as(tx.user_id)

@@ -88,6 +88,11 @@ test "players change only their own sessions" {
   expect not is_allowed("ann", state => put_session(edit state, "bo"))
 }
 
+test "authors change only their own quota" {
+  expect is_allowed("bo", state => state.published_bytes.put("bo", 1))
+  expect not is_allowed("ann", state => state.published_bytes.put("bo", 1))
+}
+
 test "an install or an update brings no grant with it" {
   expect is_allowed("bo", state => put_install(edit state, "bo", with_network("0")))
   expect not is_allowed("bo", state => put_install(edit state, "bo", with_network("1")))

@@ -46,28 +46,56 @@ pub fn trace_mod(mod: ModManifest, graph: CallGraph) -> Trace {
 
   claim every request in result.requests { request.is_real(result.features, graph) }
 
-  routes = Ability.all.map(ability => graph.routes_to(ability.function()))
-  features = mod.features.map((name, written) => {
-    starts = full_names(mod.name, written)
-    Feature { name, starts, needs: needs_of(starts, routes) }
+  listed = mod.features.map((name, written) => {
+    Feature { name, starts: full_names(mod.name, written), needs: [] }
   })
 
-  prove every feature in features {
+  findings = Ability.all.map(ability => search_for(ability, listed, graph))
+  features = List.filled_by(listed.size, i => Feature { ..listed[i], needs: needs_of(i, findings) })
+  prove every i in 0..features.size {
+    features[i].name == listed[i].name and features[i].starts == listed[i].starts
+  }
+
+  prove every i in 0..features.size {
     every ability: Ability {
-      feature.needs.has(ability) == feature.starts.any(start => routes[Int(ability)].has(start))
+      features[i].needs.has(ability) == listed[i].can_reach(ability, graph)
     }
   }
 
   prove every ability: Ability {
-    routes[Int(ability)].goal == ability.function() and routes[Int(ability)].follow_calls_in(graph)
+    if findings[Int(ability)].request is some(request) {
+      request.ability == ability and request.is_real(features, graph)
+    }
   }
 
-  prove every ability: Ability, start: Text {
-    routes[Int(ability)].has(start) == graph.reaches(start, ability.function())
+  prove every ability: Ability {
+    (findings[Int(ability)].request is not none)
+      == features.any(feature => feature.needs.has(ability))
   }
 
-  requests = Ability.all.filter_map(ability => request_for(ability, features, routes[Int(ability)]))
-  Trace { features, requests }
+  Trace { features, requests: findings.filter_map(finding => finding.request) }
+}
+
+// What's kept of the search for one ability. Its routes aren't, since each can be as large as the
+// whole graph.
+data Finding { is_needed_by: List<Bool>, request: AbilityRequest? }
+
+fn search_for(ability: Ability, features: [Feature], graph: CallGraph) -> Finding {
+  claim result.is_needed_by.size == features.size
+  claim every i in 0..features.size {
+    result.is_needed_by[i] == features[i].can_reach(ability, graph)
+  }
+
+  claim (result.request is not none) == result.is_needed_by.has(true)
+  claim if result.request is some(request) {
+    request.ability == ability and request.is_real(features, graph)
+  }
+
+  routes = graph.routes_to(ability.function())
+  Finding {
+    is_needed_by: features.map(feature => feature.starts.any(start => routes.has(start))),
+    request: request_for(ability, features, routes),
+  }
 }
 
 fn full_names(package: Text, functions: [Text]) -> List<Text> {
@@ -76,14 +104,15 @@ fn full_names(package: Text, functions: [Text]) -> List<Text> {
   functions.map(function => full_name(package, function))
 }
 
-// `routes` has the routes to each ability, in order.
-fn needs_of(starts: [Text], routes: [Routes]) -> List<Ability> {
-  require routes.size == Ability.all.size
+// `findings` has one for each ability, in order.
+fn needs_of(feature: Size, findings: [Finding]) -> List<Ability> {
+  require findings.size == Ability.all.size,
+    findings.all(finding => feature < finding.is_needed_by.size)
   claim every ability: Ability {
-    result.has(ability) == starts.any(start => routes[Int(ability)].has(start))
+    result.has(ability) == findings[Int(ability)].is_needed_by[feature]
   }
 
-  Ability.all.filter(ability => starts.any(start => routes[Int(ability)].has(start)))
+  Ability.all.filter(ability => findings[Int(ability)].is_needed_by[feature])
 }
 
 // Shows the shortest chain of any feature, which is the easiest for a player to follow.

@@ -1,0 +1,75 @@
+// Sizes and quotas, which keep one member from filling or stalling the server. Whatever is over one
+// is refused whole, since a trace that was cut short would miss abilities.
+import error
+import ./manifest { Functions }
+import ./state { Release, State }
+
+pub const max_manifest_bytes = 2 << 20
+const max_functions = 50_000
+const max_calls = 200_000
+const max_features = 1_000
+const max_chain_bytes = 8 << 20  // in all of a version's requests
+const max_author_bytes = 256 << 20
+const max_installs = 1_000
+
+// The size of a library, or of a mod and its libraries together.
+pub type Tally { functions: Int = 0, calls: Int = 0 }
+
+pub fn Tally.new() -> Tally { Tally {} }
+
+pub fn Tally.add(edit self, functions: Functions) {
+  @functions += functions.size
+  for _, callees in functions { @calls += callees.size }
+  if @functions > max_functions or @calls > max_calls {
+    fail error.new(
+      422,
+      "that's over {max_functions} functions or {max_calls} calls",
+      code: "too_large",
+    )
+  }
+}
+
+pub fn check_features(count: Int) {
+  if count > max_features {
+    fail error.new(422, "that's over {max_features} features", code: "too_large")
+  }
+}
+
+// About how much memory a name takes.
+fn weight(name: Str) -> Int { name.size + 64 }
+
+pub fn weight_of_functions(functions: Functions) -> Int {
+  functions.map((name, callees) => weight(name) + callees.sum(callee => weight(callee))).sum()
+}
+
+// A small manifest can lead into a very long chain in its libraries, so chains have their own
+// limit.
+pub fn weigh_release(release: Release) -> Int {
+  chains = release.trace.requests.sum(request => request.chain.sum(step => weight(step)))
+  if chains > max_chain_bytes {
+    fail error.new(422, "its chains of calls are too long to show", code: "too_large")
+  }
+
+  // Each feature is in both the manifest and the trace.
+  features =
+    release.trace.features.sum(it => weight(it.name) + it.starts.sum(start => weight(start)))
+  libraries =
+    release.manifest.libraries.map((name, version) => weight(name) + weight(version)).sum()
+  weight_of_functions(release.manifest.functions) + 2 * features + libraries + chains
+}
+
+// Counts one more version against its author's quota. Even an empty one takes some room.
+pub fn charge(edit state: State, author: Str, bytes: Int) {
+  total = (state.published_bytes.get(author) else 0) + bytes + 4_096
+  if total > max_author_bytes {
+    fail error.conflict("you've published as much as one author may", code: "over_quota")
+  }
+
+  state.published_bytes.put(author, total)
+}
+
+pub fn check_room_to_install(state: State, player: Str) {
+  if state.installs.count_under(player) >= max_installs {
+    fail error.conflict("you can't install more than {max_installs} mods", code: "over_quota")
+  }
+}

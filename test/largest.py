@@ -1,0 +1,163 @@
+#!/usr/bin/env python3
+"""Runs the built server at each of its limits, and checks that its data outlasts a kill."""
+import http.client
+import json
+import os
+import subprocess
+import time
+
+ABILITIES = ["read_files", "write_files", "network", "microphone", "camera", "clipboard", "screen",
+             "run_programs"]
+ENGINE = ["engine/" + ability for ability in ABILITIES]
+slowest = {}
+
+
+def start():
+    server = subprocess.Popen([os.environ["PROGRAM"]], stdout=subprocess.PIPE, stderr=log)
+    assert server.stdout.readline(), "the server didn't start"
+    return server
+
+
+def call(status, method, path, body=None):
+    headers = {"Content-Type": "application/json"}
+    if token:
+        headers["Authorization"] = "Bearer " + token
+    text = None if body is None else json.dumps(body, separators=(",", ":"))
+    connection = http.client.HTTPConnection("127.0.0.1", int(os.environ["PORT"]), timeout=60)
+    began = time.monotonic()
+    connection.request(method, path, text, headers)
+    reply = connection.getresponse()
+    data = reply.read()
+    connection.close()
+    route = method + " /" + path.split("/")[1]
+    slowest[route] = max(slowest.get(route, 0), time.monotonic() - began)
+    assert reply.status == status, (method, path, reply.status, data[:300])
+    return json.loads(data) if data else None
+
+
+def publish_library(status, name, functions, version="1"):
+    return call(status, "POST", "/libraries", {"name": name, "version": version, "functions": functions})
+
+
+def publish_mod(status, name, functions, features, libraries=()):
+    return call(status, "POST", "/mods", {
+        "name": name, "version": "1", "libraries": {library: "1" for library in libraries},
+        "functions": functions, "features": features})
+
+
+def ring(size):
+    """A circle of functions, of which only the last calls the engine."""
+    functions = {f"f{i}": [f"f{(i + 1) % size}"] for i in range(size)}
+    functions[f"f{size - 1}"].append("engine/microphone")
+    return functions
+
+
+def long_chains():
+    publish_library(201, "ring", ring(49_999))
+    mod = publish_mod(201, "deep", {"main": ["ring/f0"]}, {"listen": ["main"]}, ["ring"])
+    chain = ["deep/main"] + [f"ring/f{i}" for i in range(49_999)] + ["engine/microphone"]
+    assert [request["chain"] for request in mod["requests"]] == [chain]
+    assert call(200, "PUT", "/installs/deep", {"version": "1"})["mod"] == mod
+    call(200, "PUT", "/installs/deep/grants/microphone", {"version": "1"})
+    call(200, "GET", "/libraries/ring/1")
+    publish_mod(422, "too-many", {"main": [], "one_more": []}, {}, ["ring"])
+
+
+def most_memory():
+    """The longest names, nearly all the calls, and every ability at the end of the longest chain."""
+    libraries = [f"{n:064}" for n in range(20)]
+    names = [f"{i:0100}" for i in range(2_499)]
+    for n, library in enumerate(libraries):
+        functions = {name: [names[(i + 1) % 2_499], *names[max(i - 3, 0):i]] for i, name in enumerate(names)}
+        functions[names[-1]] = [f"{libraries[n + 1]}/{names[0]}"] if n < 19 else ENGINE
+        publish_library(201, library, functions)
+
+    functions = {"main": [f"{libraries[0]}/{names[0]}"]}
+    refusal = publish_mod(422, "deeper", functions, {"all": ["main"]}, libraries)
+    assert refusal["message"] == "its chains of calls are too long to show"
+
+
+def widest_mod():
+    """1,000 features that each need every ability, among 50,000 functions and 200,000 calls."""
+    libraries = [f"{'w' * 62}{n:02}" for n in range(10)]
+    for n, name in enumerate(libraries):
+        functions = {f"f{i}": [f"f{(i * 3 + k) % 4_900}" for k in range(3)] for i in range(4_900)}
+        for i, callees in enumerate(functions.values()):
+            callees.append(ENGINE[i] if i < 8 else f"{libraries[(n + 1) % 10]}/f{i}")
+        publish_library(201, name, functions)
+
+    functions = {f"s{i}": [f"{libraries[i % 10]}/f{i}", "s0", "s1", "s2"] for i in range(1_000)}
+    features = {f"{i:0100}": [f"s{(i + k) % 1_000}" for k in range(250)] for i in range(1_000)}
+    publish_mod(422, "wide", {**functions, "s0": ["s0"] * 5}, features, libraries)
+    publish_mod(422, "wide", functions, {**features, "one_more": ["s0"]}, libraries)
+    mod = publish_mod(201, "wide", functions, features, libraries)
+    assert all(feature["needs"] == ABILITIES for feature in mod["features"])
+    call(200, "GET", "/mods/wide/1/manifest")
+    call(200, "PUT", "/installs/wide", {"version": "1"})
+
+    sessions = [call(201, "POST", "/sessions")["id"] for _ in range(20)]
+    for session in sessions:
+        for ability in ABILITIES:
+            call(200, "PUT", f"/sessions/{session}/grants/wide/{ability}", {"version": "1"})
+    assert enabled(sessions[-1])["wide"] == list(features)
+    report = call(200, "DELETE", "/installs/wide/grants/run_programs")
+    assert all(report["in_open_sessions"][id]["stopping"] == list(features) for id in sessions)
+
+
+def enabled(session):
+    found, cursor = {}, ""
+    while cursor is not None:
+        page = call(200, "GET", f"/sessions/{session}/features?limit=200&from={cursor}")
+        found.update({it["mod"]: [feature["name"] for feature in it["features"]] for it in page["mods"]})
+        cursor = page["next"]
+    return found
+
+
+def most_installs():
+    session = call(201, "POST", "/sessions")["id"]
+    for i in range(999):
+        publish_mod(201, f"m{i}", {"main": ["engine/camera"]}, {"photo": ["main"]})
+        call(200 if i < 998 else 409, "PUT", f"/installs/m{i}", {"version": "1"})
+        if i < 998:
+            call(200, "PUT", f"/sessions/{session}/grants/m{i}/camera", {"version": "1"})
+    assert sum(names == ["photo"] for names in enabled(session).values()) == 998
+    call(204, "DELETE", f"/sessions/{session}")
+
+
+def full_quota():
+    """Each of these weighs 13 MB, so 20 fit in 256 MiB."""
+    publish_library(422, "dense", {"a": ["a"] * 200_001})
+    for version in range(21):
+        publish_library(201 if version < 20 else 409, "dense", {"a": ["a"] * 200_000}, str(version))
+
+
+def join(name):
+    return call(200, "POST", "/join", {"name": name, "password": "a long password"})["token"]
+
+
+log = open("server.log", "w")
+token = None
+server = start()
+try:
+    ann, bo = join("ann"), join("bo")
+    token = bo
+    full_quota()
+    token = ann
+    long_chains()
+    most_memory()
+    widest_mod()
+    most_installs()
+
+    server.kill()
+    server.wait()
+    server = start()
+    after = enabled(call(201, "POST", "/sessions")["id"])
+    assert len(after) == 1_000 and {mod for mod in after if after[mod]} == {"deep"}
+
+    server.terminate()
+    assert server.wait(30) == 0
+finally:
+    server.kill()
+
+for route, seconds in slowest.items():
+    print(f"{route}: {seconds:.2f} s at most")
