@@ -8,7 +8,7 @@ import ./access
 import ./manifest { PackageName, Version }
 import ./permissions { Scope }
 import ./state { database }
-import ./views { InstallView }
+import ./views { GrantsView }
 
 pub fn add_routes(edit router: http.Router<Text>) {
   router.write("PUT /installs/:mod/grants/:ability", grant_for_good)
@@ -64,6 +64,6 @@ fn grant(
     }
 
     player.save(edit state, mod, install)
-    http.json_of(200, InstallView.of(state, mod, install))
+    http.json_of(200, GrantsView.of(install))
   })
 }

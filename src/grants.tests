@@ -10,8 +10,8 @@ test "a feature is enabled once all that it reaches is granted" {
     ann = chat_player("ann")
     session = new_session(ann)
     granted = ann.put("/installs/chat/grants/network", v1)
-    expect granted.json_at("grants") == `[{"ability":"network","session":null}]`
-    expect granted.json_at("ungranted") == `["microphone"]`
+    expect granted.body
+      == `{"grants":[{"ability":"network","session":null}],"ungranted":["microphone"]}`
     expect enabled(ann, session) == "text bell"
 
     expect ann.put("/installs/chat/grants/microphone", v1).status() == 200

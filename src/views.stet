@@ -45,11 +45,9 @@ pub data GrantView { ability: Ability, session: Text? }
 pub GrantView is Json { writes_null = true }
 
 // `ungranted` has the requests that have no grant, for good or for any session.
-pub data InstallView is Json { mod: ReleaseView, grants: List<GrantView>, ungranted: List<Ability> }
+pub data GrantsView is Json { grants: List<GrantView>, ungranted: List<Ability> }
 
-pub fn InstallView.of(state: State, mod: Str, install: Install) -> InstallView {
-  release = state.releases.read((mod, install.version), ReleaseView.of)
-    else panic("an installed version stays published")
+pub fn GrantsView.of(install: Install) -> GrantsView {
   grants = install.grants.map(grant => {
     GrantView {
       ability: grant.ability,
@@ -58,5 +56,14 @@ pub fn InstallView.of(state: State, mod: Str, install: Install) -> InstallView {
   })
 
   ungranted = install.requested.filter(ability => not grants.any(grant => grant.ability == ability))
+  GrantsView { grants, ungranted }
+}
+
+pub data InstallView is Json { mod: ReleaseView, grants: List<GrantView>, ungranted: List<Ability> }
+
+pub fn InstallView.of(state: State, mod: Str, install: Install) -> InstallView {
+  release = state.releases.read((mod, install.version), ReleaseView.of)
+    else panic("an installed version stays published")
+  GrantsView { grants, ungranted } = GrantsView.of(install)
   InstallView { mod: release, grants, ungranted }
 }
