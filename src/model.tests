@@ -1,6 +1,7 @@
 // Compares the server's replies with a plain model, on generated manifests and steps. The model is
 // written from the spec and the README, and calls none of the server's code.
 import json { Json }
+import random { Rng }
 import server/scenarios { TestClient, kill, start }
 import ./helpers { new_session, sign_up }
 import ./main { with_server }
@@ -13,10 +14,8 @@ const abilities: List<Text> = ["network", "microphone", "camera"]
 const targets: List<Text> = scripts + abilities.map(ability => "engine/{ability}")
 const features: List<(Text, List<Text>)> = [("one", ["a"]), ("two", ["b", "c"]), ("three", ["c"])]
 
-type Script = Int where 0 <= it < 7
-type Target = Int where 0 <= it < 10
 type Choice = Int where 0 <= it < 3
-type Calls = [(Script, Target); 10]
+type Calls = List<(Int, Int)>  // positions in `scripts` and `targets`
 
 type Step =
   | install(version: Choice)
@@ -102,7 +101,7 @@ fn publish(author: TestClient, version: Int, calls: Calls) {
 type World {
   player: TestClient,
   sessions: List<Text>,
-  versions: [Calls; 3],
+  versions: List<Calls>,
   model: Model = Model {},
 }
 
@@ -202,8 +201,32 @@ fn World.check_engine(self) {
   }
 }
 
-test "the server agrees with a plain model" (versions: [Calls; 3], steps: [Step; 20]) {
+fn random_calls(edit rng: Rng) -> Calls {
+  List.filled_by(4 + rng.below(14), _ => (rng.below(scripts.size), rng.below(targets.size)))
+}
+
+fn random_step(edit rng: Rng) -> Step {
+  (choice, other) = (rng.below(3), rng.below(3))
+  session: Choice? = if rng.below(3) == 0 { none } else { other }
+  match rng.below(20) {
+    0..=3 => :install(choice)
+    4 => :uninstall
+    5..=8 => :grant(choice, session)
+    9..=12 => :grant_all(session)
+    13 => :stale_grant(choice)
+    14..=16 => :withdraw(choice)
+    17 | 18 => :restart_game(choice)
+    else => :crash
+  }
+}
+
+// The inputs come from a seed, since generated ones lean toward small numbers, and so seldom have a
+// feature that reaches an ability.
+test "the server agrees with a plain model" (seed: u64) {
   set_time_limit(5m)
+  var rng = random.new(seed)
+  versions = List.filled_by(3, _ => random_calls(edit rng))
+  steps = List.filled_by(60, _ => random_step(edit rng))
   with_server(() => {
     (author, player) = (sign_up("author"), sign_up("ann"))
     for version, calls in versions { publish(author, version, calls) }
