@@ -1,4 +1,104 @@
 # Mod Capability Grants
 
-An HTTP service that traces which engine abilities a game mod's scripts can reach, and lets each
-player grant or withdraw them.
+An HTTP service that lets players control what game mods may do. Authors submit manifests of their
+scripts' calls. The service follows those calls through shared libraries to the engine's abilities,
+such as the microphone. Players grant abilities for one session or for good, and the engine fetches
+the features that it may start. NOTES.md has the open questions and the smaller rules.
+
+## Running it
+
+    stet build
+    tmp/main
+
+It listens on `HOST` and `PORT` (127.0.0.1:8080), and keeps its data in the folder `DATA` (data/).
+
+```sh
+URL=http://127.0.0.1:8080
+field() { python3 -c "import json, sys; print(json.load(sys.stdin)['$1'])"; }
+TOKEN=$(curl -s $URL/join --json '{"name": "ann", "password": "a long password"}' | field token)
+api() { curl -s -X "$1" "$URL$2" -H "Authorization: Bearer $TOKEN" ${3:+--json "$3"}; echo; }
+
+# An author publishes a library, and a mod that uses it.
+api POST /libraries '{"name": "audio", "version": "1.0", "functions": {
+  "record": ["wait", "engine/microphone"], "wait": ["record"]}}'
+api POST /mods '{"name": "chat", "version": "1.0", "libraries": {"audio": "1.0"},
+  "functions": {"talk": ["audio/wait", "send"], "send": ["engine/network"]},
+  "features": {"voice": ["talk"], "text": ["send"]}}'
+
+# A player installs it, and is shown each request with its chain of calls, such as
+# ["chat/talk", "audio/wait", "audio/record", "engine/microphone"].
+api PUT /installs/chat '{"version": "1.0"}'
+SESSION=$(api POST /sessions | field id)
+api PUT /installs/chat/grants/network '{"version": "1.0"}'
+api PUT /sessions/$SESSION/grants/chat/microphone '{"version": "1.0"}'
+
+api GET /sessions/$SESSION/features           # The engine may start voice and text.
+api DELETE /installs/chat/grants/microphone   # Text survives, and voice stops.
+```
+
+## Manifests
+
+`functions` lists what each function calls: `name` in the same package, `package/name` in another,
+or `engine/ABILITY`. A function that passes a callback should list it as a call. A mod's `libraries`
+gives the version of every library that it uses, directly or through another, and `features` gives
+the functions that start each feature. A published version never changes.
+
+## Routes
+
+Any member may be both an author and a player. All routes need a bearer token, apart from `/join`,
+`/login`, `/abilities` and `/healthz`. A refusal is `{"error": CODE, "message": TEXT}`.
+
+| Route | What it does |
+|-|-|
+| `POST /join`, `/login`, `/logout`, `DELETE /me` | Accounts |
+| `GET /abilities` | Lists the engine's abilities |
+| `POST /libraries`, `POST /mods` | Publishes a manifest. It's 422 if that can't be traced |
+| `GET /libraries`, `GET /mods` | Lists versions, or those of one `?name=` |
+| `GET /libraries/:name/:version`, `GET /mods/:name/:version/manifest` | Shows a manifest |
+| `GET /mods/:name/:version` | Shows what each feature needs, and each request's chain |
+| `PUT /installs/:mod` | Installs or updates to `{"version"}`, and shows its requests |
+| `GET /installs`, `GET /installs/:mod`, `DELETE /installs/:mod` | Lists, shows or uninstalls |
+| `PUT /installs/:mod/grants/:ability` | Grants for good. `{"version"}` has to be the installed one |
+| `PUT /sessions/:session/grants/:mod/:ability` | The same, for one session |
+| `DELETE /installs/:mod/grants/:ability` | Withdraws, and lists the features that are `surviving`, `stopping` and `already_off`, in new sessions and in each open one |
+| `GET /installs/:mod/grants/:ability/withdrawal` | Gives that answer without withdrawing |
+| `POST /sessions`, `GET /sessions`, `DELETE /sessions/:session` | Starts, lists or ends game sessions |
+| `GET /sessions/:session/features` | The engine's list. It should check each mod's `version` against the scripts that it has loaded |
+
+A list that has a `next` comes in pages: pass that as `?from=`, with a `limit` of up to 200.
+
+A manifest may take 2 MiB. A mod may have 1,000 features, and with its libraries 50,000 functions
+and 200,000 calls. Its chains may take about 8 MiB, and all of an author's versions about 256 MiB.
+A player may install 1,000 mods. Whatever is over a limit is refused whole.
+
+## What's proved
+
+- A feature needs just the abilities that the manifests' calls lead to from its starts, through any
+  libraries and circles. It's enabled in a session exactly when they're all granted, for good or for
+  that session.
+- A mod asks for just the abilities that its features need. Each request's chain goes from a
+  feature's start to that ability, and every step is a call in the manifests.
+- A grant is accepted exactly when it names the installed version, and an ability that this asks
+  for. A grant for a session allows nothing more in any other.
+- An update keeps just the grants for abilities that both versions ask for. No route can add a grant
+  while it installs or updates a mod.
+- The features that a withdrawal reports as surviving are just those that are enabled after it.
+- No route can change a published version, publish under another author's name, or change another
+  player's installs or sessions. These rules are also checked on every write. A route can only
+  look inside the caller's own installs and sessions.
+
+The first five are about the functions that trace and decide, apart from the sentence on routes.
+
+## What's only tested
+
+- That the routes give those functions the right libraries, mod and session, save the result, and
+  send it as JSON. Scenes cover this, and so does a plain model on generated manifests and steps.
+- That `engine/ABILITY` means that ability, that a sound manifest is accepted and one with an unknown
+  call is refused, and that the chain shown is a shortest one.
+- That an ended session is refused and its grants are removed.
+- That acknowledged changes outlast crashes and disk faults, and that racing requests are safe.
+- That no reply gives away what another player has installed or granted.
+- The limits, which test/largest.py reaches through the built server. The slowest manifest there
+  takes about a second to trace.
+
+Nothing checks that a manifest matches its scripts.
