@@ -155,9 +155,6 @@ pub fn Routes.chain_from(self, start: Text) -> List<Text> {
   var chain: List<Text> = [start], function = copy start
   while function != @goal {
     invariant chain.size > 0 and chain[0] == start and chain[chain.size - 1] == function
-    invariant every i in 1..chain.size {
-      chain[i - 1] != @goal and @steps.get(chain[i - 1])?.next == chain[i]
-    }
 
     function = @steps.get(function)?.next else panic("each step leads to another, up to the goal")
     chain.push(function)

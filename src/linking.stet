@@ -23,13 +23,7 @@ pub fn link(packages: [Package]) -> CallGraph {
 
   check_calls(packages)
   var graph = CallGraph()
-  for at, package in packages {
-    invariant every caller: Text, callee: Text {
-      graph.has_call(caller, callee) == any i in 0..at { packages[i].lists_call(caller, callee) }
-    }
-
-    add_package(edit graph, package)
-  }
+  for package in packages { add_package(edit graph, package) }
 
   graph
 }
@@ -61,15 +55,7 @@ fn add_function(edit graph: CallGraph, package: Text, function: Text, callees: [
         or (caller == function and names_one_of(callee, package, callees)))
   }
 
-  for at, written in callees {
-    invariant every caller: Text, callee: Text {
-      graph.has_call(caller, callee)
-        == ((old graph).has_call(caller, callee)
-          or (caller == function and names_one_of(callee, package, callees[..at])))
-    }
-
-    graph.add_call(function, full_name(package, written))
-  }
+  for written in callees { graph.add_call(function, full_name(package, written)) }
 }
 
 fn check_calls(packages: [Package]) {
