@@ -67,9 +67,10 @@ Any member may be both an author and a player. All routes need a bearer token, a
 
 A list that has a `next` comes in pages: pass that as `?from=`, with a `limit` of up to 200.
 
-A manifest may take 2 MiB. A mod may have 1,000 features, and with its libraries 50,000 functions
-and 200,000 calls. Its chains may take about 8 MiB, and all of an author's versions about 256 MiB.
-A player may install 1,000 mods. Whatever is over a limit is refused whole.
+A manifest may take 2 MiB. A mod may have 1,000 features with 100,000 starts between them, and with
+its libraries 50,000 functions and 200,000 calls. Its chains may take about 8 MiB, and all of an
+author's versions about 256 MiB. A player may install 1,000 mods. Whatever is over a limit is
+refused whole.
 
 ## What's proved
 

@@ -50,7 +50,7 @@ fn publish_mod(caller: SignedIn<Text>, request: Request, mod: ModManifest) -> Re
 }
 
 fn trace_in(state: State, mod: ModManifest) -> Trace {
-  quotas.check_features(mod.features.size)
+  quotas.check_features(mod)
   for feature, starts in mod.features {
     for start in starts {
       if not mod.functions.has(start) { fail refusals.unknown_start(feature, start) }

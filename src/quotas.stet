@@ -1,13 +1,14 @@
 // Sizes and quotas, which keep one member from filling or stalling the server. Whatever is over one
 // is refused whole, since a trace that was cut short would miss abilities.
 import error
-import ./manifest { Functions }
+import ./manifest { Functions, ModManifest }
 import ./state { Release, State }
 
 pub const max_manifest_bytes = 2 << 20
 const max_functions = 50_000
 const max_calls = 200_000
 const max_features = 1_000
+const max_starts = 100_000       // of all of a mod's features
 const max_chain_bytes = 8 << 20  // in all of a version's requests
 const max_author_bytes = 256 << 20
 const max_installs = 1_000
@@ -29,9 +30,14 @@ pub fn Tally.add(edit self, functions: Functions) {
   }
 }
 
-pub fn check_features(count: Int) {
-  if count > max_features {
-    fail error.new(422, "that's over {max_features} features", code: "too_large")
+pub fn check_features(mod: ModManifest) {
+  starts = mod.features.map((_, functions) => functions.size).sum()
+  if mod.features.size > max_features or starts > max_starts {
+    fail error.new(
+      422,
+      "that's over {max_features} features or {max_starts} starts",
+      code: "too_large",
+    )
   }
 }
 

@@ -87,9 +87,9 @@ def widest_mod():
         publish_library(201, name, functions)
 
     functions = {f"s{i}": [f"{libraries[i % 10]}/f{i}", "s0", "s1", "s2"] for i in range(1_000)}
-    features = {f"{i:0100}": [f"s{(i + k) % 1_000}" for k in range(250)] for i in range(1_000)}
+    features = {f"{i:0100}": [f"s{(i + k) % 1_000}" for k in range(100)] for i in range(1_000)}
     publish_mod(422, "wide", {**functions, "s0": ["s0"] * 5}, features, libraries)
-    publish_mod(422, "wide", functions, {**features, "one_more": ["s0"]}, libraries)
+    publish_mod(422, "wide", functions, {str(i): ["s0"] for i in range(1_001)}, libraries)
     mod = publish_mod(201, "wide", functions, features, libraries)
     assert all(feature["needs"] == ABILITIES for feature in mod["features"])
     call(200, "GET", "/mods/wide/1/manifest")
@@ -102,6 +102,13 @@ def widest_mod():
     assert enabled(sessions[-1])["wide"] == list(features)
     report = call(200, "DELETE", "/installs/wide/grants/run_programs")
     assert all(report["in_open_sessions"][id]["stopping"] == list(features) for id in sessions)
+
+
+def most_starts():
+    """A start takes four bytes to list, but the mod's long name makes it much longer."""
+    name = "s" * 64
+    for starts, status in [(520_000, 422), (100_001, 422), (100_000, 201)]:
+        publish_mod(status, name, {"a": ENGINE}, {"f" * 100: ["a"] * starts})
 
 
 def enabled(session):
@@ -146,6 +153,7 @@ try:
     long_chains()
     most_memory()
     widest_mod()
+    most_starts()
     most_installs()
 
     server.kill()
