@@ -3,19 +3,166 @@
 import json { Json }
 import random { Rng }
 import server/scenarios { TestClient, kill, start }
-import ./helpers { new_session, sign_up }
+import ./helpers { new_session, refusal, sign_up }
 import ./main { with_server }
 
 with scenarios
 
-// There are few of everything, so that random calls make circles and random steps overlap.
-const scripts: List<Text> = ["mod/a", "mod/b", "mod/c", "left/a", "left/b", "right/a", "right/b"]
+// There are few of everything, so that random calls make circles and random steps overlap. Packages
+// have the same names for their versions, functions and features, so a mix-up finds the wrong one
+// and isn't just refused.
+const mods: List<Text> = ["blue", "red"]
+const libraries: List<Text> = ["left", "right"]
 const abilities: List<Text> = ["network", "microphone", "camera"]
-const targets: List<Text> = scripts + abilities.map(ability => "engine/{ability}")
-const features: List<(Text, List<Text>)> = [("one", ["a"]), ("two", ["b", "c"]), ("three", ["c"])]
+const feature_names: List<Text> = ["one", "two", "three"]
 
-type Choice = Int where 0 <= it < 3
-type Calls = List<(Int, Int)>  // positions in `scripts` and `targets`
+type Side = Int where 0 <= it < 2    // a player or a mod
+type Choice = Int where 0 <= it < 3  // a version, an ability or one of a player's sessions
+type Calls = List<(Text, Text)>      // by the functions' full names
+
+fn functions_of(package: Text) -> List<Text> {
+  names: List<Text> = if package == "engine" {
+    abilities
+  } else if mods.has(package) {
+    ["a", "b", "c"]
+  } else {
+    ["a", "b"]
+  }
+
+  names.map(name => "{package}/{name}")
+}
+
+// ## Manifests
+
+// One version of a mod. `calls` has its own, and those of the library versions in `pins`.
+type Mod { name: Text, pins: Map<Text, Text>, features: Map<Text, List<Text>>, calls: Calls }
+
+fn Mod.is_sound(self) -> Bool {
+  known = (@pins.keys() + [@name, "engine"]).flat_map(package => functions_of(package))
+  @calls.all(((_, callee)) => known.has(callee))
+}
+
+// The fewest calls that lead from one of the feature's starts to the ability.
+fn Mod.distance(self, feature: Text, ability: Text) -> Int? {
+  var reached = @features[feature].map(start => "{@name}/{start}")
+  for distance in 0..=@calls.size {
+    if reached.has("engine/{ability}") { return distance }
+    reached = @calls.filter(call => reached.has(call.0)).map(call => call.1)
+  }
+
+  none
+}
+
+fn Mod.needs(self, feature: Text) -> List<Text> {
+  abilities.filter(ability => @distance(feature, ability) is not none)
+}
+
+// What the model keeps of a published version, which is what each of its features needs.
+type Needs = Map<Text, List<Text>>
+
+fn is_requested(needs: Needs, ability: Text) -> Bool { needs.any((_, each) => each.has(ability)) }
+
+fn manifest_of(package: Text, version: Int, calls: Calls) -> json.Writer {
+  functions = Map.of(functions_of(package), function => {
+    callees = calls.filter(call => call.0 == function).map(call => call.1)
+    short_names = callees.map(callee => Text(callee.trim_prefix("{package}/")))
+    (Text(function.trim_prefix("{package}/")), short_names)
+  })
+
+  json.object().put("name", package).put("version", "{version}").put("functions", functions)
+}
+
+fn random_calls(edit rng: Rng, package: Text, callable: [Text], count: Int) -> Calls {
+  callers = functions_of(package)
+  callees = callable.flat_map(name => functions_of(name))
+  List.filled_by(count, _ => (callers[rng.below(callers.size)], callees[rng.below(callees.size)]))
+}
+
+// Returns each version's calls. Version 0 suits any mod, and the others may call back into one.
+fn publish_library(edit rng: Rng, author: TestClient, name: Text) -> List<Calls> {
+  List.filled_by(3, version => {
+    var callable = libraries + ["engine"]
+    if version > 0 and rng.below(2) == 0 { callable.push(mods[rng.below(2)]) }
+    calls = random_calls(edit rng, name, callable, 1 + rng.below(5))
+    expect author.post("/libraries", manifest_of(name, version, calls).finish()).status() == 201
+    calls
+  })
+}
+
+// The mod may leave out a library, or choose a version that calls the other mod.
+fn random_mod(edit rng: Rng, name: Text, library_calls: Map<Text, List<Calls>>) -> Mod {
+  var calls = random_calls(edit rng, name, libraries + [name, "engine"], 2 + rng.below(7))
+  var pins = Map<Text, Text>()
+  for library, versions in library_calls {
+    if rng.below(8) == 0 { continue }
+    version = rng.below(3)
+    pins[library] = "{version}"
+    calls += versions[version]
+  }
+
+  starts: List<List<Text>> = [["a"], ["b"], ["c"], ["b", "c"], ["c", "a"]]
+  features = Map.of(feature_names, feature => (feature, starts[rng.below(starts.size)]))
+  Mod { name, pins, features, calls }
+}
+
+data ShownFeature is Json { name: Text, starts: List<Text>, needs: List<Text> }
+
+data ShownRequest is Json {
+  ability: Text,
+  needed_by: List<Text>,
+  chain_feature: Text,
+  chain: List<Text>,
+}
+
+data ShownMod is Json { features: List<ShownFeature>, requests: List<ShownRequest> }
+
+// `shown` is the reply, which has to be the same wherever this version is shown again.
+type Published { needs: Needs, shown: Text }
+
+// Returns none if the mod is rightly refused.
+fn publish_mod(author: TestClient, version: Int, mod: Mod) -> Published? {
+  manifest = manifest_of(mod.name, version, mod.calls)
+    .put("libraries", mod.pins)
+    .put("features", mod.features)
+  reply = author.post("/mods", manifest.finish())
+  if not mod.is_sound() {
+    expect refusal(reply) == "422 unknown_function"
+    return none
+  }
+
+  ShownMod { features, requests } = json.decode<ShownMod>(reply.body)
+  needs = Map.of(feature_names, name => (name, mod.needs(name)))
+  expect features == mod.features.map((name, starts) => {
+    ShownFeature { name, starts: starts.map(start => "{mod.name}/{start}"), needs: needs[name] }
+  })
+
+  expect requests.map(it => it.ability) == abilities.filter(ability => is_requested(needs, ability))
+  for ShownRequest { ability, needed_by, chain_feature, chain } in requests {
+    expect needed_by == feature_names.filter(name => needs[name].has(ability))
+    expect mod.features[chain_feature].any(start => chain[0] == "{mod.name}/{start}")
+    for i in 1..chain.size { expect mod.calls.has((chain[i - 1], chain[i])) }
+    expect chain.last() == "engine/{ability}"
+    expect feature_names.filter_map(name => mod.distance(name, ability)).min() == chain.size - 1
+  }
+
+  Published { needs, shown: reply.body }
+}
+
+// Returns the three versions of each mod.
+fn publish_all(edit rng: Rng, author: TestClient) -> List<List<Published>> {
+  library_calls = Map.of(libraries, name => (name, publish_library(edit rng, author, name)))
+  mods.map(name => {
+    var versions = List<Published>()
+    while versions.size < 3 {
+      mod = random_mod(edit rng, name, library_calls)
+      if publish_mod(author, versions.size, mod) is some(published) { versions.push(published) }
+    }
+
+    versions
+  })
+}
+
+// ## Players
 
 type Step =
   | install(version: Choice)
@@ -27,158 +174,99 @@ type Step =
   | restart_game(session: Choice)
   | crash
 
-fn has_call(calls: Calls, caller: Str, callee: Str) -> Bool {
-  calls.any(((from, to)) => scripts[from] == caller and targets[to] == callee)
-}
-
-fn needs(calls: Calls, starts: [Text]) -> List<Text> {
-  var reached = starts.map(start => "mod/{start}")
-  for _ in targets {
-    for (from, to) in calls {
-      if reached.has(scripts[from]) { reached.push_unique(targets[to]) }
-    }
-  }
-
-  abilities.filter(ability => reached.has("engine/{ability}"))
-}
-
-fn is_requested(calls: Calls, ability: Text) -> Bool {
-  features.any(((_, starts)) => needs(calls, starts).has(ability))
-}
-
 // `granted` has abilities, each with its session, or none if it's for good.
-type Model { version: Choice? = none, granted: List<(Text, Choice?)> = [] }
+type Installed { version: Choice, granted: List<(Text, Choice?)> = [] }
 
-fn Model.enabled(self, calls: Calls, session: Choice?) -> List<Text> {
-  allowed = features.filter(((_, starts)) => needs(calls, starts).all(ability => {
+fn Installed.enabled(self, needs: Needs, session: Choice?) -> List<Text> {
+  feature_names.filter(name => needs[name].all(ability => {
     @granted.has((ability, none)) or @granted.has((ability, session))
   }))
-
-  allowed.map(((name, _)) => name)
 }
 
-fn manifest_of(package: Str, version: Int, calls: Calls) -> Text {
-  functions = Map.of(scripts.filter(script => script.starts_with("{package}/")), script => {
-    callees = targets.filter(target => has_call(calls, script, target))
-    (Text(script.trim_prefix("{package}/")), callees.map(it => Text(it.trim_prefix("{package}/"))))
-  })
-
-  common =
-    json.object().put("name", package).put("version", "{version}").put("functions", functions)
-  if package != "mod" { return common.finish() }
-  libraries = json.object().put("left", "{version}").put("right", "{version}")
-  common.object("libraries", libraries).put("features", Map.of_pairs(features)).finish()
-}
-
-data ShownRequest is Json {
-  ability: Text,
-  needed_by: List<Text>,
-  chain_feature: Text,
-  chain: List<Text>,
-}
-
-data Named is Json { name: Text }
-
-fn publish(author: TestClient, version: Int, calls: Calls) {
-  for library in ["left", "right"] {
-    expect author.post("/libraries", manifest_of(library, version, calls)).status() == 201
-  }
-
-  reply = author.post("/mods", manifest_of("mod", version, calls))
-  requests = json.decode<List<ShownRequest>>(reply.json_at("requests"))
-  expect requests.map(it => it.ability) == abilities.filter(ability => is_requested(calls, ability))
-  for ShownRequest { ability, needed_by, chain_feature, chain } in requests {
-    expect needed_by == features.filter(it => needs(calls, it.1).has(ability)).map(it => it.0)
-    expect features.any(
-      it => it.0 == chain_feature and it.1.any(start => chain[0] == "mod/{start}")
-    )
-    for i in 1..chain.size { expect has_call(calls, chain[i - 1], chain[i]) }
-    expect chain.last() == "engine/{ability}"
-  }
-}
-
-// The real player, and the model of them.
-type World {
-  player: TestClient,
+// A real player, and the model of their mods.
+type Player {
+  client: TestClient,
   sessions: List<Text>,
-  versions: List<Calls>,
-  model: Model = Model {},
+  published: List<List<Published>>,
+  installs: List<Installed?> = [none, none],
 }
 
 fn version_body(version: Int) -> Text { json.object().put("version", "{version}").finish() }
 
-fn World.grant(edit self, ability: Text, session: Choice?) {
+fn Player.grant(edit self, mod: Side, ability: Text, session: Choice?) {
   path = if session is some(at) {
-    "/sessions/{@sessions[at]}/grants/mod/{ability}"
+    "/sessions/{@sessions[at]}/grants/{mods[mod]}/{ability}"
   } else {
-    "/installs/mod/grants/{ability}"
+    "/installs/{mods[mod]}/grants/{ability}"
   }
 
-  status = @player.put(path, version_body(@model.version else 0)).status()
-  version = @model.version else {
+  status = @client.put(path, version_body(@installs[mod]?.version else 0)).status()
+  edit install = @installs[mod] else {
     expect status == 404
     return
   }
 
-  if not is_requested(@versions[version], ability) {
+  if not is_requested(@published[mod][install.version].needs, ability) {
     expect status == 409
     return
   }
 
   expect status == 200
-  @model.granted.retain(it => it.0 != ability or (it.1 is not none and session is not none))
-  @model.granted.push((ability, session))
+  install.granted.retain(it => it.0 != ability or (it.1 is not none and session is not none))
+  install.granted.push_unique((ability, session))
 }
 
-fn World.withdraw(edit self, ability: Text) {
-  previewed = @player.get("/installs/mod/grants/{ability}/withdrawal")
-  reply = @player.delete("/installs/mod/grants/{ability}")
+fn Player.withdraw(edit self, mod: Side, ability: Text) {
+  previewed = @client.get("/installs/{mods[mod]}/grants/{ability}/withdrawal")
+  reply = @client.delete("/installs/{mods[mod]}/grants/{ability}")
   expect reply.body == previewed.body
-  version = @model.version else {
+  edit install = @installs[mod] else {
     expect reply.status() == 404
     return
   }
 
-  earlier = copy @model
-  @model.granted.retain(it => it.0 != ability)
+  earlier = copy install
+  install.granted.retain(it => it.0 != ability)
 
+  needs = @published[mod][install.version].needs
   everywhere: List<Choice?> = [none, 0, 1, 2]
   for session in everywhere {
-    was_on = earlier.enabled(@versions[version], session)
-    is_on = @model.enabled(@versions[version], session)
+    (was_on, is_on) = (earlier.enabled(needs, session), install.enabled(needs, session))
     expected = json.object()
       .put("surviving", is_on)
       .put("stopping", was_on.filter(name => not is_on.has(name)))
-      .put("already_off", features.map(it => it.0).filter(name => not was_on.has(name)))
+      .put("already_off", feature_names.filter(name => not was_on.has(name)))
     path = if session is some(at) { "in_open_sessions.{@sessions[at]}" } else { "in_new_sessions" }
     expect reply.json_at(path) == expected.finish()
   }
 }
 
-fn World.take_step(edit self, step: Step) {
+fn Player.take_step(edit self, mod: Side, step: Step) {
+  path = "/installs/{mods[mod]}"
   match step {
     :install(version) => {
-      expect @player.put("/installs/mod", version_body(version)).status() == 200
-      calls = @versions[version]
-      @model.version = version
-      @model.granted.retain(it => is_requested(calls, it.0))
+      published = @published[mod][version]
+      expect @client.put(path, version_body(version)).json_at("mod") == published.shown
+      granted = (@installs[mod]?.granted else []).filter(it => is_requested(published.needs, it.0))
+      @installs[mod] = Installed { version, granted }
     }
     :uninstall => {
-      expect @player.delete("/installs/mod").status()
-        == if @model.version is none { 404 } else { 204 }
-      @model = Model {}
+      expect @client.delete(path).status() == if @installs[mod] is none { 404 } else { 204 }
+      @installs[mod] = none
     }
-    :grant(ability, session) => @grant(abilities[ability], session)
-    :grant_all(session) => for ability in abilities { @grant(ability, session) }
-    :stale_grant(ability) => if @model.version is some(version) {
-      path = "/installs/mod/grants/{abilities[ability]}"
-      expect @player.put(path, version_body((version + 1) % 3)).status() == 409
+    :grant(ability, session) => @grant(mod, abilities[ability], session)
+    :grant_all(session) => for ability in abilities { @grant(mod, ability, session) }
+    :stale_grant(ability) => if @installs[mod] is some(install) {
+      stale = version_body((install.version + 1) % 3)
+      expect @client.put("{path}/grants/{abilities[ability]}", stale).status() == 409
     }
-    :withdraw(ability) => @withdraw(abilities[ability])
+    :withdraw(ability) => @withdraw(mod, abilities[ability])
     :restart_game(session) => {
-      expect @player.delete("/sessions/{@sessions[session]}").status() == 204
-      @sessions[session] = new_session(@player)
-      @model.granted.retain(it => it.1 != session)
+      expect @client.delete("/sessions/{@sessions[session]}").status() == 204
+      @sessions[session] = new_session(@client)
+      for edit installed in @installs {
+        if edit installed is some(install) { install.granted.retain(it => it.1 != session) }
+      }
     }
     :crash => {
       kill()
@@ -187,22 +275,54 @@ fn World.take_step(edit self, step: Step) {
   }
 }
 
-fn World.check_engine(self) {
-  for session in 0..3 {
-    reply = @player.get("/sessions/{@sessions[session]}/features")
-    version = @model.version else {
-      expect reply.int_at("mods.size") == 0
-      continue
-    }
+data EnabledMod is Json { mod: Text, version: Text, features: List<ShownFeature> }
+data EnabledPage is Json { mods: List<EnabledMod>, next: Text? }
 
-    listed = json.decode<List<Named>>(reply.json_at("mods.0.features")).map(it => it.name)
-    expect reply.text_at("mods.0.version") == "{version}"
-    expect listed == @model.enabled(@versions[version], session)
+fn Player.engine_list(self, session: Choice, page_size: Int) -> List<EnabledMod> {
+  var listed = List<EnabledMod>(), cursor = ""
+  loop {
+    reply = @client.get("/sessions/{@sessions[session]}/features?limit={page_size}&from={cursor}")
+    page = json.decode<EnabledPage>(reply.body)
+    listed += page.mods
+    cursor = page.next else return listed
   }
 }
 
-fn random_calls(edit rng: Rng) -> Calls {
-  List.filled_by(4 + rng.below(14), _ => (rng.below(scripts.size), rng.below(targets.size)))
+fn Player.check_engine(self, session: Choice) {
+  var expected = List<EnabledMod>()
+  for mod, installed in @installs {
+    install = installed else continue
+    Published { needs, shown } = @published[mod][install.version]
+    enabled = install.enabled(needs, session)
+    features = json.decode<ShownMod>(shown).features.filter(it => enabled.has(it.name))
+    expected.push(EnabledMod { mod: mods[mod], version: "{install.version}", features })
+  }
+
+  expect @engine_list(session, page_size: 1 + session) == expected
+}
+
+data ShownGrant is Json { ability: Text, session: Text? }
+
+// The engine's list can't show a grant for a session that has ended, or one that enables nothing.
+fn Player.check_grants(self, mod: Side) {
+  reply = @client.get("/installs/{mods[mod]}")
+  install = @installs[mod] else {
+    expect reply.status() == 404
+    return
+  }
+
+  Published { needs, shown } = @published[mod][install.version]
+  expect reply.json_at("mod") == shown
+
+  grants = json.decode<List<ShownGrant>>(reply.json_at("grants"))
+  expect grants.size == install.granted.size
+  for (ability, session) in install.granted {
+    expect grants.has(ShownGrant { ability, session: session.map(at => @sessions[at]) })
+  }
+
+  expect json.decode<List<Text>>(reply.json_at("ungranted")) == abilities.filter(ability => {
+    is_requested(needs, ability) and not install.granted.any(it => it.0 == ability)
+  })
 }
 
 fn random_step(edit rng: Rng) -> Step {
@@ -224,18 +344,25 @@ fn random_step(edit rng: Rng) -> Step {
 // feature that reaches an ability.
 test "the server agrees with a plain model" (seed: u64) {
   set_time_limit(5m)
-  var rng = random.new(seed)
-  versions = List.filled_by(3, _ => random_calls(edit rng))
-  steps = List.filled_by(60, _ => random_step(edit rng))
   with_server(() => {
-    (author, player) = (sign_up("author"), sign_up("ann"))
-    for version, calls in versions { publish(author, version, calls) }
+    var rng = random.new(seed)
+    published = publish_all(edit rng, sign_up("author"))
+    var players = ["ann", "bo"].map(name => {
+      client = sign_up(name)
+      Player { client, sessions: List.filled_by(3, _ => new_session(client)), published }
+    })
 
-    var world = World { player, sessions: List.filled_by(3, _ => new_session(player)), versions }
-    world.take_step(:install(0))
-    for step in steps {
-      world.take_step(step)
-      world.check_engine()
+    for edit player in players {
+      for mod in 0..2 { player.take_step(mod, :install(rng.below(3))) }
+    }
+
+    for _ in 0..80 {
+      (who, mod, step) = (rng.below(2), rng.below(2), random_step(edit rng))
+      players[who].take_step(mod, step)
+      for player in players {
+        for session in 0..3 { player.check_engine(session) }
+        for each_mod in 0..2 { player.check_grants(each_mod) }
+      }
     }
   })
 }
