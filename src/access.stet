@@ -57,14 +57,21 @@ pub fn Player.check_session(self, state: State, session: Str) {
 pub fn Player.end_session(self, edit state: State, session: Str) {
   state.sessions.remove(@key(session))
   spec before = state.installs
-  for key in state.installs.all().under(@id()).keys() {
+  keys = state.installs.keys_in(:under(@id()))
+  for done, key in keys {
     invariant every other: (Text, Text) {
       identical(state.installs.row(other), before.row(other))
         or (other.0 == @id()
           and state.installs.row(other)?.read(@reader) is some(now)
           and before.row(other)?.read(@reader) is some(earlier)
           and now.version == earlier.version
-          and now.requested == earlier.requested)
+          and now.requested == earlier.requested
+          and every grant in now.grants { earlier.grants.has(grant) })
+    }
+
+    invariant every i in 0..done {
+      state.installs.row(keys[i])?.read(@reader) is some(now)
+        and every grant in now.grants { grant.scope != :session(session) }
     }
 
     var install = @install(state, key.1)

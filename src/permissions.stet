@@ -108,6 +108,7 @@ fn are_different_sessions(a: Scope, b: Scope) -> Bool {
 // Takes the ability away in every session.
 pub fn Install.withdraw(edit self, ability: Ability) {
   claim @version == old @version and @requested == old @requested
+  claim every grant in @grants { (old @grants).has(grant) }
   claim every other: Ability, session: Text? {
     @allows(other, session) == (other != ability and (old self).allows(other, session))
   }

@@ -1,5 +1,5 @@
 import server/scenarios { kill, start }
-import ./helpers { publish_chat, sign_up, new_session }
+import ./helpers { chat_mod, chat_player, enabled, new_session, publish_chat, sign_up, v1 }
 import ./main { with_server }
 
 with scenarios
@@ -41,5 +41,32 @@ test "the 21st open session ends the oldest, and says so" {
     expect ann.post("/sessions", "").text_at("ended") == oldest
     expect ann.get("/sessions").int_at("sessions.size") == 20
     expect ann.get("/sessions/{oldest}/features").status() == 404
+  })
+}
+
+test "the session that makes room for a 21st loses its grants in every mod, and no other does" {
+  with_server(() => {
+    ann = chat_player("ann")
+    expect ann.post("/mods", chat_mod.replace("chat", "twin")).status() == 201
+    expect ann.put("/installs/twin", v1).status() == 200
+    sessions = List.filled_by(20, _ => new_session(ann))
+    for mod in ["chat", "twin"] {
+      expect ann.put("/installs/{mod}/grants/network", v1).status() == 200
+      for id in sessions[..2] {
+        expect ann.put("/sessions/{id}/grants/{mod}/microphone", v1).status() == 200
+      }
+    }
+
+    started = ann.post("/sessions", "")
+    expect started.text_at("ended") == sessions[0]
+    for mod in ["chat", "twin"] {
+      expect ann.get("/installs/{mod}").json_at("grants")
+        == `[{"ability":"network","session":null},{"ability":"microphone","session":"`
+          + sessions[1]
+          + `"}]`
+    }
+
+    expect enabled(ann, sessions[1]) == "voice text bell"
+    expect enabled(ann, started.text_at("id")) == "text bell"
   })
 }

@@ -1,10 +1,10 @@
 // The stored data, and the rules that every change to it has to follow.
-import server/private_rows { Private }
+import server/private_rows { Private, Reader }
 import server/saved_state { Tx }
 import server/store
 import ./abilities { Ability }
 import ./manifest { Functions, ModManifest }
-import ./permissions { Install }
+import ./permissions { Grant, Install, Scope }
 import ./tracing { Feature, Trace }
 
 pub data Library { functions: Functions }
@@ -94,7 +94,63 @@ pub State is saved_state.Stored {
     kept_grants =
       tx.keeps_rule("a version's requests come before its grants", grants_follow_requests)
     proved require kept_grants
+
+    // A session's grant can be stranded by saving the grant, or by removing the session.
+    name_open_sessions = installs.all_changes(before.installs, ((player, _), old_row, row) => {
+      new_grants(old_row?.read(reader), row?.read(reader))
+        .all(grant => after.is_open(player, grant.scope))
+    })
+
+    kept_open = tx.keeps_rule("a grant is only given for an open session", name_open_sessions)
+    proved require kept_open
+
+    leave_no_grants = sessions.all_changes(before.sessions, ((_, id), _, row) => {
+      row is not none or not after.has_grant_for(reader, id)
+    })
+
+    kept_ends = tx.keeps_rule("a session's grants end with it", leave_no_grants)
+    proved require kept_ends
+
+    if not tx.skips_proof {
+      proved require if before.grants_name_open_sessions() { after.grants_name_open_sessions() }
+    }
   }
+}
+
+// What claims call a player's install.
+pub spec fn State.install_of(self, player: Text, mod: Text) -> Install? {
+  @installs.row((player, mod))?.read(private_rows.read_as(player))
+}
+
+spec fn State.grants_name_open_sessions(self) -> Bool {
+  every player: Text, mod: Text {
+    if @install_of(player, mod) is some(install) {
+      every grant in install.grants {
+        if grant.scope is :session(id) { @sessions.row((player, id)) is not none }
+      }
+    }
+  }
+}
+
+pub proof fn new_state_is_valid() { claim State {}.grants_name_open_sessions() }
+
+fn new_grants(earlier: Install?, now: Install?) -> List<Grant> {
+  install = now else return []
+  install.grants.filter(grant => not (earlier is some(held) and held.grants.has(grant)))
+}
+
+fn State.is_open(self, player: Text, scope: Scope) -> Bool {
+  match scope {
+    :for_good => true
+    :session(id) => @sessions.has((player, id))
+  }
+}
+
+fn State.has_grant_for(self, reader: Reader, session: Text) -> Bool {
+  @installs.keys_in(:under(reader.owner)).any(key => {
+    @installs.get(key)?.read(reader) is some(install)
+      and install.grants.any(grant => grant.scope == :session(session))
+  })
 }
 
 fn is_own<T>(key: (Text, Text), row: Private<T>?, player: Str) -> Bool {

@@ -18,8 +18,8 @@ fn put_install(edit state: State, player: Str, install: Install) {
   state.installs.put((player, "chat"), Private(player, install))
 }
 
-fn put_session(edit state: State, player: Str) {
-  state.sessions.put((player, "s"), Private(player, Session { started_at: Moment.epoch() }))
+fn put_session(edit state: State, player: Str, id: Str) {
+  state.sessions.put((player, id), Private(player, Session { started_at: Moment.epoch() }))
 }
 
 fn with_network(version: Text) -> Install {
@@ -36,16 +36,24 @@ fn sample_state() -> State {
   state.releases.put(("chat", "1"), release("1"))
   state.releases.put(("chat", "0"), release("0"))
   put_install(edit state, "bo", Install("0", [:network]))
+  for player in ["ann", "bo"] { put_session(edit state, player, "{player}'s") }
   state
+}
+
+fn rule_broken_in(before: State, user_id: Str, make_edit: fn(edit State)) -> Text? {
+  var after = copy before, tx = saved_state.fake_tx(user_id, Moment.epoch())
+  make_edit(edit after)
+  saved_state.run_rules(before, after, edit tx)
+  tx.broken_rule.map(rule => "{rule.text()}")
+}
+
+fn rule_broken_by(user_id: Str, make_edit: fn(edit State)) -> Text? {
+  rule_broken_in(sample_state(), user_id, make_edit)
 }
 
 // Returns whether the rules let `user_id` make this edit to the sample.
 fn is_allowed(user_id: Str, make_edit: fn(edit State)) -> Bool {
-  before = sample_state()
-  var after = copy before, tx = saved_state.fake_tx(user_id, Moment.epoch())
-  make_edit(edit after)
-  saved_state.run_rules(before, after, edit tx)
-  tx.broken_rule is none
+  rule_broken_by(user_id, make_edit) is none
 }
 
 test "a published library never changes" {
@@ -84,8 +92,8 @@ test "players change only their own installs" {
 }
 
 test "players change only their own sessions" {
-  expect is_allowed("bo", state => put_session(edit state, "bo"))
-  expect not is_allowed("ann", state => put_session(edit state, "bo"))
+  expect is_allowed("bo", state => put_session(edit state, "bo", "new"))
+  expect not is_allowed("ann", state => put_session(edit state, "bo", "new"))
 }
 
 test "authors change only their own quota" {
@@ -106,11 +114,30 @@ test "an install asks for just what its version does" {
   expect not is_allowed("bo", state => put_install(edit state, "bo", Install("9", [])))
 }
 
+fn for_session(id: Text) -> Install {
+  var install = Install("0", [:network])
+  install.grant("0", :network, :session(id))
+  install
+}
+
+test "a grant is only given for one of the player's own open sessions" {
+  (id, is_open) = each(("bo's", true), ("ann's", false), ("ended", false))
+  broken = rule_broken_by("bo", state => put_install(edit state, "bo", for_session(id)))
+  expect broken == if is_open { none } else { "a grant is only given for an open session" }
+}
+
+test "a session can't end and leave a grant behind, in any mod" {
+  var before = sample_state()
+  before.installs.put(("bo", each("art", "chat", "zoo")), Private("bo", for_session("bo's")))
+  expect rule_broken_in(before, "bo", state => state.sessions.remove(("bo", "bo's")))
+    == "a session's grants end with it"
+  expect is_allowed("bo", state => state.sessions.remove(("bo", "bo's")))
+}
+
 test "a removed member's installs and sessions are deleted, and nobody else's are" {
   var state = sample_state(), tx = saved_state.fake_tx("ann", Moment.epoch())
   put_install(edit state, "ann", with_network("1"))
-  for player in ["ann", "bo"] { put_session(edit state, player) }
   state.remove_member(edit tx, "ann")
-  expect state.sessions.all().keys() == [("bo", "s")]
+  expect state.sessions.all().keys() == [("bo", "bo's")]
   expect state.installs.all().keys() == [("bo", "chat")] and state.releases.size() == 2
 }
