@@ -4,10 +4,10 @@ import json { Json }
 import server/http { Request, Response, SignedIn }
 import server/verbs { Verbs }
 import ./abilities { Ability }
-import ./access
+import ./access { Player }
 import ./manifest { PackageName, Version }
-import ./permissions { Scope }
-import ./state { database }
+import ./permissions { Grant, Install }
+import ./state { database, Consent, State }
 import ./views { GrantsView }
 
 pub fn add_routes(edit router: http.Router<Text>) {
@@ -26,7 +26,17 @@ fn grant_for_good(
   ability: Ability,
   seen: Seen,
 ) -> Response {
-  grant(caller, request, mod, ability, seen, :for_good)
+  claim before State.record_consent(_, _, consent) {
+    consent.mod == mod
+      and consent.version == seen.version
+      and consent.grant == Grant { ability, scope: :for_good }
+  }
+
+  grant(caller, request, Consent {
+    mod,
+    version: seen.version,
+    grant: Grant { ability, scope: :for_good },
+  })
 }
 
 fn grant_for_session(
@@ -37,33 +47,51 @@ fn grant_for_session(
   ability: Ability,
   seen: Seen,
 ) -> Response {
-  grant(caller, request, mod, ability, seen, :session(session))
+  claim before State.record_consent(_, _, consent) {
+    consent.mod == mod
+      and consent.version == seen.version
+      and consent.grant == Grant { ability, scope: :session(session) }
+  }
+
+  grant(caller, request, Consent {
+    mod,
+    version: seen.version,
+    grant: Grant { ability, scope: :session(session) },
+  })
 }
 
-fn grant(
-  caller: SignedIn<Text>,
-  request: Request,
-  mod: Str,
-  ability: Ability,
-  seen: Seen,
-  scope: Scope,
-) -> Response {
+fn grant(caller: SignedIn<Text>, request: Request, consent: Consent) -> Response {
   database.write(request, caller, (state, tx) => {
-    player = access.writing(tx)
-    if scope is :session(session) { player.check_session(state, session) }
-    var install = player.install(state, mod)
-    install.grant(seen.version, ability, scope) catch refusal {
-      fail match refusal {
-        :other_version =>
-          error.conflict("that version isn't the one that's installed", code: "other_version")
-        :not_requested => error.conflict(
-          "the installed version doesn't ask for that ability",
-          code: "not_requested",
-        )
-      }
-    }
-
-    player.save(edit state, mod, install)
+    install = save_grant(edit state, access.writing(tx), consent)
     http.json_of(200, GrantsView.of(install))
   })
+}
+
+// Returns the install as it's saved.
+fn save_grant(edit state: State, player: Player, consent: Consent) -> Install {
+  // It's accepted whenever it answers a request of the installed version, in an open session.
+  claim succeeds
+    == ((old state).install_of(player.id(), consent.mod) is some(install)
+      and install.version == consent.version
+      and install.requested.has(consent.grant.ability)
+      and (old state).is_open(player.id(), consent.grant.scope))
+  claim if succeeds {
+    state.install_of(player.id(), consent.mod) == result and result.grants.has(consent.grant)
+  }
+
+  Grant { ability, scope } = consent.grant
+  if scope is :session(session) { player.check_session(state, session) }
+  var install = player.install(state, consent.mod)
+  install.grant(consent.version, ability, scope) catch refusal {
+    fail match refusal {
+      :other_version =>
+        error.conflict("that version isn't the one that's installed", code: "other_version")
+      :not_requested =>
+        error.conflict("the installed version doesn't ask for that ability", code: "not_requested")
+    }
+  }
+
+  state.record_consent(player.id(), consent)
+  player.save(edit state, consent.mod, install)
+  install
 }

@@ -25,6 +25,9 @@ import ./withdrawals
 // A player's rows can only be read for that player, or to check a change against the rules.
 claim never uses private_rows.read_as except [access.reading, access.writing, state.State.rules]
 
+// No change adds a grant without consent (`State.rules`), and only these two routes record that.
+claim never uses state.State.record_consent except [grants.grant_for_good, grants.grant_for_session]
+
 fn add_routes(edit router: http.Router<Text>) {
   accounts.add_routes(edit router)
   publishing.add_routes(edit router)

@@ -3,7 +3,7 @@ import server/private_rows { Private }
 import ./permissions { Install }
 
 test "an author's quota can be filled but not passed, and is theirs alone" {
-  var state = State {}
+  var state = State()
   charge(edit state, "ann", (256 << 20) - 2 * 4_096)
   expect charge(edit state, "ann", 1) fails error.Error { status: 409, .. }
   charge(edit state, "ann", 0)
@@ -12,7 +12,7 @@ test "an author's quota can be filled but not passed, and is theirs alone" {
 }
 
 test "a player may install 1,000 mods" {
-  var state = State {}
+  var state = State()
   for i in 0..1_000 {
     check_room_to_install(state, "ann")
     state.installs.put(("ann", "{i}"), Private("ann", Install("1", [])))

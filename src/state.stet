@@ -15,6 +15,12 @@ pub data Release { manifest: ModManifest, trace: Trace }
 // One run of a player's game.
 pub data Session { started_at: Moment }
 
+// What a player said yes to: one ability, in the version of a mod that they were shown.
+pub data Consent { mod: Text, version: Text, grant: Grant }
+
+// `serial` tells a new consent from an earlier one for the same thing.
+data LatestConsent { consent: Consent, serial: Int }
+
 pub type State {
   // Mods and libraries share one set of names.
   pub authors: store.Table<Text, Text> = store.Table(),  // a member's id, by package name
@@ -23,9 +29,14 @@ pub type State {
   pub releases: store.Table<(Text, Text), Release> = store.Table(),  // by name and version
   pub installs: store.Table<(Text, Text), Private<Install>> = store.Table(),  // by player and mod
   pub sessions: store.Table<(Text, Text), Private<Session>> = store.Table(),  // by player and id
+
+  // The rules can't see a request, so this shows them which grant a change was asked to add.
+  consents: store.Table<Text, LatestConsent, store.Unsaved> = store.Table(),  // by player
 }
 
 pub State is store.Tables
+
+pub fn State.new() -> State { State {} }
 
 pub const database = saved_state.Database<State>.new()
 
@@ -39,12 +50,27 @@ pub fn State.features_of(self, mod: Str, install: Install) -> List<Feature> {
   features else panic("an installed version stays published")
 }
 
+// Lets this change add that one grant. main.stet says which routes may call it.
+pub fn State.record_consent(edit self, player: Str, consent: Consent) {
+  serial = (@consents.get(player)?.serial else 0) + 1
+  @consents.put(player, LatestConsent { consent, serial })
+}
+
 // Deletes a removed member's data. What they published stays, since others depend on it. So do
 // their names, or a stranger could publish an update that inherits players' grants.
 pub fn State.remove_member(edit self, edit tx: Tx, _member_id: Str) {
   // A new table won't compile until it's listed here.
-  State { authors: _, published_bytes: _, libraries: _, releases: _, installs: _, sessions: _ } =
-    self
+  State {
+    authors: _,
+    published_bytes: _,
+    libraries: _,
+    releases: _,
+    installs: _,
+    sessions: _,
+    consents: _,
+  } = self
+
+  @consents.remove(tx.user_id)
   @published_bytes.remove(tx.user_id)
   _ = @installs.remove_range(:under(tx.user_id))
   _ = @sessions.remove_range(:under(tx.user_id))
@@ -55,7 +81,7 @@ pub State is saved_state.Stored {
 
   fn rules(before: State, after: State, edit tx: Tx) {
     // A new table won't compile until it's listed here.
-    State { authors, published_bytes, libraries, releases, installs, sessions } = after
+    State { authors, published_bytes, libraries, releases, installs, sessions, consents } = after
 
     versions_are_fixed = libraries.all_old_rows(before.libraries, _ => false)
       and releases.all_old_rows(before.releases, _ => false)
@@ -82,6 +108,7 @@ pub State is saved_state.Stored {
     )
       and sessions.all_changes(before.sessions, (key, _, row) => is_own(key, row, tx.user_id))
       and published_bytes.all_changes(before.published_bytes, (id, _, _) => id == tx.user_id)
+      and consents.all_changes(before.consents, (id, _, _) => id == tx.user_id)
     kept_own_rows = tx.keeps_rule("members change only their own rows", are_own_rows)
     proved require kept_own_rows
 
@@ -94,6 +121,16 @@ pub State is saved_state.Stored {
     kept_grants =
       tx.keeps_rule("a version's requests come before its grants", grants_follow_requests)
     proved require kept_grants
+
+    have_consent = installs.all_changes(before.installs, ((player, mod), old_row, row) => {
+      install = row?.read(reader) else return true
+      new_grants(old_row?.read(reader), install).all(grant => {
+        after.consent_since(before, player) == Consent { mod, version: install.version, grant }
+      })
+    })
+
+    kept_consent = tx.keeps_rule("a grant is only added with the player's consent", have_consent)
+    proved require kept_consent
 
     // A session's grant can be stranded by saving the grant, or by removing the session.
     name_open_sessions = installs.all_changes(before.installs, ((player, _), old_row, row) => {
@@ -139,7 +176,13 @@ fn new_grants(earlier: Install?, now: Install?) -> List<Grant> {
   install.grants.filter(grant => not (earlier is some(held) and held.grants.has(grant)))
 }
 
-fn State.is_open(self, player: Text, scope: Scope) -> Bool {
+// The consent that was recorded in this very change, if any.
+fn State.consent_since(self, before: State, player: Text) -> Consent? {
+  latest = try @consents.get(player)
+  if latest.serial == before.consents.get(player)?.serial { none } else { latest.consent }
+}
+
+pub fn State.is_open(self, player: Text, scope: Scope) -> Bool {
   match scope {
     :for_good => true
     :session(id) => @sessions.has((player, id))

@@ -18,6 +18,13 @@ fn put_install(edit state: State, player: Str, install: Install) {
   state.installs.put((player, "chat"), Private(player, install))
 }
 
+// Saves the install as a route does that was asked for its last grant.
+fn put_granted(edit state: State, player: Str, install: Install) {
+  grant = install.grants.last() else panic("it has a grant")
+  state.record_consent(player, Consent { mod: "chat", version: install.version, grant })
+  put_install(edit state, player, install)
+}
+
 fn put_session(edit state: State, player: Str, id: Str) {
   state.sessions.put((player, id), Private(player, Session { started_at: Moment.epoch() }))
 }
@@ -102,9 +109,9 @@ test "authors change only their own quota" {
 }
 
 test "an install or an update brings no grant with it" {
-  expect is_allowed("bo", state => put_install(edit state, "bo", with_network("0")))
-  expect not is_allowed("bo", state => put_install(edit state, "bo", with_network("1")))
-  expect not is_allowed("cy", state => put_install(edit state, "cy", with_network("1")))
+  expect is_allowed("bo", state => put_granted(edit state, "bo", with_network("0")))
+  expect not is_allowed("bo", state => put_granted(edit state, "bo", with_network("1")))
+  expect not is_allowed("cy", state => put_granted(edit state, "cy", with_network("1")))
 }
 
 test "an install asks for just what its version does" {
@@ -120,9 +127,46 @@ fn for_session(id: Text) -> Install {
   install
 }
 
+const no_consent = "a grant is only added with the player's consent"
+const network = Grant { ability: :network, scope: :for_good }
+
+test "a change that keeps the version can't add a grant unasked" {
+  install = each(with_network("0"), for_session("bo's"))
+  expect rule_broken_by("bo", state => put_install(edit state, "bo", install)) == no_consent
+}
+
+test "consent is for one mod, version, ability and scope" {
+  consent = each(
+    Consent { mod: "twin", version: "0", grant: network },
+    Consent { mod: "chat", version: "1", grant: network },
+    Consent { mod: "chat", version: "0", grant: Grant { ..network, ability: :camera } },
+    Consent { mod: "chat", version: "0", grant: Grant { ..network, scope: :session("bo's") } },
+  )
+
+  broken = rule_broken_by("bo", state => {
+    state.record_consent("bo", consent)
+    put_install(edit state, "bo", with_network("0"))
+  })
+
+  expect broken == no_consent
+}
+
+test "an earlier consent can't bring a withdrawn grant back, but a new one can" {
+  var before = sample_state()
+  before.record_consent("bo", Consent { mod: "chat", version: "0", grant: network })
+  install = with_network("0")
+  expect rule_broken_in(before, "bo", state => put_install(edit state, "bo", install)) == no_consent
+  expect rule_broken_in(before, "bo", state => put_granted(edit state, "bo", install)) is none
+}
+
+test "nobody consents for another player" {
+  consent = Consent { mod: "chat", version: "0", grant: network }
+  expect not is_allowed("ann", state => state.record_consent("bo", consent))
+}
+
 test "a grant is only given for one of the player's own open sessions" {
   (id, is_open) = each(("bo's", true), ("ann's", false), ("ended", false))
-  broken = rule_broken_by("bo", state => put_install(edit state, "bo", for_session(id)))
+  broken = rule_broken_by("bo", state => put_granted(edit state, "bo", for_session(id)))
   expect broken == if is_open { none } else { "a grant is only given for an open session" }
 }
 
@@ -136,8 +180,9 @@ test "a session can't end and leave a grant behind, in any mod" {
 
 test "a removed member's installs and sessions are deleted, and nobody else's are" {
   var state = sample_state(), tx = saved_state.fake_tx("ann", Moment.epoch())
-  put_install(edit state, "ann", with_network("1"))
+  put_granted(edit state, "ann", with_network("1"))
   state.remove_member(edit tx, "ann")
+  expect state.consents.size() == 0
   expect state.sessions.all().keys() == [("bo", "bo's")]
   expect state.installs.all().keys() == [("bo", "chat")] and state.releases.size() == 2
 }
