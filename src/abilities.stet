@@ -16,7 +16,11 @@ pub table Ability | meaning: Str {
 pub Ability is Json
 
 // A script uses an ability by calling the function of that name in the package "engine".
-pub fn Ability.function(self) -> Text { "engine/{@name}" }
+pub fn Ability.function(self) -> Text {
+  claim result.bytes == "engine/".bytes + @name.bytes
+
+  "engine/{@name}"
+}
 
 pub fn is_engine_function(function: Str) -> Bool {
   Ability.all.any(ability => ability.function() == function)

@@ -12,8 +12,24 @@ pub spec fn Package.lists_call(self, caller: Text, callee: Text) -> Bool {
   }
 }
 
+spec fn Package.defines(self, function: Text) -> Bool {
+  any own, _ in @functions { is_full_name(function, @name, own) }
+}
+
+spec fn is_defined(function: Text, packages: [Package]) -> Bool {
+  (any ability: Ability { function == ability.function() })
+    or any package in packages { package.defines(function) }
+}
+
+spec fn Package.has_no_unknown_call(self, packages: [Package]) -> Bool {
+  every caller: Text, callee: Text {
+    if @lists_call(caller, callee) { is_defined(callee, packages) }
+  }
+}
+
 // Fails if any function of any package calls one that none of them has, and nor does the engine.
 pub fn link(packages: [Package]) -> CallGraph {
+  claim succeeds == every package in packages { package.has_no_unknown_call(packages) }
   claim if succeeds {
     every caller: Text, callee: Text {
       result.has_call(caller, callee)
@@ -59,19 +75,53 @@ fn add_function(edit graph: CallGraph, package: Text, function: Text, callees: [
 }
 
 fn check_calls(packages: [Package]) {
-  var known = Set.of(Ability.all.map(ability => ability.function()))
-  for package in packages {
-    for function, _ in package.functions { known.add(full_name(package.name, function)) }
+  claim succeeds == every package in packages { package.has_no_unknown_call(packages) }
+
+  known = defined_functions(packages)
+  for package in packages { package.check_calls(known) }
+}
+
+fn Package.check_calls(self, known: Set<Text>) {
+  claim succeeds == every caller: Text, callee: Text {
+    if @lists_call(caller, callee) { known.has(callee) }
   }
 
-  for package in packages {
-    for function, callees in package.functions {
-      for written in callees {
-        callee = full_name(package.name, written)
-        if not known.has(callee) {
-          fail UnknownCall { caller: full_name(package.name, function), callee }
-        }
+  for function, callees in @functions {
+    for written in callees {
+      callee = full_name(@name, written)
+      if not known.has(callee) {
+        fail UnknownCall { caller: full_name(@name, function), callee }
       }
     }
+  }
+}
+
+fn defined_functions(packages: [Package]) -> Set<Text> {
+  claim every function: Text { result.has(function) == is_defined(function, packages) }
+
+  var known = Set.of(Ability.all.map(ability => ability.function()))
+  for at, package in packages {
+    invariant every function: Text { known.has(function) == is_defined(function, packages[..at]) }
+
+    add_names(edit known, package)
+  }
+
+  known
+}
+
+fn add_names(edit known: Set<Text>, package: Package) {
+  claim every function: Text {
+    known.has(function) == ((old known).has(function) or package.defines(function))
+  }
+
+  for own, _ in package.functions {
+    invariant every function: Text {
+      known.has(function)
+        == ((old known).has(function) or any done, _ in package.functions {
+          not _rest.has(done) and is_full_name(function, package.name, done)
+        })
+    }
+
+    known.add(full_name(package.name, own))
   }
 }
