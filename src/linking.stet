@@ -27,15 +27,16 @@ spec fn Package.has_no_unknown_call(self, packages: [Package]) -> Bool {
   }
 }
 
+pub spec fn has_calls_of(graph: CallGraph, packages: [Package]) -> Bool {
+  every caller: Text, callee: Text {
+    graph.has_call(caller, callee) == any package in packages { package.lists_call(caller, callee) }
+  }
+}
+
 // Fails if any function of any package calls one that none of them has, and nor does the engine.
 pub fn link(packages: [Package]) -> CallGraph {
   claim succeeds == every package in packages { package.has_no_unknown_call(packages) }
-  claim if succeeds {
-    every caller: Text, callee: Text {
-      result.has_call(caller, callee)
-        == any package in packages { package.lists_call(caller, callee) }
-    }
-  }
+  claim if succeeds { has_calls_of(result, packages) }
 
   check_calls(packages)
   var graph = CallGraph()

@@ -3,12 +3,14 @@ import error
 import json { Json }
 import server/http { Created, Reply, Request, Response, SignedIn }
 import server/verbs { Verbs }
+import ./call_graph { CallGraph }
 import ./linking { Package }
 import ./manifest { LibraryManifest, ModManifest }
 import ./quotas
 import ./refusals
-import ./state { database, Library, Release, State }
-import ./tracing { Trace }
+import ./state { database, Libraries, Library, Release, State }
+import ./tracing
+import ./true_traces { are_packages_of }
 import ./views { ReleaseView }
 
 pub fn add_routes(edit router: http.Router<Text>) {
@@ -34,22 +36,56 @@ fn publish_library(caller: SignedIn<Text>, request: Request, library: LibraryMan
   })
 }
 
+// A release, and the packages that it was traced through.
+type Traced { release: Release, packages: List<Package> }
+  claim any graph: CallGraph {
+    linking.has_calls_of(graph, @packages) and @release.trace.is_trace_of(@release.manifest, graph)
+  }
+
 fn publish_mod(caller: SignedIn<Text>, request: Request, mod: ModManifest) -> Response {
-  // Tracing can be slow, so it's done before the change, which other writers wait for. That's safe
-  // because a published library never changes.
-  release = database.read(request, state => Release { manifest: mod, trace: trace_in(state, mod) })
-  weight = quotas.weigh_release(release)
+  // Tracing can be slow, so it's done before the change, which other writers wait for.
+  traced = database.read(request, state => trace_in(state, mod))
+  weight = quotas.weigh_release(traced.release)
   database.write(request, caller, (state, tx) => {
-    take_name(edit state, tx.user_id, mod.name)
-    key: (Text, Text) = (mod.name, mod.version)
-    if state.releases.has(key) { fail refusals.version_exists() }
+    take_name(edit state, tx.user_id, traced.release.manifest.name)
+    save_release(edit state, traced)
     quotas.charge(edit state, tx.user_id, weight)
-    state.releases.insert(key, release)
-    Created(ReleaseView.of(release)).respond()
+    Created(ReleaseView.of(traced.release)).respond()
   })
 }
 
-fn trace_in(state: State, mod: ModManifest) -> Trace {
+fn save_release(edit state: State, traced: Traced) {
+  mod = traced.release.manifest
+  key: (Text, Text) = (mod.name, mod.version)
+  if state.releases.has(key) { fail refusals.version_exists() }
+
+  // A proof can't carry a fact about rows from a read to a later change, so they're compared again.
+  if not matches_rows(traced.packages, mod, state.libraries) {
+    panic("a published library never changes")
+  }
+
+  proof is_true_of_rows(traced, state.libraries)
+  state.releases.insert(key, traced.release)
+}
+
+proof fn is_true_of_rows(traced: Traced, libraries: Libraries) {
+  require are_packages_of(traced.packages, traced.release.manifest, libraries)
+  claim true_traces.has_true_trace(traced.release, libraries)
+
+  true_traces.packages_have_its_calls(traced.packages, traced.release.manifest, libraries)
+  prove every graph: CallGraph {
+    if linking.has_calls_of(graph, traced.packages) {
+      true_traces.is_graph_of(graph, traced.release.manifest, libraries)
+    }
+  }
+}
+
+fn trace_in(state: State, mod: ModManifest) -> Traced {
+  claim if succeeds {
+    identical(result.release.manifest, mod)
+      and are_packages_of(result.packages, mod, state.libraries)
+  }
+
   quotas.check_features(mod)
   for feature, starts in mod.features {
     for start in starts {
@@ -59,11 +95,28 @@ fn trace_in(state: State, mod: ModManifest) -> Trace {
 
   packages = packages_of(state, mod)
   graph = linking.link(packages) catch call { fail refusals.unknown_call(call) }
-  tracing.trace_mod(mod, graph)
+  Traced { release: Release { manifest: mod, trace: tracing.trace_mod(mod, graph) }, packages }
 }
 
-// The mod, and the libraries that it lists.
+fn matches_rows(packages: [Package], mod: ModManifest, libraries: Libraries) -> Bool {
+  claim result == are_packages_of(packages, mod, libraries)
+
+  pins = mod.libraries.entry_list()
+  packages.size == 1 + pins.size
+    and packages[0].name == mod.name
+    and packages[0].functions == mod.functions
+    and every i in 0..pins.size {
+      packages[1 + i].name == pins[i].key
+        and libraries.read(
+          (pins[i].key, pins[i].value),
+          it => it.functions == packages[1 + i].functions,
+        ) == true
+    }
+}
+
 fn packages_of(state: State, mod: ModManifest) -> List<Package> {
+  claim if succeeds { are_packages_of(result, mod, state.libraries) }
+
   if mod.libraries.has(mod.name) {
     fail error.new(422, "a mod can't use a library of its own name", code: "name_clash")
   }
@@ -71,7 +124,17 @@ fn packages_of(state: State, mod: ModManifest) -> List<Package> {
   var packages: List<Package> = [Package { name: mod.name, functions: mod.functions }]
   var tally = quotas.Tally()
   tally.add(mod.functions)
-  for name, version in mod.libraries {
+  pins = mod.libraries.entry_list()
+  for at, pin in pins {
+    invariant packages.size == 1 + at
+    invariant packages[0].name == mod.name and packages[0].functions == mod.functions
+    invariant every i in 0..at {
+      packages[1 + i].name == pins[i].key
+        and state.libraries.row((pins[i].key, pins[i].value)) is some(library)
+        and library.functions == packages[1 + i].functions
+    }
+
+    (name, version) = (pin.key, pin.value)
     library = state.libraries.get((name, version)) else fail refusals.unknown_library(name, version)
     tally.add(library.functions)
     packages.push(Package { name, functions: library.functions })

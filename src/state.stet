@@ -6,8 +6,11 @@ import ./abilities { Ability }
 import ./manifest { Functions, ModManifest }
 import ./permissions { Grant, Install, Scope }
 import ./tracing { Feature, Trace }
+import ./true_traces { has_true_trace }
 
 pub data Library { functions: Functions }
+
+pub type Libraries = store.Table<(Text, Text), Library>  // by name and version
 
 // One version of a mod. Its libraries' versions never change, so its trace is never out of date.
 pub data Release { manifest: ModManifest, trace: Trace }
@@ -102,6 +105,14 @@ pub State is saved_state.Stored {
     kept_authors = tx.keeps_rule("only a name's author publishes under it", is_by_author)
     proved require kept_authors
 
+    are_filed_rightly = releases.all_changes(before.releases, ((name, version), _, row) => {
+      release = row else return true
+      release.manifest.name == name and release.manifest.version == version
+    })
+
+    kept_keys = tx.keeps_rule("a mod is saved under its own name and version", are_filed_rightly)
+    proved require kept_keys
+
     are_own_rows = installs.all_changes(
       before.installs,
       (key, _, row) => is_own(key, row, tx.user_id),
@@ -150,6 +161,7 @@ pub State is saved_state.Stored {
 
     if not tx.skips_proof {
       proved require if before.grants_name_open_sessions() { after.grants_name_open_sessions() }
+      proved require if before.has_true_traces() { after.has_true_traces() }
     }
   }
 }
@@ -169,7 +181,15 @@ spec fn State.grants_name_open_sessions(self) -> Bool {
   }
 }
 
-pub proof fn new_state_is_valid() { claim State {}.grants_name_open_sessions() }
+pub spec fn State.has_true_traces(self) -> Bool {
+  every key: (Text, Text) {
+    if @releases.row(key) is some(release) { has_true_trace(release, @libraries) }
+  }
+}
+
+pub proof fn new_state_is_valid() {
+  claim State {}.grants_name_open_sessions() and State {}.has_true_traces()
+}
 
 fn new_grants(earlier: Install?, now: Install?) -> List<Grant> {
   install = now else return []

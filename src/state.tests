@@ -72,7 +72,8 @@ test "a published library never changes" {
 
 test "a published mod never changes" {
   expect is_allowed("ann", state => state.releases.put(("chat", "2"), release("2")))
-  expect not is_allowed("ann", state => state.releases.put(("chat", "1"), release("2")))
+  expect rule_broken_by("ann", state => state.releases.put(("chat", "1"), release("2")))
+    == "a published version never changes"
   expect not is_allowed("ann", state => state.releases.remove(("chat", "1")))
 }
 
@@ -86,7 +87,14 @@ test "a name stays with whoever first published it" {
 test "only a name's author publishes under it" {
   key: (Text, Text) = each(("audio", "2"), ("nobodys", "1"))
   expect not is_allowed("bo", state => state.libraries.put(key, Library { functions: Map() }))
-  expect not is_allowed("bo", state => state.releases.put(key, release("2")))
+  expect rule_broken_by("bo", state => state.releases.put(key, release("2")))
+    == "only a name's author publishes under it"
+}
+
+test "a mod is saved under its own name and version" {
+  key: (Text, Text) = each(("audio", "2"), ("chat", "3"))
+  expect rule_broken_by("ann", state => state.releases.put(key, release("2")))
+    == "a mod is saved under its own name and version"
 }
 
 test "players change only their own installs" {

@@ -29,26 +29,35 @@ pub spec fn AbilityRequest.is_real(self, features: [Feature], graph: CallGraph) 
 }
 
 // `graph` has the calls of the mod and its libraries.
-pub fn trace_mod(mod: ModManifest, graph: CallGraph) -> Trace {
-  claim result.features.map(feature => feature.name) == mod.features.keys()
-  claim every feature in result.features { feature.is_listed_in(mod) }
-  claim every feature in result.features {
+pub spec fn Trace.is_trace_of(self, mod: ModManifest, graph: CallGraph) -> Bool {
+  has_each_feature = @features.map(feature => feature.name) == mod.features.keys()
+    and every feature in @features { feature.is_listed_in(mod) }
+  needs_what_it_reaches = every feature in @features {
     every ability: Ability {
       feature.needs.has(ability) == feature.can_reach(ability, graph)
     }
   }
 
   // A player is asked for all that the features need, and for nothing else.
-  claim every ability: Ability {
-    result.requests.any(request => request.ability == ability)
-      == result.features.any(feature => feature.needs.has(ability))
+  asks_for_what_it_needs = every ability: Ability {
+    @requests.any(request => request.ability == ability)
+      == @features.any(feature => feature.needs.has(ability))
   }
 
-  claim every request in result.requests { request.is_real(result.features, graph) }
+  has_each_feature
+    and needs_what_it_reaches
+    and asks_for_what_it_needs
+    and every request in @requests { request.is_real(@features, graph) }
+}
+
+pub fn trace_mod(mod: ModManifest, graph: CallGraph) -> Trace {
+  claim result.is_trace_of(mod, graph)
 
   listed = mod.features.map((name, written) => {
     Feature { name, starts: full_names(mod.name, written), needs: [] }
   })
+
+  prove every i in 0..listed.size { listed[i].is_listed_in(mod) }
 
   findings = Ability.all.map(ability => search_for(ability, listed, graph))
   features = List.filled_by(listed.size, i => Feature { ..listed[i], needs: needs_of(i, findings) })
@@ -73,7 +82,16 @@ pub fn trace_mod(mod: ModManifest, graph: CallGraph) -> Trace {
       == features.any(feature => feature.needs.has(ability))
   }
 
-  Trace { features, requests: findings.filter_map(finding => finding.request) }
+  requests = findings.filter_map(finding => finding.request)
+  prove features.map(feature => feature.name) == mod.features.keys()
+  prove every feature in features { feature.is_listed_in(mod) }
+  prove every request in requests { request.is_real(features, graph) }
+  prove every ability: Ability {
+    requests.any(request => request.ability == ability)
+      == features.any(feature => feature.needs.has(ability))
+  }
+
+  Trace { features, requests }
 }
 
 // What's kept of the search for one ability. Its routes aren't, since each can be as large as the
