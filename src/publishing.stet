@@ -9,7 +9,7 @@ import ./manifest { LibraryManifest, ModManifest }
 import ./quotas
 import ./refusals
 import ./state { database, Libraries, Library, Release, State }
-import ./tracing
+import ./tracing { Trace }
 import ./true_traces { are_packages_of }
 import ./views { ReleaseView }
 
@@ -93,9 +93,37 @@ fn trace_in(state: State, mod: ModManifest) -> Traced {
     }
   }
 
+  trace = trace_of(state, mod)
+
+  // The largest trace has no room beside a copy of its libraries, so they're fetched again.
   packages = packages_of(state, mod)
-  graph = linking.link(packages) catch call { fail refusals.unknown_call(call) }
-  Traced { release: Release { manifest: mod, trace: tracing.trace_mod(mod, graph) }, packages }
+  proof true_traces.packages_have_its_calls(packages, mod, state.libraries)
+  prove every graph: CallGraph {
+    if true_traces.is_graph_of(graph, mod, state.libraries) {
+      linking.has_calls_of(graph, packages)
+    }
+  }
+
+  Traced { release: Release { manifest: mod, trace }, packages }
+}
+
+fn trace_of(state: State, mod: ModManifest) -> Trace {
+  claim if succeeds {
+    any graph: CallGraph {
+      true_traces.is_graph_of(graph, mod, state.libraries) and result.is_trace_of(mod, graph)
+    }
+  }
+
+  graph = graph_of(state, mod)
+  tracing.trace_mod(mod, graph)
+}
+
+fn graph_of(state: State, mod: ModManifest) -> CallGraph {
+  claim if succeeds { true_traces.is_graph_of(result, mod, state.libraries) }
+
+  packages = packages_of(state, mod)
+  proof true_traces.packages_have_its_calls(packages, mod, state.libraries)
+  linking.link(packages) catch call { fail refusals.unknown_call(call) }
 }
 
 fn matches_rows(packages: [Package], mod: ModManifest, libraries: Libraries) -> Bool {
