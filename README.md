@@ -74,29 +74,44 @@ refused whole.
 
 ## What's proved
 
-- A feature needs just the abilities that the manifests' calls lead to from its starts, through any
-  libraries and circles. It's enabled in a session exactly when they're all granted, for good or for
-  that session.
-- A mod asks for just the abilities that its features need. Each request's chain goes from a
-  feature's start to that ability, and every step is a call in the manifests.
-- A grant is accepted exactly when it names the installed version, and an ability that this asks
-  for. A grant for a session allows nothing more in any other.
-- An update keeps just the grants for abilities that both versions ask for. No route can add a grant
-  while it installs or updates a mod.
-- The features that a withdrawal reports as surviving are just those that are enabled after it.
+**Of the saved data, whichever route changes it:**
+- Each mod's saved trace is that of its manifest and the library versions that it names. A feature
+  needs just the abilities that their calls lead to from its starts, through any circles. One link
+  is checked on every publish: that the libraries that were traced still match their rows.
+- A session's grant names one of that player's open sessions, so it ends with the session.
+- Only the two grant routes add a grant, and only for the mod, version, ability and session in the
+  request. Installing, updating, withdrawing and starting a session add none.
 - No route can change a published version, publish under another author's name, or change another
-  player's installs or sessions. These rules are also checked on every write. A route can only
-  look inside the caller's own installs and sessions.
+  player's installs or sessions. A route can only look inside the caller's own.
 
-The first five are about the functions that trace and decide, apart from the sentence on routes.
+**Of what's shown:**
+- A version's view has every traced feature and request. Each chain goes from a feature's start to
+  the ability, and every step is a call in the saved manifests. If any chain leads from a feature to
+  an ability, that ability is requested, and names that feature. `GET /mods/:name/:version` returns
+  that view of the version that was asked for, and is refused only if there's none.
+
+**Of the functions that decide:**
+- Linking refuses just the manifests with a call that can't be followed.
+- A feature is enabled in a session exactly when all that it needs is granted, for good or for that
+  session.
+- A grant is accepted exactly when it names the installed version and an ability that this asks
+  for, and any session that it names is open. It allows nothing more in any other session.
+- An update keeps just the grants for abilities that both versions ask for.
+- The features that a withdrawal reports as surviving are just those that are enabled after it.
+
+The proofs take the store's word for its tables, and stop at a reply's record, before it's JSON.
+They show that each change keeps the saved data right, and nothing rereads rows that were saved
+before a rule was added. All of the rules on changes are also checked on every write, apart from
+the one on traces.
 
 ## What's only tested
 
-- That the routes give those functions the right libraries, mod and session, save the result, and
-  send it as JSON. Scenes cover this, and so does a plain model on generated manifests and steps.
-- That `engine/ABILITY` means that ability, that a sound manifest is accepted and one with an unknown
-  call is refused, and that the chain shown is a shortest one.
-- That an ended session is refused and its grants are removed.
+- That the other routes give those functions the right mod and session, and that every route sends
+  its result as JSON. Scenes cover this, and so does a plain model of two players and two mods, on
+  generated manifests and steps.
+- That a sound manifest is published, that a library's own calls are checked as it's published, and
+  that the chain shown is a shortest one.
+- That an ended session is refused, and that a 21st ends the oldest.
 - That acknowledged changes outlast crashes and disk faults, and that racing requests are safe.
 - That no reply gives away what another player has installed or granted.
 - The limits, which test/largest.py reaches through the built server. The slowest manifest there

@@ -6,7 +6,7 @@ import server/store
 import server/verbs { Verbs }
 import ./abilities { Ability }
 import ./manifest { LibraryManifest, ModManifest, PackageName, Version }
-import ./state { database }
+import ./state { database, State }
 import ./views { Paging, ReleaseView }
 
 pub fn add_routes(edit router: http.Router<Text>) {
@@ -70,7 +70,23 @@ fn show_mod(
   name: PackageName,
   version: Version,
 ) -> ReleaseView {
-  database.read(request, state => error.found(state.releases.read((name, version), ReleaseView.of)))
+  claim if succeeds {
+    any view_of_mod(_, shown_name, shown_version) returned view {
+      shown_name == name and shown_version == version and identical(view, result)
+    }
+  }
+
+  database.read(request, state => view_of_mod(state, name, version))
+}
+
+fn view_of_mod(state: State, name: Text, version: Text) -> ReleaseView {
+  claim if state.releases.row((name, version)) is some(release) {
+    succeeds and result.shows(release)
+  } else {
+    fails
+  }
+
+  error.found(state.releases.read((name, version), ReleaseView.of))
 }
 
 fn show_manifest(

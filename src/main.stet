@@ -16,6 +16,7 @@ import ./accounts
 import ./catalog
 import ./grants
 import ./installs
+import ./promises
 import ./publishing
 import ./refusals
 import ./sessions

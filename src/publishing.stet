@@ -43,6 +43,8 @@ type Traced { release: Release, packages: List<Package> }
   }
 
 fn publish_mod(caller: SignedIn<Text>, request: Request, mod: ModManifest) -> Response {
+  claim before trace_in(_, sent) { identical(sent, mod) }
+
   // Tracing can be slow, so it's done before the change, which other writers wait for.
   traced = database.read(request, state => trace_in(state, mod))
   weight = quotas.weigh_release(traced.release)
@@ -55,6 +57,11 @@ fn publish_mod(caller: SignedIn<Text>, request: Request, mod: ModManifest) -> Re
 }
 
 fn save_release(edit state: State, traced: Traced) {
+  claim if succeeds {
+    state.releases.row((traced.release.manifest.name, traced.release.manifest.version)) is some(row)
+      and identical(row, traced.release)
+  }
+
   mod = traced.release.manifest
   key: (Text, Text) = (mod.name, mod.version)
   if state.releases.has(key) { fail refusals.version_exists() }

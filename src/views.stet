@@ -2,9 +2,9 @@
 import json { Json }
 import server/http
 import ./abilities { Ability }
-import ./permissions { Install }
+import ./permissions { Grant, Install }
 import ./state { Release, State }
-import ./tracing { Feature }
+import ./tracing { AbilityRequest, Feature }
 
 pub type PageSize = Int where 1 <= it <= 200
 
@@ -27,7 +27,29 @@ pub data ReleaseView is Json {
   requests: List<RequestView>,
 }
 
+spec fn RequestView.shows(self, request: AbilityRequest, features: [Feature]) -> Bool {
+  @ability == request.ability
+    and @meaning == request.ability.meaning
+    and @chain_feature == request.feature
+    and @chain == request.chain
+    and every name: Text {
+      @needed_by.has(name)
+        == any feature in features { feature.name == name and feature.needs.has(@ability) }
+    }
+}
+
+// Whether it has every feature and request that was traced, and no others.
+pub spec fn ReleaseView.shows(self, release: Release) -> Bool {
+  @name == release.manifest.name
+    and @version == release.manifest.version
+    and @features == release.trace.features
+    and @requests.size == release.trace.requests.size
+    and every i in 0..@requests.size { @requests[i].shows(release.trace.requests[i], @features) }
+}
+
 pub fn ReleaseView.of(release: Release) -> ReleaseView {
+  claim result.shows(release)
+
   features = release.trace.features
   requests = release.trace.requests.map(request => RequestView {
     ability: request.ability,
@@ -47,7 +69,26 @@ pub GrantView is Json { writes_null = true }
 // `ungranted` has the requests that have no grant, for good or for any session.
 pub data GrantsView is Json { grants: List<GrantView>, ungranted: List<Ability> }
 
+spec fn GrantView.shows(self, grant: Grant) -> Bool {
+  @ability == grant.ability and match grant.scope {
+    :for_good => @session is none
+    :session(id) => @session == id
+  }
+}
+
+pub spec fn GrantsView.shows(self, install: Install) -> Bool {
+  @grants.size == install.grants.size
+    and (every i in 0..@grants.size { @grants[i].shows(install.grants[i]) })
+    and every ability: Ability {
+      @ungranted.has(ability)
+        == (install.requested.has(ability)
+          and every grant in install.grants { grant.ability != ability })
+    }
+}
+
 pub fn GrantsView.of(install: Install) -> GrantsView {
+  claim result.shows(install)
+
   grants = install.grants.map(grant => {
     GrantView {
       ability: grant.ability,
@@ -61,7 +102,15 @@ pub fn GrantsView.of(install: Install) -> GrantsView {
 
 pub data InstallView is Json { mod: ReleaseView, grants: List<GrantView>, ungranted: List<Ability> }
 
+pub spec fn InstallView.shows(self, state: State, mod: Text, install: Install) -> Bool {
+  state.releases.row((mod, install.version)) is some(release)
+    and @mod.shows(release)
+    and GrantsView { grants: @grants, ungranted: @ungranted }.shows(install)
+}
+
 pub fn InstallView.of(state: State, mod: Str, install: Install) -> InstallView {
+  claim result.shows(state, mod, install)
+
   release = state.releases.read((mod, install.version), ReleaseView.of)
     else panic("an installed version stays published")
   GrantsView { grants, ungranted } = GrantsView.of(install)
