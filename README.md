@@ -78,6 +78,8 @@ refused whole.
 - Each mod's saved trace is that of its manifest and the library versions that it names. A feature
   needs just the abilities that their calls lead to from its starts, through any circles. One link
   is checked on every publish: that the libraries that were traced still match their rows.
+- Each install is of a published version, and asks for just what that version does. It has no grant
+  for anything else.
 - A session's grant names one of that player's open sessions, so it ends with the session.
 - Only the two grant routes add a grant, and only for the mod, version, ability and session in the
   request. Installing, updating, withdrawing and starting a session add none.
@@ -89,6 +91,9 @@ refused whole.
   the ability, and every step is a call in the saved manifests. If any chain leads from a feature to
   an ability, that ability is requested, and names that feature. `GET /mods/:name/:version` returns
   that view of the version that was asked for, and is refused only if there's none.
+- Each mod in the engine's list has the caller's installed version, and just those of its features
+  that are enabled in the session that was asked about. The list is refused exactly when that isn't
+  one of the caller's open sessions. That its pages leave no mod out is only tested.
 
 **Of the functions that decide:**
 - Linking refuses just the manifests with a call that can't be followed.
@@ -102,7 +107,7 @@ refused whole.
 The proofs take the store's word for its tables, and stop at a reply's record, before it's JSON.
 They show that each change keeps the saved data right, and nothing rereads rows that were saved
 before a rule was added. All of the rules on changes are also checked on every write, apart from
-the one on traces.
+the one on traces and the one on what an install asks for, which is checked only as it's saved.
 
 ## What's only tested
 
@@ -111,7 +116,7 @@ the one on traces.
   generated manifests and steps.
 - That a sound manifest is published, that a library's own calls are checked as it's published, and
   that the chain shown is a shortest one.
-- That an ended session is refused, and that a 21st ends the oldest.
+- That a 21st session ends the oldest, and that ending a session keeps the player's other grants.
 - That acknowledged changes outlast crashes and disk faults, and that racing requests are safe.
 - That no reply gives away what another player has installed or granted.
 - The limits, which test/largest.py reaches through the built server. The slowest manifest there

@@ -3,8 +3,8 @@ import json { Json }
 import server/http { Created, Reply, Request, Response, SignedIn }
 import server/private_rows { Private }
 import server/verbs { Verbs }
-import ./access
-import ./state { database, Session }
+import ./access { Player }
+import ./state { database, Session, State }
 import ./tracing { Feature }
 import ./views { Paging }
 
@@ -66,17 +66,49 @@ data EnabledMod is Json { mod: Text, version: Text, features: List<Feature> }
 data Enabled { mods: List<EnabledMod>, next: Text? }
 Enabled is Json { writes_null = true }
 
-fn list_enabled(caller: SignedIn<Text>, request: Request, session: Str, paging: Paging) -> Enabled {
-  database.read(request, state => {
-    player = access.reading(caller)
-    player.check_session(state, session)
-    rows = state.installs.all().under(player.id())
-    page = rows.page(paging.from, paging.limit, ((_, mod), stored) => {
-      install = player.open(stored)
-      features = install.enabled(state.features_of(mod, install), session)
-      EnabledMod { mod, version: install.version, features }
-    })
+// Whether it has the installed version, and just those of its features that the session enables.
+spec fn EnabledMod.is_right(self, state: State, player: Text, session: Text) -> Bool {
+  state.install_of(player, @mod) is some(install)
+    and @version == install.version
+    and state.releases.row((@mod, @version)) is some(release)
+    and every feature: Feature {
+      @features.has(feature)
+        == (release.trace.features.has(feature) and install.enables(feature, session))
+    }
+}
 
-    Enabled { mods: page.items, next: page.next }
+fn list_enabled(caller: SignedIn<Text>, request: Request, session: Str, paging: Paging) -> Enabled {
+  claim if succeeds {
+    any enabled_in(_, player, asked, _) returned enabled {
+      player.id() == caller.id and asked == session and identical(enabled, result)
+    }
+  }
+
+  database.read(request, state => enabled_in(state, access.reading(caller), session, paging))
+}
+
+fn enabled_in(state: State, player: Player, session: Text, paging: Paging) -> Enabled {
+  claim succeeds == state.sessions.has((player.id(), session))
+  claim if succeeds and state.installs_follow_releases() {
+    every listed in result.mods { listed.is_right(state, player.id(), session) }
+  }
+
+  player.check_session(state, session)
+  rows = state.installs.all().under(player.id())
+  page = rows.page(paging.from, paging.limit, ((_, mod), _) => {
+    enabled_mod(state, player, mod, session)
   })
+
+  Enabled { mods: page.items, next: page.next }
+}
+
+fn enabled_mod(state: State, player: Player, mod: Text, session: Text) -> EnabledMod {
+  claim succeeds == state.installs.has((player.id(), mod))
+  claim if succeeds {
+    result.mod == mod and result.is_right(state, player.id(), session)
+  }
+
+  install = player.install(state, mod)
+  features = install.enabled(state.features_of(mod, install), session)
+  EnabledMod { mod, version: install.version, features }
 }

@@ -161,6 +161,7 @@ pub State is saved_state.Stored {
 
     if not tx.skips_proof {
       proved require if before.grants_name_open_sessions() { after.grants_name_open_sessions() }
+      proved require if before.installs_follow_releases() { after.installs_follow_releases() }
       proved require if before.has_true_traces() { after.has_true_traces() }
     }
   }
@@ -181,6 +182,17 @@ spec fn State.grants_name_open_sessions(self) -> Bool {
   }
 }
 
+// Each install is of a published version, and asks for just what that version does.
+pub spec fn State.installs_follow_releases(self) -> Bool {
+  every player: Text, mod: Text {
+    if @installs.row((player, mod)) is not none {
+      @install_of(player, mod) is some(install)
+        and @releases.row((mod, install.version)) is some(release)
+        and install.requested == release.trace.requests.map(request => request.ability)
+    }
+  }
+}
+
 pub spec fn State.has_true_traces(self) -> Bool {
   every key: (Text, Text) {
     if @releases.row(key) is some(release) { has_true_trace(release, @libraries) }
@@ -189,6 +201,7 @@ pub spec fn State.has_true_traces(self) -> Bool {
 
 pub proof fn new_state_is_valid() {
   claim State {}.grants_name_open_sessions() and State {}.has_true_traces()
+  claim State {}.installs_follow_releases()
 }
 
 fn new_grants(earlier: Install?, now: Install?) -> List<Grant> {
