@@ -102,7 +102,10 @@ refused whole.
 - A grant is accepted exactly when it names the installed version and an ability that this asks
   for, and any session that it names is open. It allows nothing more in any other session.
 - An update keeps just the grants for abilities that both versions ask for.
-- The features that a withdrawal reports as surviving are just those that are enabled after it.
+- A withdrawal is accepted whenever the mod is installed. The saved install then allows that ability
+  in no session, and keeps its other grants. The features that it reports as surviving are just
+  those of the installed version that are enabled after it. That the report has every open session
+  is only tested.
 
 The proofs take the store's word for its tables, and stop at a reply's record, before it's JSON.
 They show that each change keeps the saved data right, and nothing rereads rows that were saved

@@ -5,8 +5,8 @@ import server/verbs { Verbs }
 import ./abilities { Ability }
 import ./access { Player }
 import ./manifest { PackageName }
-import ./permissions { Outlook }
-import ./state { database, State }
+import ./permissions { Install, Outlook }
+import ./state { database, Release, State }
 
 pub fn add_routes(edit router: http.Router<Text>) {
   router.read("GET /installs/:mod/grants/:ability/withdrawal", preview)
@@ -21,7 +21,34 @@ data Report is Json {
   in_open_sessions: Map<Text, Outlook>,
 }
 
-fn report_on(state: State, player: Player, mod: Str, ability: Ability) -> Report {
+spec fn names_survivors(
+  outlook: Outlook,
+  install: Install,
+  release: Release,
+  ability: Ability,
+  session: Text?,
+) -> Bool {
+  every name: Text {
+    outlook.surviving.has(name) == any feature in release.trace.features {
+      feature.name == name and install.survives(feature, ability, session)
+    }
+  }
+}
+
+spec fn Report.is_right(self, state: State, player: Text, mod: Text, ability: Ability) -> Bool {
+  state.install_of(player, mod) is some(install)
+    and state.releases.row((mod, install.version)) is some(release)
+    and @version == install.version
+    and names_survivors(@in_new_sessions, install, release, ability, none)
+    and every id, outlook in @in_open_sessions {
+      names_survivors(outlook, install, release, ability, id)
+    }
+}
+
+fn report_on(state: State, player: Player, mod: Text, ability: Ability) -> Report {
+  claim succeeds == state.installs.has((player.id(), mod))
+  claim if succeeds { result.is_right(state, player.id(), mod, ability) }
+
   install = player.install(state, mod)
   features = state.features_of(mod, install)
   Report {
@@ -49,11 +76,25 @@ fn withdraw(
 ) -> Response {
   database.write(request, caller, (state, tx) => {
     tx.allow_when_full()
-    player = access.writing(tx)
-    report = report_on(state, player, mod, ability)
-    var install = player.install(state, mod)
-    install.withdraw(ability)
-    player.save(edit state, mod, install)
-    http.json_of(200, report)
+    http.json_of(200, save_withdrawal(edit state, access.writing(tx), mod, ability))
   })
+}
+
+fn save_withdrawal(edit state: State, player: Player, mod: Text, ability: Ability) -> Report {
+  claim succeeds == (old state).installs.has((player.id(), mod))
+  claim if succeeds { result.is_right(old state, player.id(), mod, ability) }
+  claim if succeeds {
+    (old state).install_of(player.id(), mod) is some(earlier)
+      and state.install_of(player.id(), mod) is some(now)
+      and now.version == earlier.version
+      and every other: Ability, session: Text? {
+        now.allows(other, session) == (other != ability and earlier.allows(other, session))
+      }
+  }
+
+  report = report_on(state, player, mod, ability)
+  var install = player.install(state, mod)
+  install.withdraw(ability)
+  player.save(edit state, mod, install)
+  report
 }
