@@ -101,7 +101,8 @@ refused whole.
   session.
 - A grant is accepted exactly when it names the installed version and an ability that this asks
   for, and any session that it names is open. It allows nothing more in any other session.
-- An update keeps just the grants for abilities that both versions ask for.
+- Any published version can be installed, unless it would be the player's 1,001st mod. An update is
+  saved with just the grants for abilities that both versions ask for.
 - A withdrawal is accepted whenever the mod is installed. The saved install then allows that ability
   in no session, and keeps its other grants. The features that it reports as surviving are just
   those of the installed version that are enabled after it. That the report has every open session

@@ -3,11 +3,12 @@ import error
 import json { Json }
 import server/http { Request, Response, SignedIn }
 import server/verbs { Verbs }
-import ./access
+import ./abilities { Ability }
+import ./access { Player }
 import ./manifest { PackageName, Version }
 import ./permissions { Install }
 import ./quotas
-import ./state { database }
+import ./state { database, State }
 import ./views { InstallView, Paging }
 
 pub fn add_routes(edit router: http.Router<Text>) {
@@ -49,19 +50,40 @@ fn install_or_update(
   choice: Choice,
 ) -> Response {
   database.write(request, caller, (state, tx) => {
-    player = access.writing(tx)
-    requested = error.found(state.requested_by(mod, choice.version))
-    var install = Install(choice.version, requested)
-    if state.installs.has(player.key(mod)) {
-      install = player.install(state, mod)
-      if install.version != choice.version { install.update(choice.version, requested) }
-    } else {
-      quotas.check_room_to_install(state, player.id())
-    }
-
-    player.save(edit state, mod, install)
+    install = save_install(edit state, access.writing(tx), mod, choice.version)
     http.json_of(200, InstallView.of(state, mod, install))
   })
+}
+
+// Returns the install as it's saved.
+fn save_install(edit state: State, player: Player, mod: Text, version: Text) -> Install {
+  claim succeeds
+    == ((old state).releases.has((mod, version))
+      and ((old state).installs.has((player.id(), mod))
+        or (old state).installs.count_under(player.id()) < 1_000))
+  claim if succeeds {
+    state.install_of(player.id(), mod) == result and result.version == version
+  }
+
+  // It keeps just the grants that this version asks for too.
+  claim if succeeds and (old state).install_of(player.id(), mod) is some(earlier) {
+    every ability: Ability, session: Text? {
+      result.allows(ability, session)
+        == (earlier.allows(ability, session) and result.requested.has(ability))
+    }
+  }
+
+  requested = error.found(state.requested_by(mod, version))
+  var install = Install(version, requested)
+  if state.installs.has(player.key(mod)) {
+    install = player.install(state, mod)
+    if install.version != version { install.update(version, requested) }
+  } else {
+    quotas.check_room_to_install(state, player.id())
+  }
+
+  player.save(edit state, mod, install)
+  install
 }
 
 // The mod's grants go with it.
