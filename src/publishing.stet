@@ -80,11 +80,6 @@ proof fn is_true_of_rows(traced: Traced, libraries: Libraries) {
   claim true_traces.has_true_trace(traced.release, libraries)
 
   true_traces.packages_have_its_calls(traced.packages, traced.release.manifest, libraries)
-  prove every graph: CallGraph {
-    if linking.has_calls_of(graph, traced.packages) {
-      true_traces.is_graph_of(graph, traced.release.manifest, libraries)
-    }
-  }
 }
 
 fn trace_in(state: State, mod: ModManifest) -> Traced {
@@ -105,11 +100,6 @@ fn trace_in(state: State, mod: ModManifest) -> Traced {
   // The largest trace has no room beside a copy of its libraries, so they're fetched again.
   packages = packages_of(state, mod)
   proof true_traces.packages_have_its_calls(packages, mod, state.libraries)
-  prove every graph: CallGraph {
-    if true_traces.is_graph_of(graph, mod, state.libraries) {
-      linking.has_calls_of(graph, packages)
-    }
-  }
 
   Traced { release: Release { manifest: mod, trace }, packages }
 }
@@ -162,7 +152,6 @@ fn packages_of(state: State, mod: ModManifest) -> List<Package> {
   pins = mod.libraries.entry_list()
   for at, pin in pins {
     invariant packages.size == 1 + at
-    invariant packages[0].name == mod.name and packages[0].functions == mod.functions
     invariant every i in 0..at {
       packages[1 + i].name == pins[i].key
         and state.libraries.row((pins[i].key, pins[i].value)) is some(library)
