@@ -25,6 +25,14 @@ test "a library's unknown call is refused by name" {
   })
 }
 
+test "a refusal quotes a name that has braces" {
+  with_server(() => {
+    library = `{"name":"audio","version":"1","functions":{"{callee}":["gone"]}}`
+    expect sign_up("ann").post("/libraries", library).text_at("message")
+      == `audio/{callee} calls audio/gone, which doesn't exist`
+  })
+}
+
 test "a function that's listed twice can't hide its calls" {
   with_server(() => {
     twice = `{"name":"audio","version":"1","functions":{"a":["engine/camera"],"a":[]}}`
