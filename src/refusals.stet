@@ -10,9 +10,18 @@ data Refusal is Json { error: Text, message: Text }
 // are kept out of the log.
 pub fn respond(request: Request, failure: Error) -> Response {
   (sentence, values) = failure.sentence() else return http.coded_errors(request, failure)
-  var message = sentence
-  for (name, value) in values { message = message.replace("\{{name}}", value) }
+  message = fill_in(sentence, Map.of_pairs(values))
   http.json(failure.status, json.encode(Refusal { error: failure.client_code(), message }))
+}
+
+// Only the sentence is searched for blanks, since a value may have braces of its own.
+fn fill_in(sentence: Str, values: Map<Text, Text>) -> Text {
+  parts = sentence.split('{').map(part => match part.cut('}') {
+    (blank, some(rest)) => values[blank] + rest
+    (words, none) => Text(words)
+  })
+
+  parts.join("")
 }
 
 // Refuses a manifest that's well formed, but can't be traced.
