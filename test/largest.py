@@ -1,38 +1,12 @@
 #!/usr/bin/env python3
 """Runs the built server at each of its limits, and checks that its data outlasts a kill."""
-import http.client
-import json
-import os
-import subprocess
-import time
+from serving import Server
 
 ABILITIES = ["read_files", "write_files", "network", "microphone", "camera", "clipboard", "screen",
              "run_programs"]
 ENGINE = ["engine/" + ability for ability in ABILITIES]
-slowest = {}
-
-
-def start():
-    server = subprocess.Popen([os.environ["PROGRAM"]], stdout=subprocess.PIPE, stderr=log)
-    assert server.stdout.readline(), "the server didn't start"
-    return server
-
-
-def call(status, method, path, body=None):
-    headers = {"Content-Type": "application/json"}
-    if token:
-        headers["Authorization"] = "Bearer " + token
-    text = None if body is None else json.dumps(body, separators=(",", ":"))
-    connection = http.client.HTTPConnection("127.0.0.1", int(os.environ["PORT"]), timeout=60)
-    began = time.monotonic()
-    connection.request(method, path, text, headers)
-    reply = connection.getresponse()
-    data = reply.read()
-    connection.close()
-    route = method + " /" + path.split("/")[1]
-    slowest[route] = max(slowest.get(route, 0), time.monotonic() - began)
-    assert reply.status == status, (method, path, reply.status, data[:300])
-    return json.loads(data) if data else None
+server = Server()
+call = server.call
 
 
 def publish_library(status, name, functions, version="1"):
@@ -138,18 +112,11 @@ def full_quota():
         publish_library(201 if version < 20 else 409, "dense", {"a": ["a"] * 200_000}, str(version))
 
 
-def join(name):
-    return call(200, "POST", "/join", {"name": name, "password": "a long password"})["token"]
-
-
-log = open("server.log", "w")
-token = None
-server = start()
-try:
-    ann, bo = join("ann"), join("bo")
-    token = bo
+with server:
+    ann, bo = server.join("ann"), server.join("bo")
+    server.token = bo
     full_quota()
-    token = ann
+    server.token = ann
     long_chains()
     most_memory()
     widest_mod()
@@ -157,15 +124,12 @@ try:
     most_installs()
 
     server.kill()
-    server.wait()
-    server = start()
+    server.start()
     after = enabled(call(201, "POST", "/sessions")["id"])
     assert len(after) == 1_000 and {mod for mod in after if after[mod]} == {"deep"}
 
-    server.terminate()
-    assert server.wait(30) == 0
-finally:
-    server.kill()
+    server.process.terminate()
+    assert server.process.wait(30) == 0
 
-for route, seconds in slowest.items():
+for route, seconds in server.slowest.items():
     print(f"{route}: {seconds:.2f} s at most")

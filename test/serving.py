@@ -1,0 +1,59 @@
+"""Starts and calls the built server, for the scripts beside this file."""
+import http.client
+import json
+import os
+import subprocess
+import time
+
+
+class Server:
+    """Runs inside a `with` block. Calls are made as the member whose `token` is set."""
+
+    def __init__(self, **settings):
+        self.settings = settings
+        self.token = None
+        self.slowest = {}
+
+    def __enter__(self):
+        self.start()
+        return self
+
+    def __exit__(self, *_):
+        self.kill()
+
+    def start(self):
+        with open("server.log", "a") as log:
+            self.process = subprocess.Popen(
+                [os.environ["PROGRAM"]], env={**os.environ, **self.settings}, stdout=subprocess.PIPE, stderr=log)
+        assert self.process.stdout.readline(), "the server didn't start"
+
+    def kill(self):
+        self.process.kill()
+        self.process.wait()
+
+    def send(self, method, path, body=None, key=None):
+        """Returns the reply's status and body."""
+        headers = {"Content-Type": "application/json"}
+        if self.token:
+            headers["Authorization"] = "Bearer " + self.token
+        if key:
+            headers["Idempotency-Key"] = key
+        text = None if body is None else json.dumps(body, separators=(",", ":"))
+        connection = http.client.HTTPConnection("127.0.0.1", int(os.environ["PORT"]), timeout=60)
+        began = time.monotonic()
+        connection.request(method, path, text, headers)
+        reply = connection.getresponse()
+        data = reply.read()
+        connection.close()
+        route = method + " /" + path.split("/")[1]
+        self.slowest[route] = max(self.slowest.get(route, 0), time.monotonic() - began)
+        return reply.status, data
+
+    def call(self, status, method, path, body=None, key=None):
+        """Checks the reply's status, and returns its JSON."""
+        got, data = self.send(method, path, body, key)
+        assert got == status, (method, path, got, data[:300])
+        return json.loads(data) if data else None
+
+    def join(self, name):
+        return self.call(200, "POST", "/join", {"name": name, "password": "a long password"})["token"]
