@@ -1,0 +1,43 @@
+#!/usr/bin/env python3
+"""Runs the built server with little memory, for clients that send idempotency keys."""
+import itertools
+import uuid
+
+from serving import Server
+
+V1 = {"version": "1"}
+
+
+def new_key():
+    return str(uuid.uuid4())
+
+
+def publish_mod(server, name, starts=1):
+    server.call(201, "POST", "/mods", {
+        "name": name, "version": "1", "functions": {"a": ["engine/camera"]}, "features": {"photo": ["a"] * starts}})
+
+
+def fill_memory(server):
+    """Publishes libraries until there's no room, and returns how many fit."""
+    for count in itertools.count():
+        library = {"name": "filler", "version": str(count), "functions": {"a": ["a"] * 20_000}}
+        status, _ = server.send("POST", "/libraries", library)
+        if status != 201:
+            assert status == 507, status
+            return count
+
+
+def withdrawal_needs_no_room():
+    with Server(STET_MEMORY="200M", DATA="withdrawals") as server:
+        server.token = server.join("ann")
+        publish_mod(server, "snap")
+        server.call(200, "PUT", "/installs/snap", V1)
+        for _ in range(1_000):  # A full server takes no more keys from a member who has this many.
+            server.call(200, "PUT", "/installs/snap/grants/camera", V1, new_key())
+
+        fill_memory(server)
+        server.call(200, "DELETE", "/installs/snap/grants/camera", key=new_key())
+        assert server.call(200, "GET", "/installs/snap")["grants"] == []
+
+
+withdrawal_needs_no_room()
