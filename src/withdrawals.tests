@@ -45,6 +45,23 @@ test "a withdrawal reaches every session, and may be repeated" {
   })
 }
 
+// The store refuses a key that it has no room for, that's one too many, or that's been used. A
+// scene can only bring about the last. test/full.py has a server that's out of memory.
+test "no idempotency key stands in the way of taking an ability away, by any route" {
+  (route, status) =
+    each(("/installs/chat/grants/network", 200), ("/installs/chat", 204), ("/sessions/:id", 204))
+  with_server(() => {
+    ann = chat_player("ann")
+    session = new_session(ann)
+    with_key = ann.with_header("idempotency-key", "the-same-for-each-request")
+    expect with_key.put("/sessions/{session}/grants/chat/network", v1).status() == 200
+    expect enabled(ann, session) == "text bell"
+
+    expect with_key.delete(route.replace(":id", session)).status() == status
+    expect not ann.get("/sessions/{session}/features").contains("network")
+  })
+}
+
 // This runs many times, with a crash, a power loss or a disk fault at each write in turn.
 test "whatever fails, a withdrawal that was acknowledged holds, even against an update" {
   with_server(() => {

@@ -27,17 +27,20 @@ def fill_memory(server):
             return count
 
 
-def withdrawal_needs_no_room():
+def taking_away_needs_no_room():
     with Server(STET_MEMORY="200M", DATA="withdrawals") as server:
         server.token = server.join("ann")
         publish_mod(server, "snap")
         server.call(200, "PUT", "/installs/snap", V1)
+        session = server.call(201, "POST", "/sessions")["id"]
         for _ in range(1_000):  # A full server takes no more keys from a member who has this many.
             server.call(200, "PUT", "/installs/snap/grants/camera", V1, new_key())
 
         fill_memory(server)
         server.call(200, "DELETE", "/installs/snap/grants/camera", key=new_key())
         assert server.call(200, "GET", "/installs/snap")["grants"] == []
+        server.call(204, "DELETE", f"/sessions/{session}", key=new_key())
+        server.call(204, "DELETE", "/installs/snap", key=new_key())
 
 
-withdrawal_needs_no_room()
+taking_away_needs_no_room()
