@@ -33,3 +33,5 @@
 - The latest answer counts: a grant for a session replaces one for good, and the other way around.
 - Uninstalling a mod drops its grants. Going back to an older version counts as an update.
 - A withdrawal covers every session. The engine learns of it when it next fetches its list.
+- Withdrawing, uninstalling and ending a session work when the server's memory is full. They ignore
+  an `idempotency-key`, so a repeat runs again, and is answered for how things stand by then.

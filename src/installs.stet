@@ -88,7 +88,8 @@ fn save_install(edit state: State, player: Player, mod: Text, version: Text) -> 
 
 // The mod's grants go with it.
 fn uninstall(caller: SignedIn<Text>, request: Request, mod: PackageName) -> Response {
-  database.write(request, caller, (state, tx) => {
+  database.write(request, access.taking_away(caller), (state, tx) => {
+    tx.allow_when_full()
     key = access.writing(tx).key(mod)
     if not state.installs.has(key) { fail error.not_found() }
     state.installs.remove(key)

@@ -52,7 +52,7 @@ fn start_session(caller: SignedIn<Text>, request: Request) -> Response {
 }
 
 fn end_session(caller: SignedIn<Text>, request: Request, session: Str) -> Response {
-  database.write(request, caller, (state, tx) => {
+  database.write(request, access.taking_away(caller), (state, tx) => {
     tx.allow_when_full()
     player = access.writing(tx)
     player.check_session(state, session)

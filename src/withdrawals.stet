@@ -74,7 +74,7 @@ fn withdraw(
   mod: PackageName,
   ability: Ability,
 ) -> Response {
-  database.write(request, caller, (state, tx) => {
+  database.write(request, access.taking_away(caller), (state, tx) => {
     tx.allow_when_full()
     http.json_of(200, save_withdrawal(edit state, access.writing(tx), mod, ability))
   })
