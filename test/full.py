@@ -43,4 +43,22 @@ def taking_away_needs_no_room():
         server.call(204, "DELETE", "/installs/snap", key=new_key())
 
 
+def room_after_installs(count):
+    """Each install is a few bytes to send, and its reply is nearly 1 MiB."""
+    with Server(STET_MEMORY="200M", DATA=f"installs-{count}") as server:
+        server.token = server.join("bo")
+        publish_mod(server, "wide", starts=100_000)
+        for _ in range(count):
+            server.call(200, "PUT", "/installs/wide", V1, new_key())
+
+        server.token = server.join("ann")
+        return fill_memory(server)
+
+
+def replies_leave_room_for_others():
+    usual, left = room_after_installs(1), room_after_installs(100)
+    assert left >= 0.9 * usual, f"room for {left} libraries, and not {usual}"
+
+
 taking_away_needs_no_room()
+replies_leave_room_for_others()
