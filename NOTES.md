@@ -35,3 +35,5 @@
 - A withdrawal covers every session. The engine learns of it when it next fetches its list.
 - Withdrawing, uninstalling and ending a session work when the server's memory is full. They ignore
   an `idempotency-key`, so a repeat runs again, and is answered for how things stand by then.
+- Any other write that repeats a key isn't done again. It gets the first reply, or 409
+  `already_done` if that was over 2,000 bytes, as an install's often is.

@@ -50,7 +50,9 @@ fn main() {
   host = settings.host("HOST") else "127.0.0.1"
   port = settings.port("PORT") else 8080
 
-  http_config = http.Config { max_body: 65_536, calls_per_tenant: 16 }
+  // A member may have 100,000 idempotency keys, and each keeps its reply in memory. With replies of
+  // this size, that comes to about as much as an author's quota.
+  http_config = http.Config { max_body: 65_536, max_kept_response: 2_000, calls_per_tenant: 16 }
 
   // Check the settings first, since opening the data may upgrade it, and that can't be undone.
   http_config.validate(host)
