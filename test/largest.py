@@ -51,6 +51,20 @@ def most_memory():
     assert refusal["message"] == "its chains of calls are too long to show"
 
 
+def heaviest_mods():
+    """A line of functions, with every call written in full, under mods that have the most starts."""
+    libraries = [f"h{n:063}" for n in range(50)]
+    line = [f"{library}/{i:0100}" for library in libraries for i in range(999)]
+    calls = [[line[at + 1], *(line[max(3 * at - k, 0) // 4] for k in range(3))] for at in range(len(line) - 1)]
+    calls.append(ENGINE)
+    for n, library in enumerate(libraries):
+        publish_library(201, library, {line[at].split("/")[1]: calls[at] for at in range(n * 999, (n + 1) * 999)})
+
+    start = "s" * 17  # 100,000 of these fill a manifest.
+    refusal = publish_mod(422, "h" * 64, {start: [line[0]]}, {"all": [start] * 100_000}, libraries)
+    assert refusal["message"] == "its chains of calls are too long to show"
+
+
 def widest_mod():
     """1,000 features that each need every ability, among 50,000 functions and 200,000 calls."""
     libraries = [f"{'w' * 62}{n:02}" for n in range(10)]
@@ -116,6 +130,8 @@ with server:
     ann, bo = server.join("ann"), server.join("bo")
     server.token = bo
     full_quota()
+    server.token = server.join("cy")
+    heaviest_mods()
     server.token = ann
     long_chains()
     most_memory()
