@@ -1,5 +1,7 @@
 #!/usr/bin/env python3
 """Runs the built server at each of its limits, and checks that its data outlasts a kill."""
+import itertools
+
 from serving import Server
 
 ABILITIES = ["read_files", "write_files", "network", "microphone", "camera", "clipboard", "screen",
@@ -61,8 +63,19 @@ def heaviest_mods():
         publish_library(201, library, {line[at].split("/")[1]: calls[at] for at in range(n * 999, (n + 1) * 999)})
 
     start = "s" * 17  # 100,000 of these fill a manifest.
-    refusal = publish_mod(422, "h" * 64, {start: [line[0]]}, {"all": [start] * 100_000}, libraries)
-    assert refusal["message"] == "its chains of calls are too long to show"
+    feature_sets = [{"all": [start] * 100_000}, {str(i): [start] * 100 for i in range(1_000)}]
+
+    # Some of the abilities are far down the line, and the mod calls the others itself. A step weighs
+    # 229 bytes, so about 36,600 fit, whether they're in one chain or shared among eight.
+    shapes = [(1, 36_500, 201), (1, 36_700, 422), (8, 4_550, 201), (8, 4_600, 422), (8, 36_500, 422),
+              (8, len(line), 422)]
+    for n, (features, (far, depth, status)) in enumerate(itertools.product(feature_sets, shapes)):
+        reply = publish_mod(status, f"m{n:063}", {start: [line[-depth], *ENGINE[far:]]}, features, libraries)
+        if status == 201:
+            chains = [request["chain"][1:-1] for request in reply["requests"]]
+            assert chains == [line[-depth:]] * far + [[]] * (8 - far)
+        else:
+            assert reply["message"] == "its chains of calls are too long to show"
 
 
 def widest_mod():
