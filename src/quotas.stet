@@ -50,11 +50,21 @@ pub fn weight_of_functions(functions: Functions) -> Int {
 
 // A small manifest can lead into a very long chain in its libraries, so chains have their own
 // limit.
-pub fn weigh_release(release: Release) -> Int {
-  chains = release.trace.requests.sum(request => request.chain.sum(step => weight(step)))
-  if chains > max_chain_bytes {
+pub type ChainTally { bytes: Int = 0 }
+
+pub fn ChainTally.new() -> ChainTally { ChainTally {} }
+
+pub fn ChainTally.add(edit self, chain: [Text]) {
+  @bytes += weight_of_chain(chain)
+  if @bytes > max_chain_bytes {
     fail error.new(422, "its chains of calls are too long to show", code: "too_large")
   }
+}
+
+fn weight_of_chain(chain: [Text]) -> Int { chain.sum(step => weight(step)) }
+
+pub fn weigh_release(release: Release) -> Int {
+  chains = release.trace.requests.sum(request => weight_of_chain(request.chain))
 
   // Each feature is in both the manifest and the trace.
   features =

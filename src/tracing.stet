@@ -3,6 +3,7 @@ import json { Json }
 import ./abilities { Ability }
 import ./call_graph { CallGraph, Routes }
 import ./manifest { ModManifest, full_name, names_one_of }
+import ./quotas
 
 // `starts` has the full names of the functions that start it.
 pub data Feature is Json { name: Text, starts: List<Text>, needs: List<Ability> }
@@ -50,8 +51,9 @@ pub spec fn Trace.is_trace_of(self, mod: ModManifest, graph: CallGraph) -> Bool 
     and every request in @requests { request.is_real(@features, graph) }
 }
 
+// Fails if the chains are too long to show.
 pub fn trace_mod(mod: ModManifest, graph: CallGraph) -> Trace {
-  claim result.is_trace_of(mod, graph)
+  claim if succeeds { result.is_trace_of(mod, graph) }
 
   listed = mod.features.map((name, written) => {
     Feature { name, starts: full_names(mod.name, written), needs: [] }
@@ -59,7 +61,14 @@ pub fn trace_mod(mod: ModManifest, graph: CallGraph) -> Trace {
 
   prove every i in 0..listed.size { listed[i].is_listed_in(mod) }
 
-  findings = Ability.all.map(ability => search_for(ability, listed, graph))
+  // Each chain is weighed as it's found, since a request has no room for all of the longest.
+  var chains = quotas.ChainTally()
+  findings = Ability.all.map(ability => {
+    finding = search_for(ability, listed, graph)
+    if finding.request is some(request) { chains.add(request.chain) }
+    finding
+  })
+
   features = List.filled_by(listed.size, i => Feature { ..listed[i], needs: needs_of(i, findings) })
   prove every i in 0..features.size {
     features[i].name == listed[i].name and features[i].starts == listed[i].starts
