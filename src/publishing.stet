@@ -14,7 +14,8 @@ import ./true_traces { are_packages_of }
 import ./views { ReleaseView }
 
 pub fn add_routes(edit router: http.Router<Text>) {
-  router.with(http.Options { max_body: quotas.max_manifest_bytes }, group => {
+  // Copying the largest trace out of its read takes most of the usual 250 ms.
+  router.with(http.Options { max_body: quotas.max_manifest_bytes, cpu: 1s }, group => {
     group.write("POST /libraries", publish_library)
     group.write("POST /mods", publish_mod)
   })

@@ -63,6 +63,8 @@ fn report_on(state: State, player: Player, mod: Text, ability: Ability) -> Repor
 }
 
 fn preview(caller: SignedIn<Text>, request: Request, mod: PackageName, ability: Ability) -> Report {
+  claim before report_on(_, _, of_mod, of_ability) { of_mod == mod and of_ability == ability }
+
   database.read(request, state => report_on(state, access.reading(caller), mod, ability))
 }
 
@@ -74,6 +76,8 @@ fn withdraw(
   mod: PackageName,
   ability: Ability,
 ) -> Response {
+  claim before save_withdrawal(_, _, of_mod, of_ability) { of_mod == mod and of_ability == ability }
+
   database.write(request, access.taking_away(caller), (state, tx) => {
     tx.allow_when_full()
     http.json_of(200, save_withdrawal(edit state, access.writing(tx), mod, ability))

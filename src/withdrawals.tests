@@ -1,6 +1,6 @@
 import tasks
 import server/scenarios
-import ./helpers { chat_player, enabled, new_session, v1, v2 }
+import ./helpers { chat_player, enabled, new_session, sign_up, v1, v2 }
 import ./main { with_server }
 
 with scenarios
@@ -42,6 +42,32 @@ test "a withdrawal reaches every session, and may be repeated" {
 
     expect ann.delete("/installs/chat/grants/telepathy").status() == 404
     expect ann.delete("/installs/other/grants/network").status() == 404
+  })
+}
+
+test "each ability can be withdrawn, and stops only the feature that reaches it" {
+  names = Ability.all.map(ability => Text(ability.name))
+  functions: Map<Text, List<Text>> = Map.of(names, name => (name, ["engine/{name}"]))
+  features: Map<Text, List<Text>> = Map.of(names, name => (name, [name]))
+  mod = json.object()
+    .put("name", "all")
+    .put("version", "1")
+    .put("functions", functions)
+    .put("features", features)
+    .finish()
+  withdrawn = each(names)
+  with_server(() => {
+    ann = sign_up("ann")
+    expect ann.post("/mods", mod).status() == 201
+    expect ann.put("/installs/all", v1).status() == 200
+    for name in names {
+      expect ann.put("/installs/all/grants/{name}", v1).status() == 200
+    }
+
+    report = ann.delete("/installs/all/grants/{withdrawn}")
+    expect report.text_at("ability") == withdrawn
+    expect report.json_at("in_new_sessions.stopping") == "[\"{withdrawn}\"]"
+    expect enabled(ann, new_session(ann)) == names.filter(name => name != withdrawn).join(" ")
   })
 }
 

@@ -20,7 +20,8 @@ def publish_mod(server, name, starts=1):
 def fill_memory(server):
     """Publishes libraries until there's no room, and returns how many fit."""
     for count in itertools.count():
-        library = {"name": "filler", "version": str(count), "functions": {"a": ["a"] * 20_000}}
+        # A full server turns away a request that needs a few MB with 503, before the store sees it.
+        library = {"name": "filler", "version": str(count), "functions": {"a": ["a"] * 5_000}}
         status, _ = server.send("POST", "/libraries", library)
         if status != 201:
             assert status == 507, status
