@@ -11,6 +11,12 @@
   reply to an install shows. A grant has to name that version and one ability.
 - **Which abilities are there?** The spec names two. We chose eight, in src/abilities.stet.
 - **Who is the engine?** It signs in as the player, so it has to keep its token from the scripts.
+- **Who may publish?** Anyone who joins, with a quota for each account, and nothing published can be
+  removed. So one person with several accounts can fill the server for good, and then nobody can
+  start a session. The alternative is to approve authors, or to let staff remove versions.
+- **Which version of a shared library does the engine load?** We assume the one that each mod's
+  manifest names. The engine's list doesn't repeat those. If mods share one loaded copy, a trace may
+  not be true of it, and installs that disagree would have to be refused.
 
 ## Rules that must always hold
 

@@ -11,6 +11,8 @@ the features that it may start. NOTES.md has the open questions and the smaller 
     tmp/main
 
 It listens on `HOST` and `PORT` (127.0.0.1:8080), and keeps its data in the folder `DATA` (data/).
+Give it at least 1 GiB (`STET_MEMORY`). With less, a full server may have no room to report on a
+withdrawal from one of the largest mods, and then refuses it.
 
 ```sh
 URL=http://127.0.0.1:8080
@@ -90,10 +92,10 @@ refused whole.
 - A version's view has every traced feature and request. Each chain goes from a feature's start to
   the ability, and every step is a call in the saved manifests. If any chain leads from a feature to
   an ability, that ability is requested, and names that feature. `GET /mods/:name/:version` returns
-  that view of the version that was asked for, and is refused only if there's none.
+  no other view than that of the version that was asked for.
 - Each mod in the engine's list has the caller's installed version, and just those of its features
-  that are enabled in the session that was asked about. The list is refused exactly when that isn't
-  one of the caller's open sessions. That its pages leave no mod out is only tested.
+  that are enabled in the session that was asked about. The list is refused unless that's one of
+  the caller's open sessions. That its pages leave no mod out is only tested.
 
 **Of the functions that decide:**
 - Linking refuses just the manifests with a call that can't be followed.
@@ -105,10 +107,12 @@ refused whole.
   saved with just the grants for abilities that both versions ask for.
 - A withdrawal is accepted whenever the mod is installed. The saved install then allows that ability
   in no session, and keeps its other grants. The features that it reports as surviving are just
-  those of the installed version that are enabled after it. That the report has every open session
-  is only tested.
+  those of the installed version that are enabled after it. Its routes pass on no other mod or
+  ability than the request's. That the report has every open session, and its lists of what's
+  stopping and already off, are only tested.
 
 The proofs take the store's word for its tables, and stop at a reply's record, before it's JSON.
+Where they say "accepted", the server may still refuse a request for lack of memory, disk or time.
 They show that each change keeps the saved data right, and nothing rereads rows that were saved
 before a rule was added. All of the rules on changes are also checked on every write, apart from
 the one on traces and the one on what an install asks for, which is checked only as it's saved.
@@ -118,12 +122,16 @@ the one on traces and the one on what an install asks for, which is checked only
 - That the other routes give those functions the right mod and session, and that every route sends
   its result as JSON. Scenes cover this, and so does a plain model of two players and two mods, on
   generated manifests and steps.
-- That a sound manifest is published, that a library's own calls are checked as it's published, and
-  that the chain shown is a shortest one.
+- That a route answers a valid request at all. The proofs above would let one refuse everything.
+- That a sound manifest is published, that a library is saved as it was sent and has its own calls
+  checked, and that the chain shown is a shortest one.
+- That uninstalling removes the install, and that ending a session closes it.
 - That a 21st session ends the oldest, and that ending a session keeps the player's other grants.
 - That acknowledged changes outlast crashes and disk faults, and that racing requests are safe.
 - That no reply gives away what another player has installed or granted.
 - The limits, which test/largest.py reaches through the built server. The slowest manifest there
-  takes about a second to trace.
+  takes under two seconds to publish.
+- That abilities can be taken away when memory is full, and that large replies aren't kept in it
+  (test/full.py).
 
 Nothing checks that a manifest matches its scripts.
