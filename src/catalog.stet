@@ -42,8 +42,8 @@ fn list_mods(_: SignedIn<Text>, request: Request, filter: Filter, paging: Paging
   database.read(request, state => listing(state.releases, filter, paging))
 }
 
-fn listing<V: Copy + Owned>(
-  table: store.Table<(Text, Text), V>,
+fn listing<V: Copy + Owned, By: store.Indexes<(Text, Text), V>>(
+  table: store.Table<(Text, Text), V, store.InMemory, By>,
   filter: Filter,
   paging: Paging,
 ) -> Listing {

@@ -18,6 +18,7 @@ import ./grants
 import ./installs
 import ./promises
 import ./publishing
+import ./quotas { CatalogLimit }
 import ./refusals
 import ./sessions
 import ./state { database }
@@ -44,11 +45,13 @@ fn sign_in(request: http.SignInRequest) -> auth.SignIn<Text> {
   members.identify_caller(request, database.members())
 }
 
-// HOSTS lists the names that the server answers to, and DATA is the folder for its data.
+// HOSTS lists the names that the server answers to, DATA is the folder for its data, and
+// CATALOG_MIB limits what may be published.
 fn main() {
   system.private_file_modes()  // so that this machine's other users can't read what it saves
   host = settings.host("HOST") else "127.0.0.1"
   port = settings.port("PORT") else 8080
+  catalog_limit = CatalogLimit.from_settings()
 
   // A member may have 100,000 idempotency keys, and each keeps its reply in memory. With replies of
   // this size, that comes to about as much as an author's quota.
@@ -56,7 +59,7 @@ fn main() {
 
   // Check the settings first, since opening the data may upgrade it, and that can't be undone.
   http_config.validate(host)
-  with saved_state.Store = database.open() {
+  with settings.Given = settings.give(catalog_limit), saved_state.Store = database.open() {
     // Up to four cores serve requests. They share what's provided above, and each has its own
     // copy of anything that's created inside this call.
     cores.each(config.core_count(port), _ => {

@@ -31,8 +31,9 @@ fn publish_library(caller: SignedIn<Text>, request: Request, library: LibraryMan
     take_name(edit state, tx.user_id, library.name)
     key: (Text, Text) = (library.name, library.version)
     if state.libraries.has(key) { fail refusals.version_exists() }
-    quotas.charge(edit state, tx.user_id, quotas.weight_of_functions(library.functions))
-    state.libraries.insert(key, Library { functions: library.functions })
+    row = Library { functions: library.functions }
+    quotas.charge(edit state, tx.user_id, quotas.weigh_library(row))
+    state.libraries.insert(key, row)
     Created(Published { name: library.name, version: library.version }).respond()
   })
 }

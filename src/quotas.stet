@@ -1,8 +1,9 @@
 // Sizes and quotas, which keep one member from filling or stalling the server. Whatever is over one
 // is refused whole, since a trace that was cut short would miss abilities.
 import error
+import settings
 import ./manifest { Functions, ModManifest }
-import ./state { Release, State }
+import ./state { Library, Release, State }
 
 pub const max_manifest_bytes = 2 << 20
 const max_functions = 50_000
@@ -12,6 +13,18 @@ const max_starts = 100_000       // of all of a mod's features
 const max_chain_bytes = 8 << 20  // in all of a version's requests
 const max_author_bytes = 256 << 20
 const max_installs = 1_000
+
+// A version takes up to twice its weight in memory, so a catalog of this size leaves half of 1 GiB
+// for everything else. test/room.py has the worst manifests that we've found.
+const default_catalog_mib = 256
+
+// The most that all published versions may weigh together.
+pub data CatalogLimit { bytes: Int }
+
+pub fn CatalogLimit.from_settings() -> CatalogLimit {
+  mib = settings.int("CATALOG_MIB", min: 0, max: Int.max_value() >> 20) else default_catalog_mib
+  CatalogLimit { bytes: mib << 20 }
+}
 
 // The size of a library, or of a mod and its libraries together.
 pub type Tally { functions: Int = 0, calls: Int = 0 }
@@ -44,7 +57,9 @@ pub fn check_features(mod: ModManifest) {
 // About how much memory a name takes.
 fn weight(name: Str) -> Int { name.size + 64 }
 
-pub fn weight_of_functions(functions: Functions) -> Int {
+const empty_version_bytes = 4_096
+
+fn weight_of_functions(functions: Functions) -> Int {
   functions.map((name, callees) => weight(name) + callees.sum(callee => weight(callee))).sum()
 }
 
@@ -63,6 +78,10 @@ pub fn ChainTally.add(edit self, chain: [Text]) {
 
 fn weight_of_chain(chain: [Text]) -> Int { chain.sum(step => weight(step)) }
 
+pub fn weigh_library(library: Library) -> Int {
+  empty_version_bytes + weight_of_functions(library.functions)
+}
+
 pub fn weigh_release(release: Release) -> Int {
   chains = release.trace.requests.sum(request => weight_of_chain(request.chain))
 
@@ -71,12 +90,13 @@ pub fn weigh_release(release: Release) -> Int {
     release.trace.features.sum(it => weight(it.name) + it.starts.sum(start => weight(start)))
   libraries =
     release.manifest.libraries.map((name, version) => weight(name) + weight(version)).sum()
-  weight_of_functions(release.manifest.functions) + 2 * features + libraries + chains
+  functions = weight_of_functions(release.manifest.functions)
+  empty_version_bytes + functions + 2 * features + libraries + chains
 }
 
-// Counts one more version against its author's quota. Even an empty one takes some room.
+// Counts one more version against its author's quota.
 pub fn charge(edit state: State, author: Str, bytes: Int) {
-  total = (state.published_bytes.get(author) else 0) + bytes + 4_096
+  total = (state.published_bytes.get(author) else 0) + bytes
   if total > max_author_bytes {
     fail error.conflict("you've published as much as one author may", code: "over_quota")
   }

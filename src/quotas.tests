@@ -2,13 +2,18 @@
 import server/private_rows { Private }
 import ./permissions { Install }
 
+expect weigh_library(Library { functions: Map() }) == 4_096
+
+expect weigh_library(Library { functions: Map.of_pairs([("a", List.filled(10_000, "a"))]) })
+  == 654_161
+
 test "an author's quota can be filled but not passed, and is theirs alone" {
   var state = State()
-  charge(edit state, "ann", (256 << 20) - 2 * 4_096)
+  charge(edit state, "ann", (256 << 20) - 4_096)
+  expect charge(edit state, "ann", 4_097) fails error.Error { status: 409, .. }
+  charge(edit state, "ann", 4_096)
   expect charge(edit state, "ann", 1) fails error.Error { status: 409, .. }
-  charge(edit state, "ann", 0)
-  expect charge(edit state, "ann", 0) fails error.Error { status: 409, .. }
-  charge(edit state, "bo", 0)
+  charge(edit state, "bo", 4_096)
 }
 
 test "a player may install 1,000 mods" {

@@ -1,19 +1,42 @@
 // The stored data, and the rules that every change to it has to follow.
+import settings
 import server/private_rows { Private, Reader }
 import server/saved_state { Tx }
 import server/store
 import ./abilities { Ability }
 import ./manifest { Functions, ModManifest }
 import ./permissions { Grant, Install, Scope }
+import ./quotas { CatalogLimit }
 import ./tracing { Feature, Trace }
 import ./true_traces { has_true_trace }
 
 pub data Library { functions: Functions }
 
-pub type Libraries = store.Table<(Text, Text), Library>  // by name and version
-
 // One version of a mod. Its libraries' versions never change, so its trace is never out of date.
 pub data Release { manifest: ModManifest, trace: Trace }
+
+// The *catalog* is every published version, of a library or a mod. Each table's index totals its
+// rows' weights under one key. The store builds it afresh at each start, so it misses no old row.
+pub data LibraryTotal { bytes: store.Index<Text> }
+pub data ReleaseTotal { bytes: store.Index<Text> }
+
+const all_versions = "all"
+
+pub LibraryTotal is store.Indexes<(Text, Text), Library> {
+  fn add_keys(edit self, _key: (Text, Text), library: Library) {
+    @bytes.add_amount(all_versions, quotas.weigh_library(library))
+  }
+}
+
+pub ReleaseTotal is store.Indexes<(Text, Text), Release> {
+  fn add_keys(edit self, _key: (Text, Text), release: Release) {
+    @bytes.add_amount(all_versions, quotas.weigh_release(release))
+  }
+}
+
+// Both are by name and version.
+pub type Libraries = store.Table<(Text, Text), Library, store.InMemory, LibraryTotal>
+pub type Releases = store.Table<(Text, Text), Release, store.InMemory, ReleaseTotal>
 
 // One run of a player's game.
 pub data Session { started_at: Moment }
@@ -26,10 +49,10 @@ data LatestConsent { consent: Consent, serial: Int }
 
 pub type State {
   // Mods and libraries share one set of names.
-  pub authors: store.Table<Text, Text> = store.Table(),  // a member's id, by package name
+  pub authors: store.Table<Text, Text> = store.Table(),         // a member's id, by package name
   pub published_bytes: store.Table<Text, Int> = store.Table(),  // for the quota, by author
-  pub libraries: store.Table<(Text, Text), Library> = store.Table(),  // by name and version
-  pub releases: store.Table<(Text, Text), Release> = store.Table(),  // by name and version
+  pub libraries: Libraries = store.Table(),
+  pub releases: Releases = store.Table(),
   pub installs: store.Table<(Text, Text), Private<Install>> = store.Table(),  // by player and mod
   pub sessions: store.Table<(Text, Text), Private<Session>> = store.Table(),  // by player and id
 
@@ -42,6 +65,10 @@ pub State is store.Tables
 pub fn State.new() -> State { State {} }
 
 pub const database = saved_state.Database<State>.new()
+
+pub fn State.catalog_bytes(self) -> Int {
+  @libraries.sum_by(it => it.bytes, all_versions) + @releases.sum_by(it => it.bytes, all_versions)
+}
 
 // The abilities that a mod's version asks for, or none if it isn't published.
 pub fn State.requested_by(self, mod: Str, version: Str) -> List<Ability>? {
@@ -112,6 +139,14 @@ pub State is saved_state.Stored {
 
     kept_keys = tx.keeps_rule("a mod is saved under its own name and version", are_filed_rightly)
     proved require kept_keys
+
+    // The catalog may already be over a limit that was lowered, and other changes have to go on.
+    publishes_nothing = libraries.all_changes(before.libraries, (_, _, _) => false)
+      and releases.all_changes(before.releases, (_, _, _) => false)
+    catalog_fits =
+      publishes_nothing or after.catalog_bytes() <= settings.Given<CatalogLimit>.get().bytes
+    kept_limit = tx.keeps_rule("publishing never takes the catalog over its limit", catalog_fits)
+    proved require kept_limit
 
     are_own_rows = installs.all_changes(
       before.installs,

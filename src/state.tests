@@ -3,6 +3,8 @@
 import ./manifest { Version }
 import ./tracing { AbilityRequest }
 
+with settings.Given = settings.give(CatalogLimit { bytes: 1 << 20 })
+
 // A version of chat, which asks for the network.
 fn release(version: Version) -> Release {
   Release {
@@ -95,6 +97,29 @@ test "a mod is saved under its own name and version" {
   key: (Text, Text) = each(("audio", "2"), ("chat", "3"))
   expect rule_broken_by("ann", state => state.releases.put(key, release("2")))
     == "a mod is saved under its own name and version"
+}
+
+test "a library or a mod may fill the catalog, but not pass its limit" {
+  (is_mod, spare) = (each(false, true), each(0, -1))
+
+  // The sample's three versions and the new one weigh 4,096 bytes each.
+  with settings.Given = settings.give(CatalogLimit { bytes: 4 * 4_096 + spare }) {
+    broken = rule_broken_by("ann", state => if is_mod {
+      state.releases.put(("chat", "2"), release("2"))
+    } else {
+      state.libraries.put(("audio", "2"), Library { functions: Map() })
+    })
+
+    expect broken
+      == if spare == 0 { none } else { "publishing never takes the catalog over its limit" }
+  }
+}
+
+test "a catalog that's over its limit stops no other change" {
+  with settings.Given = settings.give(CatalogLimit { bytes: 0 }) {
+    expect is_allowed("bo", state => put_session(edit state, "bo", "new"))
+    expect is_allowed("bo", state => put_granted(edit state, "bo", with_network("0")))
+  }
 }
 
 test "players change only their own installs" {
