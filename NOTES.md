@@ -11,9 +11,8 @@
   reply to an install shows. A grant has to name that version and one ability.
 - **Which abilities are there?** The spec names two. We chose eight, in src/abilities.stet.
 - **Who is the engine?** It signs in as the player, so it has to keep its token from the scripts.
-- **Who may publish?** Anyone who joins, with a quota for each account, and nothing published can be
-  removed. So one person with several accounts can fill the server for good, and then nobody can
-  start a session. The alternative is to approve authors, or to let staff remove versions.
+- **Who may publish?** Anyone who joins, and nothing published is removed. Each account has a quota,
+  and the whole catalog has a limit.
 - **Which version of a shared library does the engine load?** We assume the one that each mod's
   manifest names. The engine's list doesn't repeat those. If mods share one loaded copy, a trace may
   not be true of it, and installs that disagree would have to be refused.
@@ -28,11 +27,18 @@
 5. When I withdraw an ability, I'm told truly which features survive, and the others stop.
 6. Nobody can change a version after it's published, or publish under another author's name.
 7. Nobody else can see or change my mods, grants and sessions.
+8. Publishing never takes the catalog over its limit, and a full catalog never stops me from
+   installing, granting, starting a session or withdrawing.
 
 ## Other rules
 
 - Mods and libraries share one set of names, and "engine" is reserved.
 - When an author deletes their account, what they published stays, and nobody can take their names.
+- A version weighs the same in the catalog as in its author's quota. Every version counts, including
+  a deleted account's. Reaching the limit exactly is allowed.
+- A manifest gets `catalog_full` only if nothing else is wrong with it, and then takes no name.
+- A `CATALOG_MIB` that isn't a usable whole number, even an empty one, stops the server before it
+  opens its data. One that's below what's already published only closes publishing.
 - A manifest with a call that can't be followed is refused, even if no feature reaches that call.
 - A request shows one chain, the shortest from any feature, and lists every feature that needs it.
 - A session doesn't expire. A player's 21st open session ends their oldest.

@@ -14,6 +14,17 @@ It listens on `HOST` and `PORT` (127.0.0.1:8080), and keeps its data in the fold
 Give it at least 1 GiB (`STET_MEMORY`). With less, a full server may have no room to report on a
 withdrawal from one of the largest mods, and then refuses it.
 
+`CATALOG_MIB` limits what all published versions may weigh together, in whole MiB. A version that
+would pass it gets 409 `catalog_full`, and 0 closes publishing. The default is 256. A version can
+take twice its weight in memory, so that leaves a 1 GiB server room for well over 20,000 installs
+with a grant each. To raise it, add 4 MiB of memory for each MiB of catalog and restart, as in
+`CATALOG_MIB=512 STET_MEMORY=2G`.
+
+Two risks remain. Anyone may publish and nothing is removed, so a few accounts, or even one, can use
+up the catalog, and nobody can publish until you raise the limit. And many accounts' own data, such
+as their installs and idempotency keys, can still fill memory. Players then get 507 for any write
+but taking an ability away.
+
 ```sh
 URL=http://127.0.0.1:8080
 field() { python3 -c "import json, sys; print(json.load(sys.stdin)['$1'])"; }

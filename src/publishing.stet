@@ -34,6 +34,7 @@ fn publish_library(caller: SignedIn<Text>, request: Request, library: LibraryMan
     row = Library { functions: library.functions }
     quotas.charge(edit state, tx.user_id, quotas.weigh_library(row))
     state.libraries.insert(key, row)
+    quotas.check_catalog_fits(state)
     Created(Published { name: library.name, version: library.version }).respond()
   })
 }
@@ -54,6 +55,7 @@ fn publish_mod(caller: SignedIn<Text>, request: Request, mod: ModManifest) -> Re
     take_name(edit state, tx.user_id, traced.release.manifest.name)
     save_release(edit state, traced)
     quotas.charge(edit state, tx.user_id, weight)
+    quotas.check_catalog_fits(state)
     Created(ReleaseView.of(traced.release)).respond()
   })
 }

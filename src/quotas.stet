@@ -22,6 +22,8 @@ const default_catalog_mib = 256
 pub data CatalogLimit { bytes: Int }
 
 pub fn CatalogLimit.from_settings() -> CatalogLimit {
+  // `settings.int` takes an empty value for none, and the default might reopen publishing.
+  if Env.get("CATALOG_MIB") == "" { fail settings.invalid("CATALOG_MIB", "can't be empty") }
   mib = settings.int("CATALOG_MIB", min: 0, max: Int.max_value() >> 20) else default_catalog_mib
   CatalogLimit { bytes: mib << 20 }
 }
@@ -102,6 +104,13 @@ pub fn charge(edit state: State, author: Str, bytes: Int) {
   }
 
   state.published_bytes.put(author, total)
+}
+
+// Call this once the new version is in `state`, and after every other reason to refuse it.
+pub fn check_catalog_fits(state: State) {
+  if state.catalog_bytes() > settings.Given<CatalogLimit>.get().bytes {
+    fail error.conflict("the catalog has no room for that version", code: "catalog_full")
+  }
 }
 
 pub fn check_room_to_install(state: State, player: Str) {

@@ -7,7 +7,7 @@ from serving import Server
 ABILITIES = ["read_files", "write_files", "network", "microphone", "camera", "clipboard", "screen",
              "run_programs"]
 ENGINE = ["engine/" + ability for ability in ABILITIES]
-server = Server()
+server = Server(CATALOG_MIB="1024")
 call = server.call
 
 

@@ -2,6 +2,11 @@
 """Fills the catalog of a server that has 1 GiB and the default limit, and then lets players in."""
 import itertools
 import json
+import multiprocessing
+import os
+import string
+import subprocess
+import uuid
 
 from serving import Server
 
@@ -11,6 +16,17 @@ numbers = itertools.count()
 
 def calls(count):
     return {"a": ["a"] * count}
+
+
+def idle_functions():
+    """These take the most memory for their weight: short names, in a map that has just doubled."""
+    names = map("".join, itertools.product(string.ascii_letters + string.digits + "_-+", repeat=2))
+    return {name: [] for name in itertools.islice(names, 4_097)}
+
+
+def publish_mod(server, name, feature="photo"):
+    server.call(201, "POST", "/mods", {
+        "name": name, "version": "1", "functions": {"a": ["engine/camera"]}, "features": {feature: ["a"]}})
 
 
 def fill_catalog(server, libraries):
@@ -34,8 +50,7 @@ def fill_catalog(server, libraries):
 def publishing_locks_nobody_out():
     with Server(STET_MEMORY="1G", DATA="calls") as server:
         player = server.token = server.join("player")
-        server.call(201, "POST", "/mods", {
-            "name": "snap", "version": "1", "functions": {"a": ["engine/camera"]}, "features": {"photo": ["a"]}})
+        publish_mod(server, "snap")
         server.call(200, "PUT", "/installs/snap", V1)
         refusals = fill_catalog(server, [calls(200_000), calls(5_000), calls(0)])
 
@@ -45,4 +60,42 @@ def publishing_locks_nobody_out():
         assert refusals == [(409, "catalog_full")] * 3, refusals
 
 
+def install_and_grant(token, mods):
+    player = Server()  # It isn't started, so it calls the one that's running.
+    player.token = token
+    session = player.call(201, "POST", "/sessions")["id"]
+    for mod in mods:
+        player.call(200, "PUT", f"/installs/{mod}", V1, str(uuid.uuid4()))
+        player.call(200, "PUT", f"/sessions/{session}/grants/{mod}/camera", V1, str(uuid.uuid4()))
+
+
+def worst_catalog_has_room_for_20_000_installs():
+    with Server(STET_MEMORY="1G", DATA="functions") as server:
+        server.token = server.join("modder")
+        mods = [f"{n:064}" for n in range(1_000)]
+        for mod in mods:
+            publish_mod(server, mod, feature="f" * 100)
+        assert fill_catalog(server, [idle_functions(), calls(0)]) == [(409, "catalog_full")] * 2
+
+        tokens = [server.join(f"player{n}") for n in range(20)]
+        with multiprocessing.get_context("fork").Pool(10) as pool:
+            pool.starmap(install_and_grant, [(token, mods) for token in tokens])
+
+        server.kill()
+        server.start()
+        server.token = tokens[0]
+        server.call(201, "POST", "/sessions")
+        server.call(200, "DELETE", f"/installs/{mods[0]}/grants/camera")
+
+
+def unusable_limit_stops_the_server():
+    for value in ["lots", "-1", "1.5", "", str(1 << 43), str(1 << 64)]:
+        settings = {**os.environ, "CATALOG_MIB": value, "DATA": "unopened"}
+        run = subprocess.run([os.environ["PROGRAM"]], env=settings, capture_output=True, text=True, timeout=30)
+        assert run.returncode == 2 and "CATALOG_MIB" in run.stderr, (value, run)
+        assert not os.path.exists("unopened")
+
+
+unusable_limit_stops_the_server()
 publishing_locks_nobody_out()
+worst_catalog_has_room_for_20_000_installs()
