@@ -1,5 +1,5 @@
 #!/usr/bin/env python3
-"""Runs the built server with little memory, for clients that send idempotency keys."""
+"""Runs the built server out of memory or idempotency keys, for clients that send those."""
 import itertools
 import uuid
 
@@ -61,5 +61,30 @@ def replies_leave_room_for_others():
     assert left >= 0.9 * usual, f"room for {left} libraries, and not {usual}"
 
 
+def an_account_has_10_000_keys():
+    with Server(DATA="keys") as server:
+        ann, bo = server.join("ann"), server.join("bo")
+        server.token = ann
+        publish_mod(server, "snap")
+        server.call(200, "PUT", "/installs/snap", V1)
+        session = server.call(201, "POST", "/sessions")["id"]
+        keys = [new_key() for _ in range(10_000)]
+        for key in keys:
+            server.call(200, "PUT", "/installs/snap/grants/camera", V1, key)
+        server.call(429, "PUT", "/installs/snap/grants/camera", V1, new_key())
+        server.call(200, "PUT", "/installs/snap/grants/camera", V1, keys[0])
+        server.call(200, "PUT", "/installs/snap/grants/camera", V1)
+
+        server.call(200, "DELETE", "/installs/snap/grants/camera", key=new_key())
+        assert server.call(200, "GET", "/installs/snap")["grants"] == []
+        server.call(204, "DELETE", f"/sessions/{session}", key=new_key())
+        server.call(204, "DELETE", "/installs/snap", key=new_key())
+        server.call(204, "DELETE", "/me", key=new_key())
+
+        server.token = bo
+        server.call(201, "POST", "/sessions", key=new_key())
+
+
+an_account_has_10_000_keys()
 taking_away_needs_no_room()
 replies_leave_room_for_others()
