@@ -53,13 +53,14 @@ fn main() {
   port = settings.port("PORT") else 8080
   catalog_limit = CatalogLimit.from_settings()
 
-  // A member may have 100,000 idempotency keys, and each keeps its reply in memory. With replies of
-  // this size, that comes to about as much as an author's quota.
+  // Each idempotency key keeps its reply in memory, so one member's can take about 27 MB.
+  store_options = saved_state.Options { max_idempotency_keys_per_caller: 10_000 }
   http_config = http.Config { max_body: 65_536, max_kept_response: 2_000, calls_per_tenant: 16 }
 
   // Check the settings first, since opening the data may upgrade it, and that can't be undone.
   http_config.validate(host)
-  with settings.Given = settings.give(catalog_limit), saved_state.Store = database.open() {
+  with settings.Given = settings.give(catalog_limit),
+      saved_state.Store = database.open(store_options) {
     // Up to four cores serve requests. They share what's provided above, and each has its own
     // copy of anything that's created inside this call.
     cores.each(config.core_count(port), _ => {

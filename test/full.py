@@ -79,7 +79,7 @@ def an_account_has_10_000_keys():
         assert server.call(200, "GET", "/installs/snap")["grants"] == []
         server.call(204, "DELETE", f"/sessions/{session}", key=new_key())
         server.call(204, "DELETE", "/installs/snap", key=new_key())
-        server.call(204, "DELETE", "/me", key=new_key())
+        server.call(204, "DELETE", "/me")
 
         server.token = bo
         server.call(201, "POST", "/sessions", key=new_key())
