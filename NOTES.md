@@ -2,20 +2,20 @@
 
 ## Open questions about the spec
 
-- **Is a manifest true?** The service never sees a script, so it takes the author's list of calls
-  at its word. The engine has to stop a feature that uses an ability outside its `needs`.
-- **Does a new use of an old ability need a new grant?** We say no. A grant is for one mod and one
-  ability, so it also covers a feature that an update adds. An ability that an update stops using
-  loses its grant, and is asked for again if it comes back.
-- **What has a player "seen"?** The requests of the version that they have installed, which the
-  reply to an install shows. A grant has to name that version and one ability.
-- **Which abilities are there?** The spec names two. We chose eight, in src/abilities.stet.
-- **Who is the engine?** It signs in as the player, so it has to keep its token from the scripts.
-- **Who may publish?** Anyone who joins, and nothing published is removed. Each account has a quota,
-  and the whole catalog has a limit.
-- **Which version of a shared library does the engine load?** We assume the one that each mod's
-  manifest names. The engine's list doesn't repeat those. If mods share one loaded copy, a trace may
-  not be true of it, and installs that disagree would have to be refused.
+None. The owner has decided these seven:
+
+- **Manifests are taken at their word.** The service never sees a script, so the engine has to stop
+  a feature that uses an ability outside its `needs`.
+- **A grant is for one mod and one ability,** so it also covers a feature that an update adds. An
+  ability that an update stops using loses its grant, and is asked for again if it comes back.
+- **A player has "seen" the requests of the version that they have installed,** which the reply to
+  an install shows. A grant has to name that version and one ability.
+- **There are eight abilities,** in src/abilities.stet.
+- **The engine signs in as the player,** so it has to keep its token from the scripts.
+- **Anyone who joins may publish,** and nothing published is removed. Each account has a quota, and
+  the whole catalog has a limit.
+- **Each mod runs with the library versions that it names,** and the engine's list gives them. So
+  two installed mods may use different versions of one library.
 
 ## Rules that must always hold
 
@@ -29,6 +29,8 @@
 7. Nobody else can see or change my mods, grants and sessions.
 8. Publishing never takes the catalog over its limit, and a full catalog never stops me from
    installing, granting, starting a session or withdrawing.
+9. The library versions that the engine is told for a mod are exactly those that its features were
+   traced through.
 
 ## Other rules
 
