@@ -76,7 +76,11 @@ Any member may be both an author and a player. All routes need a bearer token, a
 | `DELETE /installs/:mod/grants/:ability` | Withdraws, and lists the features that are `surviving`, `stopping` and `already_off`, in new sessions and in each open one |
 | `GET /installs/:mod/grants/:ability/withdrawal` | Gives that answer without withdrawing |
 | `POST /sessions`, `GET /sessions`, `DELETE /sessions/:session` | Starts, lists or ends game sessions |
-| `GET /sessions/:session/features` | The engine's list. It should check each mod's `version` against the scripts that it has loaded |
+| `GET /sessions/:session/features` | The engine's list: each mod's `version`, its `libraries` and the `features` that may start |
+
+A trace is only true of the versions that it went through. So the engine has to load each mod at the
+list's `version`, with just the library versions in its `libraries`, such as `{"audio": "1.0"}`, even
+if another mod names different ones. If it can't, it must start none of that mod's features.
 
 A list that has a `next` comes in pages: pass that as `?from=`, with a `limit` of up to 200.
 

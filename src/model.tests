@@ -117,7 +117,7 @@ data ShownRequest is Json {
 data ShownMod is Json { features: List<ShownFeature>, requests: List<ShownRequest> }
 
 // `shown` is the reply, which has to be the same wherever this version is shown again.
-type Published { needs: Needs, shown: Text }
+type Published { needs: Needs, pins: Map<Text, Text>, shown: Text }
 
 // Returns none if the mod is rightly refused.
 fn publish_mod(author: TestClient, version: Int, mod: Mod) -> Published? {
@@ -145,7 +145,7 @@ fn publish_mod(author: TestClient, version: Int, mod: Mod) -> Published? {
     expect feature_names.filter_map(name => mod.distance(name, ability)).min() == chain.size - 1
   }
 
-  Published { needs, shown: reply.body }
+  Published { needs, pins: mod.pins, shown: reply.body }
 }
 
 // Returns the three versions of each mod.
@@ -275,7 +275,13 @@ fn Player.take_step(edit self, mod: Side, step: Step) {
   }
 }
 
-data EnabledMod is Json { mod: Text, version: Text, features: List<ShownFeature> }
+data EnabledMod is Json {
+  mod: Text,
+  version: Text,
+  libraries: Map<Text, Text>,
+  features: List<ShownFeature>,
+}
+
 data EnabledPage is Json { mods: List<EnabledMod>, next: Text? }
 
 fn Player.engine_list(self, session: Choice, page_size: Int) -> List<EnabledMod> {
@@ -292,10 +298,15 @@ fn Player.check_engine(self, session: Choice) {
   var expected = List<EnabledMod>()
   for mod, installed in @installs {
     install = installed else continue
-    Published { needs, shown } = @published[mod][install.version]
+    Published { needs, pins, shown } = @published[mod][install.version]
     enabled = install.enabled(needs, session)
     features = json.decode<ShownMod>(shown).features.filter(it => enabled.has(it.name))
-    expected.push(EnabledMod { mod: mods[mod], version: "{install.version}", features })
+    expected.push(EnabledMod {
+      mod: mods[mod],
+      version: "{install.version}",
+      libraries: pins,
+      features,
+    })
   }
 
   expect @engine_list(session, page_size: 1 + session) == expected
@@ -311,7 +322,7 @@ fn Player.check_grants(self, mod: Side) {
     return
   }
 
-  Published { needs, shown } = @published[mod][install.version]
+  Published { needs, shown, .. } = @published[mod][install.version]
   expect reply.json_at("mod") == shown
 
   grants = json.decode<List<ShownGrant>>(reply.json_at("grants"))

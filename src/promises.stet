@@ -3,7 +3,9 @@
 import ./abilities { Ability }
 import ./call_graph { CallGraph }
 import ./manifest { ModManifest, names_one_of }
-import ./state { Libraries, Release }
+import ./sessions { EnabledMod }
+import ./state { Libraries, Release, State }
+import ./tracing { Feature }
 import ./true_traces { has_true_trace, is_graph_of, lists_call }
 import ./views { ReleaseView }
 
@@ -66,5 +68,29 @@ proof fn chain_makes_need(
   } by {
     prove graph.is_chain(chain)
     call_graph.chain_reaches(graph, chain)
+  }
+}
+
+// The engine loads the libraries that it's told. No chain of calls through those takes a feature
+// that it may start to an ability that isn't granted.
+pub proof fn listed_libraries_are_safe_to_load(
+  state: State,
+  player: Text,
+  session: Text,
+  listed: EnabledMod,
+  loaded: ModManifest,
+  feature: Feature,
+  chain: [Text],
+  ability: Ability,
+) {
+  require state.has_true_traces() and listed.is_right(state, player, session)
+  require state.releases.row((listed.mod, listed.version)) is some(release)
+    and identical(loaded, ModManifest { ..release.manifest, libraries: listed.libraries })
+  require listed.features.has(feature)
+  require leads_to(chain, feature.name, ability, loaded, state.libraries)
+  claim state.install_of(player, listed.mod) is some(install) and install.allows(ability, session)
+
+  if state.releases.row((listed.mod, listed.version)) is some(release) {
+    chain_makes_need(release, state.libraries, chain, feature.name, ability)
   }
 }

@@ -4,6 +4,7 @@ import server/http { Created, Reply, Request, Response, SignedIn }
 import server/private_rows { Private }
 import server/verbs { Verbs }
 import ./access { Player }
+import ./manifest { PackageName, Version }
 import ./state { database, Session, State }
 import ./tracing { Feature }
 import ./views { Paging }
@@ -61,16 +62,24 @@ fn end_session(caller: SignedIn<Text>, request: Request, session: Str) -> Respon
   })
 }
 
-// The engine has to check that `version` is the one whose scripts it has loaded.
-data EnabledMod is Json { mod: Text, version: Text, features: List<Feature> }
+// The features were traced through `version` and `libraries`, so the engine has to load just those.
+pub data EnabledMod is Json {
+  mod: Text,
+  version: Text,
+  libraries: Map<PackageName, Version>,
+  features: List<Feature>,
+}
+
 data Enabled { mods: List<EnabledMod>, next: Text? }
 Enabled is Json { writes_null = true }
 
-// Whether it has the installed version, and just those of its features that the session enables.
-spec fn EnabledMod.is_right(self, state: State, player: Text, session: Text) -> Bool {
+// Whether it has the installed version, its libraries, and just those of its features that the
+// session enables.
+pub spec fn EnabledMod.is_right(self, state: State, player: Text, session: Text) -> Bool {
   state.install_of(player, @mod) is some(install)
     and @version == install.version
     and state.releases.row((@mod, @version)) is some(release)
+    and identical(@libraries, release.manifest.libraries)
     and every feature: Feature {
       @features.has(feature)
         == (release.trace.features.has(feature) and install.enables(feature, session))
@@ -110,5 +119,10 @@ fn enabled_mod(state: State, player: Player, mod: Text, session: Text) -> Enable
 
   install = player.install(state, mod)
   features = install.enabled(state.features_of(mod, install), session)
-  EnabledMod { mod, version: install.version, features }
+  EnabledMod {
+    mod,
+    version: install.version,
+    libraries: state.libraries_of(mod, install),
+    features,
+  }
 }

@@ -1,5 +1,5 @@
 import server/scenarios { kill, start }
-import ./helpers { chat_mod, chat_player, enabled, new_session, publish_chat, sign_up, v1 }
+import ./helpers { chat_mod, chat_player, enabled, new_session, publish_chat, sign_up, v1, v2 }
 import ./main { with_server }
 
 with scenarios
@@ -13,7 +13,38 @@ test "with no grants, the engine may start only the features that need none" {
 
     expect ann.put("/installs/chat", `{"version":"1"}`).status() == 200
     expect ann.get("/sessions/{session}/features").json_at("mods")
-      == `[{"mod":"chat","version":"1","features":[{"name":"bell","starts":["chat/chime"],"needs":[]}]}]`
+      == `[{"mod":"chat","version":"1","libraries":{"audio":"1"},"features":[{"name":"bell","starts":["chat/chime"],"needs":[]}]}]`
+  })
+}
+
+test "the engine is told each installed version's libraries, even with no feature enabled" {
+  libraries = [
+    `{"name":"audio","version":"1.0","functions":{"record":["engine/microphone"]}}`,
+    `{"name":"audio","version":"2.0","functions":{"record":["engine/microphone"]}}`,
+    `{"name":"maths","version":"3","functions":{"add":[]}}`,
+  ]
+
+  scripts = `"functions":{"talk":["audio/record"]},"features":{"voice":["talk"]}}`
+  mods: List<Text> = [
+    `{"name":"chat","version":"1","libraries":{"audio":"1.0","maths":"3"},` + scripts,
+    `{"name":"chat","version":"2","libraries":{"audio":"2.0"},` + scripts,
+    `{"name":"bare","version":"1",` + scripts.replace("audio/record", "engine/camera"),
+  ]
+
+  with_server(() => {
+    ann = sign_up("ann")
+    for library in libraries { expect ann.post("/libraries", library).status() == 201 }
+    for mod in mods { expect ann.post("/mods", mod).status() == 201 }
+    for name in ["chat", "bare"] { expect ann.put("/installs/{name}", v1).status() == 200 }
+
+    path = "/sessions/{new_session(ann)}/features"
+    listed = ann.get(path)
+    expect listed.json_at("mods.0") == `{"mod":"bare","version":"1","libraries":{},"features":[]}`
+    expect listed.json_at("mods.1")
+      == `{"mod":"chat","version":"1","libraries":{"audio":"1.0","maths":"3"},"features":[]}`
+
+    expect ann.put("/installs/chat", v2).status() == 200
+    expect ann.get(path).json_at("mods.1.libraries") == `{"audio":"2.0"}`
   })
 }
 

@@ -4,7 +4,7 @@ import server/private_rows { Private, Reader }
 import server/saved_state { Tx }
 import server/store
 import ./abilities { Ability }
-import ./manifest { Functions, ModManifest }
+import ./manifest { Functions, ModManifest, PackageName, Version }
 import ./permissions { Grant, Install, Scope }
 import ./quotas { CatalogLimit }
 import ./tracing { Feature, Trace }
@@ -78,6 +78,11 @@ pub fn State.requested_by(self, mod: Str, version: Str) -> List<Ability>? {
 pub fn State.features_of(self, mod: Str, install: Install) -> List<Feature> {
   features = @releases.read((mod, install.version), release => release.trace.features)
   features else panic("an installed version stays published")
+}
+
+pub fn State.libraries_of(self, mod: Str, install: Install) -> Map<PackageName, Version> {
+  libraries = @releases.read((mod, install.version), release => release.manifest.libraries)
+  libraries else panic("an installed version stays published")
 }
 
 // Lets this change add that one grant. main.stet says which routes may call it.

@@ -113,12 +113,7 @@ def most_starts():
 
 
 def enabled(session):
-    found, cursor = {}, ""
-    while cursor is not None:
-        page = call(200, "GET", f"/sessions/{session}/features?limit=200&from={cursor}")
-        found.update({it["mod"]: [feature["name"] for feature in it["features"]] for it in page["mods"]})
-        cursor = page["next"]
-    return found
+    return {it["mod"]: [feature["name"] for feature in it["features"]] for it in server.engine_list(session)}
 
 
 def most_installs():

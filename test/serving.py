@@ -57,3 +57,11 @@ class Server:
 
     def join(self, name):
         return self.call(200, "POST", "/join", {"name": name, "password": "a long password"})["token"]
+
+    def engine_list(self, session):
+        """Yields each mod of each page."""
+        cursor = ""
+        while cursor is not None:
+            page = self.call(200, "GET", f"/sessions/{session}/features?limit=200&from={cursor}")
+            yield from page["mods"]
+            cursor = page["next"]
