@@ -27,6 +27,13 @@ spec fn CallGraph.reaches_in(self, start: Text, goal: Text, calls: Int) -> Bool 
   }
 }
 
+// Whether every way from `start` to `goal` has this many calls, or more.
+pub spec fn CallGraph.takes_at_least(self, start: Text, goal: Text, calls: Int) -> Bool {
+  every fewer: Int {
+    if 0 <= fewer < calls { not @reaches_in(start, goal, fewer) }
+  }
+}
+
 pub proof fn chain_reaches(graph: CallGraph, chain: [Text]) {
   require chain.size > 0 and graph.is_chain(chain)
   claim graph.reaches(chain[0], chain[chain.size - 1])
@@ -60,6 +67,14 @@ data Step { next: Text, distance: Size }
 
 // Every function that leads to `goal`, and how.
 pub type Routes { pub readonly goal: Text, steps: Map<Text, Step> }
+  claim count_down(@steps, @goal)
+
+// Whether each step leads to a function that's one call nearer to the goal.
+spec fn count_down(steps: Map<Text, Step>, goal: Text) -> Bool {
+  every function, step in steps {
+    function == goal or (steps.get(step.next) is some(next) and step.distance == next.distance + 1)
+  }
+}
 
 pub fn Routes.has(self, function: Text) -> Bool { @steps.has(function) }
 
@@ -70,11 +85,18 @@ pub spec fn Routes.follow_calls_in(self, graph: CallGraph) -> Bool {
 pub fn CallGraph.routes_to(self, goal: Text) -> Routes {
   claim result.goal == goal and result.follow_calls_in(self)
   claim every function: Text { result.has(function) == @reaches(function, goal) }
+  claim every function: Text {
+    if result.distance_from(function) is some(distance) {
+      @takes_at_least(function, goal, distance)
+    }
+  }
 
   var steps = Map<Text, Step>(), found: List<Text> = [goal], done = 0
   steps[goal] = Step { next: goal, distance: 0 }
   while done < found.size {
-    invariant steps.has(goal) and @are_real(steps, goal)
+    invariant steps.get(goal)?.distance == 0 and @are_real(steps, goal) and count_down(steps, goal)
+    invariant are_nearest_first(found, steps)
+    invariant if done < found.size { are_within(steps, distance_in(steps, found[done]) + 1) }
     invariant every function: Text { steps.has(function) == found.has(function) }
     invariant every i in 0..done { @has_callers_in(steps, found[i]) }
 
@@ -82,7 +104,11 @@ pub fn CallGraph.routes_to(self, goal: Text) -> Routes {
     distance = steps[callee].distance + 1
     if @callers.get(callee) is some(callers) {
       for at, caller in callers {
-        invariant steps.has(goal) and @are_real(steps, goal)
+        invariant steps.get(goal)?.distance == 0
+          and @are_real(steps, goal)
+          and count_down(steps, goal)
+        invariant are_nearest_first(found, steps) and are_within(steps, distance)
+        invariant distance == distance_in(steps, callee) + 1
         invariant every function: Text { steps.has(function) == found.has(function) }
         invariant done < found.size and found[done] == callee
         invariant every i in 0..done { @has_callers_in(steps, found[i]) }
@@ -98,7 +124,9 @@ pub fn CallGraph.routes_to(self, goal: Text) -> Routes {
   }
 
   prove every function: Text, calls: Int {
-    if @reaches_in(function, goal, calls) { steps.has(function) }
+    if @reaches_in(function, goal, calls) {
+      steps.has(function) and distance_in(steps, function) <= max(calls, 0)
+    }
   } by {
     misses_none(self, steps, function, goal, calls)
   }
@@ -113,14 +141,31 @@ spec fn CallGraph.are_real(self, steps: Map<Text, Step>, goal: Text) -> Bool {
   }
 }
 
+spec fn distance_in(steps: Map<Text, Step>, function: Text) -> Int {
+  steps.get(function)?.distance else 0
+}
+
+spec fn are_nearest_first(found: [Text], steps: Map<Text, Step>) -> Bool {
+  every j in 0..found.size {
+    every i in 0..j { distance_in(steps, found[i]) <= distance_in(steps, found[j]) }
+  }
+}
+
+spec fn are_within(steps: Map<Text, Step>, distance: Int) -> Bool {
+  every _, step in steps { step.distance <= distance }
+}
+
 spec fn CallGraph.has_callers_in(self, steps: Map<Text, Step>, callee: Text) -> Bool {
   every caller: Text {
-    if @has_call(caller, callee) { steps.has(caller) }
+    if @has_call(caller, callee) {
+      steps.has(caller) and distance_in(steps, caller) <= distance_in(steps, callee) + 1
+    }
   }
 }
 
 // A set that has the goal, and the callers of all its members, has everything that reaches the
-// goal.
+// goal. If no caller is more than one call farther than its callee, it misses no shorter way
+// either.
 proof fn misses_none(
   graph: CallGraph,
   steps: Map<Text, Step>,
@@ -128,13 +173,18 @@ proof fn misses_none(
   goal: Text,
   calls: Int,
 ) {
-  require steps.has(goal), every callee, _ in steps { graph.has_callers_in(steps, callee) }
+  require steps.get(goal)?.distance == 0,
+    every callee, _ in steps { graph.has_callers_in(steps, callee) }
   decreases calls
-  claim if graph.reaches_in(start, goal, calls) { steps.has(start) }
+  claim if graph.reaches_in(start, goal, calls) {
+    steps.has(start) and distance_in(steps, start) <= max(calls, 0)
+  }
 
   if calls > 0 {
     prove every next: Text {
-      if graph.reaches_in(next, goal, calls - 1) { steps.has(next) }
+      if graph.reaches_in(next, goal, calls - 1) {
+        steps.has(next) and distance_in(steps, next) <= calls - 1
+      }
     } by {
       misses_none(graph, steps, next, goal, calls - 1)
     }
@@ -148,6 +198,7 @@ pub fn Routes.distance_from(self, start: Text) -> Size? { @steps.get(start)?.dis
 pub fn Routes.chain_from(self, start: Text) -> List<Text> {
   require @has(start)
   claim result.first() == start and result.last() == @goal
+  claim @distance_from(start) is some(distance) and result.size <= distance + 1
   claim every graph: CallGraph {
     if @follow_calls_in(graph) { graph.is_chain(result) }
   }
@@ -155,6 +206,8 @@ pub fn Routes.chain_from(self, start: Text) -> List<Text> {
   var chain: List<Text> = [start], function = copy start
   while function != @goal {
     invariant chain.size > 0 and chain[0] == start and chain[chain.size - 1] == function
+    invariant @has(function)
+      and chain.size + distance_in(@steps, function) == distance_in(@steps, start) + 1
 
     function = @steps.get(function)?.next else panic("each step leads to another, up to the goal")
     chain.push(function)

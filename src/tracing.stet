@@ -29,6 +29,23 @@ pub spec fn AbilityRequest.is_real(self, features: [Feature], graph: CallGraph) 
     and any feature in features { feature.name == @feature and feature.starts.has(@chain[0]) }
 }
 
+spec fn starts_a_feature(function: Text, mod: ModManifest) -> Bool {
+  any _, starts in mod.features { names_one_of(function, mod.name, starts) }
+}
+
+// Whether its chain leads from one of the mod's features to the ability, and no shorter one does.
+pub spec fn AbilityRequest.has_shortest_chain(self, mod: ModManifest, graph: CallGraph) -> Bool {
+  @chain.size > 0
+    and starts_a_feature(@chain[0], mod)
+    and graph.is_chain(@chain)
+    and @chain.last() == @ability.function()
+    and every start: Text {
+      if starts_a_feature(start, mod) {
+        graph.takes_at_least(start, @ability.function(), @chain.size - 1)
+      }
+    }
+}
+
 // `graph` has the calls of the mod and its libraries.
 pub spec fn Trace.is_trace_of(self, mod: ModManifest, graph: CallGraph) -> Bool {
   has_each_feature = @features.map(feature => feature.name) == mod.features.keys()
@@ -54,12 +71,18 @@ pub spec fn Trace.is_trace_of(self, mod: ModManifest, graph: CallGraph) -> Bool 
 // Fails if the chains are too long to show.
 pub fn trace_mod(mod: ModManifest, graph: CallGraph) -> Trace {
   claim if succeeds { result.is_trace_of(mod, graph) }
+  claim if succeeds {
+    every request in result.requests { request.has_shortest_chain(mod, graph) }
+  }
 
   listed = mod.features.map((name, written) => {
     Feature { name, starts: full_names(mod.name, written), needs: [] }
   })
 
   prove every i in 0..listed.size { listed[i].is_listed_in(mod) }
+  prove every start: Text {
+    starts_a_feature(start, mod) == any feature in listed { feature.starts.has(start) }
+  }
 
   // Each chain is weighed as it's found, since a request has no room for all of the longest.
   var chains = quotas.ChainTally()
@@ -91,6 +114,10 @@ pub fn trace_mod(mod: ModManifest, graph: CallGraph) -> Trace {
       == features.any(feature => feature.needs.has(ability))
   }
 
+  prove every finding in findings {
+    if finding.request is some(request) { request.has_shortest_chain(mod, graph) }
+  }
+
   requests = findings.filter_map(finding => finding.request)
   prove features.map(feature => feature.name) == mod.features.keys()
   prove every feature in features { feature.is_listed_in(mod) }
@@ -116,6 +143,14 @@ fn search_for(ability: Ability, features: [Feature], graph: CallGraph) -> Findin
   claim (result.request is not none) == result.is_needed_by.has(true)
   claim if result.request is some(request) {
     request.ability == ability and request.is_real(features, graph)
+  }
+
+  claim if result.request is some(request) {
+    every feature in features {
+      every start in feature.starts {
+        graph.takes_at_least(start, ability.function(), request.chain.size - 1)
+      }
+    }
   }
 
   routes = graph.routes_to(ability.function())
@@ -154,6 +189,14 @@ fn request_for(ability: Ability, features: [Feature], routes: Routes) -> Ability
     }
   }
 
+  claim if result is some(request) {
+    every feature in features {
+      every start in feature.starts {
+        if routes.distance_from(start) is some(distance) { request.chain.size <= distance + 1 }
+      }
+    }
+  }
+
   ways_in = features.filter_map(feature => feature.nearest_start(routes))
   nearest = try ways_in.min_by(way => way.distance)
   AbilityRequest { ability, feature: nearest.feature, chain: routes.chain_from(nearest.start) }
@@ -164,6 +207,11 @@ data WayIn { feature: Text, start: Text, distance: Size }
 fn Feature.nearest_start(self, routes: Routes) -> WayIn? {
   claim (result is not none) == @starts.any(start => routes.has(start))
   claim if result is some(way) { way.feature == @name and @starts.has(way.start) }
+  claim if result is some(way) {
+    routes.distance_from(way.start) == way.distance and every start in @starts {
+      if routes.distance_from(start) is some(distance) { way.distance <= distance }
+    }
+  }
 
   ways_in = @starts.filter_map(start => WayIn {
     feature: @name,
