@@ -1,3 +1,4 @@
+import json
 import tasks
 import server/scenarios { anonymous, kill, start, wait }
 import ./helpers { audio_library, chat_mod, refusal, sign_up }
@@ -112,5 +113,18 @@ test "a feature has to start at one of the mod's own functions" {
     for starts in [`[]`, `["audio/beep"]`, `["engine/camera"]`] {
       expect ann.post("/mods", chat_mod.replace(`["chime"]`, starts)).status() == 400
     }
+  })
+}
+
+test "a mod with 37 features gets one request that lists them all" {
+  names: List<Text> = List.filled_by(37, i => "f{i}")
+  features: Map<Text, List<Text>> = Map.of(names, name => (name, ["a"]))
+  mod = `{"name":"many","version":"1","functions":{"a":["engine/camera"]},"features":`
+    + json.encode(features)
+    + "}"
+  with_server(() => {
+    reply = sign_up("ann").post("/mods", mod)
+    expect reply.status() == 201 and reply.int_at("requests.size") == 1
+    expect reply.json_at("requests.0.needed_by") == json.encode(names)
   })
 }

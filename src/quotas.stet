@@ -67,7 +67,7 @@ fn weight_of_functions(functions: Functions) -> Int {
 
 // A small manifest can lead into a very long chain in its libraries, so chains have their own
 // limit.
-pub type ChainTally { bytes: Int = 0 }
+pub type ChainTally { pub readonly bytes: Int = 0 }
 
 pub fn ChainTally.new() -> ChainTally { ChainTally {} }
 

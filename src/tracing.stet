@@ -68,8 +68,28 @@ pub spec fn Trace.is_trace_of(self, mod: ModManifest, graph: CallGraph) -> Bool 
     and every request in @requests { request.is_real(@features, graph) }
 }
 
-// Fails if the chains are too long to show.
+// Each step weighs its name and 64 bytes more.
+spec fn chain_bytes(requests: [AbilityRequest]) -> Int {
+  requests.sum(request => request.chain.sum(step => step.size + 64))
+}
+
+// Whether shortest chains, at most one for each ability, come to over 8 MiB.
+pub spec fn has_overlong_chains(mod: ModManifest, graph: CallGraph) -> Bool {
+  any requests: List<AbilityRequest> { are_overlong_chains(requests, mod, graph) }
+}
+
+spec fn are_overlong_chains(
+  requests: [AbilityRequest],
+  mod: ModManifest,
+  graph: CallGraph,
+) -> Bool {
+  (every i in 1..requests.size { Int(requests[i - 1].ability) < Int(requests[i].ability) })
+    and (every request in requests { request.has_shortest_chain(mod, graph) })
+    and chain_bytes(requests) > 8 << 20
+}
+
 pub fn trace_mod(mod: ModManifest, graph: CallGraph) -> Trace {
+  claim succeeds or has_overlong_chains(mod, graph)
   claim if succeeds { result.is_trace_of(mod, graph) }
   claim if succeeds {
     every request in result.requests { request.has_shortest_chain(mod, graph) }
@@ -84,14 +104,7 @@ pub fn trace_mod(mod: ModManifest, graph: CallGraph) -> Trace {
     starts_a_feature(start, mod) == any feature in listed { feature.starts.has(start) }
   }
 
-  // Each chain is weighed as it's found, since a request has no room for all of the longest.
-  var chains = quotas.ChainTally()
-  findings = Ability.all.map(ability => {
-    finding = search_for(ability, listed, graph)
-    if finding.request is some(request) { chains.add(request.chain) }
-    finding
-  })
-
+  findings = search_for_all(mod, listed, graph)
   features = List.filled_by(listed.size, i => Feature { ..listed[i], needs: needs_of(i, findings) })
   prove every i in 0..features.size {
     features[i].name == listed[i].name and features[i].starts == listed[i].starts
@@ -106,6 +119,12 @@ pub fn trace_mod(mod: ModManifest, graph: CallGraph) -> Trace {
   prove every ability: Ability {
     if findings[Int(ability)].request is some(request) {
       request.ability == ability and request.is_real(features, graph)
+    }
+  }
+
+  prove every ability: Ability {
+    every i in 0..features.size {
+      features[i].needs.has(ability) == findings[Int(ability)].is_needed_by[i]
     }
   }
 
@@ -134,24 +153,60 @@ pub fn trace_mod(mod: ModManifest, graph: CallGraph) -> Trace {
 // whole graph.
 data Finding { is_needed_by: List<Bool>, request: AbilityRequest? }
 
-fn search_for(ability: Ability, features: [Feature], graph: CallGraph) -> Finding {
-  claim result.is_needed_by.size == features.size
-  claim every i in 0..features.size {
-    result.is_needed_by[i] == features[i].can_reach(ability, graph)
-  }
-
-  claim (result.request is not none) == result.is_needed_by.has(true)
-  claim if result.request is some(request) {
-    request.ability == ability and request.is_real(features, graph)
-  }
-
-  claim if result.request is some(request) {
-    every feature in features {
-      every start in feature.starts {
-        graph.takes_at_least(start, ability.function(), request.chain.size - 1)
-      }
+spec fn Finding.is_right(self, ability: Ability, features: [Feature], graph: CallGraph) -> Bool {
+  @is_needed_by.size == features.size
+    and (every i in 0..features.size { @is_needed_by[i] == features[i].can_reach(ability, graph) })
+    and (@request is not none) == @is_needed_by.has(true)
+    and if @request is some(request) {
+      request.ability == ability
+        and request.is_real(features, graph)
+        and every feature in features {
+          every start in feature.starts {
+            graph.takes_at_least(start, ability.function(), request.chain.size - 1)
+          }
+        }
     }
+}
+
+// Returns a finding for each ability, in order.
+fn search_for_all(mod: ModManifest, features: [Feature], graph: CallGraph) -> List<Finding> {
+  proved require every start: Text {
+    starts_a_feature(start, mod) == any feature in features { feature.starts.has(start) }
   }
+
+  claim succeeds or has_overlong_chains(mod, graph)
+  claim if succeeds {
+    result.size == Ability.all.size
+      and every ability: Ability { result[Int(ability)].is_right(ability, features, graph) }
+  }
+
+  // Each chain is weighed as it's found, since a request has no room for all of the longest.
+  var findings = List<Finding>(), chains = quotas.ChainTally()
+  spec var weighed: List<AbilityRequest> = []
+  for at, ability in Ability.all {
+    invariant findings.size == at
+      and every i in 0..at { findings[i].is_right(Ability.all[i], features, graph) }
+    invariant chains.bytes == chain_bytes(weighed)
+    invariant every i in 1..weighed.size { Int(weighed[i - 1].ability) < Int(weighed[i].ability) }
+    invariant every request in weighed {
+      Int(request.ability) < at and request.has_shortest_chain(mod, graph)
+    }
+
+    finding = search_for(ability, features, graph)
+    if finding.request is some(request) {
+      spec weighed += [request]
+      prove if chain_bytes(weighed) > 8 << 20 { are_overlong_chains(weighed, mod, graph) }
+      chains.add(request.chain)
+    }
+
+    findings.push(finding)
+  }
+
+  findings
+}
+
+fn search_for(ability: Ability, features: [Feature], graph: CallGraph) -> Finding {
+  claim result.is_right(ability, features, graph)
 
   routes = graph.routes_to(ability.function())
   Finding {
