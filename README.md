@@ -87,7 +87,8 @@ A list that has a `next` comes in pages: pass that as `?from=`, with a `limit` o
 A manifest may take 2 MiB. A mod may have 1,000 features with 100,000 starts between them, and with
 its libraries 50,000 functions and 200,000 calls. Its chains may take about 8 MiB, and all of an
 author's versions about 256 MiB. A player may install 1,000 mods. Whatever is over a limit is
-refused whole.
+refused whole. Those sizes, and the catalog's, are weights: each name or call counts as its length
+and 64 bytes more, and each version as another 4,096.
 
 ## What's proved
 
@@ -95,6 +96,8 @@ refused whole.
 - Each mod's saved trace is that of its manifest and the library versions that it names. A feature
   needs just the abilities that their calls lead to from its starts, through any circles. One link
   is checked on every publish: that the libraries that were traced still match their rows.
+- No publish leaves the catalog's total over its limit, since the total is checked on every one.
+  That it's the sum of every version's weight is only tested.
 - Each install is of a published version, and asks for just what that version does. It has no grant
   for anything else.
 - A session's grant names one of that player's open sessions, so it ends with the session.
@@ -108,12 +111,17 @@ refused whole.
   the ability, and every step is a call in the saved manifests. If any chain leads from a feature to
   an ability, that ability is requested, and names that feature. `GET /mods/:name/:version` returns
   no other view than that of the version that was asked for.
-- Each mod in the engine's list has the caller's installed version, and just those of its features
-  that are enabled in the session that was asked about. The list is refused unless that's one of
-  the caller's open sessions. That its pages leave no mod out is only tested.
+- Each mod in the engine's list has the caller's installed version, the library versions that this
+  was traced through, and just those of its features that are enabled in the session that was asked
+  about. No chain of calls through those libraries takes a listed feature to an ability that isn't
+  granted. The list is refused unless the session is one of the caller's open ones. That its pages
+  leave no mod out is only tested.
 
 **Of the functions that decide:**
 - Linking refuses just the manifests with a call that can't be followed.
+- Tracing finds a shortest chain for each request. If every library, start and callee that a mod
+  names exists, and it's within the other limits on a mod, tracing refuses it only when such chains
+  weigh over 8 MiB. Where several chains are equally short, that doesn't say which one is weighed.
 - A feature is enabled in a session exactly when all that it needs is granted, for good or for that
   session.
 - A grant is accepted exactly when it names the installed version and an ability that this asks
@@ -138,15 +146,17 @@ the one on traces and the one on what an install asks for, which is checked only
   its result as JSON. Scenes cover this, and so does a plain model of two players and two mods, on
   generated manifests and steps.
 - That a route answers a valid request at all. The proofs above would let one refuse everything.
-- That a sound manifest is published, that a library is saved as it was sent and has its own calls
-  checked, and that the chain shown is a shortest one.
+- That a traced mod or a sound library is published if there's room, and that a library is saved as
+  it was sent and has its own calls checked.
 - That uninstalling removes the install, and that ending a session closes it.
 - That a 21st session ends the oldest, and that ending a session keeps the player's other grants.
 - That acknowledged changes outlast crashes and disk faults, and that racing requests are safe.
 - That no reply gives away what another player has installed or granted.
-- The limits, which test/largest.py reaches through the built server. The slowest manifest there
-  takes under two seconds to publish.
-- That abilities can be taken away when memory is full, and that large replies aren't kept in it
-  (test/full.py).
+- That what's over a limit is refused, which test/largest.py tries through the built server. The
+  slowest manifest there takes about two seconds to publish.
+- That a full catalog stops nothing but publishing, and that the default one leaves room for 20,000
+  installs, with the manifests that we found to take the most memory (test/room.py).
+- That abilities can be taken away when memory is full or an account has its 10,000 idempotency
+  keys, and that large replies aren't kept in memory (test/full.py).
 
 Nothing checks that a manifest matches its scripts.

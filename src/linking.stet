@@ -12,16 +12,16 @@ pub spec fn Package.lists_call(self, caller: Text, callee: Text) -> Bool {
   }
 }
 
-spec fn Package.defines(self, function: Text) -> Bool {
+pub spec fn Package.defines(self, function: Text) -> Bool {
   any own, _ in @functions { is_full_name(function, @name, own) }
 }
 
-spec fn is_defined(function: Text, packages: [Package]) -> Bool {
+pub spec fn is_defined(function: Text, packages: [Package]) -> Bool {
   (any ability: Ability { function == ability.function() })
     or any package in packages { package.defines(function) }
 }
 
-spec fn Package.has_no_unknown_call(self, packages: [Package]) -> Bool {
+pub spec fn Package.has_no_unknown_call(self, packages: [Package]) -> Bool {
   every caller: Text, callee: Text {
     if @lists_call(caller, callee) { is_defined(callee, packages) }
   }

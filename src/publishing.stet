@@ -9,6 +9,7 @@ import ./manifest { LibraryManifest, ModManifest }
 import ./quotas
 import ./refusals
 import ./state { database, Libraries, Library, Release, State }
+import ./traceable { has_overlong_chains, is_sound, is_within_limits }
 import ./tracing { Trace }
 import ./true_traces { are_packages_of }
 import ./views { ReleaseView }
@@ -87,6 +88,10 @@ proof fn is_true_of_rows(traced: Traced, libraries: Libraries) {
 }
 
 fn trace_in(state: State, mod: ModManifest) -> Traced {
+  claim if is_sound(mod, state.libraries) and is_within_limits(mod, state.libraries) {
+    succeeds or has_overlong_chains(mod, state.libraries)
+  }
+
   claim if succeeds {
     identical(result.release.manifest, mod)
       and are_packages_of(result.packages, mod, state.libraries)
@@ -109,6 +114,10 @@ fn trace_in(state: State, mod: ModManifest) -> Traced {
 }
 
 fn trace_of(state: State, mod: ModManifest) -> Trace {
+  claim if is_sound(mod, state.libraries) and is_within_limits(mod, state.libraries) {
+    succeeds or has_overlong_chains(mod, state.libraries)
+  }
+
   claim if succeeds {
     any graph: CallGraph {
       true_traces.is_graph_of(graph, mod, state.libraries) and result.is_trace_of(mod, graph)
@@ -120,10 +129,12 @@ fn trace_of(state: State, mod: ModManifest) -> Trace {
 }
 
 fn graph_of(state: State, mod: ModManifest) -> CallGraph {
+  claim if is_sound(mod, state.libraries) and is_within_limits(mod, state.libraries) { succeeds }
   claim if succeeds { true_traces.is_graph_of(result, mod, state.libraries) }
 
   packages = packages_of(state, mod)
   proof true_traces.packages_have_its_calls(packages, mod, state.libraries)
+  proof traceable.sound_packages_link(packages, mod, state.libraries)
   linking.link(packages) catch call { fail refusals.unknown_call(call) }
 }
 
@@ -144,6 +155,7 @@ fn matches_rows(packages: [Package], mod: ModManifest, libraries: Libraries) -> 
 }
 
 fn packages_of(state: State, mod: ModManifest) -> List<Package> {
+  claim if is_sound(mod, state.libraries) and is_within_limits(mod, state.libraries) { succeeds }
   claim if succeeds { are_packages_of(result, mod, state.libraries) }
 
   if mod.libraries.has(mod.name) {
@@ -156,6 +168,12 @@ fn packages_of(state: State, mod: ModManifest) -> List<Package> {
   pins = mod.libraries.entry_list()
   for at, pin in pins {
     invariant packages.size == 1 + at
+    invariant tally.functions
+      == mod.functions.size
+        + pins[..at].sum(it => traceable.functions_in_library(state.libraries, it.key, it.value))
+    invariant tally.calls
+      == traceable.calls_in(mod.functions)
+        + pins[..at].sum(it => traceable.calls_in_library(state.libraries, it.key, it.value))
     invariant every i in 0..at {
       packages[1 + i].name == pins[i].key
         and state.libraries.row((pins[i].key, pins[i].value)) is some(library)

@@ -4,6 +4,7 @@ import error
 import settings
 import ./manifest { Functions, ModManifest }
 import ./state { Library, Release, State }
+import ./traceable
 
 pub const max_manifest_bytes = 2 << 20
 const max_functions = 50_000
@@ -29,11 +30,15 @@ pub fn CatalogLimit.from_settings() -> CatalogLimit {
 }
 
 // The size of a library, or of a mod and its libraries together.
-pub type Tally { functions: Int = 0, calls: Int = 0 }
+pub type Tally { pub readonly functions: Int = 0, pub readonly calls: Int = 0 }
 
 pub fn Tally.new() -> Tally { Tally {} }
 
 pub fn Tally.add(edit self, functions: Functions) {
+  claim @functions == old @functions + functions.size
+  claim @calls == old @calls + traceable.calls_in(functions)
+  claim succeeds == (@functions <= max_functions and @calls <= max_calls)
+
   @functions += functions.size
   for _, callees in functions { @calls += callees.size }
   if @functions > max_functions or @calls > max_calls {
