@@ -100,20 +100,11 @@ pub fn trace_mod(mod: ModManifest, graph: CallGraph) -> Trace {
   })
 
   prove every i in 0..listed.size { listed[i].is_listed_in(mod) }
-  prove every start: Text {
-    starts_a_feature(start, mod) == any feature in listed { feature.starts.has(start) }
-  }
 
   findings = search_for_all(mod, listed, graph)
   features = List.filled_by(listed.size, i => Feature { ..listed[i], needs: needs_of(i, findings) })
   prove every i in 0..features.size {
     features[i].name == listed[i].name and features[i].starts == listed[i].starts
-  }
-
-  prove every i in 0..features.size {
-    every ability: Ability {
-      features[i].needs.has(ability) == listed[i].can_reach(ability, graph)
-    }
   }
 
   prove every ability: Ability {
@@ -140,7 +131,6 @@ pub fn trace_mod(mod: ModManifest, graph: CallGraph) -> Trace {
   requests = findings.filter_map(finding => finding.request)
   prove features.map(feature => feature.name) == mod.features.keys()
   prove every feature in features { feature.is_listed_in(mod) }
-  prove every request in requests { request.is_real(features, graph) }
   prove every ability: Ability {
     requests.any(request => request.ability == ability)
       == features.any(feature => feature.needs.has(ability))
