@@ -22,8 +22,8 @@ with a grant each. To raise it, add 4 MiB of memory for each MiB of catalog and 
 
 Two risks remain. Anyone may publish and nothing is removed, so a few accounts, or even one, can use
 up the catalog, and nobody can publish until you raise the limit. And many accounts' own data, such
-as their installs and idempotency keys, can still fill memory. Players then get 507 for any write
-but taking an ability away.
+as their installs and idempotency keys, can still fill memory. Players can then take abilities
+away, but get 507 when they install, grant or start a session.
 
 ```sh
 URL=http://127.0.0.1:8080
@@ -88,7 +88,7 @@ A manifest may take 2 MiB. A mod may have 1,000 features with 100,000 starts bet
 its libraries 50,000 functions and 200,000 calls. Its chains may take about 8 MiB, and all of an
 author's versions about 256 MiB. A player may install 1,000 mods. Whatever is over a limit is
 refused whole. Those sizes, and the catalog's, are weights: each name or call counts as its length
-and 64 bytes more, and each version as another 4,096.
+and 64 bytes more, or twice that in a feature, and each version as another 4,096.
 
 ## What's proved
 
@@ -146,8 +146,8 @@ the one on traces and the one on what an install asks for, which is checked only
   its result as JSON. Scenes cover this, and so does a plain model of two players and two mods, on
   generated manifests and steps.
 - That a route answers a valid request at all. The proofs above would let one refuse everything.
-- That a traced mod or a sound library is published if there's room, and that a library is saved as
-  it was sent and has its own calls checked.
+- That a sound mod or library is published if there's room, that a library is saved as it was sent
+  and has its own calls checked, and that the chain shown is the shortest one that tracing found.
 - That uninstalling removes the install, and that ending a session closes it.
 - That a 21st session ends the oldest, and that ending a session keeps the player's other grants.
 - That acknowledged changes outlast crashes and disk faults, and that racing requests are safe.
