@@ -2,12 +2,17 @@
 
 ## Open questions about the spec
 
-None. The owner has decided these seven:
+- **Should switching a feature off work on a full server, as withdrawing does?** For now it's an
+  ordinary write, so it can get 507, and it obeys an `idempotency-key`. It adds data, which could use
+  up the room that's kept for withdrawals.
+
+The owner has decided these seven:
 
 - **Manifests are taken at their word.** The service never sees a script, so the engine has to stop
   a feature that uses an ability outside its `needs`.
-- **A grant is for one mod and one ability,** so it also covers a feature that an update adds. An
-  ability that an update stops using loses its grant, and is asked for again if it comes back.
+- **A grant is for one mod and one ability,** but a feature that gains a granted ability in an update
+  is held until the player switches it on. An ability that an update stops using loses its grant, and
+  is asked for again if it comes back.
 - **A player has "seen" the requests of the version that they have installed,** which the reply to
   an install shows. A grant has to name that version and one ability.
 - **There are eight abilities,** in src/abilities.stet.
@@ -20,17 +25,22 @@ None. The owner has decided these seven:
 ## Rules that must always hold
 
 1. A feature never starts unless I've granted every ability that it can reach, through any library
-   or circle of calls. If I've granted them all, it may start.
+   or circle of calls. If I've granted them all, and it's neither held nor off, it may start.
 2. When I'm asked for an ability, the chain of calls that I'm shown is really in the manifests.
 3. An update never gets an ability that I wasn't shown and didn't grant.
 4. What I grant for one session counts in no other, and ends with it.
 5. When I withdraw an ability, I'm told truly which features survive, and the others stop.
 6. Nobody can change a version after it's published, or publish under another author's name.
-7. Nobody else can see or change my mods, grants and sessions.
+7. Nobody else can see or change my mods, grants, switches and sessions.
 8. Publishing never takes the catalog over its limit, and a full catalog never stops me from
    installing, granting, starting a session or withdrawing.
 9. The library versions that the engine is told for a mod are exactly those that its features were
    traced through.
+10. A grant from before an update never lets a feature start with an ability that it gained in that
+    update, until I switch that feature on.
+11. A feature that I've switched off never starts, until I switch it on, an update drops it or I
+    uninstall.
+12. A preview says exactly what that update would do at that moment.
 
 ## Other rules
 
@@ -46,6 +56,11 @@ None. The owner has decided these seven:
 - A session doesn't expire. A player's 21st open session ends their oldest.
 - The latest answer counts: a grant for a session replaces one for good, and the other way around.
 - Uninstalling a mod drops its grants. Going back to an older version counts as an update.
+- A feature that's off is still held for what it gains, and a held one still counts in `ungranted`.
+- A switch may name a feature twice, or name none. One that's already as asked stays so.
+- The objects `held`, `blocked` and `changes` have their features in order of name too.
+- A version that no manifest could have, such as "", gets 400 in a switch or a preview, as it does in
+  a grant. A feature or an ability that can't exist gets 404 in a switch or a chain, like any other.
 - A withdrawal covers every session. The engine learns of it when it next fetches its list.
 - Withdrawing, uninstalling and ending a session work when the server's memory is full. They ignore
   an `idempotency-key`, so a repeat runs again, and is answered for how things stand by then.
