@@ -7,6 +7,7 @@ import ./abilities { Ability }
 import ./access { Player }
 import ./manifest { PackageName, Version }
 import ./permissions { Grant, Install }
+import ./refusals
 import ./state { database, Consent, State }
 import ./views { GrantsView }
 
@@ -63,7 +64,7 @@ fn grant_for_session(
 fn grant(caller: SignedIn<Text>, request: Request, consent: Consent) -> Response {
   database.write(request, caller, (state, tx) => {
     install = save_grant(edit state, access.writing(tx), consent)
-    http.json_of(200, GrantsView.of(install))
+    http.json_of(200, GrantsView.of(state, consent.mod, install))
   })
 }
 
@@ -84,8 +85,7 @@ fn save_grant(edit state: State, player: Player, consent: Consent) -> Install {
   var install = player.install(state, consent.mod)
   install.grant(consent.version, ability, scope) catch refusal {
     fail match refusal {
-      :other_version =>
-        error.conflict("that version isn't the one that's installed", code: "other_version")
+      :other_version => refusals.other_version()
       :not_requested =>
         error.conflict("the installed version doesn't ask for that ability", code: "not_requested")
     }

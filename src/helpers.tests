@@ -1,4 +1,5 @@
 // What the scenes share. They run the real server on a simulated network, disk and clock.
+import json
 import server/scenarios { Reply, TestClient, anonymous, as_user }
 
 pub fn sign_up(name: Str) -> TestClient {
@@ -54,4 +55,48 @@ pub fn enabled(player: TestClient, session: Str) -> Text {
   reply = player.get("/sessions/{session}/features")
   count = reply.int_at("mods.0.features.size")
   List.filled_by(count, i => reply.text_at("mods.0.features.{i}.name")).join(" ")
+}
+
+const chat_before = `
+  {"name": "chat", "version": "1",
+   "functions": {
+     "talk": ["engine/microphone"], "send": ["engine/network"], "save": ["engine/write_files"]},
+   "features": {"commands": ["talk"], "scores": ["send"], "log": ["save"]}}
+  `
+
+const chat_rewired = `
+  {"name": "chat", "version": "2",
+   "functions": {
+     "talk": ["engine/microphone"], "send": ["engine/network", "talk"], "snap": ["engine/camera"],
+     "draw": []},
+   "features": {
+     "commands": ["talk", "snap"], "scores": ["send"], "stats": ["send"], "theme": ["draw"]}}
+  `
+
+// Publishes another chat, whose second version adds, drops and changes features. Returns a player
+// who has installed its first.
+pub fn rewired_chat_player(name: Str) -> TestClient {
+  author = sign_up("author")
+  for mod in [chat_before, chat_rewired] { expect author.post("/mods", mod).status() == 201 }
+  player = sign_up(name)
+  expect player.put("/installs/chat", v1).status() == 200
+  player
+}
+
+// Grants abilities to chat for good.
+pub fn grant_all(player: TestClient, version: Str, abilities: [Text]) {
+  for ability in abilities {
+    expect player.put("/installs/chat/grants/{ability}", version).status() == 200
+  }
+}
+
+pub fn turn_off(player: TestClient, features: List<Text>) -> Reply {
+  player.post("/installs/chat/off", json.object().put("features", features).finish())
+}
+
+pub fn turn_on(player: TestClient, version: Str, features: List<Text>) -> Reply {
+  player.post(
+    "/installs/chat/on",
+    json.object().put("version", version).put("features", features).finish(),
+  )
 }

@@ -73,20 +73,32 @@ fn save_install(edit state: State, player: Player, mod: Text, version: Text) -> 
     }
   }
 
-  requested = error.found(state.requested_by(mod, version))
-  var install = Install(version, requested)
-  if state.installs.has(player.key(mod)) {
-    install = player.install(state, mod)
-    if install.version != version { install.update(version, requested) }
+  install = if state.installs.has(player.key(mod)) {
+    updated(state, mod, player.install(state, mod), version)
   } else {
+    requested = error.found(state.requested_by(mod, version))
     quotas.check_room_to_install(state, player.id())
+    Install(version, requested)
   }
 
   player.save(edit state, mod, install)
   install
 }
 
-// The mod's grants go with it.
+// What an update to that version makes of the install.
+fn updated(state: State, mod: Text, earlier: Install, version: Text) -> Install {
+  requested = error.found(state.requested_by(mod, version))
+  if version == earlier.version { return earlier }
+
+  var install = copy earlier
+  state.read_features(mod, earlier.version, from => {
+    state.read_features(mod, version, to => install.update(version, requested, from, to))
+  })
+
+  install
+}
+
+// The mod's grants and switches go with it.
 fn uninstall(caller: SignedIn<Text>, request: Request, mod: PackageName) -> Response {
   database.write(request, access.taking_away(caller), (state, tx) => {
     tx.allow_when_full()

@@ -22,6 +22,7 @@ import ./quotas { CatalogLimit }
 import ./refusals
 import ./sessions
 import ./state { database }
+import ./switching
 import ./withdrawals
 
 // A player's rows can only be read for that player, or to check a change against the rules.
@@ -38,6 +39,7 @@ fn add_routes(edit router: http.Router<Text>) {
   sessions.add_routes(edit router)
   grants.add_routes(edit router)
   withdrawals.add_routes(edit router)
+  switching.add_routes(edit router)
   router.health("/healthz", () => true)
 }
 

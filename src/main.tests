@@ -27,6 +27,18 @@ fn set_up_customer(name: Str) -> Customer {
   session = new_session(owner)
   expect owner.put("/installs/{name}-chat/grants/network", v1).status() == 200
   expect owner.put("/sessions/{session}/grants/{name}-chat/microphone", v1).status() == 200
+
+  // Each switch is partly undone, so that a copy of it has something to change.
+  switches: List<(Text, Text)> = [
+    ("off", `{"features":["bell"]}`),
+    ("on", `{"version":"1","features":["text","bell"]}`),
+    ("off", `{"features":["text"]}`),
+  ]
+
+  for (way, body) in switches {
+    expect owner.post("/installs/{name}-chat/{way}", body).status() == 200
+  }
+
   Customer { people: [owner], leavers: [(spare, spare.new_request("POST", "/logout", ""))] }
 }
 
@@ -53,7 +65,7 @@ const small_mod =
 
 // This runs in two worlds, and Ann uses Bo's mod in only one. The test fails if Bo or a guest is
 // sent anything different. It tries every word of the scene in each input, so the scene is small.
-test "nobody else can tell what Ann has installed or granted" {
+test "nobody else can tell what Ann has installed, granted or switched off" {
   set_time_limit(5m)
   two_worlds.run(with_server, worlds => {
     (ann, bo) = (sign_up("ann"), sign_up("bo"))
@@ -62,6 +74,7 @@ test "nobody else can tell what Ann has installed or granted" {
     expect bo.put("/sessions/{new_session(bo)}/grants/chat/network", v1).status() == 200
     _ = worlds.secretly(owner: ann, outsiders: [bo, anonymous()], () => {
       expect ann.put("/installs/chat", v1).status() == 200
+      expect ann.post("/installs/chat/off", `{"features":["a"]}`).status() == 200
       ann.put("/sessions/{new_session(ann)}/grants/chat/network", v1)
     })
   })

@@ -2,7 +2,7 @@
 // written from the spec and the README, and calls none of the server's code.
 import json { Json }
 import random { Rng }
-import server/scenarios { TestClient, kill, start }
+import server/scenarios { Reply, TestClient, kill, start }
 import ./helpers { new_session, refusal, sign_up }
 import ./main { with_server }
 
@@ -14,7 +14,7 @@ with scenarios
 const mods: List<Text> = ["blue", "red"]
 const libraries: List<Text> = ["left", "right"]
 const abilities: List<Text> = ["network", "microphone", "camera"]
-const feature_names: List<Text> = ["one", "two", "three"]
+const feature_names: List<Text> = ["one", "two", "three", "Zero"]
 
 type Side = Int where 0 <= it < 2    // a player or a mod
 type Choice = Int where 0 <= it < 3  // a version, an ability or one of a player's sessions
@@ -89,7 +89,8 @@ fn publish_library(edit rng: Rng, author: TestClient, name: Text) -> List<Calls>
   })
 }
 
-// The mod may leave out a library, or choose a version that calls the other mod.
+// The mod may leave out a library, or choose a version that calls the other mod. It has most of the
+// features, in any order.
 fn random_mod(edit rng: Rng, name: Text, library_calls: Map<Text, List<Calls>>) -> Mod {
   var calls = random_calls(edit rng, name, libraries + [name, "engine"], 2 + rng.below(7))
   var pins = Map<Text, Text>()
@@ -101,7 +102,9 @@ fn random_mod(edit rng: Rng, name: Text, library_calls: Map<Text, List<Calls>>) 
   }
 
   starts: List<List<Text>> = [["a"], ["b"], ["c"], ["b", "c"], ["c", "a"]]
-  features = Map.of(feature_names, feature => (feature, starts[rng.below(starts.size)]))
+  var names = feature_names.filter(_ => rng.below(5) > 0)
+  rng.shuffle(edit names)
+  features = Map.of(names, feature => (feature, starts[rng.below(starts.size)]))
   Mod { name, pins, features, calls }
 }
 
@@ -131,18 +134,18 @@ fn publish_mod(author: TestClient, version: Int, mod: Mod) -> Published? {
   }
 
   ShownMod { features, requests } = json.decode<ShownMod>(reply.body)
-  needs = Map.of(feature_names, name => (name, mod.needs(name)))
+  needs = Map.of(mod.features.keys(), name => (name, mod.needs(name)))
   expect features == mod.features.map((name, starts) => {
     ShownFeature { name, starts: starts.map(start => "{mod.name}/{start}"), needs: needs[name] }
   })
 
   expect requests.map(it => it.ability) == abilities.filter(ability => is_requested(needs, ability))
   for ShownRequest { ability, needed_by, chain_feature, chain } in requests {
-    expect needed_by == feature_names.filter(name => needs[name].has(ability))
+    expect needed_by == needs.keys().filter(name => needs[name].has(ability))
     expect mod.features[chain_feature].any(start => chain[0] == "{mod.name}/{start}")
     for i in 1..chain.size { expect mod.calls.has((chain[i - 1], chain[i])) }
     expect chain.last() == "engine/{ability}"
-    expect feature_names.filter_map(name => mod.distance(name, ability)).min() == chain.size - 1
+    expect needs.keys().filter_map(name => mod.distance(name, ability)).min() == chain.size - 1
   }
 
   Published { needs, pins: mod.pins, shown: reply.body }
@@ -171,16 +174,20 @@ type Step =
   | grant_all(session: Choice?)
   | stale_grant(ability: Choice)
   | withdraw(ability: Choice)
+  | switch_off(names: List<Text>)
+  | switch_on(names: List<Text>, is_stale: Bool)
   | restart_game(session: Choice)
   | crash
 
 // `granted` has abilities, each with its session, or none if it's for good.
-type Installed { version: Choice, granted: List<(Text, Choice?)> = [] }
+type Installed { version: Choice, granted: List<(Text, Choice?)> = [], off: Set<Text> = Set() }
 
 fn Installed.enabled(self, needs: Needs, session: Choice?) -> List<Text> {
-  feature_names.filter(name => needs[name].all(ability => {
-    @granted.has((ability, none)) or @granted.has((ability, session))
-  }))
+  needs.keys().filter(
+    name => not @off.has(name) and needs[name].all(ability => {
+      @granted.has((ability, none)) or @granted.has((ability, session))
+    })
+  )
 }
 
 // A real player, and the model of their mods.
@@ -235,9 +242,37 @@ fn Player.withdraw(edit self, mod: Side, ability: Text) {
     expected = json.object()
       .put("surviving", is_on)
       .put("stopping", was_on.filter(name => not is_on.has(name)))
-      .put("already_off", feature_names.filter(name => not was_on.has(name)))
+      .put("already_off", needs.keys().filter(name => not was_on.has(name)))
     path = if session is some(at) { "in_open_sessions.{@sessions[at]}" } else { "in_new_sessions" }
     expect reply.json_at(path) == expected.finish()
+  }
+}
+
+// `seen` is the version that's sent, or none to switch the features off.
+fn Player.switch(edit self, mod: Side, names: List<Text>, seen: Int?) {
+  body = json.object().put("features", names)
+  reply = if seen is some(version) {
+    @client.post("/installs/{mods[mod]}/on", body.put("version", "{version}").finish())
+  } else {
+    @client.post("/installs/{mods[mod]}/off", body.finish())
+  }
+
+  edit install = @installs[mod] else {
+    expect refusal(reply) == "404 not_found"
+    return
+  }
+
+  needs = @published[mod][install.version].needs
+  if seen is some(version) and version != install.version {
+    expect refusal(reply) == "409 other_version"
+  } else if names.any(name => not needs.has(name)) {
+    expect refusal(reply) == "404 unknown_feature"
+  } else {
+    for name in names {
+      if seen is none { install.off.add(name) } else { install.off.swap_remove(name) }
+    }
+
+    @check_grants_in(reply, install, needs)
   }
 }
 
@@ -248,7 +283,8 @@ fn Player.take_step(edit self, mod: Side, step: Step) {
       published = @published[mod][version]
       expect @client.put(path, version_body(version)).json_at("mod") == published.shown
       granted = (@installs[mod]?.granted else []).filter(it => is_requested(published.needs, it.0))
-      @installs[mod] = Installed { version, granted }
+      off = (@installs[mod]?.off else Set()).filter(name => published.needs.has(name))
+      @installs[mod] = Installed { version, granted, off }
     }
     :uninstall => {
       expect @client.delete(path).status() == if @installs[mod] is none { 404 } else { 204 }
@@ -261,6 +297,11 @@ fn Player.take_step(edit self, mod: Side, step: Step) {
       expect @client.put("{path}/grants/{abilities[ability]}", stale).status() == 409
     }
     :withdraw(ability) => @withdraw(mod, abilities[ability])
+    :switch_off(names) => @switch(mod, names, none)
+    :switch_on(names, is_stale) => {
+      version = @installs[mod]?.version else 0
+      @switch(mod, names, if is_stale { (version + 1) % 3 } else { version })
+    }
     :restart_game(session) => {
       expect @client.delete("/sessions/{@sessions[session]}").status() == 204
       @sessions[session] = new_session(@client)
@@ -324,7 +365,10 @@ fn Player.check_grants(self, mod: Side) {
 
   Published { needs, shown, .. } = @published[mod][install.version]
   expect reply.json_at("mod") == shown
+  @check_grants_in(reply, install, needs)
+}
 
+fn Player.check_grants_in(self, reply: Reply, install: Installed, needs: Needs) {
   grants = json.decode<List<ShownGrant>>(reply.json_at("grants"))
   expect grants.size == install.granted.size
   for (ability, session) in install.granted {
@@ -332,14 +376,18 @@ fn Player.check_grants(self, mod: Side) {
   }
 
   expect json.decode<List<Text>>(reply.json_at("ungranted")) == abilities.filter(ability => {
-    is_requested(needs, ability) and not install.granted.any(it => it.0 == ability)
+    needs.any((name, each) => each.has(ability) and not install.off.has(name))
+      and not install.granted.any(it => it.0 == ability)
   })
+
+  expect reply.json_at("off") == json.encode(install.off.keys().sorted())
 }
 
 fn random_step(edit rng: Rng) -> Step {
   (choice, other) = (rng.below(3), rng.below(3))
   session: Choice? = if rng.below(3) == 0 { none } else { other }
-  match rng.below(20) {
+  names = List.filled_by(1 + rng.below(2), _ => feature_names[rng.below(feature_names.size)])
+  match rng.below(25) {
     0..=3 => :install(choice)
     4 => :uninstall
     5..=8 => :grant(choice, session)
@@ -347,6 +395,8 @@ fn random_step(edit rng: Rng) -> Step {
     13 => :stale_grant(choice)
     14..=16 => :withdraw(choice)
     17 | 18 => :restart_game(choice)
+    19 | 20 => :switch_off(names)
+    21..=23 => :switch_on(names, is_stale: rng.below(5) == 0)
     else => :crash
   }
 }
@@ -367,7 +417,7 @@ test "the server agrees with a plain model" (seed: u64) {
       for mod in 0..2 { player.take_step(mod, :install(rng.below(3))) }
     }
 
-    for _ in 0..80 {
+    for _ in 0..100 {
       (who, mod, step) = (rng.below(2), rng.below(2), random_step(edit rng))
       players[who].take_step(mod, step)
       for player in players {

@@ -1,8 +1,10 @@
-// What one player has granted to one mod, and which of its features that enables.
+// What one player has granted to one mod and switched off in it, and which features that enables.
+import bitset { BitSet }
 import json { Json }
 import server/store
 import ./abilities { Ability }
 import ./call_graph { CallGraph }
+import ./switches { Switches, names_where, positions }
 import ./tracing { Feature }
 
 pub type Scope = for_good | session(Text)
@@ -13,6 +15,7 @@ pub type Install {
   pub readonly version: Text,
   pub readonly requested: List<Ability>,
   pub readonly grants: List<Grant>,
+  pub readonly switches: Switches = Switches.new(),
 }
   // allow(slow-guard): `requested` has each of the engine's few abilities at most once.
   claim every grant in @grants { @requested.has(grant.ability) }
@@ -21,6 +24,7 @@ pub Install is store.Row, Equal
 
 pub fn Install.new(version: Text, requested: [Ability]) -> Install {
   claim result.version == version and result.requested == requested and result.grants.is_empty()
+  claim every at: Int { not result.switches.is_off(at) }
 
   Install { version, requested, grants: [] }
 }
@@ -39,19 +43,27 @@ pub fn Install.allows(self, ability: Ability, session: Text?) -> Bool {
   )
 }
 
-pub fn Install.enables(self, feature: Feature, session: Text?) -> Bool {
-  claim result == every ability in feature.needs { @allows(ability, session) }
+// Whether it's granted for good or for any session.
+pub fn Install.has_grant(self, ability: Ability) -> Bool {
+  @grants.any(grant => grant.ability == ability)
+}
 
-  feature.needs.all(ability => @allows(ability, session))
+// `at` is the feature's position in the installed version.
+pub fn Install.enables(self, feature: Feature, at: Int, session: Text?) -> Bool {
+  claim result
+    == (not @switches.is_off(at) and every ability in feature.needs { @allows(ability, session) })
+
+  not @switches.is_off(at) and feature.needs.all(ability => @allows(ability, session))
 }
 
 // The features that the engine may start.
 pub fn Install.enabled(self, features: [Feature], session: Text?) -> List<Feature> {
   claim every feature: Feature {
-    result.has(feature) == (features.has(feature) and @enables(feature, session))
+    result.has(feature)
+      == any at in 0..features.size { features[at] == feature and @enables(feature, at, session) }
   }
 
-  features.filter(feature => @enables(feature, session))
+  positions(features).filter(at => @enables(features[at], at, session)).map(at => features[at])
 }
 
 // The harm that tracing is there to prevent: no chain of calls, however long or circular, takes an
@@ -59,6 +71,7 @@ pub fn Install.enabled(self, features: [Feature], session: Text?) -> List<Featur
 pub proof fn no_way_around(
   install: Install,
   feature: Feature,
+  at: Int,
   session: Text?,
   graph: CallGraph,
   chain: [Text],
@@ -67,7 +80,7 @@ pub proof fn no_way_around(
   require feature.needs.has(ability) == feature.can_reach(ability, graph)
   require chain.size > 0 and graph.is_chain(chain)
   require feature.starts.has(chain[0]) and chain.last() == ability.function()
-  claim if install.enables(feature, session) { install.allows(ability, session) }
+  claim if install.enables(feature, at, session) { install.allows(ability, session) }
 
   call_graph.chain_reaches(graph, chain)
 }
@@ -79,7 +92,7 @@ pub type GrantError = other_version | not_requested
 pub fn Install.grant(edit self, seen_version: Text, ability: Ability, scope: Scope) {
   claim succeeds == (seen_version == old @version and (old @requested).has(ability))
   claim if fails { self == old self }
-  claim @version == old @version and @requested == old @requested
+  claim @version == old @version and @requested == old @requested and @switches == old @switches
   claim if succeeds {
     every other: Ability, session: Text? {
       @allows(other, session)
@@ -107,22 +120,28 @@ fn are_different_sessions(a: Scope, b: Scope) -> Bool {
 
 // Takes the ability away in every session.
 pub fn Install.withdraw(edit self, ability: Ability) {
-  claim @version == old @version and @requested == old @requested
+  claim @version == old @version and @requested == old @requested and @switches == old @switches
   claim every grant in @grants { (old @grants).has(grant) }
   claim every other: Ability, session: Text? {
     @allows(other, session) == (other != ability and (old self).allows(other, session))
   }
 
   // Just the features that `outlook_without` calls surviving are enabled afterward.
-  claim every feature: Feature, session: Text? {
-    @enables(feature, session) == (old self).survives(feature, ability, session)
+  claim every feature: Feature, at: Int, session: Text? {
+    @enables(feature, at, session) == (old self).survives(feature, at, ability, session)
   }
 
   @grants.retain(grant => grant.ability != ability)
 }
 
-pub spec fn Install.survives(self, feature: Feature, withdrawn: Ability, session: Text?) -> Bool {
-  @enables(feature, session) and not feature.needs.has(withdrawn)
+pub spec fn Install.survives(
+  self,
+  feature: Feature,
+  at: Int,
+  withdrawn: Ability,
+  session: Text?,
+) -> Bool {
+  @enables(feature, at, session) and not feature.needs.has(withdrawn)
 }
 
 // The names of a mod's features, by what a withdrawal does to them.
@@ -135,38 +154,35 @@ pub fn Install.outlook_without(
   session: Text?,
 ) -> Outlook {
   claim every name: Text {
-    result.surviving.has(name) == any feature in features {
-      feature.name == name and @survives(feature, ability, session)
+    result.surviving.has(name) == any at in 0..features.size {
+      features[at].name == name and @survives(features[at], at, ability, session)
     }
   }
 
   claim every name: Text {
-    result.stopping.has(name) == any feature in features {
-      feature.name == name
-        and @enables(feature, session)
-        and not @survives(feature, ability, session)
+    result.stopping.has(name) == any at in 0..features.size {
+      features[at].name == name
+        and @enables(features[at], at, session)
+        and not @survives(features[at], at, ability, session)
     }
   }
 
   claim every name: Text {
-    result.already_off.has(name)
-      == any feature in features { feature.name == name and not @enables(feature, session) }
+    result.already_off.has(name) == any at in 0..features.size {
+      features[at].name == name and not @enables(features[at], at, session)
+    }
   }
 
+  is_enabled = List.filled_by(features.size, at => @enables(features[at], at, session))
   Outlook {
-    surviving: names_where(features, it => @enables(it, session) and not it.needs.has(ability)),
-    stopping: names_where(features, it => @enables(it, session) and it.needs.has(ability)),
-    already_off: names_where(features, it => not @enables(it, session)),
+    surviving: names_where(features, at => is_enabled[at] and not features[at].needs.has(ability)),
+    stopping: names_where(features, at => is_enabled[at] and features[at].needs.has(ability)),
+    already_off: names_where(features, at => not is_enabled[at]),
   }
-}
-
-// A `filter` would copy each feature's starts, and there may be very many.
-fn names_where(features: [Feature], is_wanted: fn(Feature) -> Bool) -> List<Text> {
-  features.filter_map(feature => if is_wanted(feature) { feature.name } else { none })
 }
 
 pub fn Install.end_session(edit self, id: Text) {
-  claim @version == old @version and @requested == old @requested
+  claim @version == old @version and @requested == old @requested and @switches == old @switches
   claim every grant: Grant {
     @grants.has(grant) == ((old @grants).has(grant) and grant.scope != :session(id))
   }
@@ -174,8 +190,18 @@ pub fn Install.end_session(edit self, id: Text) {
   @grants.retain(grant => grant.scope != :session(id))
 }
 
+pub fn Install.switch_off(edit self, chosen: BitSet) { @switches.switch_off(chosen) }
+pub fn Install.switch_on(edit self, chosen: BitSet) { @switches.switch_on(chosen) }
+
 // Moves to another version, which keeps the grants that both versions ask for, and has no others.
-pub fn Install.update(edit self, version: Text, requested: [Ability]) {
+// `earlier` has the features of the version that it leaves.
+pub fn Install.update(
+  edit self,
+  version: Text,
+  requested: [Ability],
+  earlier: [Feature],
+  features: [Feature],
+) {
   claim @version == version and @requested == requested
   claim every ability: Ability, session: Text? {
     @allows(ability, session) == ((old self).allows(ability, session) and requested.has(ability))
@@ -184,6 +210,7 @@ pub fn Install.update(edit self, version: Text, requested: [Ability]) {
   // It never inherits an ability that the player hasn't seen.
   claim every grant in @grants { (old @requested).has(grant.ability) }
 
+  @switches = @switches.updated(earlier, features)
   @grants.retain(grant => requested.has(grant.ability))
   @version = version
   @requested = requested

@@ -10,10 +10,10 @@ test "a feature needs all of its abilities in the same session" {
   var install = Install("1", [:network, :microphone])
   install.grant("1", :network, :session("a"))
   install.grant("1", :microphone, :session("b"))
-  expect not install.enables(voice, each(none, "a", "b"))
+  expect not install.enables(voice, 0, each(none, "a", "b"))
 
   install.grant("1", :microphone, :session("a"))
-  expect install.enables(voice, "a") and not install.enables(voice, "b")
+  expect install.enables(voice, 0, "a") and not install.enables(voice, 0, "b")
 }
 
 test "a grant for a session narrows one for good, and ends with the session" {
@@ -39,8 +39,9 @@ test "only what the installed version asks for can be granted" {
 }
 
 test "an ability that's dropped and comes back is asked for again" {
+  offline = Feature { ..voice, needs: [:microphone] }
   var install = with_network()
-  install.update("2", [:microphone])
-  install.update("3", [:network, :microphone])
+  install.update("2", [:microphone], [voice], [offline])
+  install.update("3", [:network, :microphone], [offline], [voice])
   expect not install.allows(:network, none)
 }

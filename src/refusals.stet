@@ -47,3 +47,7 @@ pub fn unknown_library(name: Str, version: Str) -> Error {
 pub fn version_exists() -> Error {
   error.conflict("that version is already published", code: "version_exists")
 }
+
+pub fn other_version() -> Error {
+  error.conflict("that version isn't the one that's installed", code: "other_version")
+}

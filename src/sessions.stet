@@ -81,8 +81,9 @@ pub spec fn EnabledMod.is_right(self, state: State, player: Text, session: Text)
     and state.releases.row((@mod, @version)) is some(release)
     and identical(@libraries, release.manifest.libraries)
     and every feature: Feature {
-      @features.has(feature)
-        == (release.trace.features.has(feature) and install.enables(feature, session))
+      @features.has(feature) == any at, traced in release.trace.features {
+        traced == feature and install.enables(feature, at, session)
+      }
     }
 }
 
@@ -118,7 +119,7 @@ fn enabled_mod(state: State, player: Player, mod: Text, session: Text) -> Enable
   }
 
   install = player.install(state, mod)
-  features = install.enabled(state.features_of(mod, install), session)
+  features = state.read_features(mod, install.version, all => install.enabled(all, session))
   EnabledMod {
     mod,
     version: install.version,

@@ -75,9 +75,16 @@ pub fn State.requested_by(self, mod: Str, version: Str) -> List<Ability>? {
   @releases.read((mod, version), release => release.trace.requests.map(request => request.ability))
 }
 
-pub fn State.features_of(self, mod: Str, install: Install) -> List<Feature> {
-  features = @releases.read((mod, install.version), release => release.trace.features)
-  features else panic("an installed version stays published")
+// Calls `look` with the features of a version that's known to be published. They aren't copied,
+// since they may have very many starts.
+pub inline fn State.read_features<R: Owned>(
+  self,
+  mod: Str,
+  version: Str,
+  look: fn([Feature]) -> R,
+) -> R {
+  found = @releases.read((mod, version), release => look(release.trace.features))
+  found else panic("a version stays published")
 }
 
 pub fn State.libraries_of(self, mod: Str, install: Install) -> Map<PackageName, Version> {

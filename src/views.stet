@@ -4,6 +4,7 @@ import server/http
 import ./abilities { Ability }
 import ./permissions { Grant, Install }
 import ./state { Release, State }
+import ./switches { names_where, positions }
 import ./tracing { AbilityRequest, Feature }
 
 pub type PageSize = Int where 1 <= it <= 200
@@ -66,8 +67,9 @@ pub fn ReleaseView.of(release: Release) -> ReleaseView {
 pub data GrantView { ability: Ability, session: Text? }
 pub GrantView is Json { writes_null = true }
 
-// `ungranted` has the requests that have no grant, for good or for any session.
-pub data GrantsView is Json { grants: List<GrantView>, ungranted: List<Ability> }
+// `ungranted` has the requests that have no grant, for good or for any session, apart from those
+// that only switched-off features need.
+pub data GrantsView is Json { grants: List<GrantView>, ungranted: List<Ability>, off: List<Text> }
 
 spec fn GrantView.shows(self, grant: Grant) -> Bool {
   @ability == grant.ability and match grant.scope {
@@ -76,18 +78,29 @@ spec fn GrantView.shows(self, grant: Grant) -> Bool {
   }
 }
 
-pub spec fn GrantsView.shows(self, install: Install) -> Bool {
-  @grants.size == install.grants.size
-    and (every i in 0..@grants.size { @grants[i].shows(install.grants[i]) })
-    and every ability: Ability {
-      @ungranted.has(ability)
-        == (install.requested.has(ability)
-          and every grant in install.grants { grant.ability != ability })
-    }
+pub spec fn GrantsView.shows(self, install: Install, features: [Feature]) -> Bool {
+  shows_grants = @grants.size == install.grants.size
+    and every i in 0..@grants.size { @grants[i].shows(install.grants[i]) }
+  shows_ungranted = every ability: Ability {
+    @ungranted.has(ability)
+      == (install.requested.has(ability)
+        and (every grant in install.grants { grant.ability != ability })
+        and any at, feature in features {
+          feature.needs.has(ability) and not install.switches.is_off(at)
+        })
+  }
+
+  shows_off = every name: Text {
+    @off.has(name)
+      == any at, feature in features { feature.name == name and install.switches.is_off(at) }
+  }
+
+  shows_grants and shows_ungranted and shows_off
 }
 
-pub fn GrantsView.of(install: Install) -> GrantsView {
-  claim result.shows(install)
+pub fn GrantsView.of(state: State, mod: Str, install: Install) -> GrantsView {
+  claim state.releases.row((mod, install.version)) is some(release)
+    and result.shows(install, release.trace.features)
 
   grants = install.grants.map(grant => {
     GrantView {
@@ -96,16 +109,30 @@ pub fn GrantsView.of(install: Install) -> GrantsView {
     }
   })
 
-  ungranted = install.requested.filter(ability => not grants.any(grant => grant.ability == ability))
-  GrantsView { grants, ungranted }
+  state.read_features(mod, install.version, features => {
+    switched_on = positions(features).filter(at => not install.switches.is_off(at))
+    ungranted = install.requested.filter(ability => {
+      not install.has_grant(ability) and switched_on.any(at => features[at].needs.has(ability))
+    })
+
+    off = names_where(features, at => install.switches.is_off(at)).sorted()
+    GrantsView { grants, ungranted, off }
+  })
 }
 
-pub data InstallView is Json { mod: ReleaseView, grants: List<GrantView>, ungranted: List<Ability> }
+pub data InstallView is Json {
+  mod: ReleaseView,
+  grants: List<GrantView>,
+  ungranted: List<Ability>,
+  off: List<Text>,
+}
 
 pub spec fn InstallView.shows(self, state: State, mod: Text, install: Install) -> Bool {
   state.releases.row((mod, install.version)) is some(release)
     and @mod.shows(release)
-    and GrantsView { grants: @grants, ungranted: @ungranted }.shows(install)
+    and GrantsView { grants: @grants, ungranted: @ungranted, off: @off }.shows(
+      install, release.trace.features,
+    )
 }
 
 pub fn InstallView.of(state: State, mod: Str, install: Install) -> InstallView {
@@ -113,6 +140,6 @@ pub fn InstallView.of(state: State, mod: Str, install: Install) -> InstallView {
 
   release = state.releases.read((mod, install.version), ReleaseView.of)
     else panic("an installed version stays published")
-  GrantsView { grants, ungranted } = GrantsView.of(install)
-  InstallView { mod: release, grants, ungranted }
+  GrantsView { grants, ungranted, off } = GrantsView.of(state, mod, install)
+  InstallView { mod: release, grants, ungranted, off }
 }

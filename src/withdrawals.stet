@@ -29,8 +29,8 @@ spec fn names_survivors(
   session: Text?,
 ) -> Bool {
   every name: Text {
-    outlook.surviving.has(name) == any feature in release.trace.features {
-      feature.name == name and install.survives(feature, ability, session)
+    outlook.surviving.has(name) == any at, feature in release.trace.features {
+      feature.name == name and install.survives(feature, at, ability, session)
     }
   }
 }
@@ -50,16 +50,13 @@ fn report_on(state: State, player: Player, mod: Text, ability: Ability) -> Repor
   claim if succeeds { result.is_right(state, player.id(), mod, ability) }
 
   install = player.install(state, mod)
-  features = state.features_of(mod, install)
-  Report {
+  sessions = player.session_ids(state)
+  state.read_features(mod, install.version, features => Report {
     ability,
     version: install.version,
     in_new_sessions: install.outlook_without(ability, features, none),
-    in_open_sessions: Map.of(
-      player.session_ids(state),
-      id => (id, install.outlook_without(ability, features, id)),
-    ),
-  }
+    in_open_sessions: Map.of(sessions, id => (id, install.outlook_without(ability, features, id))),
+  })
 }
 
 fn preview(caller: SignedIn<Text>, request: Request, mod: PackageName, ability: Ability) -> Report {
