@@ -11,7 +11,7 @@ test "a feature is enabled once all that it reaches is granted" {
     session = new_session(ann)
     granted = ann.put("/installs/chat/grants/network", v1)
     expect granted.body
-      == `{"grants":[{"ability":"network","session":null}],"ungranted":["microphone"],"off":[]}`
+      == `{"grants":[{"ability":"network","session":null}],"ungranted":["microphone"],"off":[],"held":{}}`
     expect enabled(ann, session) == "text bell"
 
     expect ann.put("/installs/chat/grants/microphone", v1).status() == 200

@@ -100,3 +100,10 @@ pub fn turn_on(player: TestClient, version: Str, features: List<Text>) -> Reply 
     json.object().put("version", version).put("features", features).finish(),
   )
 }
+
+// A player who has granted all that the first version asks for, for good.
+pub fn trusting_player(name: Str) -> TestClient {
+  player = rewired_chat_player(name)
+  grant_all(player, v1, ["microphone", "network", "write_files"])
+  player
+}

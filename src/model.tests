@@ -179,12 +179,36 @@ type Step =
   | restart_game(session: Choice)
   | crash
 
-// `granted` has abilities, each with its session, or none if it's for good.
-type Installed { version: Choice, granted: List<(Text, Choice?)> = [], off: Set<Text> = Set() }
+// `granted` has abilities, each with its session, or none if it's for good. `held` has
+// features, each with an ability.
+type Installed {
+  version: Choice,
+  granted: List<(Text, Choice?)> = [],
+  off: Set<Text> = Set(),
+  held: Set<(Text, Text)> = Set(),
+}
+
+fn Installed.held_for(self, name: Text) -> List<Text> {
+  abilities.filter(ability => @held.has((name, ability)))
+}
+
+fn Installed.update(edit self, version: Choice, earlier: Needs, needs: Needs) {
+  for name, each in needs {
+    for ability in each {
+      is_gained = not earlier.has(name) or not earlier[name].has(ability)
+      if is_gained and @granted.any(it => it.0 == ability) { @held.add((name, ability)) }
+    }
+  }
+
+  @held.retain(((name, ability)) => needs.has(name) and needs[name].has(ability))
+  @off.retain(name => needs.has(name))
+  @granted.retain(it => is_requested(needs, it.0))
+  @version = version
+}
 
 fn Installed.enabled(self, needs: Needs, session: Choice?) -> List<Text> {
   needs.keys().filter(
-    name => not @off.has(name) and needs[name].all(ability => {
+    name => not @off.has(name) and @held_for(name).is_empty() and needs[name].all(ability => {
       @granted.has((ability, none)) or @granted.has((ability, session))
     })
   )
@@ -268,8 +292,11 @@ fn Player.switch(edit self, mod: Side, names: List<Text>, seen: Int?) {
   } else if names.any(name => not needs.has(name)) {
     expect refusal(reply) == "404 unknown_feature"
   } else {
-    for name in names {
-      if seen is none { install.off.add(name) } else { install.off.swap_remove(name) }
+    if seen is none {
+      install.off.extend(names)
+    } else {
+      install.off.retain(name => not names.has(name))
+      install.held.retain(it => not names.has(it.0))
     }
 
     @check_grants_in(reply, install, needs)
@@ -282,9 +309,9 @@ fn Player.take_step(edit self, mod: Side, step: Step) {
     :install(version) => {
       published = @published[mod][version]
       expect @client.put(path, version_body(version)).json_at("mod") == published.shown
-      granted = (@installs[mod]?.granted else []).filter(it => is_requested(published.needs, it.0))
-      off = (@installs[mod]?.off else Set()).filter(name => published.needs.has(name))
-      @installs[mod] = Installed { version, granted, off }
+      var install = @installs[mod] else Installed { version }
+      install.update(version, @published[mod][install.version].needs, published.needs)
+      @installs[mod] = install
     }
     :uninstall => {
       expect @client.delete(path).status() == if @installs[mod] is none { 404 } else { 204 }
@@ -381,6 +408,9 @@ fn Player.check_grants_in(self, reply: Reply, install: Installed, needs: Needs) 
   })
 
   expect reply.json_at("off") == json.encode(install.off.keys().sorted())
+  held_names = install.held.map(it => it.0).sorted()
+  expect reply.json_at("held")
+    == json.encode(Map.of(held_names, name => (name, install.held_for(name))))
 }
 
 fn random_step(edit rng: Rng) -> Step {

@@ -24,7 +24,7 @@ pub Install is store.Row, Equal
 
 pub fn Install.new(version: Text, requested: [Ability]) -> Install {
   claim result.version == version and result.requested == requested and result.grants.is_empty()
-  claim every at: Int { not result.switches.is_off(at) }
+  claim every at: Int { not result.switches.stops(at) }
 
   Install { version, requested, grants: [] }
 }
@@ -51,9 +51,9 @@ pub fn Install.has_grant(self, ability: Ability) -> Bool {
 // `at` is the feature's position in the installed version.
 pub fn Install.enables(self, feature: Feature, at: Int, session: Text?) -> Bool {
   claim result
-    == (not @switches.is_off(at) and every ability in feature.needs { @allows(ability, session) })
+    == (not @switches.stops(at) and every ability in feature.needs { @allows(ability, session) })
 
-  not @switches.is_off(at) and feature.needs.all(ability => @allows(ability, session))
+  not @switches.stops(at) and feature.needs.all(ability => @allows(ability, session))
 }
 
 // The features that the engine may start.
@@ -210,7 +210,7 @@ pub fn Install.update(
   // It never inherits an ability that the player hasn't seen.
   claim every grant in @grants { (old @requested).has(grant.ability) }
 
-  @switches = @switches.updated(earlier, features)
+  @switches = @switches.updated(earlier, features, @grants.map(grant => grant.ability))
   @grants.retain(grant => requested.has(grant.ability))
   @version = version
   @requested = requested

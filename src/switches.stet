@@ -1,25 +1,55 @@
-// Which of an installed mod's features are switched off. A feature goes by its *position* in the
-// installed version's trace, which never changes.
+// Which of an installed mod's features are switched off or held. A feature goes by its *position*
+// in the installed version's trace, which never changes.
 import bitset { BitSet }
 import server/store
+import ./abilities { Ability }
 import ./tracing { Feature }
+
+// The features that gained `ability` in an update while it had a grant.
+data Hold { ability: Ability, features: BitSet }
 
 // Names would take over 100 KB for the largest mod. That's too much for 20,000 installs, and for
 // ending a session, which may save 1,000 of them in one change.
-pub type Switches { off: BitSet = BitSet.new() }
+pub type Switches { off: BitSet = BitSet.new(), holds: List<Hold> = [] }
 
 pub Switches is store.Row, Equal
 
 pub fn Switches.new() -> Switches {
-  claim every at: Int { not result.is_off(at) }
+  claim every at: Int { not result.stops(at) }
 
   Switches {}
 }
 
 pub fn Switches.is_off(self, at: Int) -> Bool { @off.has(at) }
 
+pub fn Switches.is_held_for(self, at: Int, ability: Ability) -> Bool {
+  @holds.any(hold => hold.ability == ability and hold.features.has(at))
+}
+
+pub fn Switches.held_for(self, at: Int) -> List<Ability> {
+  claim every ability: Ability { result.has(ability) == @is_held_for(at, ability) }
+
+  Ability.all.filter(ability => @is_held_for(at, ability))
+}
+
+pub fn Switches.is_held(self, at: Int) -> Bool {
+  claim result == any ability: Ability { @is_held_for(at, ability) }
+
+  @holds.any(hold => hold.features.has(at))
+}
+
+// Whether the feature can't start, whatever is granted.
+pub fn Switches.stops(self, at: Int) -> Bool {
+  claim result == (@is_off(at) or any ability: Ability { @is_held_for(at, ability) })
+
+  @is_off(at) or @is_held(at)
+}
+
 pub fn Switches.switch_off(edit self, chosen: BitSet) {
   claim every at: Int { @is_off(at) == ((old self).is_off(at) or chosen.has(at)) }
+  claim every at: Int, ability: Ability {
+    @is_held_for(at, ability) == (old self).is_held_for(at, ability)
+  }
 
   @off.add_all(chosen)
 }
@@ -29,18 +59,66 @@ pub fn Switches.switch_on(edit self, chosen: BitSet) {
     @is_off(at) == ((old self).is_off(at) and not chosen.has(at))
   }
 
+  claim every at: Int, ability: Ability {
+    @is_held_for(at, ability) == ((old self).is_held_for(at, ability) and not chosen.has(at))
+  }
+
   @off.remove_all(chosen)
+  for edit hold in @holds { hold.features.remove_all(chosen) }
 }
 
-// The switches after an update from the features `earlier`. A feature is known by its name.
-pub fn Switches.updated(self, earlier: [Feature], features: [Feature]) -> Switches {
-  claim every at in 0..features.size {
+// Whether the feature needs the ability, and no feature of that name did before.
+pub spec fn gains(feature: Feature, ability: Ability, earlier: [Feature]) -> Bool {
+  feature.needs.has(ability)
+    and not any was in earlier { was.name == feature.name and was.needs.has(ability) }
+}
+
+// The switches after an update from the features `earlier`, at a moment when the abilities
+// `granted` have a grant. A feature is known by its name.
+pub fn Switches.updated(
+  self,
+  earlier: [Feature],
+  features: [Feature],
+  granted: [Ability],
+) -> Switches {
+  claim every at, feature in features {
     result.is_off(at)
-      == any was in 0..earlier.size { earlier[was].name == features[at].name and @is_off(was) }
+      == any was in 0..earlier.size { earlier[was].name == feature.name and @is_off(was) }
+  }
+
+  claim every at, feature in features {
+    every ability: Ability {
+      result.is_held_for(at, ability)
+        == ((granted.has(ability) and gains(feature, ability, earlier))
+          or (feature.needs.has(ability) and any was in 0..earlier.size {
+            earlier[was].name == feature.name and @is_held_for(was, ability)
+          }))
+    }
   }
 
   were_off = Set.of(names_where(earlier, was => @is_off(was)))
-  Switches { off: BitSet.of(positions(features).filter(at => were_off.has(features[at].name))) }
+  off = positions(features).filter(at => were_off.has(features[at].name))
+  holds = Ability.all.filter_map(ability => {
+    held = @held_after(ability, granted.has(ability), earlier, features)
+    if held.is_empty() { none } else { Hold { ability, features: BitSet.of(held) } }
+  })
+
+  Switches { off: BitSet.of(off), holds }
+}
+
+fn Switches.held_after(
+  self,
+  ability: Ability,
+  has_grant: Bool,
+  earlier: [Feature],
+  features: [Feature],
+) -> List<Size> {
+  needed_it = Set.of(names_where(earlier, was => earlier[was].needs.has(ability)))
+  were_held = Set.of(names_where(earlier, was => @is_held_for(was, ability)))
+  positions(features).filter(at => {
+    Feature { name, needs, .. } = features[at]
+    needs.has(ability) and (were_held.has(name) or (has_grant and not needed_it.has(name)))
+  })
 }
 
 pub fn positions(features: [Feature]) -> List<Size> {
@@ -52,6 +130,16 @@ pub fn positions(features: [Feature]) -> List<Size> {
 // A `filter` would copy each feature's starts, and there may be very many.
 pub fn names_where(features: [Feature], is_wanted: fn(Size) -> Bool) -> List<Text> {
   positions(features).filter_map(at => if is_wanted(at) { features[at].name } else { none })
+}
+
+// Has an entry for each feature that `describe` has something to say of, in order of name.
+pub fn by_name<T: Copy + Owned>(features: [Feature], describe: fn(Size) -> T?) -> Map<Text, T> {
+  entries: List<(Text, T)> = positions(features).filter_map(at => {
+    description = try describe(at)
+    (features[at].name, description)
+  })
+
+  Map.of_pairs(entries.sorted_by(entry => entry.0[..]))
 }
 
 // Returns none if one of the names isn't a feature's.

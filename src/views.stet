@@ -4,7 +4,7 @@ import server/http
 import ./abilities { Ability }
 import ./permissions { Grant, Install }
 import ./state { Release, State }
-import ./switches { names_where, positions }
+import ./switches { by_name, names_where, positions }
 import ./tracing { AbilityRequest, Feature }
 
 pub type PageSize = Int where 1 <= it <= 200
@@ -69,7 +69,12 @@ pub GrantView is Json { writes_null = true }
 
 // `ungranted` has the requests that have no grant, for good or for any session, apart from those
 // that only switched-off features need.
-pub data GrantsView is Json { grants: List<GrantView>, ungranted: List<Ability>, off: List<Text> }
+pub data GrantsView is Json {
+  grants: List<GrantView>,
+  ungranted: List<Ability>,
+  off: List<Text>,
+  held: Map<Text, List<Ability>>,
+}
 
 spec fn GrantView.shows(self, grant: Grant) -> Bool {
   @ability == grant.ability and match grant.scope {
@@ -116,7 +121,11 @@ pub fn GrantsView.of(state: State, mod: Str, install: Install) -> GrantsView {
     })
 
     off = names_where(features, at => install.switches.is_off(at)).sorted()
-    GrantsView { grants, ungranted, off }
+    held = by_name(features, at => {
+      if install.switches.is_held(at) { install.switches.held_for(at) } else { none }
+    })
+
+    GrantsView { grants, ungranted, off, held }
   })
 }
 
@@ -125,12 +134,13 @@ pub data InstallView is Json {
   grants: List<GrantView>,
   ungranted: List<Ability>,
   off: List<Text>,
+  held: Map<Text, List<Ability>>,
 }
 
 pub spec fn InstallView.shows(self, state: State, mod: Text, install: Install) -> Bool {
   state.releases.row((mod, install.version)) is some(release)
     and @mod.shows(release)
-    and GrantsView { grants: @grants, ungranted: @ungranted, off: @off }.shows(
+    and GrantsView { grants: @grants, ungranted: @ungranted, off: @off, held: @held }.shows(
       install, release.trace.features,
     )
 }
@@ -140,6 +150,6 @@ pub fn InstallView.of(state: State, mod: Str, install: Install) -> InstallView {
 
   release = state.releases.read((mod, install.version), ReleaseView.of)
     else panic("an installed version stays published")
-  GrantsView { grants, ungranted, off } = GrantsView.of(state, mod, install)
-  InstallView { mod: release, grants, ungranted, off }
+  GrantsView { grants, ungranted, off, held } = GrantsView.of(state, mod, install)
+  InstallView { mod: release, grants, ungranted, off, held }
 }
