@@ -206,12 +206,15 @@ fn Installed.update(edit self, version: Choice, earlier: Needs, needs: Needs) {
   @version = version
 }
 
+fn Installed.allows(self, ability: Text, session: Choice?) -> Bool {
+  @granted.has((ability, none)) or @granted.has((ability, session))
+}
+
 fn Installed.enabled(self, needs: Needs, session: Choice?) -> List<Text> {
-  needs.keys().filter(
-    name => not @off.has(name) and @held_for(name).is_empty() and needs[name].all(ability => {
-      @granted.has((ability, none)) or @granted.has((ability, session))
-    })
-  )
+  needs.keys().filter(name => {
+    is_granted = needs[name].all(ability => @allows(ability, session))
+    is_granted and @held_for(name).is_empty() and not @off.has(name)
+  })
 }
 
 // A real player, and the model of their mods.
@@ -343,11 +346,14 @@ fn Player.take_step(edit self, mod: Side, step: Step) {
   }
 }
 
+data ShownBlock is Json { off: Bool, held_for: List<Text>, lacks: List<Text> }
+
 data EnabledMod is Json {
   mod: Text,
   version: Text,
   libraries: Map<Text, Text>,
   features: List<ShownFeature>,
+  blocked: Map<Text, ShownBlock>,
 }
 
 data EnabledPage is Json { mods: List<EnabledMod>, next: Text? }
@@ -369,11 +375,17 @@ fn Player.check_engine(self, session: Choice) {
     Published { needs, pins, shown } = @published[mod][install.version]
     enabled = install.enabled(needs, session)
     features = json.decode<ShownMod>(shown).features.filter(it => enabled.has(it.name))
+    blocked = Map.of(needs.keys().filter(name => not enabled.has(name)), name => {
+      lacks = needs[name].filter(ability => not install.allows(ability, session))
+      (name, ShownBlock { off: install.off.has(name), held_for: install.held_for(name), lacks })
+    })
+
     expected.push(EnabledMod {
       mod: mods[mod],
       version: "{install.version}",
       libraries: pins,
       features,
+      blocked,
     })
   }
 

@@ -4,7 +4,7 @@ import json { Json }
 import server/store
 import ./abilities { Ability }
 import ./call_graph { CallGraph }
-import ./switches { Switches, names_where, positions }
+import ./switches { Switches, by_name, names_where, positions }
 import ./tracing { Feature }
 
 pub type Scope = for_good | session(Text)
@@ -64,6 +64,20 @@ pub fn Install.enabled(self, features: [Feature], session: Text?) -> List<Featur
   }
 
   positions(features).filter(at => @enables(features[at], at, session)).map(at => features[at])
+}
+
+// Why a feature can't start in a session.
+pub data Blocked is Json { off: Bool, held_for: List<Ability>, lacks: List<Ability> }
+
+pub fn Install.blocked(self, features: [Feature], session: Text?) -> Map<Text, Blocked> {
+  by_name(features, at => {
+    if @enables(features[at], at, session) { return none }
+    Blocked {
+      off: @switches.is_off(at),
+      held_for: @switches.held_for(at),
+      lacks: features[at].needs.filter(ability => not @allows(ability, session)),
+    }
+  })
 }
 
 // The harm that tracing is there to prevent: no chain of calls, however long or circular, takes an

@@ -5,6 +5,7 @@ import server/private_rows { Private }
 import server/verbs { Verbs }
 import ./access { Player }
 import ./manifest { PackageName, Version }
+import ./permissions { Blocked }
 import ./state { database, Session, State }
 import ./tracing { Feature }
 import ./views { Paging }
@@ -68,6 +69,7 @@ pub data EnabledMod is Json {
   version: Text,
   libraries: Map<PackageName, Version>,
   features: List<Feature>,
+  blocked: Map<Text, Blocked>,
 }
 
 data Enabled { mods: List<EnabledMod>, next: Text? }
@@ -125,5 +127,6 @@ fn enabled_mod(state: State, player: Player, mod: Text, session: Text) -> Enable
     version: install.version,
     libraries: state.libraries_of(mod, install),
     features,
+    blocked: state.read_features(mod, install.version, all => install.blocked(all, session)),
   }
 }

@@ -13,7 +13,9 @@ test "with no grants, the engine may start only the features that need none" {
 
     expect ann.put("/installs/chat", `{"version":"1"}`).status() == 200
     expect ann.get("/sessions/{session}/features").json_at("mods")
-      == `[{"mod":"chat","version":"1","libraries":{"audio":"1"},"features":[{"name":"bell","starts":["chat/chime"],"needs":[]}]}]`
+      == `[{"mod":"chat","version":"1","libraries":{"audio":"1"},"features":[{"name":"bell","starts":["chat/chime"],"needs":[]}],`
+        + `"blocked":{"text":{"off":false,"held_for":[],"lacks":["network"]},`
+        + `"voice":{"off":false,"held_for":[],"lacks":["network","microphone"]}}}]`
   })
 }
 
@@ -39,9 +41,12 @@ test "the engine is told each installed version's libraries, even with no featur
 
     path = "/sessions/{new_session(ann)}/features"
     listed = ann.get(path)
-    expect listed.json_at("mods.0") == `{"mod":"bare","version":"1","libraries":{},"features":[]}`
+    expect listed.json_at("mods.0")
+      == `{"mod":"bare","version":"1","libraries":{},"features":[],`
+        + `"blocked":{"voice":{"off":false,"held_for":[],"lacks":["camera"]}}}`
     expect listed.json_at("mods.1")
-      == `{"mod":"chat","version":"1","libraries":{"audio":"1.0","maths":"3"},"features":[]}`
+      == `{"mod":"chat","version":"1","libraries":{"audio":"1.0","maths":"3"},"features":[],`
+        + `"blocked":{"voice":{"off":false,"held_for":[],"lacks":["microphone"]}}}`
 
     expect ann.put("/installs/chat", v2).status() == 200
     expect ann.get(path).json_at("mods.1.libraries") == `{"audio":"2.0"}`

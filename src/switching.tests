@@ -22,6 +22,8 @@ test "off lasts until an update drops the feature or the mod is uninstalled" {
     start([])
     session = new_session(dee)
     expect enabled(dee, session) == "scores stats theme"
+    expect dee.get("/sessions/{session}/features").json_at("mods.0.blocked")
+      == `{"commands":{"off":true,"held_for":[],"lacks":[]}}`
 
     back = dee.put("/installs/chat", v1)
     expect back.json_at("off") == `["commands"]` and back.json_at("ungranted") == `["write_files"]`
@@ -69,6 +71,11 @@ test "an update holds what gains a granted ability, until it's switched on" {
     session = new_session(ann)
     expect ann.put("/installs/chat", v2).json_at("held") == both_held
     expect enabled(ann, session) == "theme"
+    expect ann.get("/sessions/{session}/features").json_at("mods.0.blocked")
+      == `{"commands":{"off":false,"held_for":[],"lacks":["camera"]},`
+        + `"scores":{"off":false,"held_for":["microphone"],"lacks":[]},`
+        + `"stats":{"off":false,"held_for":["network","microphone"],"lacks":[]}}`
+
     grant_all(ann, v2, ["camera"])
     expect enabled(ann, session) == "commands theme"
     expect ann.put("/installs/chat/grants/microphone", v2).json_at("held") == both_held

@@ -84,7 +84,11 @@ test "no idempotency key stands in the way of taking an ability away, by any rou
     expect enabled(ann, session) == "text bell"
 
     expect with_key.delete(route.replace(":id", session)).status() == status
-    expect not ann.get("/sessions/{session}/features").contains("network")
+    if route == "/installs/chat/grants/network" {
+      expect enabled(ann, session) == "bell"  // `blocked` names the network, as what's lacking.
+    } else {
+      expect not ann.get("/sessions/{session}/features").contains("network")
+    }
   })
 }
 
