@@ -86,7 +86,7 @@ fn save_install(edit state: State, player: Player, mod: Text, version: Text) -> 
 }
 
 // What an update to that version makes of the install.
-fn updated(state: State, mod: Text, earlier: Install, version: Text) -> Install {
+pub fn updated(state: State, mod: Text, earlier: Install, version: Text) -> Install {
   requested = error.found(state.requested_by(mod, version))
   if version == earlier.version { return earlier }
 

@@ -16,6 +16,7 @@ import ./accounts
 import ./catalog
 import ./grants
 import ./installs
+import ./previews
 import ./promises
 import ./publishing
 import ./quotas { CatalogLimit }
@@ -36,6 +37,7 @@ fn add_routes(edit router: http.Router<Text>) {
   publishing.add_routes(edit router)
   catalog.add_routes(edit router)
   installs.add_routes(edit router)
+  previews.add_routes(edit router)
   sessions.add_routes(edit router)
   grants.add_routes(edit router)
   withdrawals.add_routes(edit router)

@@ -250,28 +250,33 @@ fn Player.grant(edit self, mod: Side, ability: Text, session: Choice?) {
   install.granted.push_unique((ability, session))
 }
 
+const everywhere: List<Choice?> = [none, 0, 1, 2]
+
+fn Player.report_path(self, session: Choice?) -> Text {
+  if session is some(at) { "in_open_sessions.{@sessions[at]}" } else { "in_new_sessions" }
+}
+
 fn Player.withdraw(edit self, mod: Side, ability: Text) {
   previewed = @client.get("/installs/{mods[mod]}/grants/{ability}/withdrawal")
   reply = @client.delete("/installs/{mods[mod]}/grants/{ability}")
   expect reply.body == previewed.body
-  edit install = @installs[mod] else {
+  earlier = @installs[mod] else {
     expect reply.status() == 404
     return
   }
 
-  earlier = copy install
+  var install = copy earlier
   install.granted.retain(it => it.0 != ability)
+  @installs[mod] = install
 
   needs = @published[mod][install.version].needs
-  everywhere: List<Choice?> = [none, 0, 1, 2]
   for session in everywhere {
     (was_on, is_on) = (earlier.enabled(needs, session), install.enabled(needs, session))
     expected = json.object()
       .put("surviving", is_on)
       .put("stopping", was_on.filter(name => not is_on.has(name)))
       .put("already_off", needs.keys().filter(name => not was_on.has(name)))
-    path = if session is some(at) { "in_open_sessions.{@sessions[at]}" } else { "in_new_sessions" }
-    expect reply.json_at(path) == expected.finish()
+    expect reply.json_at(@report_path(session)) == expected.finish()
   }
 }
 
@@ -306,16 +311,64 @@ fn Player.switch(edit self, mod: Side, names: List<Text>, seen: Int?) {
   }
 }
 
+data ShownChange is Json { change: Text, gains: List<Text>, loses: List<Text> }
+
+fn expected_changes(earlier: Needs, needs: Needs) -> Map<Text, ShownChange> {
+  Map.of(feature_names.sorted().filter(name => earlier.get(name) != needs.get(name)), name => {
+    (before, after) = (earlier.get(name) else [], needs.get(name) else [])
+    (
+      name,
+      ShownChange {
+        change: if not earlier.has(name) {
+          "added"
+        } else if needs.has(name) {
+          "changed"
+        } else {
+          "removed"
+        },
+        gains: after.filter(ability => not before.has(ability)),
+        loses: before.filter(ability => not after.has(ability)),
+      },
+    )
+  })
+}
+
+// Previews the version, and then installs it.
+fn Player.install(edit self, mod: Side, version: Choice) {
+  previewed = @client.get("/installs/{mods[mod]}/update?version={version}")
+  reply = @client.put("/installs/{mods[mod]}", version_body(version))
+  Published { needs, shown, .. } = @published[mod][version]
+  expect reply.json_at("mod") == shown
+  earlier = @installs[mod] else {
+    expect previewed.status() == 404
+    @installs[mod] = Installed { version }
+    return
+  }
+
+  var install = copy earlier
+  needed = @published[mod][earlier.version].needs
+  install.update(version, needed, needs)
+  @installs[mod] = install
+  @check_grants_in(reply, install, needs)
+
+  expect previewed.text_at("from") == "{earlier.version}" and previewed.text_at("to") == "{version}"
+  expect previewed.json_at("changes") == json.encode(expected_changes(needed, needs))
+  expect previewed.json_at("after") == reply.body
+  for session in everywhere {
+    was_on = earlier.enabled(needed, session).sorted()
+    is_on = install.enabled(needs, session).sorted()
+    expected = json.object()
+      .put("surviving", was_on.filter(name => is_on.has(name)))
+      .put("stopping", was_on.filter(name => not is_on.has(name)))
+      .put("starting", is_on.filter(name => not was_on.has(name)))
+    expect previewed.json_at(@report_path(session)) == expected.finish()
+  }
+}
+
 fn Player.take_step(edit self, mod: Side, step: Step) {
   path = "/installs/{mods[mod]}"
   match step {
-    :install(version) => {
-      published = @published[mod][version]
-      expect @client.put(path, version_body(version)).json_at("mod") == published.shown
-      var install = @installs[mod] else Installed { version }
-      install.update(version, @published[mod][install.version].needs, published.needs)
-      @installs[mod] = install
-    }
+    :install(version) => @install(mod, version)
     :uninstall => {
       expect @client.delete(path).status() == if @installs[mod] is none { 404 } else { 204 }
       @installs[mod] = none

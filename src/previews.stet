@@ -1,0 +1,100 @@
+// The route by which a player asks what an update would do.
+import json { Json }
+import server/http { Request, SignedIn }
+import server/verbs { Verbs }
+import ./abilities { Ability }
+import ./access { Player }
+import ./installs
+import ./manifest { PackageName, Version }
+import ./permissions { Install }
+import ./state { database, State }
+import ./switches { names_where }
+import ./tracing { Feature }
+import ./views { InstallView }
+
+pub fn add_routes(edit router: http.Router<Text>) {
+  router.read("GET /installs/:mod/update", preview)
+}
+
+data Target is http.Query { version: Version }
+
+type ChangeKind = added | removed | changed
+data Change is Json { change: ChangeKind, gains: List<Ability>, loses: List<Ability> }
+
+// The names of the features that may start before and after the update, only before, and only
+// after.
+data Effect is Json { surviving: List<Text>, stopping: List<Text>, starting: List<Text> }
+
+data Preview is Json {
+  from: Text,
+  to: Text,
+  changes: Map<Text, Change>,
+  after: InstallView,
+  in_new_sessions: Effect,
+  in_open_sessions: Map<Text, Effect>,
+}
+
+fn preview(caller: SignedIn<Text>, request: Request, mod: PackageName, target: Target) -> Preview {
+  database.read(request, state => preview_in(state, access.reading(caller), mod, target.version))
+}
+
+fn preview_in(state: State, player: Player, mod: Text, version: Text) -> Preview {
+  now = player.install(state, mod)
+  next = installs.updated(state, mod, now, version)
+  changes = state.read_features(mod, now.version, earlier => {
+    state.read_features(mod, version, features => changes_between(earlier, features))
+  })
+
+  Preview {
+    from: now.version,
+    to: version,
+    changes,
+    after: InstallView.of(state, mod, next),
+    in_new_sessions: effect_of(state, mod, now, next, none),
+    in_open_sessions: Map.of(
+      player.session_ids(state),
+      id => (id, effect_of(state, mod, now, next, id)),
+    ),
+  }
+}
+
+fn effect_of(state: State, mod: Text, now: Install, next: Install, session: Text?) -> Effect {
+  before = enabled_names(state, mod, now, session)
+  after = enabled_names(state, mod, next, session)
+  (was_enabled, is_enabled) = (Set.of(before), Set.of(after))
+  Effect {
+    surviving: before.filter(name => is_enabled.has(name)),
+    stopping: before.filter(name => not is_enabled.has(name)),
+    starting: after.filter(name => not was_enabled.has(name)),
+  }
+}
+
+fn enabled_names(state: State, mod: Text, install: Install, session: Text?) -> List<Text> {
+  state.read_features(mod, install.version, features => {
+    names_where(features, at => install.enables(features[at], at, session)).sorted()
+  })
+}
+
+fn changes_between(earlier: [Feature], features: [Feature]) -> Map<Text, Change> {
+  needed: Map<Text, List<Ability>> = Map.of(earlier, feature => (feature.name, feature.needs))
+  needs: Map<Text, List<Ability>> = Map.of(features, feature => (feature.name, feature.needs))
+  var changes = Map<Text, Change>()
+  for name in Set.of(needed.keys() + needs.keys()).keys().sorted() {
+    if change_of(needed.get(name), needs.get(name)) is some(change) { changes[name] = change }
+  }
+
+  changes
+}
+
+// Each argument is none if that version has no such feature.
+fn change_of(needed: List<Ability>?, needs: List<Ability>?) -> Change? {
+  before = needed else return Change { change: :added, gains: try needs, loses: [] }
+  after = needs else return Change { change: :removed, gains: [], loses: before }
+  gains = after.filter(ability => not before.has(ability))
+  loses = before.filter(ability => not after.has(ability))
+  if gains.is_empty() and loses.is_empty() {
+    none
+  } else {
+    Change { change: :changed, gains, loses }
+  }
+}
