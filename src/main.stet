@@ -14,6 +14,7 @@ import server/saved_state
 import ./access
 import ./accounts
 import ./catalog
+import ./chains
 import ./grants
 import ./installs
 import ./previews
@@ -36,6 +37,7 @@ fn add_routes(edit router: http.Router<Text>) {
   accounts.add_routes(edit router)
   publishing.add_routes(edit router)
   catalog.add_routes(edit router)
+  chains.add_routes(edit router)
   installs.add_routes(edit router)
   previews.add_routes(edit router)
   sessions.add_routes(edit router)

@@ -57,6 +57,13 @@ fn Mod.needs(self, feature: Text) -> List<Text> {
   abilities.filter(ability => @distance(feature, ability) is not none)
 }
 
+fn Mod.check_chain(self, chain: [Text], feature: Text, ability: Text) {
+  expect @features[feature].any(start => chain[0] == "{@name}/{start}")
+  for i in 1..chain.size { expect @calls.has((chain[i - 1], chain[i])) }
+  expect chain.last() == "engine/{ability}"
+  expect @distance(feature, ability) == chain.size - 1
+}
+
 // What the model keeps of a published version, which is what each of its features needs.
 type Needs = Map<Text, List<Text>>
 
@@ -142,10 +149,19 @@ fn publish_mod(author: TestClient, version: Int, mod: Mod) -> Published? {
   expect requests.map(it => it.ability) == abilities.filter(ability => is_requested(needs, ability))
   for ShownRequest { ability, needed_by, chain_feature, chain } in requests {
     expect needed_by == needs.keys().filter(name => needs[name].has(ability))
-    expect mod.features[chain_feature].any(start => chain[0] == "{mod.name}/{start}")
-    for i in 1..chain.size { expect mod.calls.has((chain[i - 1], chain[i])) }
-    expect chain.last() == "engine/{ability}"
+    mod.check_chain(chain, chain_feature, ability)
     expect needs.keys().filter_map(name => mod.distance(name, ability)).min() == chain.size - 1
+  }
+
+  for feature in feature_names {
+    for ability in abilities {
+      shown = author.get("/mods/{mod.name}/{version}/chain?feature={feature}&ability={ability}")
+      if needs.has(feature) and needs[feature].has(ability) {
+        mod.check_chain(json.decode<List<Text>>(shown.json_at("chain")), feature, ability)
+      } else {
+        expect shown.status() == 404
+      }
+    }
   }
 
   Published { needs, pins: mod.pins, shown: reply.body }

@@ -128,7 +128,7 @@ fn trace_of(state: State, mod: ModManifest) -> Trace {
   tracing.trace_mod(mod, graph)
 }
 
-fn graph_of(state: State, mod: ModManifest) -> CallGraph {
+pub fn graph_of(state: State, mod: ModManifest) -> CallGraph {
   claim if is_sound(mod, state.libraries) and is_within_limits(mod, state.libraries) { succeeds }
   claim if succeeds { true_traces.is_graph_of(result, mod, state.libraries) }
 

@@ -247,6 +247,13 @@ fn request_for(ability: Ability, features: [Feature], routes: Routes) -> Ability
   AbilityRequest { ability, feature: nearest.feature, chain: routes.chain_from(nearest.start) }
 }
 
+// A shortest chain from one of its starts to the ability, or none if there's no chain.
+pub fn Feature.chain_to(self, ability: Ability, graph: CallGraph) -> List<Text>? {
+  routes = graph.routes_to(ability.function())
+  nearest = try @nearest_start(routes)
+  routes.chain_from(nearest.start)
+}
+
 data WayIn { feature: Text, start: Text, distance: Size }
 
 fn Feature.nearest_start(self, routes: Routes) -> WayIn? {

@@ -1,0 +1,42 @@
+// The route that shows how one feature reaches one ability. Every member may see that.
+import error
+import json { Json }
+import server/http { Request, SignedIn }
+import server/verbs { Verbs }
+import ./abilities { Ability }
+import ./manifest { PackageName, Version }
+import ./publishing
+import ./state { database, Release, State }
+
+pub fn add_routes(edit router: http.Router<Text>) {
+  router.read("GET /mods/:name/:version/chain", show)
+}
+
+data Question is http.Query { feature: Text, ability: Text }
+data Answer is Json { chain: List<Text> }
+
+fn show(
+  _: SignedIn<Text>,
+  request: Request,
+  name: PackageName,
+  version: Version,
+  asked: Question,
+) -> Answer {
+  ability = error.found(Ability.from_name(asked.ability))
+  database.read(request, state => {
+    chain = state.releases.read(
+      (name, version),
+      release => chain_in(state, release, asked.feature, ability),
+    )
+    Answer { chain: error.found(chain) }
+  })
+}
+
+// A chain for every feature could take gigabytes to save, so the one that's asked for is traced
+// again.
+fn chain_in(state: State, release: Release, name: Text, ability: Ability) -> List<Text> {
+  feature = release.trace.features.first_where(it => it.name == name and it.needs.has(ability))
+    else fail error.not_found("that version has no such feature that needs that ability")
+  graph = publishing.graph_of(state, release.manifest)
+  feature.chain_to(ability, graph) else panic("a feature reaches all that it needs")
+}
