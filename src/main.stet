@@ -33,6 +33,9 @@ claim never uses private_rows.read_as except [access.reading, access.writing, st
 // No change adds a grant without consent (`State.rules`), and only these two routes record that.
 claim never uses state.State.record_consent except [grants.grant_for_good, grants.grant_for_session]
 
+// Likewise, only this route switches a feature on or lifts its holds.
+claim never uses state.State.record_switch_on except [switching.switch_on]
+
 fn add_routes(edit router: http.Router<Text>) {
   accounts.add_routes(edit router)
   publishing.add_routes(edit router)

@@ -207,6 +207,11 @@ pub fn Install.end_session(edit self, id: Text) {
 pub fn Install.switch_off(edit self, chosen: BitSet) { @switches.switch_off(chosen) }
 pub fn Install.switch_on(edit self, chosen: BitSet) { @switches.switch_on(chosen) }
 
+// Its switches after an update from the features `earlier`.
+pub fn Install.switches_after(self, earlier: [Feature], features: [Feature]) -> Switches {
+  @switches.updated(earlier, features, @grants.map(grant => grant.ability))
+}
+
 // Moves to another version, which keeps the grants that both versions ask for, and has no others.
 // `earlier` has the features of the version that it leaves.
 pub fn Install.update(
@@ -224,7 +229,7 @@ pub fn Install.update(
   // It never inherits an ability that the player hasn't seen.
   claim every grant in @grants { (old @requested).has(grant.ability) }
 
-  @switches = @switches.updated(earlier, features, @grants.map(grant => grant.ability))
+  @switches = @switches_after(earlier, features)
   @grants.retain(grant => requested.has(grant.ability))
   @version = version
   @requested = requested

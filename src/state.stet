@@ -1,4 +1,5 @@
 // The stored data, and the rules that every change to it has to follow.
+import bitset { BitSet }
 import settings
 import server/private_rows { Private, Reader }
 import server/saved_state { Tx }
@@ -47,6 +48,10 @@ pub data Consent { mod: Text, version: Text, grant: Grant }
 // `serial` tells a new consent from an earlier one for the same thing.
 data LatestConsent { consent: Consent, serial: Int }
 
+// The features that a player asked to switch on, by their positions in the version that they named.
+pub data SwitchOn { mod: Text, version: Text, features: BitSet }
+data LatestSwitchOn { asked: SwitchOn, serial: Int }
+
 pub type State {
   // Mods and libraries share one set of names.
   pub authors: store.Table<Text, Text> = store.Table(),         // a member's id, by package name
@@ -56,8 +61,10 @@ pub type State {
   pub installs: store.Table<(Text, Text), Private<Install>> = store.Table(),  // by player and mod
   pub sessions: store.Table<(Text, Text), Private<Session>> = store.Table(),  // by player and id
 
-  // The rules can't see a request, so this shows them which grant a change was asked to add.
-  consents: store.Table<Text, LatestConsent, store.Unsaved> = store.Table(),  // by player
+  // The rules can't see a request, so these show them which grant a change was asked to add, and
+  // which features to switch on.
+  consents: store.Table<Text, LatestConsent, store.Unsaved> = store.Table(),     // by player
+  switch_ons: store.Table<Text, LatestSwitchOn, store.Unsaved> = store.Table(),  // by player
 }
 
 pub State is store.Tables
@@ -98,6 +105,12 @@ pub fn State.record_consent(edit self, player: Str, consent: Consent) {
   @consents.put(player, LatestConsent { consent, serial })
 }
 
+// Lets this change switch those features on. main.stet says which route may call it.
+pub fn State.record_switch_on(edit self, player: Str, asked: SwitchOn) {
+  serial = (@switch_ons.get(player)?.serial else 0) + 1
+  @switch_ons.put(player, LatestSwitchOn { asked, serial })
+}
+
 // Deletes a removed member's data. What they published stays, since others depend on it. So do
 // their names, or a stranger could publish an update that inherits players' grants.
 pub fn State.remove_member(edit self, edit tx: Tx, _member_id: Str) {
@@ -110,9 +123,11 @@ pub fn State.remove_member(edit self, edit tx: Tx, _member_id: Str) {
     installs: _,
     sessions: _,
     consents: _,
+    switch_ons: _,
   } = self
 
   @consents.remove(tx.user_id)
+  @switch_ons.remove(tx.user_id)
   @published_bytes.remove(tx.user_id)
   _ = @installs.remove_range(:under(tx.user_id))
   _ = @sessions.remove_range(:under(tx.user_id))
@@ -123,7 +138,16 @@ pub State is saved_state.Stored {
 
   fn rules(before: State, after: State, edit tx: Tx) {
     // A new table won't compile until it's listed here.
-    State { authors, published_bytes, libraries, releases, installs, sessions, consents } = after
+    State {
+      authors,
+      published_bytes,
+      libraries,
+      releases,
+      installs,
+      sessions,
+      consents,
+      switch_ons,
+    } = after
 
     versions_are_fixed = libraries.all_old_rows(before.libraries, _ => false)
       and releases.all_old_rows(before.releases, _ => false)
@@ -167,6 +191,7 @@ pub State is saved_state.Stored {
       and sessions.all_changes(before.sessions, (key, _, row) => is_own(key, row, tx.user_id))
       and published_bytes.all_changes(before.published_bytes, (id, _, _) => id == tx.user_id)
       and consents.all_changes(before.consents, (id, _, _) => id == tx.user_id)
+      and switch_ons.all_changes(before.switch_ons, (id, _, _) => id == tx.user_id)
     kept_own_rows = tx.keeps_rule("members change only their own rows", are_own_rows)
     proved require kept_own_rows
 
@@ -189,6 +214,32 @@ pub State is saved_state.Stored {
 
     kept_consent = tx.keeps_rule("a grant is only added with the player's consent", have_consent)
     proved require kept_consent
+
+    stay_stopped = installs.all_changes(before.installs, ((player, mod), old_row, row) => {
+      earlier = old_row?.read(reader) else return true
+      install = row?.read(reader) else return true
+      install.version != earlier.version
+        or install.switches.keeps(
+          earlier.switches,
+          after.switched_on_since(before, player, mod, install.version),
+        )
+    })
+
+    kept_stopped =
+      tx.keeps_rule("what's off or held stays so until the player switches it on", stay_stopped)
+    proved require kept_stopped
+
+    carry_switches = installs.all_changes(before.installs, ((_, mod), old_row, row) => {
+      earlier = old_row?.read(reader) else return true
+      install = row?.read(reader) else return true
+      install.version == earlier.version or after.carries_switches(mod, earlier, install)
+    })
+
+    kept_switches = tx.keeps_rule(
+      "an update keeps the switches, and holds what gains a granted ability",
+      carry_switches,
+    )
+    proved require kept_switches
 
     // A session's grant can be stranded by saving the grant, or by removing the session.
     name_open_sessions = installs.all_changes(before.installs, ((player, _), old_row, row) => {
@@ -260,6 +311,29 @@ fn new_grants(earlier: Install?, now: Install?) -> List<Grant> {
 fn State.consent_since(self, before: State, player: Text) -> Consent? {
   latest = try @consents.get(player)
   if latest.serial == before.consents.get(player)?.serial { none } else { latest.consent }
+}
+
+// The features of that version that this very change was asked to switch on.
+fn State.switched_on_since(self, before: State, player: Text, mod: Text, version: Text) -> BitSet {
+  LatestSwitchOn { asked, serial } = @switch_ons.get(player) else return BitSet.new()
+  is_new = serial != before.switch_ons.get(player)?.serial
+  if is_new and asked.mod == mod and asked.version == version {
+    asked.features
+  } else {
+    BitSet.new()
+  }
+}
+
+pub fn State.carries_switches(self, mod: Str, earlier: Install, install: Install) -> Bool {
+  @releases.has((mod, earlier.version))
+    and @releases.has((mod, install.version))
+    and @read_features(mod, earlier.version, from => {
+      @read_features(
+        mod,
+        install.version,
+        to => install.switches == earlier.switches_after(from, to),
+      )
+    })
 }
 
 pub fn State.is_open(self, player: Text, scope: Scope) -> Bool {

@@ -211,11 +211,91 @@ test "a session can't end and leave a grant behind, in any mod" {
   expect is_allowed("bo", state => state.sessions.remove(("bo", "bo's")))
 }
 
+const text = Feature { name: "text", starts: [], needs: [:network] }
+const sync = Feature { name: "sync", starts: [], needs: [:network] }
+const first_feature = SwitchOn { mod: "chat", version: "3", features: BitSet.of([0]) }
+
+// Bo has the install. Chat's version 3 has the feature text, and version 4 has sync and text.
+fn state_with(install: Install) -> State {
+  var state = sample_state()
+  versions: List<(Version, List<Feature>)> = [("3", [text]), ("4", [sync, text])]
+  for (version, features) in versions {
+    var row = release(version)
+    row.trace.features = features
+    state.releases.put(("chat", version), row)
+  }
+
+  put_install(edit state, "bo", install)
+  state
+}
+
+// Version 3, with the network granted, and text either held or off.
+fn stopped(is_held: Bool) -> Install {
+  var install = with_network("3")
+  if is_held {
+    install.update("3", [:network], [], [text])
+  } else {
+    install.switch_off(BitSet.of([0]))
+  }
+
+  install
+}
+
+fn rule_broken_by_switching_on(before: State, asked: SwitchOn?) -> Text? {
+  rule_broken_in(before, "bo", state => {
+    if asked is some(switch_on) { state.record_switch_on("bo", switch_on) }
+    put_install(edit state, "bo", with_network("3"))
+  })
+}
+
+const stays_stopped = "what's off or held stays so until the player switches it on"
+
+test "a feature is only switched on if it was asked for, in that mod and version" {
+  before = state_with(stopped(is_held: each(false, true)))
+  expect rule_broken_by_switching_on(before, first_feature) is none
+
+  others: List<SwitchOn?> = [
+    none,
+    SwitchOn { ..first_feature, mod: "twin" },
+    SwitchOn { ..first_feature, version: "4" },
+    SwitchOn { ..first_feature, features: BitSet.of([1]) },
+  ]
+
+  for asked in others {
+    expect rule_broken_by_switching_on(before, asked) == stays_stopped
+  }
+}
+
+test "an earlier request can't switch a feature on again, but a new one can" {
+  var before = state_with(stopped(is_held: each(false, true)))
+  before.record_switch_on("bo", first_feature)
+  expect rule_broken_by_switching_on(before, none) == stays_stopped
+  expect rule_broken_by_switching_on(before, first_feature) is none
+}
+
+test "nobody asks to switch on another player's features" {
+  expect not is_allowed("ann", state => state.record_switch_on("bo", first_feature))
+}
+
+test "an update can't lose a switch or a hold, or leave a new hold out" {
+  earlier = stopped(is_held: each(false, true))
+  var right = copy earlier
+  right.update("4", [:network], [text], [sync, text])
+  expect rule_broken_in(state_with(earlier), "bo", state => put_install(edit state, "bo", right))
+    is none
+
+  var wrong = copy right
+  wrong.switch_on(BitSet.of([each(0, 1)]))
+  expect rule_broken_in(state_with(earlier), "bo", state => put_install(edit state, "bo", wrong))
+    == "an update keeps the switches, and holds what gains a granted ability"
+}
+
 test "a removed member's installs and sessions are deleted, and nobody else's are" {
   var state = sample_state(), tx = saved_state.fake_tx("ann", Moment.epoch())
   put_granted(edit state, "ann", with_network("1"))
+  state.record_switch_on("ann", first_feature)
   state.remove_member(edit tx, "ann")
-  expect state.consents.size() == 0
+  expect state.consents.size() == 0 and state.switch_ons.size() == 0
   expect state.sessions.all().keys() == [("bo", "bo's")]
   expect state.installs.all().keys() == [("bo", "chat")] and state.releases.size() == 2
 }

@@ -67,6 +67,14 @@ pub fn Switches.switch_on(edit self, chosen: BitSet) {
   for edit hold in @holds { hold.features.remove_all(chosen) }
 }
 
+// Whether all that was off or held in `earlier` still is, apart from the features `switched_on`.
+pub fn Switches.keeps(self, earlier: Switches, switched_on: BitSet) -> Bool {
+  if self == earlier { return true }
+  earlier.off.list().all(at => @is_off(at) or switched_on.has(at)) and earlier.holds.all(hold => {
+    hold.features.list().all(at => @is_held_for(at, hold.ability) or switched_on.has(at))
+  })
+}
+
 // Whether the feature needs the ability, and no feature of that name did before.
 pub spec fn gains(feature: Feature, ability: Ability, earlier: [Feature]) -> Bool {
   feature.needs.has(ability)

@@ -9,7 +9,7 @@ import ./manifest { PackageName, Version }
 import ./permissions { Install }
 import ./quotas
 import ./refusals
-import ./state { database, State }
+import ./state { database, State, SwitchOn }
 import ./switches
 import ./views { GrantsView }
 
@@ -52,7 +52,9 @@ fn save_off(edit state: State, player: Player, mod: Text, names: [Text]) -> Inst
 fn save_on(edit state: State, player: Player, mod: Text, on: On) -> Install {
   var install = player.install(state, mod)
   if on.version != install.version { fail refusals.other_version() }
-  install.switch_on(find_features(state, mod, install, on.features))
+  features = find_features(state, mod, install, on.features)
+  install.switch_on(features)
+  state.record_switch_on(player.id(), SwitchOn { mod, version: on.version, features })
   player.save(edit state, mod, install)
   install
 }
