@@ -9,7 +9,8 @@ import ./publishing
 import ./state { database, Release, State }
 
 pub fn add_routes(edit router: http.Router<Text>) {
-  router.read("GET /mods/:name/:version/chain", show)
+  // Tracing the largest mod takes most of the usual 250 ms.
+  router.with(http.Options { cpu: 1s }, group => group.read("GET /mods/:name/:version/chain", show))
 }
 
 data Question is http.Query { feature: Text, ability: Text }

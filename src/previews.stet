@@ -13,7 +13,8 @@ import ./tracing { Feature }
 import ./views { InstallView }
 
 pub fn add_routes(edit router: http.Router<Text>) {
-  router.read("GET /installs/:mod/update", preview)
+  // A preview can come to 15 MB, which a slow machine may not send in the usual 250 ms.
+  router.with(http.Options { cpu: 1s }, group => group.read("GET /installs/:mod/update", preview))
 }
 
 data Target is http.Query { version: Version }

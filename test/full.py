@@ -3,7 +3,7 @@
 import itertools
 import uuid
 
-from serving import Server
+from serving import MOST_FEATURES, Server
 
 V1 = {"version": "1"}
 
@@ -61,6 +61,32 @@ def replies_leave_room_for_others():
     assert left >= 0.9 * usual, f"room for {left} libraries, and not {usual}"
 
 
+def room_after_switches(players):
+    """Each player has 20 mods with all features off and held, and withdraws once memory is full."""
+    with Server(STET_MEMORY="200M", DATA=f"switches-{players}") as server:
+        server.token = server.join("bo")
+        mods = [f"mod{n}" for n in range(20)]
+        for mod in mods:
+            server.publish_growing_mod(mod)
+        for n in range(players):
+            server.token = server.join(f"player{n}")
+            session = server.call(201, "POST", "/sessions")["id"]
+            for mod in mods:
+                server.install_with_most_switches(mod, session)
+
+        room = fill_memory(server)
+        report = server.call(200, "DELETE", f"/installs/{mods[0]}/grants/camera")
+        assert report["in_open_sessions"][session]["already_off"] == MOST_FEATURES
+        server.call(204, "DELETE", f"/sessions/{session}")
+        server.call(204, "DELETE", f"/installs/{mods[0]}")
+        return room
+
+
+def switches_leave_room_for_others():
+    usual, left = room_after_switches(1), room_after_switches(10)
+    assert left >= 0.95 * usual, f"room for {left} libraries, and not {usual}"
+
+
 def an_account_has_10_000_keys():
     with Server(DATA="keys") as server:
         ann, bo = server.join("ann"), server.join("bo")
@@ -88,3 +114,4 @@ def an_account_has_10_000_keys():
 an_account_has_10_000_keys()
 taking_away_needs_no_room()
 replies_leave_room_for_others()
+switches_leave_room_for_others()

@@ -2,10 +2,8 @@
 """Runs the built server at each of its limits, and checks that its data outlasts a kill."""
 import itertools
 
-from serving import Server
+from serving import ABILITIES, Server
 
-ABILITIES = ["read_files", "write_files", "network", "microphone", "camera", "clipboard", "screen",
-             "run_programs"]
 ENGINE = ["engine/" + ability for ability in ABILITIES]
 server = Server(CATALOG_MIB="1024")
 call = server.call
@@ -74,8 +72,21 @@ def heaviest_mods():
         if status == 201:
             chains = [request["chain"][1:-1] for request in reply["requests"]]
             assert chains == [line[-depth:]] * far + [[]] * (8 - far)
+            shown = call(200, "GET", f"/mods/m{n:063}/1/chain?feature={[*features][-1]}&ability=read_files")
+            assert shown["chain"] == reply["requests"][0]["chain"]
+            call(200, "PUT", f"/installs/m{n:063}", {"version": "1"})
+            assert call(200, "GET", f"/installs/m{n:063}/update?version=1")["after"]["mod"] == reply
         else:
             assert reply["message"] == "its chains of calls are too long to show"
+
+
+def longest_chain_of_a_feature():
+    """Only a request's chain has a limit. Another feature's may go through every function."""
+    libraries = [f"h{n:063}" for n in range(50)]
+    line = [f"{library}/{i:0100}" for library in libraries for i in range(999)]
+    publish_mod(201, "far", {"near": ENGINE, "far": [line[0]]}, {"near": ["near"], "far": ["far"]}, libraries)
+    shown = call(200, "GET", "/mods/far/1/chain?feature=far&ability=camera")
+    assert shown["chain"] == ["far/far", *line, "engine/camera"]
 
 
 def widest_mod():
@@ -140,6 +151,7 @@ with server:
     full_quota()
     server.token = server.join("cy")
     heaviest_mods()
+    longest_chain_of_a_feature()
     server.token = ann
     long_chains()
     most_memory()

@@ -96,6 +96,7 @@ def unusable_limit_stops_the_server():
         assert not os.path.exists("unopened")
 
 
-unusable_limit_stops_the_server()
-publishing_locks_nobody_out()
-worst_catalog_has_room_for_20_000_installs()
+if __name__ == "__main__":
+    unusable_limit_stops_the_server()
+    publishing_locks_nobody_out()
+    worst_catalog_has_room_for_20_000_installs()

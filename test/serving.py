@@ -5,6 +5,10 @@ import os
 import subprocess
 import time
 
+ABILITIES = ["read_files", "write_files", "network", "microphone", "camera", "clipboard", "screen",
+             "run_programs"]
+MOST_FEATURES = [f"{i:0100}" for i in range(1_000)]
+
 
 class Server:
     """Runs inside a `with` block. Calls are made as the member whose `token` is set."""
@@ -65,3 +69,20 @@ class Server:
             page = self.call(200, "GET", f"/sessions/{session}/features?limit=200&from={cursor}")
             yield from page["mods"]
             cursor = page["next"]
+
+    def publish_growing_mod(self, name):
+        """Version 1 has one feature, and version 2 has the most. Every feature needs every ability."""
+        functions = {"a": ["engine/" + ability for ability in ABILITIES]}
+        for version, features in [("1", ["first"]), ("2", MOST_FEATURES)]:
+            self.call(201, "POST", "/mods", {
+                "name": name, "version": version, "functions": functions,
+                "features": {feature: ["a"] for feature in features}})
+
+    def install_with_most_switches(self, name, session):
+        """Leaves each feature of a growing mod off, and held for every ability."""
+        self.call(200, "PUT", f"/installs/{name}", {"version": "1"})
+        for ability in ABILITIES:
+            self.call(200, "PUT", f"/sessions/{session}/grants/{name}/{ability}", {"version": "1"})
+        self.call(200, "PUT", f"/installs/{name}", {"version": "2"})
+        shown = self.call(200, "POST", f"/installs/{name}/off", {"features": MOST_FEATURES})
+        assert shown["off"] == MOST_FEATURES and list(shown["held"].values()) == [ABILITIES] * 1_000
