@@ -60,22 +60,34 @@ pub fn Player.check_session(self, state: State, session: Str) {
   if not state.sessions.has(@key(session)) { fail error.not_found("that session isn't open") }
 }
 
+// Whether that install is as it was, or is the player's and has only lost grants.
+spec fn Player.only_loses_grants(self, before: State, after: State, key: (Text, Text)) -> Bool {
+  identical(after.installs.row(key), before.installs.row(key))
+    or (key.0 == @id()
+      and after.installs.row(key)?.read(@reader) is some(now)
+      and before.installs.row(key)?.read(@reader) is some(earlier)
+      and now.version == earlier.version
+      and now.requested == earlier.requested
+      and identical(now.switches, earlier.switches)
+      and every grant in now.grants { earlier.grants.has(grant) })
+}
+
 // The session's grants go with it.
 pub fn Player.end_session(self, edit state: State, session: Str) {
+  claim state.sessions.differs_only_at(old state.sessions, (@id(), session))
+  claim not state.sessions.has((@id(), session))
+  claim every key: (Text, Text) { @only_loses_grants(old state, state, key) }
+  claim every mod: Text {
+    if state.installs.row((@id(), mod))?.read(@reader) is some(now) {
+      every grant in now.grants { grant.scope != :session(session) }
+    }
+  }
+
   state.sessions.remove(@key(session))
-  spec before = state.installs
+  spec before = state
   keys = state.installs.keys_in(:under(@id()))
   for done, key in keys {
-    invariant every other: (Text, Text) {
-      identical(state.installs.row(other), before.row(other))
-        or (other.0 == @id()
-          and state.installs.row(other)?.read(@reader) is some(now)
-          and before.row(other)?.read(@reader) is some(earlier)
-          and now.version == earlier.version
-          and now.requested == earlier.requested
-          and every grant in now.grants { earlier.grants.has(grant) })
-    }
-
+    invariant every other: (Text, Text) { @only_loses_grants(before, state, other) }
     invariant every i in 0..done {
       state.installs.row(keys[i])?.read(@reader) is some(now)
         and every grant in now.grants { grant.scope != :session(session) }

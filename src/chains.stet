@@ -5,8 +5,10 @@ import server/http { Request, SignedIn }
 import server/verbs { Verbs }
 import ./abilities { Ability }
 import ./manifest { PackageName, Version }
+import ./promises { leads_to }
 import ./publishing
 import ./state { database, Release, State }
+import ./true_traces { has_true_trace }
 
 pub fn add_routes(edit router: http.Router<Text>) {
   // Tracing the largest mod takes most of the usual 250 ms.
@@ -36,6 +38,10 @@ fn show(
 // A chain for every feature could take gigabytes to save, so the one that's asked for is traced
 // again.
 fn chain_in(state: State, release: Release, name: Text, ability: Ability) -> List<Text> {
+  claim if succeeds and has_true_trace(release, state.libraries) {
+    leads_to(result, name, ability, release.manifest, state.libraries)
+  }
+
   feature = release.trace.features.first_where(it => it.name == name and it.needs.has(ability))
     else fail error.not_found("that version has no such feature that needs that ability")
   graph = publishing.graph_of(state, release.manifest)

@@ -65,6 +65,15 @@ fn save_install(edit state: State, player: Player, mod: Text, version: Text) -> 
     state.install_of(player.id(), mod) == result and result.version == version
   }
 
+  // An update saves just what a preview is made from, and a first install has no feature stopped.
+  claim if succeeds {
+    if (old state).install_of(player.id(), mod) is some(earlier) {
+      identical(state.install_of(player.id(), mod), some(updated(old state, mod, earlier, version)))
+    } else {
+      every at: Int { not result.switches.stops(at) }
+    }
+  }
+
   // It keeps just the grants that this version asks for too.
   claim if succeeds and (old state).install_of(player.id(), mod) is some(earlier) {
     every ability: Ability, session: Text? {
@@ -87,6 +96,10 @@ fn save_install(edit state: State, player: Player, mod: Text, version: Text) -> 
 
 // What an update to that version makes of the install.
 pub fn updated(state: State, mod: Text, earlier: Install, version: Text) -> Install {
+  claim if succeeds {
+    every grant in result.grants { earlier.grants.has(grant) }
+  }
+
   requested = error.found(state.requested_by(mod, version))
   if version == earlier.version { return earlier }
 

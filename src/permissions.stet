@@ -69,15 +69,53 @@ pub fn Install.enabled(self, features: [Feature], session: Text?) -> List<Featur
 // Why a feature can't start in a session.
 pub data Blocked is Json { off: Bool, held_for: List<Ability>, lacks: List<Ability> }
 
-pub fn Install.blocked(self, features: [Feature], session: Text?) -> Map<Text, Blocked> {
-  by_name(features, at => {
-    if @enables(features[at], at, session) { return none }
-    Blocked {
-      off: @switches.is_off(at),
-      held_for: @switches.held_for(at),
-      lacks: features[at].needs.filter(ability => not @allows(ability, session)),
+spec fn Install.gives_reasons(
+  self,
+  blocked: Blocked,
+  feature: Feature,
+  at: Int,
+  session: Text?,
+) -> Bool {
+  blocked.off == @switches.is_off(at) and every ability: Ability {
+    blocked.held_for.has(ability) == @switches.is_held_for(at, ability)
+      and blocked.lacks.has(ability)
+        == (feature.needs.has(ability) and not @allows(ability, session))
+  }
+}
+
+// Whether it has just the features that can't start, each with its true reasons.
+pub spec fn Install.explains(
+  self,
+  blocked: Map<Text, Blocked>,
+  features: [Feature],
+  session: Text?,
+) -> Bool {
+  (every at, feature in features { @enables(feature, at, session) or blocked.has(feature.name) })
+    and every name, reasons in blocked {
+      any at, feature in features {
+        feature.name == name
+          and not @enables(feature, at, session)
+          and @gives_reasons(reasons, feature, at, session)
+      }
     }
-  })
+}
+
+pub fn Install.blocked(self, features: [Feature], session: Text?) -> Map<Text, Blocked> {
+  claim @explains(result, features, session)
+
+  by_name(features, at => @why_blocked(features[at], at, session))
+}
+
+fn Install.why_blocked(self, feature: Feature, at: Int, session: Text?) -> Blocked? {
+  claim (result is none) == @enables(feature, at, session)
+  claim if result is some(blocked) { @gives_reasons(blocked, feature, at, session) }
+
+  if @enables(feature, at, session) { return none }
+  Blocked {
+    off: @switches.is_off(at),
+    held_for: @switches.held_for(at),
+    lacks: feature.needs.filter(ability => not @allows(ability, session)),
+  }
 }
 
 // The harm that tracing is there to prevent: no chain of calls, however long or circular, takes an
@@ -106,7 +144,8 @@ pub type GrantError = other_version | not_requested
 pub fn Install.grant(edit self, seen_version: Text, ability: Ability, scope: Scope) {
   claim succeeds == (seen_version == old @version and (old @requested).has(ability))
   claim if fails { self == old self }
-  claim @version == old @version and @requested == old @requested and @switches == old @switches
+  claim @version == old @version and @requested == old @requested
+  claim identical(@switches, old @switches)
   claim if succeeds {
     every other: Ability, session: Text? {
       @allows(other, session)
@@ -134,7 +173,8 @@ fn are_different_sessions(a: Scope, b: Scope) -> Bool {
 
 // Takes the ability away in every session.
 pub fn Install.withdraw(edit self, ability: Ability) {
-  claim @version == old @version and @requested == old @requested and @switches == old @switches
+  claim @version == old @version and @requested == old @requested
+  claim identical(@switches, old @switches)
   claim every grant in @grants { (old @grants).has(grant) }
   claim every other: Ability, session: Text? {
     @allows(other, session) == (other != ability and (old self).allows(other, session))
@@ -196,7 +236,8 @@ pub fn Install.outlook_without(
 }
 
 pub fn Install.end_session(edit self, id: Text) {
-  claim @version == old @version and @requested == old @requested and @switches == old @switches
+  claim @version == old @version and @requested == old @requested
+  claim identical(@switches, old @switches)
   claim every grant: Grant {
     @grants.has(grant) == ((old @grants).has(grant) and grant.scope != :session(id))
   }
@@ -209,7 +250,26 @@ pub fn Install.switch_on(edit self, chosen: BitSet) { @switches.switch_on(chosen
 
 // Its switches after an update from the features `earlier`.
 pub fn Install.switches_after(self, earlier: [Feature], features: [Feature]) -> Switches {
+  claim @switches.updates_to(result, earlier, features, @grants.map(grant => grant.ability))
+
   @switches.updated(earlier, features, @grants.map(grant => grant.ability))
+}
+
+// Whether it has the switches that an update gives `earlier`, which had the features `from`.
+pub fn Install.follows_update(self, earlier: Install, from: [Feature], to: [Feature]) -> Bool {
+  claim if result {
+    earlier.switches.updates_to(@switches, from, to, earlier.grants.map(grant => grant.ability))
+  }
+
+  expected = earlier.switches_after(from, to)
+  prove if @switches == expected {
+    every at: Int, ability: Ability {
+      @switches.is_off(at) == expected.is_off(at)
+        and @switches.is_held_for(at, ability) == expected.is_held_for(at, ability)
+    }
+  }
+
+  @switches == expected
 }
 
 // Moves to another version, which keeps the grants that both versions ask for, and has no others.
@@ -222,9 +282,12 @@ pub fn Install.update(
   features: [Feature],
 ) {
   claim @version == version and @requested == requested
+  claim identical(@switches, (old self).switches_after(earlier, features))
   claim every ability: Ability, session: Text? {
     @allows(ability, session) == ((old self).allows(ability, session) and requested.has(ability))
   }
+
+  claim every grant in @grants { (old @grants).has(grant) }
 
   // It never inherits an ability that the player hasn't seen.
   claim every grant in @grants { (old @requested).has(grant.ability) }

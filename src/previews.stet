@@ -35,11 +35,52 @@ data Preview is Json {
   in_open_sessions: Map<Text, Effect>,
 }
 
+spec fn may_start(state: State, mod: Text, install: Install, name: Text, session: Text?) -> Bool {
+  state.releases.row((mod, install.version)) is some(release)
+    and any at, feature in release.trace.features {
+      feature.name == name and install.enables(feature, at, session)
+    }
+}
+
+spec fn Effect.is_right(
+  self,
+  state: State,
+  mod: Text,
+  now: Install,
+  next: Install,
+  session: Text?,
+) -> Bool {
+  every name: Text {
+    before = may_start(state, mod, now, name, session)
+    after = may_start(state, mod, next, name, session)
+    @surviving.has(name) == (before and after)
+      and @stopping.has(name) == (before and not after)
+      and @starting.has(name) == (after and not before)
+  }
+}
+
+// Whether it tells the truth about going from `now` to `next`, apart from `changes`.
+spec fn Preview.is_right(self, state: State, mod: Text, now: Install, next: Install) -> Bool {
+  @from == now.version
+    and @to == next.version
+    and @after.shows(state, mod, next)
+    and @in_new_sessions.is_right(state, mod, now, next, none)
+    and every id, effect in @in_open_sessions { effect.is_right(state, mod, now, next, id) }
+}
+
 fn preview(caller: SignedIn<Text>, request: Request, mod: PackageName, target: Target) -> Preview {
+  claim before preview_in(_, _, of_mod, version) { of_mod == mod and version == target.version }
+
   database.read(request, state => preview_in(state, access.reading(caller), mod, target.version))
 }
 
 fn preview_in(state: State, player: Player, mod: Text, version: Text) -> Preview {
+  claim succeeds == (state.installs.has((player.id(), mod)) and state.releases.has((mod, version)))
+  claim if succeeds {
+    state.install_of(player.id(), mod) is some(now)
+      and result.is_right(state, mod, now, installs.updated(state, mod, now, version))
+  }
+
   now = player.install(state, mod)
   next = installs.updated(state, mod, now, version)
   changes = state.read_features(mod, now.version, earlier => {
@@ -60,6 +101,8 @@ fn preview_in(state: State, player: Player, mod: Text, version: Text) -> Preview
 }
 
 fn effect_of(state: State, mod: Text, now: Install, next: Install, session: Text?) -> Effect {
+  claim result.is_right(state, mod, now, next, session)
+
   before = enabled_names(state, mod, now, session)
   after = enabled_names(state, mod, next, session)
   (was_enabled, is_enabled) = (Set.of(before), Set.of(after))
@@ -71,6 +114,10 @@ fn effect_of(state: State, mod: Text, now: Install, next: Install, session: Text
 }
 
 fn enabled_names(state: State, mod: Text, install: Install, session: Text?) -> List<Text> {
+  claim every name: Text {
+    result.has(name) == may_start(state, mod, install, name, session)
+  }
+
   state.read_features(mod, install.version, features => {
     names_where(features, at => install.enables(features[at], at, session)).sorted()
   })

@@ -3,14 +3,16 @@
 import ./abilities { Ability }
 import ./call_graph { CallGraph }
 import ./manifest { ModManifest, names_one_of }
+import ./permissions { Install }
 import ./sessions { EnabledMod }
 import ./state { Libraries, Release, State }
+import ./switches { gains }
 import ./tracing { Feature }
 import ./true_traces { has_true_trace, is_graph_of, lists_call }
 import ./views { ReleaseView }
 
 // Whether the manifests list each call in `chain`, from a start of `feature` to the ability.
-spec fn leads_to(
+pub spec fn leads_to(
   chain: [Text],
   feature: Text,
   ability: Ability,
@@ -93,4 +95,57 @@ pub proof fn listed_libraries_are_safe_to_load(
   if state.releases.row((listed.mod, listed.version)) is some(release) {
     chain_makes_need(release, state.libraries, chain, feature.name, ability)
   }
+}
+
+// Every saved update passes `carries_switches`, and any other change to an install passes
+// `Switches.keeps`. So once a feature is stopped here, only the player or another update frees it.
+pub proof fn an_update_starts_nothing_unseen(
+  state: State,
+  mod: Text,
+  earlier: Install,
+  install: Install,
+  from: Release,
+  to: Release,
+  at: Size,
+) {
+  require state.carries_switches(mod, earlier, install)
+  require state.releases.row((mod, earlier.version)) is some(row) and identical(row, from)
+  require state.releases.row((mod, install.version)) is some(row) and identical(row, to)
+  require at < to.trace.features.size
+
+  // A grant from before the update, for any session, doesn't cover what the feature gained.
+  claim every ability: Ability, session: Text? {
+    if earlier.allows(ability, session)
+        and gains(to.trace.features[at], ability, from.trace.features) {
+      install.switches.is_held_for(at, ability)
+    }
+  }
+
+  // What was off stays off, and a hold lasts while the feature needs that ability.
+  claim every was, feature in from.trace.features {
+    if feature.name == to.trace.features[at].name {
+      (install.switches.is_off(at) or not earlier.switches.is_off(was))
+        and every ability in to.trace.features[at].needs {
+          install.switches.is_held_for(at, ability)
+            or not earlier.switches.is_held_for(was, ability)
+        }
+    }
+  }
+}
+
+// The engine is never told to start a feature that's off or held, whatever has been granted.
+pub proof fn nothing_stopped_is_listed(
+  state: State,
+  player: Text,
+  session: Text,
+  listed: EnabledMod,
+) {
+  require state.has_true_traces() and listed.is_right(state, player, session)
+  claim state.install_of(player, listed.mod) is some(install)
+    and state.releases.row((listed.mod, listed.version)) is some(release)
+    and every at, feature in release.trace.features {
+      if install.switches.stops(at) {
+        every started in listed.features { started.name != feature.name }
+      }
+    }
 }

@@ -76,7 +76,7 @@ data Enabled { mods: List<EnabledMod>, next: Text? }
 Enabled is Json { writes_null = true }
 
 // Whether it has the installed version, its libraries, and just those of its features that the
-// session enables.
+// session enables, with the reasons for the others.
 pub spec fn EnabledMod.is_right(self, state: State, player: Text, session: Text) -> Bool {
   state.install_of(player, @mod) is some(install)
     and @version == install.version
@@ -87,6 +87,7 @@ pub spec fn EnabledMod.is_right(self, state: State, player: Text, session: Text)
         traced == feature and install.enables(feature, at, session)
       }
     }
+    and install.explains(@blocked, release.trace.features, session)
 }
 
 fn list_enabled(caller: SignedIn<Text>, request: Request, session: Str, paging: Paging) -> Enabled {
@@ -108,6 +109,7 @@ fn enabled_in(state: State, player: Player, session: Text, paging: Paging) -> En
   player.check_session(state, session)
   rows = state.installs.all().under(player.id())
   page = rows.page(paging.from, paging.limit, ((_, mod), _) => {
+    prove state.installs.has((player.id(), mod))
     enabled_mod(state, player, mod, session)
   })
 

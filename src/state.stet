@@ -219,10 +219,7 @@ pub State is saved_state.Stored {
       earlier = old_row?.read(reader) else return true
       install = row?.read(reader) else return true
       install.version != earlier.version
-        or install.switches.keeps(
-          earlier.switches,
-          after.switched_on_since(before, player, mod, install.version),
-        )
+        or after.keeps_switches(before, player, mod, earlier, install)
     })
 
     kept_stopped =
@@ -313,6 +310,23 @@ fn State.consent_since(self, before: State, player: Text) -> Consent? {
   if latest.serial == before.consents.get(player)?.serial { none } else { latest.consent }
 }
 
+fn State.keeps_switches(
+  self,
+  before: State,
+  player: Text,
+  mod: Text,
+  earlier: Install,
+  install: Install,
+) -> Bool {
+  // Ending a session may save 1,000 installs, so those with the same switches pass quickly.
+  if install.switches == earlier.switches { return true }
+  switched_on = @switched_on_since(before, player, mod, install.version)
+  count = @releases.read((mod, install.version), it => it.trace.features.size) else 0
+  every at in 0..count {
+    install.switches.keeps(earlier.switches, at) or switched_on.has(at)
+  }
+}
+
 // The features of that version that this very change was asked to switch on.
 fn State.switched_on_since(self, before: State, player: Text, mod: Text, version: Text) -> BitSet {
   LatestSwitchOn { asked, serial } = @switch_ons.get(player) else return BitSet.new()
@@ -325,14 +339,21 @@ fn State.switched_on_since(self, before: State, player: Text, mod: Text, version
 }
 
 pub fn State.carries_switches(self, mod: Str, earlier: Install, install: Install) -> Bool {
+  claim if result {
+    @releases.row((mod, earlier.version)) is some(from)
+      and @releases.row((mod, install.version)) is some(to)
+      and earlier.switches.updates_to(
+        install.switches,
+        from.trace.features,
+        to.trace.features,
+        earlier.grants.map(grant => grant.ability),
+      )
+  }
+
   @releases.has((mod, earlier.version))
     and @releases.has((mod, install.version))
     and @read_features(mod, earlier.version, from => {
-      @read_features(
-        mod,
-        install.version,
-        to => install.switches == earlier.switches_after(from, to),
-      )
+      @read_features(mod, install.version, to => install.follows_update(earlier, from, to))
     })
 }
 

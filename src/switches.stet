@@ -67,12 +67,25 @@ pub fn Switches.switch_on(edit self, chosen: BitSet) {
   for edit hold in @holds { hold.features.remove_all(chosen) }
 }
 
-// Whether all that was off or held in `earlier` still is, apart from the features `switched_on`.
-pub fn Switches.keeps(self, earlier: Switches, switched_on: BitSet) -> Bool {
-  if self == earlier { return true }
-  earlier.off.list().all(at => @is_off(at) or switched_on.has(at)) and earlier.holds.all(hold => {
-    hold.features.list().all(at => @is_held_for(at, hold.ability) or switched_on.has(at))
-  })
+// Whether the feature is still off if it was, and still held for all that it was.
+pub fn Switches.keeps(self, earlier: Switches, at: Int) -> Bool {
+  claim result
+    == ((@is_off(at) or not earlier.is_off(at)) and every ability: Ability {
+      @is_held_for(at, ability) or not earlier.is_held_for(at, ability)
+    })
+
+  (@is_off(at) or not earlier.is_off(at))
+    and Ability.all.all(
+      ability => @is_held_for(at, ability) or not earlier.is_held_for(at, ability)
+    )
+}
+
+pub spec fn Switches.had_off(self, earlier: [Feature], name: Text) -> Bool {
+  any at, was in earlier { was.name == name and @is_off(at) }
+}
+
+pub spec fn Switches.had_held(self, earlier: [Feature], name: Text, ability: Ability) -> Bool {
+  any at, was in earlier { was.name == name and @is_held_for(at, ability) }
 }
 
 // Whether the feature needs the ability, and no feature of that name did before.
@@ -81,35 +94,55 @@ pub spec fn gains(feature: Feature, ability: Ability, earlier: [Feature]) -> Boo
     and not any was in earlier { was.name == feature.name and was.needs.has(ability) }
 }
 
-// The switches after an update from the features `earlier`, at a moment when the abilities
-// `granted` have a grant. A feature is known by its name.
+pub spec fn Switches.holds_after(
+  self,
+  feature: Feature,
+  ability: Ability,
+  has_grant: Bool,
+  earlier: [Feature],
+) -> Bool {
+  (has_grant and gains(feature, ability, earlier))
+    or (feature.needs.has(ability) and @had_held(earlier, feature.name, ability))
+}
+
+// Whether `next` is right after an update from the features `earlier`, at a moment when the
+// abilities `granted` have a grant. A feature is known by its name.
+pub spec fn Switches.updates_to(
+  self,
+  next: Switches,
+  earlier: [Feature],
+  features: [Feature],
+  granted: [Ability],
+) -> Bool {
+  every at, feature in features {
+    next.is_off(at) == @had_off(earlier, feature.name) and every ability: Ability {
+      next.is_held_for(at, ability) == @holds_after(feature, ability, granted.has(ability), earlier)
+    }
+  }
+}
+
 pub fn Switches.updated(
   self,
   earlier: [Feature],
   features: [Feature],
   granted: [Ability],
 ) -> Switches {
-  claim every at, feature in features {
-    result.is_off(at)
-      == any was in 0..earlier.size { earlier[was].name == feature.name and @is_off(was) }
-  }
-
-  claim every at, feature in features {
-    every ability: Ability {
-      result.is_held_for(at, ability)
-        == ((granted.has(ability) and gains(feature, ability, earlier))
-          or (feature.needs.has(ability) and any was in 0..earlier.size {
-            earlier[was].name == feature.name and @is_held_for(was, ability)
-          }))
-    }
-  }
+  claim @updates_to(result, earlier, features, granted)
 
   were_off = Set.of(names_where(earlier, was => @is_off(was)))
   off = positions(features).filter(at => were_off.has(features[at].name))
-  holds = Ability.all.filter_map(ability => {
+  var holds = List<Hold>()
+  for done, ability in Ability.all {
+    invariant every at, feature in features {
+      every other: Ability {
+        holds.any(hold => hold.ability == other and hold.features.has(at))
+          == (Int(other) < done and @holds_after(feature, other, granted.has(other), earlier))
+      }
+    }
+
     held = @held_after(ability, granted.has(ability), earlier, features)
-    if held.is_empty() { none } else { Hold { ability, features: BitSet.of(held) } }
-  })
+    if not held.is_empty() { holds.push(Hold { ability, features: BitSet.of(held) }) }
+  }
 
   Switches { off: BitSet.of(off), holds }
 }
@@ -121,6 +154,11 @@ fn Switches.held_after(
   earlier: [Feature],
   features: [Feature],
 ) -> List<Size> {
+  claim every at: Size {
+    result.has(at)
+      == (at < features.size and @holds_after(features[at], ability, has_grant, earlier))
+  }
+
   needed_it = Set.of(names_where(earlier, was => earlier[was].needs.has(ability)))
   were_held = Set.of(names_where(earlier, was => @is_held_for(was, ability)))
   positions(features).filter(at => {

@@ -249,6 +249,20 @@ fn request_for(ability: Ability, features: [Feature], routes: Routes) -> Ability
 
 // A shortest chain from one of its starts to the ability, or none if there's no chain.
 pub fn Feature.chain_to(self, ability: Ability, graph: CallGraph) -> List<Text>? {
+  claim (result is not none) == @can_reach(ability, graph)
+  claim if result is some(chain) {
+    chain.size > 0
+      and @starts.has(chain[0])
+      and graph.is_chain(chain)
+      and chain.last() == ability.function()
+  }
+
+  claim if result is some(chain) {
+    every start in @starts {
+      graph.takes_at_least(start, ability.function(), chain.size - 1)
+    }
+  }
+
   routes = graph.routes_to(ability.function())
   nearest = try @nearest_start(routes)
   routes.chain_from(nearest.start)

@@ -100,7 +100,18 @@ pub spec fn GrantsView.shows(self, install: Install, features: [Feature]) -> Boo
       == any at, feature in features { feature.name == name and install.switches.is_off(at) }
   }
 
-  shows_grants and shows_ungranted and shows_off
+  shows_held = (every at, feature in features {
+    @held.has(feature.name) or not install.switches.is_held(at)
+  })
+    and every name, abilities in @held {
+      any at, feature in features {
+        feature.name == name
+          and install.switches.is_held(at)
+          and abilities == install.switches.held_for(at)
+      }
+    }
+
+  shows_grants and shows_ungranted and shows_off and shows_held
 }
 
 pub fn GrantsView.of(state: State, mod: Str, install: Install) -> GrantsView {

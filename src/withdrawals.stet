@@ -88,6 +88,8 @@ fn save_withdrawal(edit state: State, player: Player, mod: Text, ability: Abilit
     (old state).install_of(player.id(), mod) is some(earlier)
       and state.install_of(player.id(), mod) is some(now)
       and now.version == earlier.version
+      and now.requested == earlier.requested
+      and identical(now.switches, earlier.switches)
       and every other: Ability, session: Text? {
         now.allows(other, session) == (other != ability and earlier.allows(other, session))
       }
