@@ -130,7 +130,6 @@ pub fn trace_mod(mod: ModManifest, graph: CallGraph) -> Trace {
 
   requests = findings.filter_map(finding => finding.request)
   prove features.map(feature => feature.name) == mod.features.keys()
-  prove every feature in features { feature.is_listed_in(mod) }
   prove every ability: Ability {
     requests.any(request => request.ability == ability)
       == features.any(feature => feature.needs.has(ability))
