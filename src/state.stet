@@ -321,7 +321,7 @@ fn State.keeps_switches(
   // Ending a session may save 1,000 installs, so those with the same switches pass quickly.
   if install.switches == earlier.switches { return true }
   switched_on = @switched_on_since(before, player, mod, install.version)
-  count = @releases.read((mod, install.version), it => it.trace.features.size) else 0
+  count = @releases.read((mod, install.version), it => it.trace.features.size) else return false
   every at in 0..count {
     install.switches.keeps(earlier.switches, at) or switched_on.has(at)
   }

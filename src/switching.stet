@@ -38,6 +38,9 @@ fn switch_off(caller: SignedIn<Text>, request: Request, mod: PackageName, off: O
 
 fn switch_on(caller: SignedIn<Text>, request: Request, mod: PackageName, on: On) -> Response {
   claim before save_on(_, _, of_mod, asked) { of_mod == mod and asked == on }
+  claim before State.record_switch_on(_, _, asked) {
+    asked.mod == mod and asked.version == on.version
+  }
 
   database.write(request, caller, (state, tx) => {
     install = save_on(edit state, access.writing(tx), mod, on)
