@@ -65,6 +65,7 @@ The owner has decided these seven:
 - Withdrawing, uninstalling and ending a session work when the server's memory is full. They ignore
   an `idempotency-key`, so a repeat runs again, and is answered for how things stand by then.
 - Any other write that repeats a key isn't done again. It gets the first reply, or 409
-  `already_done` if that was over 2,000 bytes, as an install's often is.
+  `already_done` if that was over 2,000 bytes, as an install's often is, or any that lists many
+  features as `off` or `held`.
 - An account may hold 10,000 keys, and each lasts a day. A write with one more gets 429, even one
   that deletes the account, and works if it's sent without a key.

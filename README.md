@@ -3,7 +3,8 @@
 An HTTP service that lets players control what game mods may do. Authors submit manifests of their
 scripts' calls. The service follows those calls through shared libraries to the engine's abilities,
 such as the microphone. Players grant abilities for one session or for good, and the engine fetches
-the features that it may start. NOTES.md has the open questions and the smaller rules.
+the features that it may start. Players can preview an update, and switch each feature on or off.
+NOTES.md has the open questions and the smaller rules.
 
 ## Running it
 
@@ -23,7 +24,7 @@ with a grant each. To raise it, add 4 MiB of memory for each MiB of catalog and 
 Two risks remain. Anyone may publish and nothing is removed, so a few accounts, or even one, can use
 up the catalog, and nobody can publish until you raise the limit. And many accounts' own data, such
 as their installs and idempotency keys, can still fill memory. Players can then take abilities
-away, but get 507 when they install, grant or start a session.
+away, but get 507 when they install, grant, switch a feature or start a session.
 
 ```sh
 URL=http://127.0.0.1:8080
@@ -56,6 +57,27 @@ or `engine/ABILITY`. A function that passes a callback should list it as a call.
 gives the version of every library that it uses, directly or through another, and `features` gives
 the functions that start each feature. A published version never changes.
 
+## Updates and switches
+
+A feature starts exactly when all that it needs is granted, and it's neither held nor off.
+
+In an update, a feature *gains* each ability that it needs and that the feature of that name didn't
+need in the installed version. It's *held* for each of those that has a grant at that moment, for
+good or for any session. A hold lasts until the player switches the feature on, or an update stops it
+needing that ability. Off lasts through updates too. A feature that an update drops is forgotten,
+and uninstalling forgets everything.
+
+The reply to an install, a grant or a switch has `grants`, `off`, `held`, which gives the abilities
+that each held feature is held for, and `ungranted`, which leaves out what only switched-off features
+need. A withdrawal counts held and switched-off features as `already_off`.
+
+A preview has the versions `from` and `to`, each feature's `changes` as `{"change", "gains",
+"loses"}`, and `after`, the reply that the update would get. For new sessions and for each open one,
+it lists the features that are `surviving`, `stopping` and `starting`.
+
+Data from before there were switches opens with nothing off or held. Once this version has saved an
+install, an earlier one may refuse the data, so take a backup first.
+
 ## Routes
 
 Any member may be both an author and a player. All routes need a bearer token, apart from `/join`,
@@ -69,14 +91,18 @@ Any member may be both an author and a player. All routes need a bearer token, a
 | `GET /libraries`, `GET /mods` | Lists versions, or those of one `?name=` |
 | `GET /libraries/:name/:version`, `GET /mods/:name/:version/manifest` | Shows a manifest |
 | `GET /mods/:name/:version` | Shows what each feature needs, and each request's chain |
+| `GET /mods/:name/:version/chain?feature=F&ability=A` | Gives a shortest `chain` from that feature to that ability |
+| `GET /installs/:mod/update?version=V` | Previews an update, and changes nothing |
 | `PUT /installs/:mod` | Installs or updates to `{"version"}`, and shows its requests |
 | `GET /installs`, `GET /installs/:mod`, `DELETE /installs/:mod` | Lists, shows or uninstalls |
 | `PUT /installs/:mod/grants/:ability` | Grants for good. `{"version"}` has to be the installed one |
 | `PUT /sessions/:session/grants/:mod/:ability` | The same, for one session |
 | `DELETE /installs/:mod/grants/:ability` | Withdraws, and lists the features that are `surviving`, `stopping` and `already_off`, in new sessions and in each open one |
 | `GET /installs/:mod/grants/:ability/withdrawal` | Gives that answer without withdrawing |
+| `POST /installs/:mod/off` | Switches `{"features"}` off in every session, and keeps their holds |
+| `POST /installs/:mod/on` | Switches `{"version", "features"}` on, and lifts their holds. The version has to be the installed one |
 | `POST /sessions`, `GET /sessions`, `DELETE /sessions/:session` | Starts, lists or ends game sessions |
-| `GET /sessions/:session/features` | The engine's list: each mod's `version`, its `libraries` and the `features` that may start |
+| `GET /sessions/:session/features` | The engine's list: each mod's `version`, its `libraries`, the `features` that may start, and in `blocked`, each other one's `off`, `held_for` and `lacks` |
 
 A trace is only true of the versions that it went through. So the engine has to load each mod at the
 list's `version`, with just the library versions in its `libraries`, such as `{"audio": "1.0"}`, even
@@ -84,7 +110,7 @@ if another mod names different ones. If it can't, it must start none of that mod
 
 A list that has a `next` comes in pages: pass that as `?from=`, with a `limit` of up to 200.
 
-A manifest may take 2 MiB. A mod may have 1,000 features with 100,000 starts between them, and with
+A manifest or a switch may take 2 MiB. A mod may have 1,000 features with 100,000 starts between them, and with
 its libraries 50,000 functions and 200,000 calls. Its chains may take about 8 MiB, and all of an
 author's versions about 256 MiB. A player may install 1,000 mods. Whatever is over a limit is
 refused whole. Those sizes, and the catalog's, are weights: each name or call counts as its length
@@ -103,6 +129,10 @@ and 64 bytes more, or twice that in a feature, and each version as another 4,096
 - A session's grant names one of that player's open sessions, so it ends with the session.
 - Only the two grant routes add a grant, and only for the mod, version, ability and session in the
   request. Installing, updating, withdrawing and starting a session add none.
+- After an update, a feature is held for just the granted abilities that it gained, and those that it
+  was held for and still needs. It's off just if the feature of that name was.
+- Apart from an update or uninstalling, only the route that switches features on lifts a hold or
+  ends an off, and only for the mod and version in the request.
 - No route can change a published version, publish under another author's name, or change another
   player's installs or sessions. A route can only look inside the caller's own.
 
@@ -114,8 +144,14 @@ and 64 bytes more, or twice that in a feature, and each version as another 4,096
 - Each mod in the engine's list has the caller's installed version, the library versions that this
   was traced through, and just those of its features that are enabled in the session that was asked
   about. No chain of calls through those libraries takes a listed feature to an ability that isn't
-  granted. The list is refused unless the session is one of the caller's open ones. That its pages
-  leave no mod out is only tested.
+  granted, and none is off or held. `blocked` has just the other features, with their true reasons.
+  The list is refused unless the session is one of the caller's open ones. That its pages leave no
+  mod out is only tested.
+- An install's `ungranted`, `off` and `held` are true of the install that they're made from.
+- A preview is made from the very install that the update would save from the same data. Its `after`
+  shows that install, and its lists have just the features that survive, stop and start. Its
+  `changes`, and that it has every open session, are only tested.
+- A feature's chain goes from one of its starts to the ability, by calls in the saved manifests.
 
 **Of the functions that decide:**
 - Linking refuses just the manifests with a call that can't be followed.
@@ -123,7 +159,11 @@ and 64 bytes more, or twice that in a feature, and each version as another 4,096
   names exists, and it's within the other limits on a mod, tracing refuses it only when such chains
   weigh over 8 MiB. Where several chains are equally short, that doesn't say which one is weighed.
 - A feature is enabled in a session exactly when all that it needs is granted, for good or for that
-  session.
+  session, and it's neither held nor off.
+- The search for one feature's chain finds a shortest one whenever there's any.
+- A switch is accepted exactly when the mod is installed and has all of the features named, and for
+  switching on, when it names the installed version. It changes just those features, and no grant.
+  Switching off keeps their holds. A first install has nothing off or held.
 - A grant is accepted exactly when it names the installed version and an ability that this asks
   for, and any session that it names is open. It allows nothing more in any other session.
 - Any published version can be installed, unless it would be the player's 1,001st mod. An update is
@@ -148,14 +188,18 @@ the one on traces and the one on what an install asks for, which is checked only
 - That a route answers a valid request at all. The proofs above would let one refuse everything.
 - That a sound mod or library is published if there's room, that a library is saved as it was sent
   and has its own calls checked, and that the chain shown is the shortest one that tracing found.
+- That a feature's chain is given whenever it needs the ability, and that lists are in order.
 - That uninstalling removes the install, and that ending a session closes it.
 - That a 21st session ends the oldest, and that ending a session keeps the player's other grants.
 - That acknowledged changes outlast crashes and disk faults, and that racing requests are safe.
-- That no reply gives away what another player has installed or granted.
+- That no reply gives away what another player has installed, granted or switched off.
+- That data from before the switches opens (test/old_data.py), and that 1,000 features can be
+  previewed, held and switched at once (test/wide_updates.py).
 - That what's over a limit is refused, which test/largest.py tries through the built server. The
   slowest manifest there takes about two seconds to publish.
 - That a full catalog stops nothing but publishing, and that the default one leaves room for 20,000
-  installs, with the manifests that we found to take the most memory (test/room.py).
+  installs, with the manifests that we found to take the most memory (test/room.py). They also fit
+  if each has 1,000 features off and held, which slow/room_for_switches.py tries outside the gate.
 - That abilities can be taken away when memory is full or an account has its 10,000 idempotency
   keys, and that large replies aren't kept in memory (test/full.py).
 
