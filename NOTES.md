@@ -2,11 +2,15 @@
 
 ## Open questions about the spec
 
-- **Should switching a feature off work on a full server, as withdrawing does?** For now it's an
-  ordinary write, so it can get 507, and it obeys an `idempotency-key`. It adds data, which could use
-  up the room that's kept for withdrawals.
+- **May an undo hold a feature that wasn't held before the update?** For now it does, in one case:
+  the feature gets back an ability that had no grant before the update, and has one now. That grant
+  was given for a version in which the feature didn't need it, so rule 10 outranks "return as they
+  were".
+- **What could a feature "already use" before the update?** For now, whatever it needed, wasn't held
+  for, and had a grant for at that moment, even for one session. So an undo doesn't hold it for that,
+  even if the player has since widened the grant, or withdrawn it and granted it again.
 
-The owner has decided these seven:
+The owner has decided these eight:
 
 - **Manifests are taken at their word.** The service never sees a script, so the engine has to stop
   a feature that uses an ability outside its `needs`.
@@ -21,6 +25,8 @@ The owner has decided these seven:
   the whole catalog has a limit.
 - **Each mod runs with the library versions that it names,** and the engine's list gives them. So
   two installed mods may use different versions of one library.
+- **Switching off and undoing are ordinary writes.** They obey an `idempotency-key`, and a full server
+  may refuse them, since withdrawing and uninstalling still work there.
 
 ## Rules that must always hold
 
@@ -37,10 +43,14 @@ The owner has decided these seven:
 9. The library versions that the engine is told for a mod are exactly those that its features were
    traced through.
 10. A grant from before an update never lets a feature start with an ability that it gained in that
-    update, until I switch that feature on.
-11. A feature that I've switched off never starts, until I switch it on, an update drops it or I
-    uninstall.
+    update, until I switch that feature on. The same goes for an undo, except for what the feature
+    could already use before the update that's undone.
+11. A feature that I've switched off never starts, until I switch it on, an update or an undo drops
+    it, or I uninstall.
 12. A preview says exactly what that update would do at that moment.
+13. An undo straight after an update leaves me with just the version, grants, switches and holds that
+    I had before it.
+14. An undo changes no other mod.
 
 ## Other rules
 
@@ -55,12 +65,19 @@ The owner has decided these seven:
 - A request shows one chain, the shortest from any feature, and lists every feature that needs it.
 - A session doesn't expire. A player's 21st open session ends their oldest.
 - The latest answer counts: a grant for a session replaces one for good, and the other way around.
-- Uninstalling a mod drops its grants. Going back to an older version counts as an update.
+- Uninstalling a mod drops its grants. Going back to an older version by `PUT` counts as an update.
+- An undo doesn't bring back a grant whose session has ended (rule 4), or whose ability was withdrawn
+  after the update, even while the installed version didn't ask for it (rule 5).
+- An undo keeps what the player has granted, withdrawn and switched since the update, wherever the
+  earlier version has that ability or feature. But a hold that the update lifted returns even if the
+  feature has been switched on since, as the player wasn't shown that ability then.
+- After an undo straight after an update, `grants` is in the order that it had before.
 - A feature that's off is still held for what it gains, and a held one still counts in `ungranted`.
 - A switch may name a feature twice, or name none. One that's already as asked stays so.
 - The objects `held`, `blocked` and `changes` have their features in order of name too.
-- A version that no manifest could have, such as "", gets 400 in a switch or a preview, as it does in
-  a grant. A feature or an ability that can't exist gets 404 in a switch or a chain, like any other.
+- A version that no manifest could have, such as "", gets 400 in a switch, a preview or an undo, as
+  it does in a grant. A feature or an ability that can't exist gets 404 in a switch or a chain, like
+  any other.
 - A withdrawal covers every session. The engine learns of it when it next fetches its list.
 - Withdrawing, uninstalling and ending a session work when the server's memory is full. They ignore
   an `idempotency-key`, so a repeat runs again, and is answered for how things stand by then.
