@@ -107,3 +107,36 @@ pub fn trusting_player(name: Str) -> TestClient {
   grant_all(player, v1, ["microphone", "network", "write_files"])
   player
 }
+
+const radio_1 = `
+  {"name": "radio", "version": "1",
+   "functions": {
+     "talk": ["engine/microphone"], "send": ["engine/network"], "save": ["engine/write_files"],
+     "draw": []},
+   "features": {
+     "commands": ["talk"], "memo": ["talk", "save"], "scores": ["send"], "banner": ["draw"]}}
+  `
+
+const radio_2 = `
+  {"name": "radio", "version": "2",
+   "functions": {
+     "talk": ["engine/microphone"], "send": ["engine/network", "talk"], "snap": ["engine/camera"]},
+   "features": {"commands": ["talk", "snap"], "scores": ["send"]}}
+  `
+
+const radio_3 = `
+  {"name": "radio", "version": "3",
+   "functions": {"talk": ["engine/microphone"], "send": ["engine/network"]},
+   "features": {"commands": ["talk"], "scores": ["send"]}}
+  `
+
+pub const v3 = `{"version":"3"}`
+
+// Publishes three versions of radio, and returns a player who has installed the first.
+pub fn radio_player(name: Str) -> TestClient {
+  author = sign_up("author")
+  for mod in [radio_1, radio_2, radio_3] { expect author.post("/mods", mod).status() == 201 }
+  player = sign_up(name)
+  expect player.put("/installs/radio", v1).json_at("undo_to") == "null"
+  player
+}

@@ -1,5 +1,5 @@
 import server/scenarios { kill, start }
-import ./helpers { publish_chat, sign_up }
+import ./helpers { publish_chat, radio_player, sign_up, v2, v3 }
 import ./main { with_server }
 
 with scenarios
@@ -37,5 +37,23 @@ test "a player chooses when to update, and can go back or uninstall" {
     expect ann.delete("/installs/chat").status() == 204
     expect ann.delete("/installs/chat").status() == 404
     expect ann.get("/installs").int_at("installs.size") == 0
+  })
+}
+
+test "undo_to is the version before the last update, until the mod is uninstalled" {
+  with_server(() => {
+    ann = radio_player("ann")
+    expect ann.get("/installs/radio/update?version=2").text_at("after.undo_to") == "1"
+    expect ann.get("/installs/radio").json_at("undo_to") == "null"
+    expect ann.put("/installs/radio", v2).text_at("undo_to") == "1"
+    for _ in 0..2 {
+      expect ann.put("/installs/radio", v3).text_at("undo_to") == "2"
+    }
+
+    kill()
+    start([])
+    expect ann.get("/installs/radio").text_at("undo_to") == "2"
+    expect ann.delete("/installs/radio").status() == 204
+    expect ann.put("/installs/radio", v2).json_at("undo_to") == "null"
   })
 }

@@ -10,12 +10,21 @@ import ./tracing { Feature }
 pub type Scope = for_good | session(Text)
 pub data Grant { ability: Ability, scope: Scope }
 
+// A grant that an update dropped, and its place among the grants before that.
+pub data Dropped { at: Size, grant: Grant }
+
+// What it takes to undo an update: the version before it, that version's switches, and the
+// abilities that had a grant. A dropped grant stays here when its session ends, so an undo has to
+// check that.
+pub data Undo { version: Text, switches: Switches, granted: List<Ability>, dropped: List<Dropped> }
+
 // `requested` is what the installed version asks for, which is what the player was shown.
 pub type Install {
   pub readonly version: Text,
   pub readonly requested: List<Ability>,
   pub readonly grants: List<Grant>,
   pub readonly switches: Switches = Switches.new(),
+  pub readonly undo: Undo? = none,
 }
   // allow(slow-guard): `requested` has each of the engine's few abilities at most once.
   claim every grant in @grants { @requested.has(grant.ability) }
@@ -25,9 +34,13 @@ pub Install is store.Row, Equal
 pub fn Install.new(version: Text, requested: [Ability]) -> Install {
   claim result.version == version and result.requested == requested and result.grants.is_empty()
   claim every at: Int { not result.switches.stops(at) }
+  claim result.undo is none
 
   Install { version, requested, grants: [] }
 }
+
+// The version that an undo would bring back.
+pub fn Install.undo_to(self) -> Text? { @undo?.version }
 
 // A `session` of none stands for a new session, which has no grants of its own.
 pub fn Install.allows(self, ability: Ability, session: Text?) -> Bool {
@@ -272,6 +285,25 @@ pub fn Install.follows_update(self, earlier: Install, from: [Feature], to: [Feat
   @switches == expected
 }
 
+// What it takes to undo an update to a version that asks for `requested`.
+pub fn Install.undo_for(self, requested: [Ability]) -> Undo {
+  claim result.version == @version and identical(result.switches, @switches)
+  claim every ability: Ability { result.granted.has(ability) == @has_grant(ability) }
+  claim every grant: Grant {
+    result.has_dropped(grant) == (@grants.has(grant) and not requested.has(grant.ability))
+  }
+
+  placed = List.filled_by(@grants.size, at => Dropped { at, grant: @grants[at] })
+  Undo {
+    version: @version,
+    switches: @switches,
+    granted: Ability.all.filter(ability => @has_grant(ability)),
+    dropped: placed.filter(it => not requested.has(it.grant.ability)),
+  }
+}
+
+pub fn Undo.has_dropped(self, grant: Grant) -> Bool { @dropped.any(it => it.grant == grant) }
+
 // Moves to another version, which keeps the grants that both versions ask for, and has no others.
 // `earlier` has the features of the version that it leaves.
 pub fn Install.update(
@@ -283,6 +315,7 @@ pub fn Install.update(
 ) {
   claim @version == version and @requested == requested
   claim identical(@switches, (old self).switches_after(earlier, features))
+  claim identical(@undo, some((old self).undo_for(requested)))
   claim every ability: Ability, session: Text? {
     @allows(ability, session) == ((old self).allows(ability, session) and requested.has(ability))
   }
@@ -292,6 +325,7 @@ pub fn Install.update(
   // It never inherits an ability that the player hasn't seen.
   claim every grant in @grants { (old @requested).has(grant.ability) }
 
+  @undo = @undo_for(requested)
   @switches = @switches_after(earlier, features)
   @grants.retain(grant => requested.has(grant.ability))
   @version = version

@@ -45,3 +45,12 @@ test "an ability that's dropped and comes back is asked for again" {
   install.update("3", [:network, :microphone], [offline], [voice])
   expect not install.allows(:network, none)
 }
+
+test "an update remembers the grants that it drops, and no others" {
+  var install = with_network()
+  install.grant("1", :microphone, :session("a"))
+  install.update("2", [:network], [voice], [])
+  expect install.undo?.granted == [:network, :microphone]
+  expect install.undo?.dropped
+    == [Dropped { at: 1, grant: Grant { ability: :microphone, scope: :session("a") } }]
+}

@@ -140,17 +140,21 @@ pub fn GrantsView.of(state: State, mod: Str, install: Install) -> GrantsView {
   })
 }
 
-pub data InstallView is Json {
+pub data InstallView {
   mod: ReleaseView,
   grants: List<GrantView>,
   ungranted: List<Ability>,
   off: List<Text>,
   held: Map<Text, List<Ability>>,
+  undo_to: Text?,
 }
+
+pub InstallView is Json { writes_null = true }
 
 pub spec fn InstallView.shows(self, state: State, mod: Text, install: Install) -> Bool {
   state.releases.row((mod, install.version)) is some(release)
     and @mod.shows(release)
+    and @undo_to == install.undo?.version
     and GrantsView { grants: @grants, ungranted: @ungranted, off: @off, held: @held }.shows(
       install, release.trace.features,
     )
@@ -162,5 +166,5 @@ pub fn InstallView.of(state: State, mod: Str, install: Install) -> InstallView {
   release = state.releases.read((mod, install.version), ReleaseView.of)
     else panic("an installed version stays published")
   GrantsView { grants, ungranted, off, held } = GrantsView.of(state, mod, install)
-  InstallView { mod: release, grants, ungranted, off, held }
+  InstallView { mod: release, grants, ungranted, off, held, undo_to: install.undo_to() }
 }
