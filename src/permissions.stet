@@ -184,11 +184,16 @@ fn are_different_sessions(a: Scope, b: Scope) -> Bool {
   a is :session(_) and b is :session(_) and a != b
 }
 
-// Takes the ability away in every session.
+// Takes the ability away in every session, and keeps an undo from bringing it back.
 pub fn Install.withdraw(edit self, ability: Ability) {
   claim @version == old @version and @requested == old @requested
   claim identical(@switches, old @switches)
   claim every grant in @grants { (old @grants).has(grant) }
+  claim @keeps_undo(old self)
+  claim every grant: Grant {
+    @has_dropped(grant) == (grant.ability != ability and (old self).has_dropped(grant))
+  }
+
   claim every other: Ability, session: Text? {
     @allows(other, session) == (other != ability and (old self).allows(other, session))
   }
@@ -199,6 +204,7 @@ pub fn Install.withdraw(edit self, ability: Ability) {
   }
 
   @grants.retain(grant => grant.ability != ability)
+  if edit @undo is some(undo) { undo.dropped.retain(it => it.grant.ability != ability) }
 }
 
 pub spec fn Install.survives(
@@ -303,6 +309,22 @@ pub fn Install.undo_for(self, requested: [Ability]) -> Undo {
 }
 
 pub fn Undo.has_dropped(self, grant: Grant) -> Bool { @dropped.any(it => it.grant == grant) }
+
+// Whether the last update dropped that grant, and it hasn't been withdrawn since.
+pub fn Install.has_dropped(self, grant: Grant) -> Bool {
+  @undo is some(undo) and undo.has_dropped(grant)
+}
+
+// Whether it has the same undo as `earlier`, apart from grants that it has forgotten.
+pub fn Install.keeps_undo(self, earlier: Install) -> Bool {
+  // Ending a session may save 1,000 installs, so those with the same undo pass quickly.
+  if @undo == earlier.undo { return true }
+  (some(now), some(was)) = (@undo, earlier.undo) else return false
+  now.version == was.version
+    and now.switches == was.switches
+    and now.granted == was.granted
+    and now.dropped.all(it => was.has_dropped(it.grant))
+}
 
 // Moves to another version, which keeps the grants that both versions ask for, and has no others.
 // `earlier` has the features of the version that it leaves.

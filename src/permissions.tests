@@ -54,3 +54,12 @@ test "an update remembers the grants that it drops, and no others" {
   expect install.undo?.dropped
     == [Dropped { at: 1, grant: Grant { ability: :microphone, scope: :session("a") } }]
 }
+
+test "a withdrawal also covers the grants that the last update dropped" {
+  var install = with_network()
+  install.grant("1", :microphone, :for_good)
+  install.update("2", [], [voice], [])
+  install.withdraw(:network)
+  expect not install.has_dropped(Grant { ability: :network, scope: :for_good })
+  expect install.has_dropped(Grant { ability: :microphone, scope: :for_good })
+}

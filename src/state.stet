@@ -238,6 +238,16 @@ pub State is saved_state.Stored {
     )
     proved require kept_switches
 
+    have_true_undos = installs.all_changes(before.installs, (_, old_row, row) => {
+      install = row?.read(reader) else return true
+      earlier = old_row?.read(reader) else return install.undo is none
+      if install.version == earlier.version { return install.keeps_undo(earlier) }
+      install.undo == earlier.undo_for(install.requested)
+    })
+
+    kept_undos = tx.keeps_rule("an install remembers its last update truly", have_true_undos)
+    proved require kept_undos
+
     // A session's grant can be stranded by saving the grant, or by removing the session.
     name_open_sessions = installs.all_changes(before.installs, ((player, _), old_row, row) => {
       new_grants(old_row?.read(reader), row?.read(reader))

@@ -141,17 +141,29 @@ test "authors change only their own quota" {
   expect not is_allowed("ann", state => state.published_bytes.put("bo", 1))
 }
 
+const requests_first = "a version's requests come before its grants"
+
 test "an install or an update brings no grant with it" {
   expect is_allowed("bo", state => put_granted(edit state, "bo", with_network("0")))
-  expect not is_allowed("bo", state => put_granted(edit state, "bo", with_network("1")))
+  expect rule_broken_by("bo", state => put_granted(edit state, "bo", with_network("1")))
+    == requests_first
   expect not is_allowed("cy", state => put_granted(edit state, "cy", with_network("1")))
+}
+
+// What Bo's install of version 0 becomes if he installs that version.
+fn moved_to(version: Text, requested: [Ability]) -> Install {
+  if version == "0" { return Install(version, requested) }
+  var install = Install("0", [:network])
+  install.update(version, requested, [], [])
+  install
 }
 
 test "an install asks for just what its version does" {
   version = each("0", "1")
-  expect is_allowed("bo", state => put_install(edit state, "bo", Install(version, [:network])))
-  expect not is_allowed("bo", state => put_install(edit state, "bo", Install(version, [:camera])))
-  expect not is_allowed("bo", state => put_install(edit state, "bo", Install("9", [])))
+  expect is_allowed("bo", state => put_install(edit state, "bo", moved_to(version, [:network])))
+  for wrong in [moved_to(version, [:camera]), moved_to("9", [])] {
+    expect rule_broken_by("bo", state => put_install(edit state, "bo", wrong)) == requests_first
+  }
 }
 
 fn for_session(id: Text) -> Install {
@@ -216,6 +228,7 @@ const sync = Feature { name: "sync", starts: [], needs: [:network] }
 const first_feature = SwitchOn { mod: "chat", version: "3", features: BitSet.of([0]) }
 
 // Bo has the install. Chat's version 3 has the feature text, and version 4 has sync and text.
+// Version 5 has no features, and asks for nothing.
 fn state_with(install: Install) -> State {
   var state = sample_state()
   versions: List<(Version, List<Feature>)> = [("3", [text]), ("4", [sync, text])]
@@ -225,6 +238,9 @@ fn state_with(install: Install) -> State {
     state.releases.put(("chat", version), row)
   }
 
+  var idle = release("5")
+  idle.trace.requests = []
+  state.releases.put(("chat", "5"), idle)
   put_install(edit state, "bo", install)
   state
 }
@@ -233,6 +249,7 @@ fn state_with(install: Install) -> State {
 fn stopped(is_held: Bool) -> Install {
   var install = with_network("3")
   if is_held {
+    install = with_network("0")
     install.update("3", [:network], [], [text])
   } else {
     install.switch_off(BitSet.of([0]))
@@ -244,7 +261,10 @@ fn stopped(is_held: Bool) -> Install {
 fn rule_broken_by_switching_on(before: State, asked: SwitchOn?) -> Text? {
   rule_broken_in(before, "bo", state => {
     if asked is some(switch_on) { state.record_switch_on("bo", switch_on) }
-    put_install(edit state, "bo", with_network("3"))
+    row = before.installs.get(("bo", "chat")) else panic("Bo has it")
+    var install = copy (row.read(private_rows.read_as("bo")) else panic("it's his"))
+    install.switch_on(BitSet.of([0]))
+    put_install(edit state, "bo", install)
   })
 }
 
@@ -288,6 +308,43 @@ test "an update can't lose a switch or a hold, or leave a new hold out" {
   wrong.switch_on(BitSet.of([each(0, 1)]))
   expect rule_broken_in(state_with(earlier), "bo", state => put_install(edit state, "bo", wrong))
     == "an update keeps the switches, and holds what gains a granted ability"
+}
+
+fn rule_broken_between(earlier: Install, install: Install) -> Text? {
+  rule_broken_in(state_with(earlier), "bo", state => put_install(edit state, "bo", install))
+}
+
+// An install of version 3, after an update to version 5.
+fn emptied(take install: Install) -> Install {
+  install.update("5", [], [text], [])
+  install
+}
+
+const true_undo = "an install remembers its last update truly"
+
+test "an update remembers just the install that it replaced" {
+  earlier = with_network("3")
+  expect rule_broken_between(earlier, emptied(earlier)) is none
+  expect rule_broken_between(earlier, Install("5", [])) == true_undo
+  for other in [Install("3", [:network]), stopped(is_held: false), with_network("0")] {
+    expect rule_broken_between(earlier, emptied(other)) == true_undo
+  }
+}
+
+test "a first install has nothing to undo" {
+  (before, install) = (state_with(with_network("3")), emptied(with_network("3")))
+  expect rule_broken_in(before, "cy", state => put_install(edit state, "cy", install)) == true_undo
+}
+
+test "between updates, an undo can only lose grants" {
+  updated = emptied(with_network("3"))
+  var withdrawn = copy updated
+  withdrawn.withdraw(:network)
+  expect rule_broken_between(updated, withdrawn) is none
+  expect rule_broken_between(withdrawn, updated) == true_undo
+  for other in [Install("5", []), emptied(stopped(is_held: false)), emptied(with_network("0"))] {
+    expect rule_broken_between(updated, other) == true_undo
+  }
 }
 
 test "a removed member's installs and sessions are deleted, and nobody else's are" {

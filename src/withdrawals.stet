@@ -5,7 +5,7 @@ import server/verbs { Verbs }
 import ./abilities { Ability }
 import ./access { Player }
 import ./manifest { PackageName }
-import ./permissions { Install, Outlook }
+import ./permissions { Grant, Install, Outlook }
 import ./state { database, Release, State }
 
 pub fn add_routes(edit router: http.Router<Text>) {
@@ -90,6 +90,9 @@ fn save_withdrawal(edit state: State, player: Player, mod: Text, ability: Abilit
       and now.version == earlier.version
       and now.requested == earlier.requested
       and identical(now.switches, earlier.switches)
+      and (every grant: Grant {
+        now.has_dropped(grant) == (grant.ability != ability and earlier.has_dropped(grant))
+      })
       and every other: Ability, session: Text? {
         now.allows(other, session) == (other != ability and earlier.allows(other, session))
       }
