@@ -353,3 +353,55 @@ pub fn Install.update(
   @version = version
   @requested = requested
 }
+
+// The abilities that have a grant now, and had none before the update.
+pub fn Install.granted_since(self, undo: Undo) -> List<Ability> {
+  claim every ability: Ability {
+    result.has(ability) == (@has_grant(ability) and not undo.granted.has(ability))
+  }
+
+  Ability.all.filter(ability => @has_grant(ability) and not undo.granted.has(ability))
+}
+
+// What's left once the last update is taken back. The version in `undo` asks for `requested` and
+// has `features`, and the installed one has `later`.
+pub fn Install.undone(
+  self,
+  undo: Undo,
+  requested: [Ability],
+  later: [Feature],
+  features: [Feature],
+  open_sessions: [Text],
+) -> Install {
+  claim result.version == undo.version and result.requested == requested and result.undo is none
+  claim identical(
+    result.switches,
+    @switches.undone(undo.switches, later, features, @granted_since(undo)),
+  )
+  claim every grant: Grant {
+    result.grants.has(grant)
+      == (requested.has(grant.ability)
+        and (@grants.has(grant) or (undo.has_dropped(grant) and grant.lasts_in(open_sessions))))
+  }
+
+  var grants = copy @grants
+  for Dropped { at, grant } in undo.dropped {
+    // Its place may be past the end, if grants that were before it have gone.
+    if grant.lasts_in(open_sessions) { grants.insert(min(at, grants.size), grant) }
+  }
+
+  Install {
+    version: undo.version,
+    requested,
+    grants: grants.filter(grant => requested.has(grant.ability)),
+    switches: @switches.undone(undo.switches, later, features, @granted_since(undo)),
+    undo: none,
+  }
+}
+
+pub fn Grant.lasts_in(self, open_sessions: [Text]) -> Bool {
+  match @scope {
+    :for_good => true
+    :session(id) => open_sessions.has(id)
+  }
+}

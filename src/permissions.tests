@@ -63,3 +63,27 @@ test "a withdrawal also covers the grants that the last update dropped" {
   expect not install.has_dropped(Grant { ability: :network, scope: :for_good })
   expect install.has_dropped(Grant { ability: :microphone, scope: :for_good })
 }
+
+fn Install.back_to_voice(self, open_sessions: [Text]) -> Install {
+  @undone(@undo else panic("it was updated"), voice.needs, [], [voice], open_sessions)
+}
+
+test "an undo brings grants back in their order, unless their session has ended" {
+  var earlier = Install("1", voice.needs)
+  for id in ["a", "b"] {
+    for ability in voice.needs { earlier.grant("1", ability, :session(id)) }
+  }
+
+  var install = copy earlier
+  install.update("2", [each(voice.needs), :camera], [voice], [])
+  install.grant("2", :camera, :for_good)
+  expect install.back_to_voice(["a", "b"]) == earlier
+
+  for ended in ["a", "b"] {
+    install.end_session(ended)
+    earlier.end_session(ended)
+    undone = install.back_to_voice(if ended == "a" { ["b"] } else { [] })
+    expect undone.grants.size == earlier.grants.size
+    expect earlier.grants.all(grant => undone.grants.has(grant))
+  }
+}

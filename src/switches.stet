@@ -167,6 +167,90 @@ fn Switches.held_after(
   })
 }
 
+// Whether the feature needs the ability, and so does the one of that name in `others`.
+pub spec fn both_need(feature: Feature, ability: Ability, others: [Feature]) -> Bool {
+  feature.needs.has(ability) and not gains(feature, ability, others)
+}
+
+// Whether `next` is right after undoing an update from `features`, which had the switches `saved`,
+// to `later`. `newly_granted` has the abilities that have a grant now, and had none before the
+// update.
+pub spec fn Switches.undoes_to(
+  self,
+  next: Switches,
+  saved: Switches,
+  later: [Feature],
+  features: [Feature],
+  newly_granted: [Ability],
+) -> Bool {
+  every at, feature in features {
+    was_kept = any kept in later { kept.name == feature.name }
+    next.is_off(at) == (if was_kept { @had_off(later, feature.name) } else { saved.is_off(at) })
+      and every ability: Ability {
+        next.is_held_for(at, ability)
+          == (@holds_after(feature, ability, newly_granted.has(ability), later)
+            or (saved.is_held_for(at, ability) and not both_need(feature, ability, later)))
+      }
+  }
+}
+
+// An undo is an update back that only counts the new grants, and then puts back what was forgotten.
+pub fn Switches.undone(
+  self,
+  saved: Switches,
+  later: [Feature],
+  features: [Feature],
+  newly_granted: [Ability],
+) -> Switches {
+  claim @undoes_to(result, saved, later, features, newly_granted)
+
+  var next = @updated(later, features, newly_granted)
+  next.add_all(saved.forgotten_by_update(features, later))
+  next
+}
+
+// The switches and holds that an update from `features` to `later` doesn't carry over.
+fn Switches.forgotten_by_update(self, features: [Feature], later: [Feature]) -> Switches {
+  claim every at, feature in features {
+    result.is_off(at) == (@is_off(at) and not any kept in later { kept.name == feature.name })
+      and every ability: Ability {
+        result.is_held_for(at, ability)
+          == (@is_held_for(at, ability) and not both_need(feature, ability, later))
+      }
+  }
+
+  kept = Set.of(later.map(feature => feature.name))
+  off = positions(features).filter(at => @is_off(at) and not kept.has(features[at].name))
+  holds = @holds.map(hold => hold.lifted_by_update(features, later))
+  Switches { off: BitSet.of(off), holds }
+}
+
+fn Hold.lifted_by_update(self, features: [Feature], later: [Feature]) -> Hold {
+  claim result.ability == @ability
+  claim every at, feature in features {
+    result.features.has(at) == (@features.has(at) and not both_need(feature, @ability, later))
+  }
+
+  need_it = Set.of(names_where(later, at => later[at].needs.has(@ability)))
+  lifted = positions(features).filter(at => {
+    Feature { name, needs, .. } = features[at]
+    @features.has(at) and not (needs.has(@ability) and need_it.has(name))
+  })
+
+  Hold { ability: @ability, features: BitSet.of(lifted) }
+}
+
+fn Switches.add_all(edit self, other: Switches) {
+  claim every at: Int { @is_off(at) == ((old self).is_off(at) or other.is_off(at)) }
+  claim every at: Int, ability: Ability {
+    @is_held_for(at, ability)
+      == ((old self).is_held_for(at, ability) or other.is_held_for(at, ability))
+  }
+
+  @off.add_all(other.off)
+  @holds += other.holds
+}
+
 pub fn positions(features: [Feature]) -> List<Size> {
   claim result.size == features.size and every at in 0..features.size { result[at] == at }
 
