@@ -17,6 +17,7 @@ import ./catalog
 import ./chains
 import ./grants
 import ./installs
+import ./permissions
 import ./previews
 import ./promises
 import ./publishing
@@ -25,16 +26,21 @@ import ./refusals
 import ./sessions
 import ./state { database }
 import ./switching
+import ./undoing
 import ./withdrawals
 
 // A player's rows can only be read for that player, or to check a change against the rules.
 claim never uses private_rows.read_as except [access.reading, access.writing, state.State.rules]
 
-// No change adds a grant without consent (`State.rules`), and only these two routes record that.
+// No change adds a new grant without consent (`State.rules`), and only these two routes record
+// that.
 claim never uses state.State.record_consent except [grants.grant_for_good, grants.grant_for_session]
 
 // Likewise, only this route switches a feature on or lifts its holds.
 claim never uses state.State.record_switch_on except [switching.switch_on]
+
+// The rules let an undo bring grants back, and only this route makes one.
+claim never uses permissions.Install.undone except [undoing.undo_update]
 
 fn add_routes(edit router: http.Router<Text>) {
   accounts.add_routes(edit router)
@@ -43,6 +49,7 @@ fn add_routes(edit router: http.Router<Text>) {
   chains.add_routes(edit router)
   installs.add_routes(edit router)
   previews.add_routes(edit router)
+  undoing.add_routes(edit router)
   sessions.add_routes(edit router)
   grants.add_routes(edit router)
   withdrawals.add_routes(edit router)

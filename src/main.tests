@@ -3,7 +3,7 @@ import server/access_test { Customer }
 import server/request_search
 import server/scenarios { anonymous, day, wait }
 import server/two_worlds
-import ./helpers { audio_library, chat_mod, log_in, new_session, sign_up, v1 }
+import ./helpers { audio_library, chat_mod, log_in, new_session, sign_up, v1, v2 }
 
 with scenarios
 
@@ -22,7 +22,15 @@ fn set_up_customer(name: Str) -> Customer {
     .replace("spare", "{name}-spare")
     .replace("audio", "{name}-audio")
     .replace("chat", "{name}-chat")
-  expect owner.post("/mods", mod).status() == 201
+  other_version = small_mod.replace("chat", "{name}-chat").replace(`"1"`, `"2"`)
+  for manifest in [mod, other_version] { expect owner.post("/mods", manifest).status() == 201 }
+
+  // The last update is left, so that a copy of the undo has something to take back.
+  for version in [v2, v1] {
+    expect owner.put("/installs/{name}-chat", version).status() == 200
+  }
+
+  expect owner.post("/installs/{name}-chat/undo", v1).status() == 200
   expect owner.put("/installs/{name}-chat", v1).status() == 200
   session = new_session(owner)
   expect owner.put("/installs/{name}-chat/grants/network", v1).status() == 200
@@ -65,15 +73,18 @@ const small_mod =
 
 // This runs in two worlds, and Ann uses Bo's mod in only one. The test fails if Bo or a guest is
 // sent anything different. It tries every word of the scene in each input, so the scene is small.
-test "nobody else can tell what Ann has installed, granted or switched off" {
+test "nobody else can tell what Ann has installed, updated, granted or switched off" {
   set_time_limit(5m)
   two_worlds.run(with_server, worlds => {
     (ann, bo) = (sign_up("ann"), sign_up("bo"))
     expect bo.post("/mods", small_mod).status() == 201
-    expect bo.put("/installs/chat", v1).status() == 200
+    expect bo.post("/mods", small_mod.replace(`"1"`, `"2"`)).status() == 201
+    for version in [v1, v2] { expect bo.put("/installs/chat", version).status() == 200 }
+    expect bo.post("/installs/chat/undo", v2).status() == 200
+    expect bo.put("/installs/chat/grants/network", v1).status() == 200
     expect bo.put("/sessions/{new_session(bo)}/grants/chat/network", v1).status() == 200
     _ = worlds.secretly(owner: ann, outsiders: [bo, anonymous()], () => {
-      expect ann.put("/installs/chat", v1).status() == 200
+      for version in [v2, v1] { expect ann.put("/installs/chat", version).status() == 200 }
       expect ann.post("/installs/chat/off", `{"features":["a"]}`).status() == 200
       ann.put("/sessions/{new_session(ann)}/grants/chat/network", v1)
     })

@@ -28,6 +28,7 @@ pub type Install {
 }
   // allow(slow-guard): `requested` has each of the engine's few abilities at most once.
   claim every grant in @grants { @requested.has(grant.ability) }
+  claim @undo?.version != @version
 
 pub Install is store.Row, Equal
 
@@ -335,6 +336,7 @@ pub fn Install.update(
   earlier: [Feature],
   features: [Feature],
 ) {
+  require version != @version
   claim @version == version and @requested == requested
   claim identical(@switches, (old self).switches_after(earlier, features))
   claim identical(@undo, some((old self).undo_for(requested)))
@@ -397,6 +399,22 @@ pub fn Install.undone(
     switches: @switches.undone(undo.switches, later, features, @granted_since(undo)),
     undo: none,
   }
+}
+
+// Whether going from `earlier` to this is an undo. An update would leave an undo of its own.
+pub fn Install.undoes(self, earlier: Install) -> Bool {
+  @undo is none and earlier.undo_to() == @version
+}
+
+// Whether it has the switches that an undo gives `updated`, which had the features `later`.
+pub fn Install.follows_undo(
+  self,
+  updated: Install,
+  undo: Undo,
+  later: [Feature],
+  features: [Feature],
+) -> Bool {
+  @switches == updated.switches.undone(undo.switches, later, features, updated.granted_since(undo))
 }
 
 pub fn Grant.lasts_in(self, open_sessions: [Text]) -> Bool {

@@ -209,6 +209,7 @@ pub State is saved_state.Stored {
       install = row?.read(reader) else return true
       new_grants(old_row?.read(reader), install).all(grant => {
         after.consent_since(before, player) == Consent { mod, version: install.version, grant }
+          or comes_back(grant, old_row?.read(reader), install)
       })
     })
 
@@ -229,7 +230,9 @@ pub State is saved_state.Stored {
     carry_switches = installs.all_changes(before.installs, ((_, mod), old_row, row) => {
       earlier = old_row?.read(reader) else return true
       install = row?.read(reader) else return true
-      install.version == earlier.version or after.carries_switches(mod, earlier, install)
+      install.version == earlier.version
+        or install.undoes(earlier)
+        or after.carries_switches(mod, earlier, install)
     })
 
     kept_switches = tx.keeps_rule(
@@ -238,11 +241,23 @@ pub State is saved_state.Stored {
     )
     proved require kept_switches
 
+    restore_switches = installs.all_changes(before.installs, ((_, mod), old_row, row) => {
+      earlier = old_row?.read(reader) else return true
+      install = row?.read(reader) else return true
+      not install.undoes(earlier) or after.restores_switches(mod, earlier, install)
+    })
+
+    kept_restores = tx.keeps_rule(
+      "an undo restores the switches, and holds what gains a newly granted ability",
+      restore_switches,
+    )
+    proved require kept_restores
+
     have_true_undos = installs.all_changes(before.installs, (_, old_row, row) => {
       install = row?.read(reader) else return true
       earlier = old_row?.read(reader) else return install.undo is none
       if install.version == earlier.version { return install.keeps_undo(earlier) }
-      install.undo == earlier.undo_for(install.requested)
+      install.undoes(earlier) or install.undo == earlier.undo_for(install.requested)
     })
 
     kept_undos = tx.keeps_rule("an install remembers its last update truly", have_true_undos)
@@ -314,6 +329,11 @@ fn new_grants(earlier: Install?, now: Install?) -> List<Grant> {
   install.grants.filter(grant => not (earlier is some(held) and held.grants.has(grant)))
 }
 
+// Whether the change is an undo, and the player had that grant until the update dropped it.
+fn comes_back(grant: Grant, earlier: Install?, install: Install) -> Bool {
+  earlier is some(updated) and install.undoes(updated) and updated.has_dropped(grant)
+}
+
 // The consent that was recorded in this very change, if any.
 fn State.consent_since(self, before: State, player: Text) -> Consent? {
   latest = try @consents.get(player)
@@ -367,6 +387,15 @@ pub fn State.carries_switches(self, mod: Str, earlier: Install, install: Install
     })
 }
 
+pub fn State.restores_switches(self, mod: Str, updated: Install, install: Install) -> Bool {
+  undo = updated.undo else return false
+  @releases.has((mod, updated.version))
+    and @releases.has((mod, install.version))
+    and @read_features(mod, updated.version, later => {
+      @read_features(mod, install.version, to => install.follows_undo(updated, undo, later, to))
+    })
+}
+
 pub fn State.is_open(self, player: Text, scope: Scope) -> Bool {
   match scope {
     :for_good => true
@@ -385,12 +414,14 @@ fn is_own<T>(key: (Text, Text), row: Private<T>?, player: Str) -> Bool {
   key.0 == player and (row is none or row?.owner == player)
 }
 
-// A change that installs a version asks for just what that version does, and adds no grant.
+// A change that installs a version asks for just what that version does, and adds no grant, apart
+// from those that an undo brings back.
 fn State.may_follow(self, mod: Str, earlier: Install?, install: Install) -> Bool {
   if earlier is some(same) and same.version == install.version {
     return install.requested == same.requested
   }
 
-  @requested_by(mod, install.version) == install.requested
-    and install.grants.all(grant => earlier is some(held) and held.grants.has(grant))
+  @requested_by(mod, install.version) == install.requested and install.grants.all(grant => {
+    (earlier is some(held) and held.grants.has(grant)) or comes_back(grant, earlier, install)
+  })
 }

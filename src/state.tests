@@ -347,6 +347,33 @@ test "between updates, an undo can only lose grants" {
   }
 }
 
+test "an undo brings back just the grants that the update dropped" {
+  updated = emptied(with_network("3"))
+  expect rule_broken_between(updated, with_network("3")) is none
+
+  var withdrawn = copy updated
+  withdrawn.withdraw(:network)
+  for earlier in [withdrawn, emptied(Install("3", [:network])), emptied(with_network("0"))] {
+    expect rule_broken_between(earlier, with_network("3")) == requests_first
+  }
+}
+
+test "an undo can't bring back the grant of a session that has ended" {
+  (id, is_open) = each(("bo's", true), ("ended", false))
+  var install = Install("3", [:network])
+  install.grant("3", :network, :session(id))
+  expect rule_broken_between(emptied(install), install)
+    == if is_open { none } else { "a grant is only given for an open session" }
+}
+
+test "an undo can't lose a switch or a hold" {
+  updated = emptied(stopped(is_held: each(false, true)))
+  right = updated.undone(updated.undo else panic("it was updated"), [:network], [], [text], [])
+  expect rule_broken_between(updated, right) is none
+  expect rule_broken_between(updated, with_network("3"))
+    == "an undo restores the switches, and holds what gains a newly granted ability"
+}
+
 test "a removed member's installs and sessions are deleted, and nobody else's are" {
   var state = sample_state(), tx = saved_state.fake_tx("ann", Moment.epoch())
   put_granted(edit state, "ann", with_network("1"))

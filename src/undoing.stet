@@ -1,0 +1,48 @@
+// The route by which a player takes back a mod's last update.
+import error
+import json { Json }
+import server/http { Request, Response, SignedIn }
+import server/verbs { Verbs }
+import ./access { Player }
+import ./manifest { PackageName, Version }
+import ./permissions { Install }
+import ./refusals
+import ./state { database, State }
+import ./views { InstallView }
+
+pub fn add_routes(edit router: http.Router<Text>) {
+  router.write("POST /installs/:mod/undo", undo_update)
+}
+
+// The version to leave. Without it, an update that landed meanwhile would be undone in its place.
+data Installed is Json { version: Version }
+
+fn undo_update(
+  caller: SignedIn<Text>,
+  request: Request,
+  mod: PackageName,
+  installed: Installed,
+) -> Response {
+  database.write(request, caller, (state, tx) => {
+    install = save_undo(edit state, access.writing(tx), mod, installed.version)
+    http.json_of(200, InstallView.of(state, mod, install))
+  })
+}
+
+// Returns the install as it's saved.
+fn save_undo(edit state: State, player: Player, mod: Text, version: Text) -> Install {
+  updated = player.install(state, mod)
+  if version != updated.version { fail refusals.other_version() }
+  undo = updated.undo else fail error.conflict("there's no update to undo", code: "nothing_to_undo")
+
+  requested = state.requested_by(mod, undo.version) else panic("a version stays published")
+  open_sessions = player.session_ids(state)
+  install = state.read_features(mod, version, later => {
+    state.read_features(mod, undo.version, features => {
+      updated.undone(undo, requested, later, features, open_sessions)
+    })
+  })
+
+  player.save(edit state, mod, install)
+  install
+}

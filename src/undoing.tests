@@ -1,0 +1,111 @@
+import server/scenarios { Reply, TestClient, kill, start }
+import ./helpers { enabled, new_session, radio_player, refusal, sign_up, v1, v2, v3 }
+import ./main { with_server }
+
+with scenarios
+
+fn undo(player: TestClient, version: Str) -> Reply { player.post("/installs/radio/undo", version) }
+
+fn update(player: TestClient, version: Str) -> Reply { player.put("/installs/radio", version) }
+
+fn grant(player: TestClient, version: Str, abilities: [Text]) {
+  for ability in abilities {
+    expect player.put("/installs/radio/grants/{ability}", version).status() == 200
+  }
+}
+
+// Has installed radio's first version, granted it everything for good, and switched banner off.
+fn listener(name: Str) -> TestClient {
+  player = radio_player(name)
+  grant(player, v1, ["microphone", "write_files", "network"])
+  expect player.post("/installs/radio/off", `{"features":["banner"]}`).status() == 200
+  player
+}
+
+test "an undo takes an update back, once" {
+  with_server(() => {
+    ann = listener("ann")
+    session = new_session(ann)
+    before = ann.get("/installs/radio")
+    updated = update(ann, v2)
+    expect updated.text_at("undo_to") == "1" and updated.json_at("off") == "[]"
+    expect updated.json_at("held") == `{"scores":["microphone"]}`
+
+    for other in [v1, v3, `{"version":"9"}`] {
+      expect refusal(undo(ann, other)) == "409 other_version"
+    }
+
+    expect undo(ann, `{"version":""}`).status() == 400
+    expect ann.get("/installs/radio").body == updated.body
+
+    undone = undo(ann, v2)
+    expect undone.status() == 200 and undone.body == before.body
+    expect undone.text_at("mod.version") == "1" and undone.json_at("undo_to") == "null"
+    expect undone.json_at("grants")
+      == `[{"ability":"microphone","session":null},{"ability":"write_files","session":null},`
+        + `{"ability":"network","session":null}]`
+    expect undone.json_at("ungranted") == "[]" and undone.json_at("held") == `{}`
+    expect undone.json_at("off") == `["banner"]`
+    expect enabled(ann, session) == "commands memo scores"
+
+    expect refusal(undo(ann, v1)) == "409 nothing_to_undo"
+    expect refusal(undo(ann, v2)) == "409 other_version"
+    expect refusal(undo(sign_up("bo"), v1)) == "404 not_found"
+    expect ann.get("/installs/radio").body == before.body
+  })
+}
+
+test "going back by PUT is an ordinary update" {
+  with_server(() => {
+    bob = listener("bob")
+    expect update(bob, v2).status() == 200
+    back = update(bob, v1)
+    expect back.json_at("ungranted") == `["write_files"]` and back.json_at("off") == "[]"
+    expect back.json_at("held") == `{"memo":["microphone"]}` and back.text_at("undo_to") == "2"
+  })
+}
+
+test "a hold that the update lifted returns, even after a restart" {
+  with_server(() => {
+    cy = radio_player("cy")
+    grant(cy, v1, ["microphone", "network"])
+    expect update(cy, v2).status() == 200
+    for _ in 0..2 { expect update(cy, v3).json_at("held") == `{}` }
+    kill()
+    start([])
+    expect cy.get("/installs/radio").text_at("undo_to") == "2"
+
+    undone = undo(cy, v3)
+    expect undone.text_at("mod.version") == "2" and undone.json_at("undo_to") == "null"
+    expect undone.json_at("held") == `{"scores":["microphone"]}`
+    expect undone.json_at("ungranted") == `["camera"]`
+  })
+}
+
+test "an undo keeps the later grants that the earlier version asks for" {
+  with_server(() => {
+    dee = radio_player("dee")
+    session = new_session(dee)
+    expect dee.put("/sessions/{session}/grants/radio/write_files", v1).status() == 200
+    expect update(dee, v2).json_at("grants") == "[]"
+    grant(dee, v2, ["camera", "network"])
+
+    undone = undo(dee, v2)
+    expect undone.json_at("grants")
+      == `[{"ability":"write_files","session":"`
+        + session
+        + `"},{"ability":"network","session":null}]`
+    expect undone.json_at("ungranted") == `["microphone"]` and undone.json_at("held") == `{}`
+    expect enabled(dee, session) == "scores banner"
+  })
+}
+
+test "uninstalling leaves nothing to undo" {
+  with_server(() => {
+    eve = radio_player("eve")
+    expect update(eve, v2).status() == 200
+    expect eve.delete("/installs/radio").status() == 204
+    expect update(eve, v2).json_at("undo_to") == "null"
+    expect refusal(undo(eve, v2)) == "409 nothing_to_undo"
+  })
+}
