@@ -185,6 +185,8 @@ fn publish_all(edit rng: Rng, author: TestClient) -> List<List<Published>> {
 
 type Step =
   | install(version: Choice)
+  | undo(is_stale: Bool)
+  | update_and_undo(version: Choice)
   | uninstall
   | grant(ability: Choice, session: Choice?)
   | grant_all(session: Choice?)
@@ -222,6 +224,38 @@ fn Installed.update(edit self, version: Choice, earlier: Needs, needs: Needs) {
   @version = version
 }
 
+// An install as it was before its last update. `dropped` has the grants that an undo may bring
+// back.
+type Past { install: Installed, dropped: List<(Text, Choice?)> }
+
+fn Installed.has_grant(self, ability: Text) -> Bool { @granted.any(it => it.0 == ability) }
+
+// `later` is for the installed version, and `needs` for the one that comes back.
+fn Installed.undone(self, past: Past, later: Needs, needs: Needs) -> Installed {
+  before = past.install
+  var undone = Installed {
+    version: before.version,
+    granted: @granted.filter(it => is_requested(needs, it.0)) + past.dropped,
+  }
+
+  for name, each in needs {
+    is_off = if later.has(name) { @off.has(name) } else { before.off.has(name) }
+    if is_off { undone.off.add(name) }
+    for ability in each {
+      could_use = before.has_grant(ability) and not before.held.has((name, ability))
+      is_held = if later.has(name) and later[name].has(ability) {
+        @held.has((name, ability))
+      } else {
+        before.held.has((name, ability)) or (undone.has_grant(ability) and not could_use)
+      }
+
+      if is_held { undone.held.add((name, ability)) }
+    }
+  }
+
+  undone
+}
+
 fn Installed.allows(self, ability: Text, session: Choice?) -> Bool {
   @granted.has((ability, none)) or @granted.has((ability, session))
 }
@@ -239,6 +273,7 @@ type Player {
   sessions: List<Text>,
   published: List<List<Published>>,
   installs: List<Installed?> = [none, none],
+  pasts: List<Past?> = [none, none],
 }
 
 fn version_body(version: Int) -> Text { json.object().put("version", "{version}").finish() }
@@ -284,6 +319,7 @@ fn Player.withdraw(edit self, mod: Side, ability: Text) {
   var install = copy earlier
   install.granted.retain(it => it.0 != ability)
   @installs[mod] = install
+  if edit @pasts[mod] is some(past) { past.dropped.retain(it => it.0 != ability) }
 
   needs = @published[mod][install.version].needs
   for session in everywhere {
@@ -365,7 +401,12 @@ fn Player.install(edit self, mod: Side, version: Choice) {
   needed = @published[mod][earlier.version].needs
   install.update(version, needed, needs)
   @installs[mod] = install
-  @check_grants_in(reply, install, needs)
+  if version != earlier.version {
+    dropped = earlier.granted.filter(it => not install.granted.has(it))
+    @pasts[mod] = Past { install: earlier, dropped }
+  }
+
+  @check_install_in(reply, mod)
 
   expect previewed.text_at("from") == "{earlier.version}" and previewed.text_at("to") == "{version}"
   expect previewed.json_at("changes") == json.encode(expected_changes(needed, needs))
@@ -381,13 +422,49 @@ fn Player.install(edit self, mod: Side, version: Choice) {
   }
 }
 
+fn Player.undo(edit self, mod: Side, is_stale: Bool) {
+  version = @installs[mod]?.version else 0
+  seen = version_body(if is_stale { (version + 1) % 3 } else { version })
+  reply = @client.post("/installs/{mods[mod]}/undo", seen)
+  install = @installs[mod] else {
+    expect refusal(reply) == "404 not_found"
+    return
+  }
+
+  if is_stale {
+    expect refusal(reply) == "409 other_version"
+  } else if @pasts[mod].take() is some(past) {
+    versions = @published[mod]
+    @installs[mod] =
+      install.undone(past, versions[version].needs, versions[past.install.version].needs)
+    @check_install_in(reply, mod)
+  } else {
+    expect refusal(reply) == "409 nothing_to_undo"
+  }
+}
+
+// This compares the server with itself, so it doesn't rest on the model's undo.
+fn Player.update_and_undo(edit self, mod: Side, version: Choice) {
+  if (@installs[mod]?.version else version) == version { return }
+  before = @client.get("/installs/{mods[mod]}")
+  @install(mod, version)
+  @undo(mod, is_stale: false)
+  after = @client.get("/installs/{mods[mod]}")
+  for field in ["mod", "grants", "ungranted", "off", "held"] {
+    expect after.json_at(field) == before.json_at(field)
+  }
+}
+
 fn Player.take_step(edit self, mod: Side, step: Step) {
   path = "/installs/{mods[mod]}"
   match step {
     :install(version) => @install(mod, version)
+    :undo(is_stale) => @undo(mod, is_stale)
+    :update_and_undo(version) => @update_and_undo(mod, version)
     :uninstall => {
       expect @client.delete(path).status() == if @installs[mod] is none { 404 } else { 204 }
       @installs[mod] = none
+      @pasts[mod] = none
     }
     :grant(ability, session) => @grant(mod, abilities[ability], session)
     :grant_all(session) => for ability in abilities { @grant(mod, ability, session) }
@@ -406,6 +483,10 @@ fn Player.take_step(edit self, mod: Side, step: Step) {
       @sessions[session] = new_session(@client)
       for edit installed in @installs {
         if edit installed is some(install) { install.granted.retain(it => it.1 != session) }
+      }
+
+      for edit remembered in @pasts {
+        if edit remembered is some(past) { past.dropped.retain(it => it.1 != session) }
       }
     }
     :crash => {
@@ -465,7 +546,10 @@ data ShownGrant is Json { ability: Text, session: Text? }
 
 // The engine's list can't show a grant for a session that has ended, or one that enables nothing.
 fn Player.check_grants(self, mod: Side) {
-  reply = @client.get("/installs/{mods[mod]}")
+  @check_install_in(@client.get("/installs/{mods[mod]}"), mod)
+}
+
+fn Player.check_install_in(self, reply: Reply, mod: Side) {
   install = @installs[mod] else {
     expect reply.status() == 404
     return
@@ -473,6 +557,8 @@ fn Player.check_grants(self, mod: Side) {
 
   Published { needs, shown, .. } = @published[mod][install.version]
   expect reply.json_at("mod") == shown
+  expect reply.json_at("undo_to")
+    == if @pasts[mod] is some(past) { "\"{past.install.version}\"" } else { "null" }
   @check_grants_in(reply, install, needs)
 }
 
@@ -498,7 +584,7 @@ fn random_step(edit rng: Rng) -> Step {
   (choice, other) = (rng.below(3), rng.below(3))
   session: Choice? = if rng.below(3) == 0 { none } else { other }
   names = List.filled_by(1 + rng.below(2), _ => feature_names[rng.below(feature_names.size)])
-  match rng.below(25) {
+  match rng.below(31) {
     0..=3 => :install(choice)
     4 => :uninstall
     5..=8 => :grant(choice, session)
@@ -508,6 +594,8 @@ fn random_step(edit rng: Rng) -> Step {
     17 | 18 => :restart_game(choice)
     19 | 20 => :switch_off(names)
     21..=23 => :switch_on(names, is_stale: rng.below(5) == 0)
+    24..=27 => :undo(is_stale: rng.below(5) == 0)
+    28 | 29 => :update_and_undo(choice)
     else => :crash
   }
 }
@@ -528,7 +616,7 @@ test "the server agrees with a plain model" (seed: u64) {
       for mod in 0..2 { player.take_step(mod, :install(rng.below(3))) }
     }
 
-    for _ in 0..100 {
+    for _ in 0..125 {
       (who, mod, step) = (rng.below(2), rng.below(2), random_step(edit rng))
       players[who].take_step(mod, step)
       for player in players {
