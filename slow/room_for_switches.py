@@ -1,5 +1,6 @@
 #!/usr/bin/env python3
-"""Adds 20,000 installs to the worst full catalog, each with 1,000 features that are off and held.
+"""Adds 20,000 installs to the worst full catalog, each with 1,000 features that are off and held,
+and an update to undo from a version in which they were too.
 
 This takes minutes, so the gate doesn't run it. Run it in an empty folder, with the built server's
 path in PROGRAM and a free port in PORT.
@@ -39,6 +40,7 @@ with Server(STET_MEMORY="1G") as server:
     server.token = tokens[0]
     assert [len(mod["blocked"]) for mod in server.engine_list(sessions[0])] == [1_000] * len(MODS)
     server.call(200, "GET", f"/installs/{MODS[0]}/update?version=1")
+    assert len(server.call(200, "POST", f"/installs/{MODS[0]}/undo", {"version": "3"})["held"]) == 1_000
     server.call(201, "POST", "/sessions")
     server.call(200, "DELETE", f"/installs/{MODS[0]}/grants/camera")
     server.call(204, "DELETE", f"/sessions/{sessions[0]}")

@@ -75,6 +75,9 @@ def heaviest_mods():
             shown = call(200, "GET", f"/mods/m{n:063}/1/chain?feature={[*features][-1]}&ability=read_files")
             assert shown["chain"] == reply["requests"][0]["chain"]
             call(200, "PUT", f"/installs/m{n:063}", {"version": "1"})
+            call(201, "POST", "/mods", {"name": f"m{n:063}", "version": "2", "functions": {}, "features": {}})
+            call(200, "PUT", f"/installs/m{n:063}", {"version": "2"})
+            assert call(200, "POST", f"/installs/m{n:063}/undo", {"version": "2"})["mod"] == reply
             assert call(200, "GET", f"/installs/m{n:063}/update?version=1")["after"]["mod"] == reply
         else:
             assert reply["message"] == "its chains of calls are too long to show"

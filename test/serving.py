@@ -71,18 +71,19 @@ class Server:
             cursor = page["next"]
 
     def publish_growing_mod(self, name):
-        """Version 1 has one feature, and version 2 has the most. Every feature needs every ability."""
+        """Version 1 has one feature, and 2 and 3 have the most. Every feature needs every ability."""
         functions = {"a": ["engine/" + ability for ability in ABILITIES]}
-        for version, features in [("1", ["first"]), ("2", MOST_FEATURES)]:
+        for version, features in [("1", ["first"]), ("2", MOST_FEATURES), ("3", MOST_FEATURES)]:
             self.call(201, "POST", "/mods", {
                 "name": name, "version": version, "functions": functions,
                 "features": {feature: ["a"] for feature in features}})
 
     def install_with_most_switches(self, name, session):
-        """Leaves each feature of a growing mod off, and held for every ability."""
+        """Leaves each feature of a growing mod off and held for every ability, as it is in the undo."""
         self.call(200, "PUT", f"/installs/{name}", {"version": "1"})
         for ability in ABILITIES:
             self.call(200, "PUT", f"/sessions/{session}/grants/{name}/{ability}", {"version": "1"})
         self.call(200, "PUT", f"/installs/{name}", {"version": "2"})
-        shown = self.call(200, "POST", f"/installs/{name}/off", {"features": MOST_FEATURES})
+        self.call(200, "POST", f"/installs/{name}/off", {"features": MOST_FEATURES})
+        shown = self.call(200, "PUT", f"/installs/{name}", {"version": "3"})
         assert shown["off"] == MOST_FEATURES and list(shown["held"].values()) == [ABILITIES] * 1_000

@@ -1,5 +1,5 @@
 #!/usr/bin/env python3
-"""Previews, holds and switches the most features that a mod may have, on a server with 1 GiB."""
+"""Previews, holds, switches and undoes the most features that a mod may have, on a server with 1 GiB."""
 from serving import ABILITIES, MOST_FEATURES as NAMES, Server
 
 V1, V2 = {"version": "1"}, {"version": "2"}
@@ -16,6 +16,13 @@ def publish_mod(name, version, functions, features, libraries=()):
 def listed(session, name):
     [mod] = [it for it in server.engine_list(session) if it["mod"] == name]
     return [feature["name"] for feature in mod["features"]], mod["blocked"]
+
+
+def check_undo(name, version):
+    """An update to that version and its undo leave the install as it was."""
+    before = call(200, "GET", f"/installs/{name}")
+    call(200, "PUT", f"/installs/{name}", version)
+    assert call(200, "POST", f"/installs/{name}/undo", version) == {**before, "undo_to": None}
 
 
 def long_chain_to_the_camera(sessions):
@@ -42,6 +49,7 @@ def long_chain_to_the_camera(sessions):
     assert listed(sessions[0], "wide") == (NAMES, {})
     assert call(200, "POST", "/installs/wide/off", {"features": NAMES})["off"] == NAMES
     assert listed(sessions[-1], "wide") == ([], {name: {"off": True, "held_for": [], "lacks": []} for name in NAMES})
+    check_undo("wide", V1)
 
 
 def everything_changes(sessions):
@@ -64,6 +72,11 @@ def everything_changes(sessions):
     assert call(200, "POST", f"/installs/{mod}/off", {"features": names["2"]})["off"] == names["2"]
     assert listed(sessions[0], mod)[1] == {
         name: {"off": True, "held_for": ABILITIES, "lacks": []} for name in names["2"]}
+
+    # One of these replaces every feature, and the other drops every grant.
+    publish_mod(mod, "3", {}, {})
+    for version in [V1, {"version": "3"}]:
+        check_undo(mod, version)
     assert call(200, "POST", f"/installs/{mod}/on", {**V2, "features": names["2"]})["held"] == {}
 
 
