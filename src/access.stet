@@ -52,6 +52,8 @@ pub fn Player.save(self, edit state: State, mod: Str, install: Install) {
 
 // The player's open sessions, oldest first.
 pub fn Player.session_ids(self, state: State) -> List<Text> {
+  claim every id: Text { result.has(id) == state.sessions.has((@id(), id)) }
+
   state.sessions.all().under(@id()).keys().map(((_, id)) => id)
 }
 
@@ -69,6 +71,7 @@ spec fn Player.only_loses_grants(self, before: State, after: State, key: (Text, 
       and now.version == earlier.version
       and now.requested == earlier.requested
       and identical(now.switches, earlier.switches)
+      and identical(now.undo, earlier.undo)
       and every grant in now.grants { earlier.grants.has(grant) })
 }
 

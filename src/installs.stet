@@ -82,6 +82,8 @@ fn save_install(edit state: State, player: Player, mod: Text, version: Text) -> 
     }
   }
 
+  claim identical(state.sessions, old state.sessions)
+
   install = if state.installs.has(player.key(mod)) {
     updated(state, mod, player.install(state, mod), version)
   } else {

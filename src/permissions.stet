@@ -159,7 +159,7 @@ pub fn Install.grant(edit self, seen_version: Text, ability: Ability, scope: Sco
   claim succeeds == (seen_version == old @version and (old @requested).has(ability))
   claim if fails { self == old self }
   claim @version == old @version and @requested == old @requested
-  claim identical(@switches, old @switches)
+  claim identical(@switches, old @switches) and identical(@undo, old @undo)
   claim if succeeds {
     every other: Ability, session: Text? {
       @allows(other, session)
@@ -257,7 +257,7 @@ pub fn Install.outlook_without(
 
 pub fn Install.end_session(edit self, id: Text) {
   claim @version == old @version and @requested == old @requested
-  claim identical(@switches, old @switches)
+  claim identical(@switches, old @switches) and identical(@undo, old @undo)
   claim every grant: Grant {
     @grants.has(grant) == ((old @grants).has(grant) and grant.scope != :session(id))
   }
@@ -295,7 +295,10 @@ pub fn Install.follows_update(self, earlier: Install, from: [Feature], to: [Feat
 // What it takes to undo an update to a version that asks for `requested`.
 pub fn Install.undo_for(self, requested: [Ability]) -> Undo {
   claim result.version == @version and identical(result.switches, @switches)
-  claim every ability: Ability { result.granted.has(ability) == @has_grant(ability) }
+  claim every ability: Ability {
+    result.granted.has(ability) == any grant in @grants { grant.ability == ability }
+  }
+
   claim every grant: Grant {
     result.has_dropped(grant) == (@grants.has(grant) and not requested.has(grant.ability))
   }
@@ -349,11 +352,12 @@ pub fn Install.update(
   // It never inherits an ability that the player hasn't seen.
   claim every grant in @grants { (old @requested).has(grant.ability) }
 
-  @undo = @undo_for(requested)
+  undo = @undo_for(requested)
   @switches = @switches_after(earlier, features)
   @grants.retain(grant => requested.has(grant.ability))
   @version = version
   @requested = requested
+  @undo = undo
 }
 
 // The abilities that have a grant now, and had none before the update.
@@ -387,7 +391,14 @@ pub fn Install.undone(
   }
 
   var grants = copy @grants
-  for Dropped { at, grant } in undo.dropped {
+  for done, Dropped { at, grant } in undo.dropped {
+    invariant every other: Grant {
+      grants.has(other)
+        == (@grants.has(other)
+          or (other.lasts_in(open_sessions)
+            and any i in 0..done { undo.dropped[i].grant == other }))
+    }
+
     // Its place may be past the end, if grants that were before it have gone.
     if grant.lasts_in(open_sessions) { grants.insert(min(at, grants.size), grant) }
   }
@@ -414,7 +425,25 @@ pub fn Install.follows_undo(
   later: [Feature],
   features: [Feature],
 ) -> Bool {
-  @switches == updated.switches.undone(undo.switches, later, features, updated.granted_since(undo))
+  claim if result {
+    updated.switches.undoes_to(
+      @switches,
+      undo.switches,
+      later,
+      features,
+      updated.granted_since(undo),
+    )
+  }
+
+  expected = updated.switches.undone(undo.switches, later, features, updated.granted_since(undo))
+  prove if @switches == expected {
+    every at: Int, ability: Ability {
+      @switches.is_off(at) == expected.is_off(at)
+        and @switches.is_held_for(at, ability) == expected.is_held_for(at, ability)
+    }
+  }
+
+  @switches == expected
 }
 
 pub fn Grant.lasts_in(self, open_sessions: [Text]) -> Bool {

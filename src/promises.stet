@@ -2,13 +2,15 @@
 // search, so a mistake in what those are claimed to do can't hide here. Nothing calls this code.
 import ./abilities { Ability }
 import ./call_graph { CallGraph }
+import ./installs
 import ./manifest { ModManifest, names_one_of }
-import ./permissions { Install }
+import ./permissions { Grant, Install, Undo }
 import ./sessions { EnabledMod }
 import ./state { Libraries, Release, State }
 import ./switches { gains }
 import ./tracing { Feature }
 import ./true_traces { has_true_trace, is_graph_of, lists_call }
+import ./undoing { is_undone }
 import ./views { ReleaseView }
 
 // Whether the manifests list each call in `chain`, from a start of `feature` to the ability.
@@ -97,8 +99,9 @@ pub proof fn listed_libraries_are_safe_to_load(
   }
 }
 
-// Every saved update passes `carries_switches`, and any other change to an install passes
-// `Switches.keeps`. So once a feature is stopped here, only the player or another update frees it.
+// Every saved update passes `carries_switches`, and any other change to an install but an undo
+// passes `Switches.keeps`. So once a feature is stopped here, only the player or another version
+// frees it.
 pub proof fn an_update_starts_nothing_unseen(
   state: State,
   mod: Text,
@@ -128,6 +131,112 @@ pub proof fn an_update_starts_nothing_unseen(
         and every ability in to.trace.features[at].needs {
           install.switches.is_held_for(at, ability)
             or not earlier.switches.is_held_for(was, ability)
+        }
+    }
+  }
+}
+
+// An undo straight after an update leaves just what the player had before it.
+pub proof fn an_undo_takes_the_update_back(
+  state: State,
+  player: Text,
+  mod: Text,
+  earlier: Install,
+  version: Text,
+  back: Install,
+) {
+  require state.has_true_traces() and state.installs_follow_releases()
+  require state.grants_name_open_sessions()
+  require identical(state.install_of(player, mod), some(earlier))
+  require version != earlier.version and state.releases.has((mod, version))
+  require is_undone(state, player, mod, installs.updated(state, mod, earlier, version), back)
+  claim back.version == earlier.version
+  claim every grant: Grant { back.grants.has(grant) == earlier.grants.has(grant) }
+  claim state.releases.row((mod, earlier.version)) is some(release)
+    and every at in 0..release.trace.features.size {
+      back.switches.is_off(at) == earlier.switches.is_off(at) and every ability: Ability {
+        back.switches.is_held_for(at, ability) == earlier.switches.is_held_for(at, ability)
+      }
+    }
+
+  prove back.requested == earlier.requested
+  prove every grant in earlier.grants { state.is_open(player, grant.scope) }
+
+  updated = installs.updated(state, mod, earlier, version)
+  prove every grant: Grant {
+    earlier.grants.has(grant) == (updated.grants.has(grant) or updated.has_dropped(grant))
+  }
+
+  prove every grant: Grant { back.grants.has(grant) == earlier.grants.has(grant) }
+  if state.releases.row((mod, earlier.version)) is some(release)
+      and state.releases.row((mod, version)) is some(later)
+      and updated.undo is some(undo) {
+    names_differ(release, state.libraries)
+    names_differ(later, state.libraries)
+    switches.undo_reverses_update(
+      earlier.switches,
+      updated.switches,
+      back.switches,
+      release.trace.features,
+      later.trace.features,
+      earlier.grants.map(grant => grant.ability),
+      updated.granted_since(undo),
+    )
+  }
+}
+
+// A trace's features have the names in its manifest, which are the keys of a map.
+proof fn names_differ(release: Release, libraries: Libraries) {
+  require has_true_trace(release, libraries)
+  claim switches.have_own_names(release.trace.features)
+
+  names = release.manifest.features.keys()
+  prove release.trace.features.map(feature => feature.name) == names
+  prove every at, feature in release.trace.features { feature.name == names[at] }
+}
+
+spec fn could_use(undo: Undo, at: Int, ability: Ability) -> Bool {
+  undo.granted.has(ability) and not undo.switches.is_held_for(at, ability)
+}
+
+// Whatever the player has done since the update, an undo lets nothing start behind their back.
+pub proof fn an_undo_starts_nothing_unseen(
+  state: State,
+  player: Text,
+  mod: Text,
+  updated: Install,
+  undo: Undo,
+  back: Install,
+  later: Release,
+  release: Release,
+  at: Size,
+) {
+  require is_undone(state, player, mod, updated, back) and identical(updated.undo, some(undo))
+  require state.releases.row((mod, updated.version)) is some(row) and identical(row, later)
+  require state.releases.row((mod, back.version)) is some(row) and identical(row, release)
+  require at < release.trace.features.size
+
+  // A feature that gets an ability back is held for it, unless it could use it before the update.
+  claim every ability: Ability, session: Text? {
+    if updated.allows(ability, session)
+        and gains(release.trace.features[at], ability, later.trace.features) {
+      back.switches.is_held_for(at, ability) or could_use(undo, at, ability)
+    }
+  }
+
+  // It adds no hold for what the feature could use.
+  claim every ability: Ability {
+    if could_use(undo, at, ability) and back.switches.is_held_for(at, ability) {
+      updated.switches.had_held(later.trace.features, release.trace.features[at].name, ability)
+    }
+  }
+
+  // What's off stays off, and a hold lasts while the feature needs that ability.
+  claim every was, feature in later.trace.features {
+    if feature.name == release.trace.features[at].name {
+      (back.switches.is_off(at) or not updated.switches.is_off(was))
+        and every ability in release.trace.features[at].needs {
+          back.switches.is_held_for(at, ability) or not updated.switches.is_held_for(was, ability)
         }
     }
   }

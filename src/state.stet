@@ -292,7 +292,7 @@ pub spec fn State.install_of(self, player: Text, mod: Text) -> Install? {
   @installs.row((player, mod))?.read(private_rows.read_as(player))
 }
 
-spec fn State.grants_name_open_sessions(self) -> Bool {
+pub spec fn State.grants_name_open_sessions(self) -> Bool {
   every player: Text, mod: Text {
     if @install_of(player, mod) is some(install) {
       every grant in install.grants {
@@ -387,7 +387,22 @@ pub fn State.carries_switches(self, mod: Str, earlier: Install, install: Install
     })
 }
 
-pub fn State.restores_switches(self, mod: Str, updated: Install, install: Install) -> Bool {
+pub spec fn State.has_undone_switches(self, mod: Str, updated: Install, install: Install) -> Bool {
+  updated.undo is some(undo)
+    and @releases.row((mod, updated.version)) is some(later)
+    and @releases.row((mod, install.version)) is some(release)
+    and updated.switches.undoes_to(
+      install.switches,
+      undo.switches,
+      later.trace.features,
+      release.trace.features,
+      updated.granted_since(undo),
+    )
+}
+
+fn State.restores_switches(self, mod: Str, updated: Install, install: Install) -> Bool {
+  claim if result { @has_undone_switches(mod, updated, install) }
+
   undo = updated.undo else return false
   @releases.has((mod, updated.version))
     and @releases.has((mod, install.version))

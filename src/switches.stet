@@ -209,6 +209,33 @@ pub fn Switches.undone(
   next
 }
 
+pub spec fn have_own_names(features: [Feature]) -> Bool {
+  every i in 0..features.size, j in 0..features.size {
+    if features[i].name == features[j].name { i == j }
+  }
+}
+
+pub proof fn undo_reverses_update(
+  saved: Switches,
+  updated: Switches,
+  undone: Switches,
+  features: [Feature],
+  later: [Feature],
+  granted: [Ability],
+  newly_granted: [Ability],
+) {
+  require have_own_names(features) and have_own_names(later)
+  require every ability: Ability { not newly_granted.has(ability) }
+  require saved.updates_to(updated, features, later, granted)
+  require updated.undoes_to(undone, saved, later, features, newly_granted)
+  claim every at in 0..features.size { undone.is_off(at) == saved.is_off(at) }
+  claim every at in 0..features.size {
+    every ability: Ability {
+      undone.is_held_for(at, ability) == saved.is_held_for(at, ability)
+    }
+  }
+}
+
 // The switches and holds that an update from `features` to `later` doesn't carry over.
 fn Switches.forgotten_by_update(self, features: [Feature], later: [Feature]) -> Switches {
   claim every at, feature in features {

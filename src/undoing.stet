@@ -5,7 +5,7 @@ import server/http { Request, Response, SignedIn }
 import server/verbs { Verbs }
 import ./access { Player }
 import ./manifest { PackageName, Version }
-import ./permissions { Install }
+import ./permissions { Grant, Install }
 import ./refusals
 import ./state { database, State }
 import ./views { InstallView }
@@ -23,14 +23,48 @@ fn undo_update(
   mod: PackageName,
   installed: Installed,
 ) -> Response {
+  claim before save_undo(_, _, of_mod, version) { of_mod == mod and version == installed.version }
+
   database.write(request, caller, (state, tx) => {
     install = save_undo(edit state, access.writing(tx), mod, installed.version)
     http.json_of(200, InstallView.of(state, mod, install))
   })
 }
 
+// Whether `install` is what an undo makes of the player's `updated`.
+pub spec fn is_undone(
+  state: State,
+  player: Text,
+  mod: Text,
+  updated: Install,
+  install: Install,
+) -> Bool {
+  install.undoes(updated)
+    and state.has_undone_switches(mod, updated, install)
+    and state.requested_by(mod, install.version) == install.requested
+    and every grant: Grant {
+      comes_back = updated.has_dropped(grant) and state.is_open(player, grant.scope)
+      install.grants.has(grant)
+        == (install.requested.has(grant.ability) and (updated.grants.has(grant) or comes_back))
+    }
+}
+
 // Returns the install as it's saved.
 fn save_undo(edit state: State, player: Player, mod: Text, version: Text) -> Install {
+  claim succeeds
+    == ((old state).install_of(player.id(), mod) is some(updated)
+      and updated.version == version
+      and updated.undo is not none)
+  claim if succeeds {
+    (old state).install_of(player.id(), mod) is some(updated)
+      and is_undone(old state, player.id(), mod, updated, result)
+      and identical(state.install_of(player.id(), mod), some(result))
+  }
+
+  // It changes no other mod, and no session.
+  claim state.installs.differs_only_at(old state.installs, (player.id(), mod))
+  claim identical(state.sessions, old state.sessions)
+
   updated = player.install(state, mod)
   if version != updated.version { fail refusals.other_version() }
   undo = updated.undo else fail error.conflict("there's no update to undo", code: "nothing_to_undo")
