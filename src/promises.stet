@@ -167,7 +167,6 @@ pub proof fn an_undo_takes_the_update_back(
     earlier.grants.has(grant) == (updated.grants.has(grant) or updated.has_dropped(grant))
   }
 
-  prove every grant: Grant { back.grants.has(grant) == earlier.grants.has(grant) }
   if state.releases.row((mod, earlier.version)) is some(release)
       and state.releases.row((mod, version)) is some(later)
       and updated.undo is some(undo) {
@@ -192,7 +191,6 @@ proof fn names_differ(release: Release, libraries: Libraries) {
 
   names = release.manifest.features.keys()
   prove release.trace.features.map(feature => feature.name) == names
-  prove every at, feature in release.trace.features { feature.name == names[at] }
 }
 
 spec fn could_use(undo: Undo, at: Int, ability: Ability) -> Bool {
