@@ -3,8 +3,8 @@
 An HTTP service that lets players control what game mods may do. Authors submit manifests of their
 scripts' calls. The service follows those calls through shared libraries to the engine's abilities,
 such as the microphone. Players grant abilities for one session or for good, and the engine fetches
-the features that it may start. Players can preview an update, and switch each feature on or off.
-NOTES.md has the open questions and the smaller rules.
+the features that it may start. Players can preview an update, undo it, and switch each feature on or
+off. NOTES.md has the open questions and the smaller rules.
 
 ## Running it
 
@@ -24,7 +24,8 @@ with a grant each. To raise it, add 4 MiB of memory for each MiB of catalog and 
 Two risks remain. Anyone may publish and nothing is removed, so a few accounts, or even one, can use
 up the catalog, and nobody can publish until you raise the limit. And many accounts' own data, such
 as their installs and idempotency keys, can still fill memory. Players can then take abilities
-away, but get 507 when they install, grant, switch a feature or start a session.
+away, but get 507 when they install, grant, switch a feature or start a session, and may when
+they undo an update.
 
 ```sh
 URL=http://127.0.0.1:8080
@@ -64,8 +65,8 @@ A feature starts exactly when all that it needs is granted, and it's neither hel
 In an update, a feature *gains* each ability that it needs and that the feature of that name didn't
 need in the installed version. It's *held* for each of those that has a grant at that moment, for
 good or for any session. A hold lasts until the player switches the feature on, or an update stops it
-needing that ability. Off lasts through updates too. A feature that an update drops is forgotten,
-and uninstalling forgets everything.
+needing that ability. Off lasts through updates too. A feature that an update drops is forgotten
+unless that update is undone, and uninstalling forgets everything.
 
 The reply to an install, a grant or a switch has `grants`, `off`, `held`, which gives the abilities
 that each held feature is held for, and `ungranted`, which leaves out what only switched-off features
@@ -75,8 +76,19 @@ A preview has the versions `from` and `to`, each feature's `changes` as `{"chang
 "loses"}`, and `after`, the reply that the update would get. For new sessions and for each open one,
 it lists the features that are `surviving`, `stopping` and `starting`.
 
-Data from before there were switches opens with nothing off or held. Once this version has saved an
-install, an earlier one may refuse the data, so take a backup first.
+An *undo* takes back a mod's last update, at any time. The earlier version is installed again, with
+the grants, features and holds that the update dropped, and without the holds that it made. It keeps
+what the player has decided since, so a grant that was withdrawn, or whose session has ended, doesn't
+come back. A feature that gets an ability back is newly held for it only if that has a grant now and
+had none before the update.
+
+The reply to an install or an undo also has `undo_to`, the version that an undo would bring back.
+It's `null` after a first install or an undo. Installing the version that's already installed leaves
+it as it was, and going back by `PUT` is an ordinary update.
+
+Data from before there were switches opens with nothing off or held, and data from before undos with
+nothing to undo. Once this version has saved an install, an earlier one may refuse the data, so take
+a backup first.
 
 ## Routes
 
@@ -94,6 +106,7 @@ Any member may be both an author and a player. All routes need a bearer token, a
 | `GET /mods/:name/:version/chain?feature=F&ability=A` | Gives a shortest `chain` from that feature to that ability |
 | `GET /installs/:mod/update?version=V` | Previews an update, and changes nothing |
 | `PUT /installs/:mod` | Installs or updates to `{"version"}`, and shows its requests |
+| `POST /installs/:mod/undo` | Takes back the last update, and replies as an install does. It's 409 `other_version` unless `{"version"}` is the installed one, and then 409 `nothing_to_undo` if `undo_to` is `null` |
 | `GET /installs`, `GET /installs/:mod`, `DELETE /installs/:mod` | Lists, shows or uninstalls |
 | `PUT /installs/:mod/grants/:ability` | Grants for good. `{"version"}` has to be the installed one |
 | `PUT /sessions/:session/grants/:mod/:ability` | The same, for one session |
@@ -127,12 +140,20 @@ and 64 bytes more, or twice that in a feature, and each version as another 4,096
 - Each install is of a published version, and asks for just what that version does. It has no grant
   for anything else.
 - A session's grant names one of that player's open sessions, so it ends with the session.
-- Only the two grant routes add a grant, and only for the mod, version, ability and session in the
-  request. Installing, updating, withdrawing and starting a session add none.
+- Only the two grant routes add a new grant, and only for the mod, version, ability and session in
+  the request. Installing, updating, withdrawing and starting a session add none. Only the undo route
+  brings one back, and only one that the mod's last update dropped.
+- An update remembers just the version, switches, holds and dropped grants from before it, and which
+  abilities had a grant. Until the next update or undo, that can only lose grants. A first install or
+  an undo leaves nothing to undo.
+- After an undo, a feature that both versions have is off just if it was at that moment, and one that
+  returns is off just if it was before the update. A feature keeps its holds for what it still needs,
+  gets back those that the update lifted, and is otherwise held just for the abilities that it gets
+  back and that have a grant now but had none before the update.
 - After an update, a feature is held for just the granted abilities that it gained, and those that it
   was held for and still needs. It's off just if the feature of that name was.
-- Apart from an update or uninstalling, only the route that switches features on lifts a hold or
-  ends an off, and only for the mod and version in the request.
+- Apart from an update, an undo or uninstalling, only the route that switches features on lifts a hold
+  or ends an off, and only for the mod and version in the request.
 - No route can change a published version, publish under another author's name, or change another
   player's installs or sessions. A route can only look inside the caller's own.
 
@@ -147,7 +168,7 @@ and 64 bytes more, or twice that in a feature, and each version as another 4,096
   granted, and none is off or held. `blocked` has just the other features, with their true reasons.
   The list is refused unless the session is one of the caller's open ones. That its pages leave no
   mod out is only tested.
-- An install's `ungranted`, `off` and `held` are true of the install that they're made from.
+- An install's `ungranted`, `off`, `held` and `undo_to` are true of the install that they're made from.
 - A preview is made from the very install that the update would save from the same data. Its `after`
   shows that install, and its lists have just the features that survive, stop and start. Its
   `changes`, and that it has every open session, are only tested.
@@ -168,11 +189,16 @@ and 64 bytes more, or twice that in a feature, and each version as another 4,096
   for, and any session that it names is open. It allows nothing more in any other session.
 - Any published version can be installed, unless it would be the player's 1,001st mod. An update is
   saved with just the grants for abilities that both versions ask for.
+- An undo is accepted exactly when it names the installed version and there's an update to undo. Of
+  the current grants, and the dropped ones that are for good or for an open session, it saves just
+  those that the earlier version asks for. It changes no other mod.
+- An undo straight after an update leaves just the version, grants, switches and holds from before
+  it. That the grants are in the same order is only tested.
 - A withdrawal is accepted whenever the mod is installed. The saved install then allows that ability
-  in no session, and keeps its other grants. The features that it reports as surviving are just
-  those of the installed version that are enabled after it. Its routes pass on no other mod or
-  ability than the request's. That the report has every open session, and its lists of what's
-  stopping and already off, are only tested.
+  in no session, has no grant of it for an undo to bring back, and keeps its other grants. The
+  features that it reports as surviving are just those of the installed version that are enabled
+  after it. Its routes pass on no other mod or ability than the request's. That the report has every
+  open session, and its lists of what's stopping and already off, are only tested.
 
 The proofs take the store's word for its tables, and stop at a reply's record, before it's JSON.
 Where they say "accepted", the server may still refuse a request for lack of memory, disk or time.
@@ -193,13 +219,15 @@ the one on traces and the one on what an install asks for, which is checked only
 - That a 21st session ends the oldest, and that ending a session keeps the player's other grants.
 - That acknowledged changes outlast crashes and disk faults, and that racing requests are safe.
 - That no reply gives away what another player has installed, granted or switched off.
-- That data from before the switches opens (test/old_data.py), and that 1,000 features can be
-  previewed, held and switched at once (test/wide_updates.py).
+- Which refusal an undo gets.
+- That data from before the switches or undos opens (test/old_data.py), and that 1,000 features can
+  be previewed, held, switched and brought back at once (test/wide_updates.py).
 - That what's over a limit is refused, which test/largest.py tries through the built server. The
   slowest manifest there takes about two seconds to publish.
 - That a full catalog stops nothing but publishing, and that the default one leaves room for 20,000
   installs, with the manifests that we found to take the most memory (test/room.py). They also fit
-  if each has 1,000 features off and held, which slow/room_for_switches.py tries outside the gate.
+  if each has 1,000 features off and held, both now and in its undo, which slow/room_for_switches.py
+  tries outside the gate.
 - That abilities can be taken away when memory is full or an account has its 10,000 idempotency
   keys, and that large replies aren't kept in memory (test/full.py).
 
