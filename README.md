@@ -132,9 +132,9 @@ and 64 bytes more, or twice that in a feature, and each version as another 4,096
 ## What's proved
 
 **Of the saved data, whichever route changes it:**
-- Each mod's saved trace is that of its manifest and the library versions that it names. A feature
-  needs just the abilities that their calls lead to from its starts, through any circles. One link
-  is checked on every publish: that the libraries that were traced still match their rows.
+- A feature needs just the abilities that it can reach, through any circles of calls, in its mod's
+  manifest and the library versions that this names. The proof relies on a check at every publish,
+  that the libraries that were traced are the saved ones.
 - No publish leaves the catalog's total over its limit, since the total is checked on every one.
   That it's the sum of every version's weight is only tested.
 - Each install is of a published version, and asks for just what that version does. It has no grant
@@ -144,14 +144,15 @@ and 64 bytes more, or twice that in a feature, and each version as another 4,096
   the request. Installing, updating, withdrawing and starting a session add none. Only the undo route
   brings one back, and only one that the mod's last update dropped.
 - An update remembers just the version, switches, holds and dropped grants from before it, and which
-  abilities had a grant. Until the next update or undo, that can only lose grants. A first install or
-  an undo leaves nothing to undo.
-- After an undo, a feature that both versions have is off just if it was at that moment, and one that
-  returns is off just if it was before the update. A feature keeps its holds for what it still needs,
-  gets back those that the update lifted, and is otherwise held just for the abilities that it gets
-  back and that have a grant now but had none before the update.
+  abilities had a grant. Until the next update or undo, dropped grants may be forgotten, and nothing
+  else that it remembers can change. A first install or an undo leaves nothing to undo.
 - After an update, a feature is held for just the granted abilities that it gained, and those that it
   was held for and still needs. It's off just if the feature of that name was.
+- An undo switches no feature on or off if both versions have it. One that returns is off just if it
+  was before the update.
+- After an undo, a feature keeps its holds for what it still needs, and gets back those that the
+  update lifted. It's newly held for an ability exactly when it gets that back, and the ability has a
+  grant now but had none before the update.
 - Apart from an update, an undo or uninstalling, only the route that switches features on lifts a hold
   or ends an off, and only for the mod and version in the request.
 - No route can change a published version, publish under another author's name, or change another
@@ -174,11 +175,15 @@ and 64 bytes more, or twice that in a feature, and each version as another 4,096
   `changes`, and that it has every open session, are only tested.
 - A feature's chain goes from one of its starts to the ability, by calls in the saved manifests.
 
-**Of the functions that decide:**
-- Linking refuses just the manifests with a call that can't be followed.
-- Tracing finds a shortest chain for each request. If every library, start and callee that a mod
-  names exists, and it's within the other limits on a mod, tracing refuses it only when such chains
-  weigh over 8 MiB. Where several chains are equally short, that doesn't say which one is weighed.
+**Of the functions that decide.** That each route calls its function before it reports success is only
+tested. So is that a grant, a switch, an update or a withdrawal leaves the player's other mods alone,
+beyond the rules on saved data above.
+- The check on a mod's calls fails exactly when the mod or one of its libraries has a call that can't
+  be followed.
+- Tracing finds a shortest chain for each request.
+- A mod is *sound* if every library, start and callee that it names exists. Tracing refuses a sound
+  mod only if it's over a limit on a mod's size. Where chains are equally short, any of them may be
+  the one that counts toward the 8 MiB.
 - A feature is enabled in a session exactly when all that it needs is granted, for good or for that
   session, and it's neither held nor off.
 - The search for one feature's chain finds a shortest one whenever there's any.
@@ -186,12 +191,12 @@ and 64 bytes more, or twice that in a feature, and each version as another 4,096
   switching on, when it names the installed version. It changes just those features, and no grant.
   Switching off keeps their holds. A first install has nothing off or held.
 - A grant is accepted exactly when it names the installed version and an ability that this asks
-  for, and any session that it names is open. It allows nothing more in any other session.
+  for, and any session that it names is open. A grant for one session allows nothing more in another.
 - Any published version can be installed, unless it would be the player's 1,001st mod. An update is
   saved with just the grants for abilities that both versions ask for.
-- An undo is accepted exactly when it names the installed version and there's an update to undo. Of
-  the current grants, and the dropped ones that are for good or for an open session, it saves just
-  those that the earlier version asks for. It changes no other mod.
+- An undo is accepted exactly when it names the installed version and there's an update to undo. It
+  keeps just the grants that the earlier version asks for, and brings back those that the update
+  dropped, unless they've been withdrawn or their session has ended. It changes no other mod.
 - An undo straight after an update leaves just the version, grants, switches and holds from before
   it. That the grants are in the same order is only tested.
 - A withdrawal is accepted whenever the mod is installed. The saved install then allows that ability
@@ -200,20 +205,22 @@ and 64 bytes more, or twice that in a feature, and each version as another 4,096
   after it. Its routes pass on no other mod or ability than the request's. That the report has every
   open session, and its lists of what's stopping and already off, are only tested.
 
-The proofs take the store's word for its tables, and stop at a reply's record, before it's JSON.
-Where they say "accepted", the server may still refuse a request for lack of memory, disk or time.
-They show that each change keeps the saved data right, and nothing rereads rows that were saved
-before a rule was added. All of the rules on changes are also checked on every write, apart from
-the one on traces and the one on what an install asks for, which is checked only as it's saved.
+The proofs trust the server library to sign callers in, store the data and write replies as JSON. The
+server may refuse any request for lack of memory, disk or time, even one that's "accepted" above.
+
+The proofs show that each change keeps the saved data right. Nothing checks data that was saved before
+a rule was added. The rules on saved data are also checked on each write, apart from the first, on
+what a feature needs.
 
 ## What's only tested
 
-- That the other routes give those functions the right mod and session, and that every route sends
-  its result as JSON. Scenes cover this, and so does a plain model of two players and two mods, on
-  generated manifests and steps.
+- That a route acts on the mod, version, feature and session in the request, except where a rule
+  above says so, and that it sends its result as JSON. Scenes cover this, and so does a plain model of
+  two players and two mods, on generated manifests and steps.
 - That a route answers a valid request at all. The proofs above would let one refuse everything.
-- That a sound mod or library is published if there's room, that a library is saved as it was sent
-  and has its own calls checked, and that the chain shown is the shortest one that tracing found.
+- That a sound mod or library is published if there's room, and an unsound mod is refused.
+- That a library is saved as it was sent and has its own calls checked, and that the chain shown is
+  the shortest one that tracing found.
 - That a feature's chain is given whenever it needs the ability, and that lists are in order.
 - That uninstalling removes the install, and that ending a session closes it.
 - That a 21st session ends the oldest, and that ending a session keeps the player's other grants.
