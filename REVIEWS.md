@@ -44,3 +44,46 @@ Each of these follows README.md, NOTES.md or the server library's limits, but co
    memory is short. With 49,950 functions, 100,000 starts and an 8 MiB chain, 5 of 16 at once got it.
    Beside a full catalog, 2 of 2 did, where one alone gets 409 `catalog_full`. Another player's
    grants, withdrawals and lists all got 200 meanwhile.
+
+## 2027-01-07, of e67bd5b
+
+**No bug found.** This looked where the review above didn't, again on the built server with 1 GiB.
+
+- A search for harm, with no model of the rules: 4,800 random histories, asking only whether a feature
+  ran with an ability that the player hadn't agreed to for it, or had switched it off for. Apart from
+  switches that README.md says are forgotten or lifted, it found just 1 above and 5 below.
+- Random data carried through the builds of 9e03076, 7adc8de, cb49a63 and today, with up to 129
+  features. Every reply was kept, and updates could then be undone exactly. The two earlier builds
+  that I tried on today's data refused it.
+- 30 kills and stops in the middle of seven callers' writes lost none of 76,000 acknowledged changes.
+  Data behind a link opens. With its folder replaced while in use, or its file unable to grow, a
+  withdrawal is refused, and never falsely acknowledged. I didn't try a disk that's really full.
+- Logging out, and 60 accounts deleted in a race with their own writes. Whoever took the name next
+  inherited no install or session.
+- Unknown fields, broken UTF-8, paths that are cut short, conditional GETs, and switches of 2 MB.
+- One player with ten of the largest mods, or 451 of the widest, got every page of the engine's list.
+  Five new shapes of manifest all took less than twice their weight in memory.
+- Strangers with 64 stalled downloads, or 48 of the heaviest chain searches at once, beside a full
+  catalog. Some large reads got 503, but a player with small mods got no refusal.
+
+### For the owner to decide
+
+5. **An undo can start a feature with the very ability that it was switched off for.** In version 1,
+   `commands` and `spy` need the microphone. In version 2, `spy` needs nothing. Install 1, switch
+   `spy` off, and grant the microphone for good. Update to 2, switch the harmless `spy` on, and undo.
+   `off` is `[]`, `held` is `{}`, and the engine may start `spy` with the microphone, which it never
+   could before. Going back by `PUT` holds it. This follows NOTES.md, whose "could already use" leaves
+   out a held feature, but not one that was off. Yet a hold would have returned here, "as the player
+   wasn't shown that ability then". Should a feature that was off be held for what it gets back?
+6. **A full server can refuse to log a player in, and they then can't withdraw.** With
+   `CATALOG_MIB=4000`, have several authors publish libraries whose one function has a 16-letter name
+   and calls itself 100,000 times, until 507. Top up with 100 calls each, and restart. The data now
+   takes more memory than before, and `POST /login` gets 507, also after another restart. A token from
+   before can still withdraw, but tokens last 30 days. This is the server library's limit, at 77% of
+   memory. I didn't reach it with the default catalog, filled up with idempotency keys. README.md says
+   that players can take abilities away from a full server, and doesn't say that they need a token
+   already.
+7. **`/join`, `/login` and `/logout` ignore an `idempotency-key`,** where NOTES.md says that "any other
+   write" gets its first reply or `already_done`. A repeated join gets 409 `taken`, so a player whose
+   first reply was lost is told that their own name is taken. A repeated login gets a new token. That's
+   the server library's way, so it may be just NOTES.md that should change.
