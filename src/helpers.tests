@@ -140,3 +140,36 @@ pub fn radio_player(name: Str) -> TestClient {
   expect player.put("/installs/radio", v1).json_at("undo_to") == "null"
   player
 }
+
+// Publishes four versions of ears, and returns a player who has installed the first. `talk` uses
+// the microphone, and `idle` uses nothing.
+pub fn ears_player(name: Str) -> TestClient {
+  versions = [
+    `{"commands":["talk"],"spy":["talk"]}`,
+    `{"commands":["talk"]}`,
+    `{"commands":["talk"],"spy":["idle"]}`,
+    `{"commands":["idle"],"spy":["idle"]}`,
+  ]
+
+  author = sign_up("author")
+  for at, features in versions {
+    mod = `{"name":"ears","functions":{"talk":["engine/microphone"],"idle":[]},`
+      + "\"version\":\"{at + 1}\",\"features\":{features}}"
+    expect author.post("/mods", mod).status() == 201
+  }
+
+  player = sign_up(name)
+  expect player.put("/installs/ears", v1).status() == 200
+  player
+}
+
+// Grants ears the microphone, for good if there's no session.
+pub fn let_listen(player: TestClient, version: Str, session: Text? = none) {
+  path = if session is some(id) {
+    "/sessions/{id}/grants/ears/microphone"
+  } else {
+    "/installs/ears/grants/microphone"
+  }
+
+  expect player.put(path, version).status() == 200
+}

@@ -1,6 +1,8 @@
 import tasks
 import server/scenarios { Reply, TestClient, kill, start }
-import ./helpers { enabled, new_session, radio_player, refusal, sign_up, v1, v2, v3 }
+import ./helpers {
+  ears_player, enabled, let_listen, new_session, radio_player, refusal, sign_up, v1, v2, v3,
+}
 import ./main { with_server }
 
 with scenarios
@@ -168,17 +170,6 @@ test "a grant from after the update doesn't start a feature that the undo brings
   })
 }
 
-test "an undo doesn't hold a feature for an ability that had any grant before the update" {
-  with_server(() => {
-    ann = radio_player("ann")
-    expect ann.put("/sessions/{new_session(ann)}/grants/radio/microphone", v1).status() == 200
-    expect update(ann, v2).status() == 200
-    expect ann.delete("/installs/radio/grants/microphone").status() == 200
-    grant(ann, v2, ["microphone"])
-    expect undo(ann, v2).json_at("held") == `{}`
-  })
-}
-
 // This runs many times, with a crash, a power loss or a disk fault at each write in turn.
 test "whatever fails, an undo is whole, and loses to a withdrawal or a session's end" {
   with_server(() => {
@@ -201,5 +192,86 @@ test "whatever fails, an undo is whole, and loses to a withdrawal or a session's
     if replies[0].end is :status(200 | 204) {
       expect ann.get("/installs/radio").json_at("ungranted") == `["write_files"]`
     }
+  })
+}
+
+// ## What a feature gets back
+
+const spy_is_held = `{"spy":["microphone"]}`
+
+fn undo_ears(player: TestClient, version: Str) -> Reply {
+  player.post("/installs/ears/undo", version)
+}
+
+test "a grant that was widened after the update doesn't start a feature that the undo brings back" {
+  (ends_first, is_for_good) = (each(true, false), each(true, false))
+  with_server(() => {
+    ann = ears_player("ann")
+    first = new_session(ann)
+    let_listen(ann, v1, first)
+    expect ann.put("/installs/ears", v2).status() == 200
+    if ends_first { expect ann.delete("/sessions/{first}").status() == 204 }
+    second = new_session(ann)
+    let_listen(ann, v2, if is_for_good { none } else { second })
+
+    expect undo_ears(ann, v2).json_at("held") == spy_is_held
+    session = if is_for_good { new_session(ann) } else { second }
+    expect enabled(ann, session) == "commands"
+    expect ann.post("/installs/ears/on", `{"version":"1","features":["spy"]}`).status() == 200
+    expect enabled(ann, session) == "commands spy"
+  })
+}
+
+test "nor does one that was withdrawn and given again, even after a restart" {
+  grants_again = each(true, false)
+  with_server(() => {
+    bob = ears_player("bob")
+    let_listen(bob, v1)
+    expect bob.put("/installs/ears", v3).status() == 200
+    expect bob.delete("/installs/ears/grants/microphone").status() == 200
+    if grants_again { let_listen(bob, v3) }
+    kill()
+    start([])
+
+    undone = undo_ears(bob, v3)
+    expect undone.json_at("held") == if grants_again { spy_is_held } else { `{}` }
+    expect undone.json_at("ungranted") == if grants_again { "[]" } else { `["microphone"]` }
+  })
+}
+
+test "repeating or narrowing a grant holds nothing, but widening it again does" {
+  widens_again = each(false, true)
+  with_server(() => {
+    cy = ears_player("cy")
+    let_listen(cy, v1)
+    expect cy.put("/installs/ears", v2).status() == 200
+    session = new_session(cy)
+    let_listen(cy, v2)
+    for _ in 0..2 { let_listen(cy, v2, session) }
+    if widens_again { let_listen(cy, v2) }
+
+    expect undo_ears(cy, v2).json_at("held") == if widens_again { spy_is_held } else { `{}` }
+    expect enabled(cy, session) == if widens_again { "commands" } else { "commands spy" }
+  })
+}
+
+test "a feature that was off, and was switched on while harmless, is held for what it gets back" {
+  // Version 4 drops the grant, which the undo brings back.
+  (version, switches_on) = (each("3", "4"), each(true, false))
+  with_server(() => {
+    dee = ears_player("dee")
+    expect dee.post("/installs/ears/off", `{"features":["spy"]}`).status() == 200
+    let_listen(dee, v1)
+    installed = v1.replace("1", version)
+    expect dee.put("/installs/ears", installed).status() == 200
+    if switches_on {
+      on = `{"version":"1","features":["spy"]}`.replace("1", version)
+      expect dee.post("/installs/ears/on", on).status() == 200
+    }
+
+    undone = undo_ears(dee, installed)
+    expect undone.json_at("off") == if switches_on { "[]" } else { `["spy"]` }
+    expect undone.json_at("held") == if switches_on { spy_is_held } else { `{}` }
+    expect enabled(dee, new_session(dee)) == "commands"
   })
 }
