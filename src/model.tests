@@ -225,8 +225,8 @@ fn Installed.update(edit self, version: Choice, earlier: Needs, needs: Needs) {
 }
 
 // An install as it was before its last update. `dropped` has the grants that an undo may bring
-// back.
-type Past { install: Installed, dropped: List<(Text, Choice?)> }
+// back, and `widened` the abilities of which a later grant allowed more than was allowed then.
+type Past { install: Installed, dropped: List<(Text, Choice?)>, widened: Set<Text> = Set() }
 
 fn Installed.has_grant(self, ability: Text) -> Bool { @granted.any(it => it.0 == ability) }
 
@@ -242,11 +242,11 @@ fn Installed.undone(self, past: Past, later: Needs, needs: Needs) -> Installed {
     is_off = if later.has(name) { @off.has(name) } else { before.off.has(name) }
     if is_off { undone.off.add(name) }
     for ability in each {
-      could_use = before.has_grant(ability) and not before.held.has((name, ability))
+      is_doubtful = past.widened.has(ability) or (before.off.has(name) and not is_off)
       is_held = if later.has(name) and later[name].has(ability) {
         @held.has((name, ability))
       } else {
-        before.held.has((name, ability)) or (undone.has_grant(ability) and not could_use)
+        before.held.has((name, ability)) or (undone.has_grant(ability) and is_doubtful)
       }
 
       if is_held { undone.held.add((name, ability)) }
@@ -297,6 +297,10 @@ fn Player.grant(edit self, mod: Side, ability: Text, session: Choice?) {
   }
 
   expect status == 200
+  if not install.allows(ability, session) and edit @pasts[mod] is some(past) {
+    past.widened.add(ability)
+  }
+
   install.granted.retain(it => it.0 != ability or (it.1 is not none and session is not none))
   install.granted.push_unique((ability, session))
 }

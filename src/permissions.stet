@@ -319,15 +319,26 @@ pub fn Install.has_dropped(self, grant: Grant) -> Bool {
   @undo is some(undo) and undo.has_dropped(grant)
 }
 
-// Whether it has the same undo as `earlier`, apart from grants that it has forgotten.
+// Whether it allows the ability in some session where `earlier` didn't.
+pub fn Install.widens(self, earlier: Install, ability: Ability) -> Bool {
+  claim result == any session: Text? {
+    @allows(ability, session) and not earlier.allows(ability, session)
+  }
+
+  @grants.any(grant => grant.ability == ability and not earlier.allows(ability, grant.session()))
+}
+
+// Whether it has the same undo as `earlier`, apart from grants that it has forgotten, and just the
+// abilities that it has widened.
 pub fn Install.keeps_undo(self, earlier: Install) -> Bool {
-  // Ending a session may save 1,000 installs, so those with the same undo pass quickly.
-  if @undo == earlier.undo { return true }
-  (some(now), some(was)) = (@undo, earlier.undo) else return false
+  (some(now), some(was)) = (@undo, earlier.undo) else return @undo == earlier.undo
   now.version == was.version
     and now.switches == was.switches
-    and now.granted == was.granted
-    and now.dropped.all(it => was.has_dropped(it.grant))
+    and Ability.all.all(ability => {
+      now.granted.has(ability) == (was.granted.has(ability) and not @widens(earlier, ability))
+    })
+    // Ending a session may save 1,000 installs, so those that have forgotten nothing pass quickly.
+    and (now.dropped == was.dropped or now.dropped.all(it => was.has_dropped(it.grant)))
 }
 
 // Moves to another version, which keeps the grants that both versions ask for, and has no others.
@@ -444,6 +455,11 @@ pub fn Install.follows_undo(
   }
 
   @switches == expected
+}
+
+// It's none if the grant is for good.
+pub fn Grant.session(self) -> Text? {
+  if @scope is :session(id) { id } else { none }
 }
 
 pub fn Grant.lasts_in(self, open_sessions: [Text]) -> Bool {

@@ -1,3 +1,5 @@
+import random
+
 const voice = Feature { name: "voice", starts: ["chat/talk"], needs: [:network, :microphone] }
 
 fn with_network() -> Install {
@@ -85,5 +87,80 @@ test "an undo brings grants back in their order, unless their session has ended"
     undone = install.back_to_voice(if ended == "a" { ["b"] } else { [] })
     expect undone.grants.size == earlier.grants.size
     expect earlier.grants.all(grant => undone.grants.has(grant))
+  }
+}
+
+// ## Whatever happens between an update and its undo
+
+const senses: List<Ability> = [:microphone, :camera]
+const places: List<Text?> = [none, "a", "b"]  // new sessions, and two open ones
+
+fn random_features(edit rng: random.Rng) -> List<Feature> {
+  names: List<Text> = ["commands", "spy"]
+  names
+    .filter(_ => rng.below(4) > 0)
+    .map(name => Feature { name, starts: [], needs: senses.filter(_ => rng.below(2) == 0) })
+}
+
+fn needs_of(features: [Feature]) -> List<Ability> {
+  senses.filter(ability => features.any(feature => feature.needs.has(ability)))
+}
+
+// Returns the ability, if the step withdraws one.
+fn Install.take_random_step(edit self, edit rng: random.Rng) -> Ability? {
+  (ability, chosen) = (senses[rng.below(2)], BitSet.of([Size(rng.below(2))]))
+  scope: Scope = if places[rng.below(3)] is some(id) { :session(id) } else { :for_good }
+  match rng.below(6) {
+    0..=2 => if @requested.has(ability) { @grant(@version, ability, scope) }
+    3 => @switch_off(chosen)
+    4 => @switch_on(chosen)
+    else => {
+      @withdraw(ability)
+      return ability
+    }
+  }
+
+  none
+}
+
+// This knows nothing of when an undo holds a feature. It only keeps track of what the player agreed
+// to, as a feature's position, an ability and a place, and of what they've since taken away.
+test "an undo starts a feature with what it gets back only if the player still agrees to that" (
+  seed: u64,
+) {
+  var rng = random.new(seed)
+  for _ in 0..50 {
+    (features, later) = (random_features(edit rng), random_features(edit rng))
+    var install = Install("0", senses)
+    for _ in 0..rng.below(3) { _ = install.take_random_step(edit rng) }
+    install.update("1", needs_of(features), [], features)
+    for _ in 0..rng.below(6) { _ = install.take_random_step(edit rng) }
+
+    var agreed = List<(Size, Ability, Text?)>()
+    for at in positions(features).filter(it => not install.switches.is_off(it)) {
+      for ability in features[at].needs.filter(it => not install.switches.is_held_for(at, it)) {
+        agreed += places.filter(it => install.allows(ability, it)).map(it => (at, ability, it))
+      }
+    }
+
+    install.update("2", needs_of(later), features, later)
+    for _ in 0..rng.below(6) {
+      withdrawn = install.take_random_step(edit rng)
+      agreed.retain(((_, ability, place)) => {
+        withdrawn != ability
+          and (install.allows(ability, place) or not install.requested.has(ability))
+      })
+    }
+
+    undo = install.undo else panic("it was updated")
+    undone = install.undone(undo, needs_of(features), later, features, ["a", "b"])
+    for at, feature in features {
+      kept = needs_of(later.filter(it => it.name == feature.name))
+      for ability in feature.needs.filter(it => not kept.has(it)) {
+        for place in places {
+          expect not undone.enables(feature, at, place) or agreed.has((at, ability, place))
+        }
+      }
+    }
   }
 }

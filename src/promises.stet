@@ -194,7 +194,9 @@ proof fn names_differ(release: Release, libraries: Libraries) {
 }
 
 spec fn could_use(undo: Undo, at: Int, ability: Ability) -> Bool {
-  undo.granted.has(ability) and not undo.switches.is_held_for(at, ability)
+  undo.granted.has(ability)
+    and not undo.switches.is_held_for(at, ability)
+    and not undo.switches.is_off(at)
 }
 
 // Whatever the player has done since the update, an undo lets nothing start behind their back.
@@ -214,11 +216,14 @@ pub proof fn an_undo_starts_nothing_unseen(
   require state.releases.row((mod, back.version)) is some(row) and identical(row, release)
   require at < release.trace.features.size
 
-  // A feature that gets an ability back is held for it, unless it could use it before the update.
+  // A feature that gets a granted ability back is held for it, unless it could use it before the
+  // update, or is just as off as it was then.
   claim every ability: Ability, session: Text? {
-    if updated.allows(ability, session)
+    if back.allows(ability, session)
         and gains(release.trace.features[at], ability, later.trace.features) {
-      back.switches.is_held_for(at, ability) or could_use(undo, at, ability)
+      back.switches.is_held_for(at, ability)
+        or could_use(undo, at, ability)
+        or (undo.granted.has(ability) and undo.switches.is_off(at) and back.switches.is_off(at))
     }
   }
 
