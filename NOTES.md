@@ -2,15 +2,7 @@
 
 ## Open questions about the spec
 
-- **May an undo hold a feature that wasn't held before the update?** For now it does, in one case:
-  the feature gets back an ability that had no grant before the update, and has one now. That grant
-  was given for a version in which the feature didn't need it, so rule 10 outranks "return as they
-  were".
-- **What could a feature "already use" before the update?** For now, whatever it needed, wasn't held
-  for, and had a grant for at that moment, even for one session. So an undo doesn't hold it for that,
-  even if the player has since widened the grant, or withdrawn it and granted it again.
-
-The owner has decided these eight:
+None is open. The owner has decided these eight:
 
 - **Manifests are taken at their word.** The service never sees a script, so the engine has to stop
   a feature that uses an ability outside its `needs`.
@@ -43,14 +35,15 @@ The owner has decided these eight:
 9. The library versions that the engine is told for a mod are exactly those that its features were
    traced through.
 10. A grant from before an update never lets a feature start with an ability that it gained in that
-    update, until I switch that feature on. The same goes for an undo, except for what the feature
-    could already use before the update that's undone.
+    update, until I switch that feature on.
 11. A feature that I've switched off never starts, until I switch it on, an update or an undo drops
     it, or I uninstall.
 12. A preview says exactly what that update would do at that moment.
 13. An undo straight after an update leaves me with just the version, grants, switches and holds that
     I had before it.
 14. An undo changes no other mod.
+15. An undo never starts a feature with an ability that it gets back, unless I agreed to that for that
+    feature, and haven't since taken it away.
 
 ## Other rules
 
@@ -71,6 +64,8 @@ The owner has decided these eight:
 - An undo keeps what the player has granted, withdrawn and switched since the update, wherever the
   earlier version has that ability or feature. But a hold that the update lifted returns even if the
   feature has been switched on since, as the player wasn't shown that ability then.
+- In data from before rule 15, a grant that was widened since the update doesn't count as widened,
+  unless the ability had no grant before the update. Grants that are given from then on do.
 - After an undo straight after an update, `grants` is in the order that it had before.
 - A feature that's off is still held for what it gains, and a held one still counts in `ungranted`.
 - A switch may name a feature twice, or name none. One that's already as asked stays so.

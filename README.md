@@ -79,8 +79,12 @@ it lists the features that are `surviving`, `stopping` and `starting`.
 An *undo* takes back a mod's last update, at any time. The earlier version is installed again, with
 the grants, features and holds that the update dropped, and without the holds that it made. It keeps
 what the player has decided since, so a grant that was withdrawn, or whose session has ended, doesn't
-come back. A feature that gets an ability back is newly held for it only if that has a grant now and
-had none before the update.
+come back. A feature *gets back* each ability that it needs in the earlier version and not in the
+installed one. It's newly held for that exactly when the ability has a grant after the undo, and
+either of these is so:
+- The player has *widened* the ability since the update, by a grant that allowed more than they
+  allowed at that moment. Repeating a grant, or narrowing one from for good to a session, doesn't count.
+- The feature was off before the update, and isn't after the undo.
 
 The reply to an install or an undo also has `undo_to`, the version that an undo would bring back.
 It's `null` after a first install or an undo. Installing the version that's already installed leaves
@@ -144,15 +148,16 @@ and 64 bytes more, or twice that in a feature, and each version as another 4,096
   the request. Installing, updating, withdrawing and starting a session add none. Only the undo route
   brings one back, and only one that the mod's last update dropped.
 - An update remembers just the version, switches, holds and dropped grants from before it, and which
-  abilities had a grant. Until the next update or undo, dropped grants may be forgotten, and nothing
-  else that it remembers can change. A first install or an undo leaves nothing to undo.
+  abilities had a grant. Until the next update or undo, dropped grants may be forgotten, and one of
+  those abilities is forgotten exactly when it's widened. Nothing else that it remembers can change.
+  A first install or an undo leaves nothing to undo.
 - After an update, a feature is held for just the granted abilities that it gained, and those that it
   was held for and still needs. It's off just if the feature of that name was.
 - An undo switches no feature on or off if both versions have it. One that returns is off just if it
   was before the update.
 - After an undo, a feature keeps its holds for what it still needs, and gets back those that the
-  update lifted. It's newly held for an ability exactly when it gets that back, and the ability has a
-  grant now but had none before the update.
+  update lifted. It's newly held for an ability exactly when it gets that back, the ability has a
+  grant, and either the update doesn't remember it as granted, or the feature was off and no longer is.
 - Apart from an update, an undo or uninstalling, only the route that switches features on lifts a hold
   or ends an off, and only for the mod and version in the request.
 - No route can change a published version, publish under another author's name, or change another

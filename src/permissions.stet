@@ -13,10 +13,13 @@ pub data Grant { ability: Ability, scope: Scope }
 // A grant that an update dropped, and its place among the grants before that.
 pub data Dropped { at: Size, grant: Grant }
 
-// What it takes to undo an update: the version before it, that version's switches, and the
-// abilities that had a grant. A dropped grant stays here when its session ends, so an undo has to
-// check that.
-pub data Undo { version: Text, switches: Switches, granted: List<Ability>, dropped: List<Dropped> }
+// What it takes to undo an update: the version before it, and that version's switches. `agreed` has
+// the abilities that had a grant then, and haven't been widened since, so all that's allowed of
+// them was allowed with that version in view. A dropped grant stays here when its session ends, so
+// an undo has to check that.
+pub data Undo { version: Text, switches: Switches, agreed: List<Ability>, dropped: List<Dropped> }
+
+pub Undo is store.Row { agreed as "granted" }
 
 // `requested` is what the installed version asks for, which is what the player was shown.
 pub type Install {
@@ -159,7 +162,8 @@ pub fn Install.grant(edit self, seen_version: Text, ability: Ability, scope: Sco
   claim succeeds == (seen_version == old @version and (old @requested).has(ability))
   claim if fails { self == old self }
   claim @version == old @version and @requested == old @requested
-  claim identical(@switches, old @switches) and identical(@undo, old @undo)
+  claim identical(@switches, old @switches) and @keeps_undo(old self)
+  claim every grant: Grant { @has_dropped(grant) == (old self).has_dropped(grant) }
   claim if succeeds {
     every other: Ability, session: Text? {
       @allows(other, session)
@@ -177,8 +181,13 @@ pub fn Install.grant(edit self, seen_version: Text, ability: Ability, scope: Sco
 
   if seen_version != @version { fail GrantError.other_version }
   if not @requested.has(ability) { fail GrantError.not_requested }
+  given = Grant { ability, scope }
+  if not @allows(ability, given.session()) and edit @undo is some(undo) {
+    undo.agreed.retain(other => other != ability)
+  }
+
   @grants.retain(held => held.ability != ability or are_different_sessions(held.scope, scope))
-  @grants.push(Grant { ability, scope })
+  @grants.push(given)
 }
 
 fn are_different_sessions(a: Scope, b: Scope) -> Bool {
@@ -296,7 +305,7 @@ pub fn Install.follows_update(self, earlier: Install, from: [Feature], to: [Feat
 pub fn Install.undo_for(self, requested: [Ability]) -> Undo {
   claim result.version == @version and identical(result.switches, @switches)
   claim every ability: Ability {
-    result.granted.has(ability) == any grant in @grants { grant.ability == ability }
+    result.agreed.has(ability) == any grant in @grants { grant.ability == ability }
   }
 
   claim every grant: Grant {
@@ -307,7 +316,7 @@ pub fn Install.undo_for(self, requested: [Ability]) -> Undo {
   Undo {
     version: @version,
     switches: @switches,
-    granted: Ability.all.filter(ability => @has_grant(ability)),
+    agreed: Ability.all.filter(ability => @has_grant(ability)),
     dropped: placed.filter(it => not requested.has(it.grant.ability)),
   }
 }
@@ -335,7 +344,7 @@ pub fn Install.keeps_undo(self, earlier: Install) -> Bool {
   now.version == was.version
     and now.switches == was.switches
     and Ability.all.all(ability => {
-      now.granted.has(ability) == (was.granted.has(ability) and not @widens(earlier, ability))
+      now.agreed.has(ability) == (was.agreed.has(ability) and not @widens(earlier, ability))
     })
     // Ending a session may save 1,000 installs, so those that have forgotten nothing pass quickly.
     and (now.dropped == was.dropped or now.dropped.all(it => was.has_dropped(it.grant)))
@@ -371,15 +380,6 @@ pub fn Install.update(
   @undo = undo
 }
 
-// The abilities that have a grant now, and had none before the update.
-pub fn Install.granted_since(self, undo: Undo) -> List<Ability> {
-  claim every ability: Ability {
-    result.has(ability) == (@has_grant(ability) and not undo.granted.has(ability))
-  }
-
-  Ability.all.filter(ability => @has_grant(ability) and not undo.granted.has(ability))
-}
-
 // What's left once the last update is taken back. The version in `undo` asks for `requested` and
 // has `features`, and the installed one has `later`.
 pub fn Install.undone(
@@ -393,7 +393,7 @@ pub fn Install.undone(
   claim result.version == undo.version and result.requested == requested and result.undo is none
   claim identical(
     result.switches,
-    @switches.undone(undo.switches, later, features, @granted_since(undo)),
+    @switches.undone(undo.switches, later, features, abilities_of(result.grants), undo.agreed),
   )
   claim every grant: Grant {
     result.grants.has(grant)
@@ -414,11 +414,12 @@ pub fn Install.undone(
     if grant.lasts_in(open_sessions) { grants.insert(min(at, grants.size), grant) }
   }
 
+  kept = grants.filter(grant => requested.has(grant.ability))
   Install {
     version: undo.version,
     requested,
-    grants: grants.filter(grant => requested.has(grant.ability)),
-    switches: @switches.undone(undo.switches, later, features, @granted_since(undo)),
+    grants: kept,
+    switches: @switches.undone(undo.switches, later, features, abilities_of(kept), undo.agreed),
     undo: none,
   }
 }
@@ -442,11 +443,13 @@ pub fn Install.follows_undo(
       undo.switches,
       later,
       features,
-      updated.granted_since(undo),
+      abilities_of(@grants),
+      undo.agreed,
     )
   }
 
-  expected = updated.switches.undone(undo.switches, later, features, updated.granted_since(undo))
+  expected =
+    updated.switches.undone(undo.switches, later, features, abilities_of(@grants), undo.agreed)
   prove if @switches == expected {
     every at: Int, ability: Ability {
       @switches.is_off(at) == expected.is_off(at)
@@ -456,6 +459,8 @@ pub fn Install.follows_undo(
 
   @switches == expected
 }
+
+pub fn abilities_of(grants: [Grant]) -> List<Ability> { grants.map(grant => grant.ability) }
 
 // It's none if the grant is for good.
 pub fn Grant.session(self) -> Text? {

@@ -52,7 +52,7 @@ test "an update remembers the grants that it drops, and no others" {
   var install = with_network()
   install.grant("1", :microphone, :session("a"))
   install.update("2", [:network], [voice], [])
-  expect install.undo?.granted == [:network, :microphone]
+  expect install.undo?.agreed == [:network, :microphone]
   expect install.undo?.dropped
     == [Dropped { at: 1, grant: Grant { ability: :microphone, scope: :session("a") } }]
 }

@@ -4,7 +4,7 @@ import ./abilities { Ability }
 import ./call_graph { CallGraph }
 import ./installs
 import ./manifest { ModManifest, names_one_of }
-import ./permissions { Grant, Install, Undo }
+import ./permissions { Grant, Install, Undo, abilities_of }
 import ./sessions { EnabledMod }
 import ./state { Libraries, Release, State }
 import ./switches { gains }
@@ -179,7 +179,8 @@ pub proof fn an_undo_takes_the_update_back(
       release.trace.features,
       later.trace.features,
       earlier.grants.map(grant => grant.ability),
-      updated.granted_since(undo),
+      abilities_of(back.grants),
+      undo.agreed,
     )
   }
 }
@@ -194,7 +195,7 @@ proof fn names_differ(release: Release, libraries: Libraries) {
 }
 
 spec fn could_use(undo: Undo, at: Int, ability: Ability) -> Bool {
-  undo.granted.has(ability)
+  undo.agreed.has(ability)
     and not undo.switches.is_held_for(at, ability)
     and not undo.switches.is_off(at)
 }
@@ -223,7 +224,7 @@ pub proof fn an_undo_starts_nothing_unseen(
         and gains(release.trace.features[at], ability, later.trace.features) {
       back.switches.is_held_for(at, ability)
         or could_use(undo, at, ability)
-        or (undo.granted.has(ability) and undo.switches.is_off(at) and back.switches.is_off(at))
+        or (undo.agreed.has(ability) and undo.switches.is_off(at) and back.switches.is_off(at))
     }
   }
 

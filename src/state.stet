@@ -6,7 +6,7 @@ import server/saved_state { Tx }
 import server/store
 import ./abilities { Ability }
 import ./manifest { Functions, ModManifest, PackageName, Version }
-import ./permissions { Grant, Install, Scope }
+import ./permissions { Grant, Install, Scope, abilities_of }
 import ./quotas { CatalogLimit }
 import ./tracing { Feature, Trace }
 import ./true_traces { has_true_trace }
@@ -248,7 +248,7 @@ pub State is saved_state.Stored {
     })
 
     kept_restores = tx.keeps_rule(
-      "an undo restores the switches, and holds what gains a newly granted ability",
+      "an undo restores the switches, and holds what gets an ability back without consent",
       restore_switches,
     )
     proved require kept_restores
@@ -396,7 +396,8 @@ pub spec fn State.has_undone_switches(self, mod: Str, updated: Install, install:
       undo.switches,
       later.trace.features,
       release.trace.features,
-      updated.granted_since(undo),
+      abilities_of(install.grants),
+      undo.agreed,
     )
 }
 

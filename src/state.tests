@@ -347,6 +347,24 @@ test "between updates, an undo can only lose grants" {
   }
 }
 
+test "an undo forgets an ability's consent just when a change allows more of it" {
+  var updated = Install("3", [:network])
+  updated.grant("3", :network, :session("bo's"))
+  updated.update("4", [:network], [text], [sync, text])
+  var widened = copy updated
+  widened.grant("4", :network, :for_good)
+  before = state_with(updated)
+  expect rule_broken_in(before, "bo", state => put_granted(edit state, "bo", widened)) is none
+
+  // This has the same grant, but had it before the update.
+  var unnoticed = with_network("3")
+  unnoticed.update("4", [:network], [text], [sync, text])
+  expect rule_broken_in(before, "bo", state => put_granted(edit state, "bo", unnoticed))
+    == true_undo
+  expect rule_broken_between(unnoticed, widened) == true_undo
+  expect rule_broken_between(widened, unnoticed) == true_undo
+}
+
 test "an undo brings back just the grants that the update dropped" {
   updated = emptied(with_network("3"))
   expect rule_broken_between(updated, with_network("3")) is none
@@ -371,7 +389,7 @@ test "an undo can't lose a switch or a hold" {
   right = updated.undone(updated.undo else panic("it was updated"), [:network], [], [text], [])
   expect rule_broken_between(updated, right) is none
   expect rule_broken_between(updated, with_network("3"))
-    == "an undo restores the switches, and holds what gains a newly granted ability"
+    == "an undo restores the switches, and holds what gets an ability back without consent"
 }
 
 test "a removed member's installs and sessions are deleted, and nobody else's are" {

@@ -173,40 +173,59 @@ pub spec fn both_need(feature: Feature, ability: Ability, others: [Feature]) -> 
 }
 
 // Whether `next` is right after undoing an update from `features`, which had the switches `saved`,
-// to `later`. `newly_granted` has the abilities that have a grant now, and had none before the
-// update.
+// to `later`. `granted` has the abilities that have a grant after the undo, and `agreed` those that
+// had one before the update, and haven't been widened since.
 pub spec fn Switches.undoes_to(
   self,
   next: Switches,
   saved: Switches,
   later: [Feature],
   features: [Feature],
-  newly_granted: [Ability],
+  granted: [Ability],
+  agreed: [Ability],
 ) -> Bool {
   every at, feature in features {
     was_kept = any kept in later { kept.name == feature.name }
     next.is_off(at) == (if was_kept { @had_off(later, feature.name) } else { saved.is_off(at) })
       and every ability: Ability {
+        lacks_consent = not agreed.has(ability) or (saved.is_off(at) and not next.is_off(at))
         next.is_held_for(at, ability)
-          == (@holds_after(feature, ability, newly_granted.has(ability), later)
+          == (@holds_after(feature, ability, granted.has(ability) and lacks_consent, later)
             or (saved.is_held_for(at, ability) and not both_need(feature, ability, later)))
       }
   }
 }
 
-// An undo is an update back that only counts the new grants, and then puts back what was forgotten.
+// An undo is an update back that only counts the widened grants, and then puts back what was
+// forgotten. For a feature that has been switched on since, it counts every grant.
 pub fn Switches.undone(
   self,
   saved: Switches,
   later: [Feature],
   features: [Feature],
-  newly_granted: [Ability],
+  granted: [Ability],
+  agreed: [Ability],
 ) -> Switches {
-  claim @undoes_to(result, saved, later, features, newly_granted)
+  claim @undoes_to(result, saved, later, features, granted, agreed)
 
-  var next = @updated(later, features, newly_granted)
+  var next = @updated(later, features, granted.filter(ability => not agreed.has(ability)))
   next.add_all(saved.forgotten_by_update(features, later))
+
+  var switched_on = copy saved.off
+  switched_on.remove_all(next.off)
+  next.add_all(@updated(later, features, granted).holds_of(switched_on))
   next
+}
+
+// Has just the holds of the chosen features, and nothing off.
+fn Switches.holds_of(take self, chosen: BitSet) -> Switches {
+  claim every at: Int { not result.is_off(at) }
+  claim every at: Int, ability: Ability {
+    result.is_held_for(at, ability) == ((old self).is_held_for(at, ability) and chosen.has(at))
+  }
+
+  for edit hold in @holds { hold.features.retain_all(chosen) }
+  Switches { holds: @holds.filter(hold => not hold.features.is_empty()) }
 }
 
 pub spec fn have_own_names(features: [Feature]) -> Bool {
@@ -222,12 +241,13 @@ pub proof fn undo_reverses_update(
   features: [Feature],
   later: [Feature],
   granted: [Ability],
-  newly_granted: [Ability],
+  granted_after: [Ability],
+  agreed: [Ability],
 ) {
   require have_own_names(features) and have_own_names(later)
-  require every ability: Ability { not newly_granted.has(ability) }
+  require every ability in granted_after { agreed.has(ability) }
   require saved.updates_to(updated, features, later, granted)
-  require updated.undoes_to(undone, saved, later, features, newly_granted)
+  require updated.undoes_to(undone, saved, later, features, granted_after, agreed)
   claim every at in 0..features.size { undone.is_off(at) == saved.is_off(at) }
   claim every at in 0..features.size {
     every ability: Ability {

@@ -28,19 +28,19 @@ test "an undo puts back the switches and holds that the update forgot, and drops
   saved.switch_off(BitSet.of([0, 1]))
 
   var switches = saved.updated(features, later, granted)
-  undone = switches.undone(saved, later, features, [])
+  undone = switches.undone(saved, later, features, granted, granted)
   for at in 0..3 {
     expect undone.is_off(at) == saved.is_off(at) and undone.held_for(at) == saved.held_for(at)
   }
 
   // The player wasn't shown the screen when they switched photo on.
   switches.switch_on(BitSet.of([0]))
-  reviewed = switches.undone(saved, later, features, [])
+  reviewed = switches.undone(saved, later, features, [], granted)
   expect reviewed.is_off(0) and not reviewed.is_off(1) and reviewed.held_for(1) == [:screen]
 }
 
 test "an undo holds a feature for a new grant only if it gains that ability" {
   features = [feature("photo", [:camera]), feature("scan", [:camera, :screen])]
-  undone = Switches().undone(Switches(), [feature("photo", [:camera])], features, [:camera])
+  undone = Switches().undone(Switches(), [feature("photo", [:camera])], features, [:camera], [])
   expect not undone.stops(0) and undone.held_for(1) == [:camera]
 }

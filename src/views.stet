@@ -118,12 +118,7 @@ pub fn GrantsView.of(state: State, mod: Str, install: Install) -> GrantsView {
   claim state.releases.row((mod, install.version)) is some(release)
     and result.shows(install, release.trace.features)
 
-  grants = install.grants.map(grant => {
-    GrantView {
-      ability: grant.ability,
-      session: if grant.scope is :session(id) { id } else { none },
-    }
-  })
+  grants = install.grants.map(it => GrantView { ability: it.ability, session: it.session() })
 
   state.read_features(mod, install.version, features => {
     switched_on = positions(features).filter(at => not install.switches.is_off(at))

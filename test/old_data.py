@@ -40,3 +40,14 @@ with ann_in("before_undo") as server:
     # Its next update can be undone.
     assert server.call(200, "PUT", "/installs/radio", {"version": "3"})["undo_to"] == "2"
     assert server.call(200, "POST", "/installs/radio/undo", {"version": "3"}) == install
+
+# ann installed version 1 of ears and of twin, which is a copy of it. For each, she granted the
+# microphone for good, and updated to version 2.
+with ann_in("before_widening") as server:
+    V2 = {"version": "2"}
+    assert server.call(200, "POST", "/installs/ears/undo", V2)["held"] == {}
+
+    # A grant that she gives now is judged like anyone's.
+    server.call(200, "DELETE", "/installs/twin/grants/microphone")
+    server.call(200, "PUT", "/installs/twin/grants/microphone", V2)
+    assert server.call(200, "POST", "/installs/twin/undo", V2)["held"] == {"spy": ["microphone"]}
