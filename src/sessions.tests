@@ -1,5 +1,8 @@
 import server/scenarios { kill, start }
-import ./helpers { chat_mod, chat_player, enabled, new_session, publish_chat, sign_up, v1, v2 }
+import ./helpers {
+  chat_mod, chat_player, ears_player, enabled, let_listen, new_session, publish_chat, sign_up, v1,
+  v2,
+}
 import ./main { with_server }
 
 with scenarios
@@ -50,6 +53,23 @@ test "the engine is told each installed version's libraries, even with no featur
 
     expect ann.put("/installs/chat", v2).status() == 200
     expect ann.get(path).json_at("mods.1.libraries") == `{"audio":"2.0"}`
+  })
+}
+
+test "the engine is told what to ask for, though another session has the grant" {
+  with_server(() => {
+    eve = ears_player("eve")
+    crashed = new_session(eve)
+    let_listen(eve, v1, crashed)
+    path = "/sessions/{new_session(eve)}/features"
+    expect eve.get(path).json_at("mods.0.ungranted") == `["microphone"]`
+    expect eve.get("/sessions/{crashed}/features").json_at("mods.0.ungranted") == "[]"
+    expect eve.get("/installs/ears").json_at("ungranted") == "[]"
+
+    expect eve.post("/installs/ears/off", `{"features":["commands"]}`).status() == 200
+    expect eve.get(path).json_at("mods.0.ungranted") == `["microphone"]`
+    expect eve.post("/installs/ears/off", `{"features":["spy"]}`).status() == 200
+    expect eve.get(path).json_at("mods.0.ungranted") == "[]"
   })
 }
 
