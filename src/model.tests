@@ -508,6 +508,7 @@ data EnabledMod is Json {
   libraries: Map<Text, Text>,
   features: List<ShownFeature>,
   blocked: Map<Text, ShownBlock>,
+  ungranted: List<Text>,
 }
 
 data EnabledPage is Json { mods: List<EnabledMod>, next: Text? }
@@ -534,12 +535,16 @@ fn Player.check_engine(self, session: Choice) {
       (name, ShownBlock { off: install.off.has(name), held_for: install.held_for(name), lacks })
     })
 
+    // A player who grants all of these leaves nothing blocked that isn't off or held.
+    ungranted =
+      abilities.filter(ability => blocked.any((_, it) => not it.off and it.lacks.has(ability)))
     expected.push(EnabledMod {
       mod: mods[mod],
       version: "{install.version}",
       libraries: pins,
       features,
       blocked,
+      ungranted,
     })
   }
 
