@@ -67,7 +67,8 @@ None is open. The owner has decided these eight:
 - In data from before rule 15, a grant that was widened since the update doesn't count as widened,
   unless the ability had no grant before the update. Grants that are given from then on do.
 - After an undo straight after an update, `grants` is in the order that it had before.
-- A feature that's off is still held for what it gains, and a held one still counts in `ungranted`.
+- A feature that's off is still held for what it gains, and a held one still counts in `ungranted`,
+  both an install's and a session's.
 - A switch may name a feature twice, or name none. One that's already as asked stays so.
 - The objects `held`, `blocked` and `changes` have their features in order of name too.
 - A version that no manifest could have, such as "", gets 400 in a switch, a preview or an undo, as

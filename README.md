@@ -119,11 +119,16 @@ Any member may be both an author and a player. All routes need a bearer token, a
 | `POST /installs/:mod/off` | Switches `{"features"}` off in every session, and keeps their holds |
 | `POST /installs/:mod/on` | Switches `{"version", "features"}` on, and lifts their holds. The version has to be the installed one |
 | `POST /sessions`, `GET /sessions`, `DELETE /sessions/:session` | Starts, lists or ends game sessions |
-| `GET /sessions/:session/features` | The engine's list: each mod's `version`, its `libraries`, the `features` that may start, and in `blocked`, each other one's `off`, `held_for` and `lacks` |
+| `GET /sessions/:session/features` | The engine's list: each mod's `version`, its `libraries`, the `features` that may start, in `blocked` each other one's `off`, `held_for` and `lacks`, and its `ungranted` in that session |
 
 A trace is only true of the versions that it went through. So the engine has to load each mod at the
 list's `version`, with just the library versions in its `libraries`, such as `{"audio": "1.0"}`, even
 if another mod names different ones. If it can't, it must start none of that mod's features.
+
+The engine has to ask the player for abilities from each mod's `ungranted` in its list. That has what
+the mod's features lack in that session, counting those that are held, but not those that are off. An
+install's own `ungranted` won't do, since it leaves out what's granted for any open session, such as
+one that a crashed game left behind.
 
 A list that has a `next` comes in pages: pass that as `?from=`, with a `limit` of up to 200.
 
@@ -171,7 +176,8 @@ and 64 bytes more, or twice that in a feature, and each version as another 4,096
 - Each mod in the engine's list has the caller's installed version, the library versions that this
   was traced through, and just those of its features that are enabled in the session that was asked
   about. No chain of calls through those libraries takes a listed feature to an ability that isn't
-  granted, and none is off or held. `blocked` has just the other features, with their true reasons.
+  granted, and none is off or held. `blocked` has just the other features, with their true reasons,
+  and `ungranted` has just what the features that aren't off lack in that session.
   The list is refused unless the session is one of the caller's open ones. That its pages leave no
   mod out is only tested.
 - An install's `ungranted`, `off`, `held` and `undo_to` are true of the install that they're made from.

@@ -83,6 +83,22 @@ pub fn Install.enabled(self, features: [Feature], session: Text?) -> List<Featur
   positions(features).filter(at => @enables(features[at], at, session)).map(at => features[at])
 }
 
+// Whether a feature that isn't off needs the ability, and lacks it in that session.
+pub spec fn Install.wants(self, ability: Ability, features: [Feature], session: Text?) -> Bool {
+  not @allows(ability, session)
+    and any at, feature in features { feature.needs.has(ability) and not @switches.is_off(at) }
+}
+
+// What the engine has to ask for in that session.
+pub fn Install.ungranted(self, features: [Feature], session: Text?) -> List<Ability> {
+  claim every ability: Ability { result.has(ability) == @wants(ability, features, session) }
+
+  switched_on = positions(features).filter(at => not @switches.is_off(at))
+  Ability.all.filter(ability => {
+    not @allows(ability, session) and switched_on.any(at => features[at].needs.has(ability))
+  })
+}
+
 // Why a feature can't start in a session.
 pub data Blocked is Json { off: Bool, held_for: List<Ability>, lacks: List<Ability> }
 

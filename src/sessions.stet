@@ -3,6 +3,7 @@ import json { Json }
 import server/http { Created, Reply, Request, Response, SignedIn }
 import server/private_rows { Private }
 import server/verbs { Verbs }
+import ./abilities { Ability }
 import ./access { Player }
 import ./manifest { PackageName, Version }
 import ./permissions { Blocked }
@@ -70,13 +71,14 @@ pub data EnabledMod is Json {
   libraries: Map<PackageName, Version>,
   features: List<Feature>,
   blocked: Map<Text, Blocked>,
+  ungranted: List<Ability>,
 }
 
 data Enabled { mods: List<EnabledMod>, next: Text? }
 Enabled is Json { writes_null = true }
 
 // Whether it has the installed version, its libraries, and just those of its features that the
-// session enables, with the reasons for the others.
+// session enables, with the reasons for the others, and what to ask for.
 pub spec fn EnabledMod.is_right(self, state: State, player: Text, session: Text) -> Bool {
   state.install_of(player, @mod) is some(install)
     and @version == install.version
@@ -88,6 +90,9 @@ pub spec fn EnabledMod.is_right(self, state: State, player: Text, session: Text)
       }
     }
     and install.explains(@blocked, release.trace.features, session)
+    and every ability: Ability {
+      @ungranted.has(ability) == install.wants(ability, release.trace.features, session)
+    }
 }
 
 fn list_enabled(caller: SignedIn<Text>, request: Request, session: Str, paging: Paging) -> Enabled {
@@ -130,5 +135,6 @@ fn enabled_mod(state: State, player: Player, mod: Text, session: Text) -> Enable
     libraries: state.libraries_of(mod, install),
     features,
     blocked: state.read_features(mod, install.version, all => install.blocked(all, session)),
+    ungranted: state.read_features(mod, install.version, all => install.ungranted(all, session)),
   }
 }

@@ -18,7 +18,8 @@ test "with no grants, the engine may start only the features that need none" {
     expect ann.get("/sessions/{session}/features").json_at("mods")
       == `[{"mod":"chat","version":"1","libraries":{"audio":"1"},"features":[{"name":"bell","starts":["chat/chime"],"needs":[]}],`
         + `"blocked":{"text":{"off":false,"held_for":[],"lacks":["network"]},`
-        + `"voice":{"off":false,"held_for":[],"lacks":["network","microphone"]}}}]`
+        + `"voice":{"off":false,"held_for":[],"lacks":["network","microphone"]}},`
+        + `"ungranted":["network","microphone"]}]`
   })
 }
 
@@ -46,10 +47,11 @@ test "the engine is told each installed version's libraries, even with no featur
     listed = ann.get(path)
     expect listed.json_at("mods.0")
       == `{"mod":"bare","version":"1","libraries":{},"features":[],`
-        + `"blocked":{"voice":{"off":false,"held_for":[],"lacks":["camera"]}}}`
+        + `"blocked":{"voice":{"off":false,"held_for":[],"lacks":["camera"]}},"ungranted":["camera"]}`
     expect listed.json_at("mods.1")
       == `{"mod":"chat","version":"1","libraries":{"audio":"1.0","maths":"3"},"features":[],`
-        + `"blocked":{"voice":{"off":false,"held_for":[],"lacks":["microphone"]}}}`
+        + `"blocked":{"voice":{"off":false,"held_for":[],"lacks":["microphone"]}},`
+        + `"ungranted":["microphone"]}`
 
     expect ann.put("/installs/chat", v2).status() == 200
     expect ann.get(path).json_at("mods.1.libraries") == `{"audio":"2.0"}`
