@@ -44,6 +44,7 @@ None is open. The owner has decided these eight:
 14. An undo changes no other mod.
 15. An undo never starts a feature with an ability that it gets back, unless I agreed to that for that
     feature, and haven't since taken it away.
+16. Whenever my withdrawal is accepted, a full memory doesn't keep the engine from learning of it.
 
 ## Other rules
 
@@ -75,6 +76,8 @@ None is open. The owner has decided these eight:
   it does in a grant. A feature or an ability that can't exist gets 404 in a switch or a chain, like
   any other.
 - A withdrawal covers every session. The engine learns of it when it next fetches its list.
+- A page of the engine's list is large if it has over 250 libraries, starts and blocked features. While
+  128 of those are being sent, another gets 503 `busy`.
 - Withdrawing, uninstalling and ending a session work when the server's memory is full. They ignore
   an `idempotency-key`, so a repeat runs again, and is answered for how things stand by then.
 - Any other write that repeats a key isn't done again. It gets the first reply, or 409

@@ -25,7 +25,7 @@ Two risks remain. Anyone may publish and nothing is removed, so a few accounts, 
 up the catalog, and nobody can publish until you raise the limit. And many accounts' own data, such
 as their installs and idempotency keys, can still fill memory. Players can then take abilities
 away, but get 507 when they install, grant, switch a feature or start a session, and may when
-they undo an update.
+they undo an update. The engine still gets its list.
 
 ```sh
 URL=http://127.0.0.1:8080
@@ -125,6 +125,11 @@ A trace is only true of the versions that it went through. So the engine has to 
 list's `version`, with just the library versions in its `libraries`, such as `{"audio": "1.0"}`, even
 if another mod names different ones. If it can't, it must start none of that mod's features.
 
+An engine that can't get its list, for any reason, must run no feature that needs an ability until it
+can, since the player may have withdrawn that. A page that breaks off counts as one that it didn't get.
+A player's 21st open session ends their oldest, whose list then gets 404, so its engine has to start
+another.
+
 The engine has to ask the player for abilities from each mod's `ungranted` in its list. That has what
 the mod's features lack in that session, counting those that are held, but not those that are off. An
 install's own `ungranted` won't do, since it leaves out what's granted for any open session, such as
@@ -216,7 +221,8 @@ beyond the rules on saved data above.
   after it. Its routes pass on no other mod or ability than the request's. That the report has every
   open session, and its lists of what's stopping and already off, are only tested.
 
-The proofs trust the server library to sign callers in, store the data and write replies as JSON. The
+The proofs trust the server library to sign callers in, store the data and write replies as JSON.
+The engine's list is written in pieces by our own code, which is only tested to give the same JSON. The
 server may refuse any request for lack of memory, disk or time, even one that's "accepted" above.
 
 The proofs show that each change keeps the saved data right. Nothing checks data that was saved before
@@ -248,5 +254,8 @@ what a feature needs.
   tries outside the gate.
 - That abilities can be taken away when memory is full or an account has its 10,000 idempotency
   keys, and that large replies aren't kept in memory (test/full.py).
+- That a full server with 1 GiB answers every page of the engine's list, also after a restart, and that
+  callers who stop reading can only hold up large pages (test/full_lists.py). slow/full_of_keys.py
+  tries one that's full of idempotency keys, outside the gate.
 
 Nothing checks that a manifest matches its scripts.

@@ -45,11 +45,12 @@ pub data LibraryManifest is Json { name: PackageName, version: Version, function
 // The mod's own functions that start a feature.
 pub type Starts = List<Name> where not it.is_empty(), "must name a function"
 
-// `libraries` has the version of each library that the mod uses, directly or through another.
+// `libraries` has the version of each library that the mod uses, directly or through another. They
+// may take megabytes, so the engine's list shares them with the saved manifest.
 pub data ModManifest is Json {
   name: PackageName,
   version: Version,
-  libraries: Map<PackageName, Version> = Map(),
+  libraries: Frozen<Map<PackageName, Version>> = Frozen.of(Map()),
   functions: Functions,
   features: Map<Name, Starts>,
 }

@@ -1,6 +1,8 @@
 import random
 
-const voice = Feature { name: "voice", starts: ["chat/talk"], needs: [:network, :microphone] }
+fn voice() -> Feature {
+  Feature { name: "voice", starts: Frozen.of(["chat/talk"]), needs: [:network, :microphone] }
+}
 
 fn with_network() -> Install {
   var install = Install("1", [:network, :microphone])
@@ -12,10 +14,10 @@ test "a feature needs all of its abilities in the same session" {
   var install = Install("1", [:network, :microphone])
   install.grant("1", :network, :session("a"))
   install.grant("1", :microphone, :session("b"))
-  expect not install.enables(voice, 0, each(none, "a", "b"))
+  expect not install.enables(voice(), 0, each(none, "a", "b"))
 
   install.grant("1", :microphone, :session("a"))
-  expect install.enables(voice, 0, "a") and not install.enables(voice, 0, "b")
+  expect install.enables(voice(), 0, "a") and not install.enables(voice(), 0, "b")
 }
 
 test "a grant for a session narrows one for good, and ends with the session" {
@@ -41,17 +43,17 @@ test "only what the installed version asks for can be granted" {
 }
 
 test "an ability that's dropped and comes back is asked for again" {
-  offline = Feature { ..voice, needs: [:microphone] }
+  offline = Feature { ..voice(), needs: [:microphone] }
   var install = with_network()
-  install.update("2", [:microphone], [voice], [offline])
-  install.update("3", [:network, :microphone], [offline], [voice])
+  install.update("2", [:microphone], [voice()], [offline])
+  install.update("3", [:network, :microphone], [offline], [voice()])
   expect not install.allows(:network, none)
 }
 
 test "an update remembers the grants that it drops, and no others" {
   var install = with_network()
   install.grant("1", :microphone, :session("a"))
-  install.update("2", [:network], [voice], [])
+  install.update("2", [:network], [voice()], [])
   expect install.undo?.agreed == [:network, :microphone]
   expect install.undo?.dropped
     == [Dropped { at: 1, grant: Grant { ability: :microphone, scope: :session("a") } }]
@@ -60,24 +62,24 @@ test "an update remembers the grants that it drops, and no others" {
 test "a withdrawal also covers the grants that the last update dropped" {
   var install = with_network()
   install.grant("1", :microphone, :for_good)
-  install.update("2", [], [voice], [])
+  install.update("2", [], [voice()], [])
   install.withdraw(:network)
   expect not install.has_dropped(Grant { ability: :network, scope: :for_good })
   expect install.has_dropped(Grant { ability: :microphone, scope: :for_good })
 }
 
 fn Install.back_to_voice(self, open_sessions: [Text]) -> Install {
-  @undone(@undo else panic("it was updated"), voice.needs, [], [voice], open_sessions)
+  @undone(@undo else panic("it was updated"), voice().needs, [], [voice()], open_sessions)
 }
 
 test "an undo brings grants back in their order, unless their session has ended" {
-  var earlier = Install("1", voice.needs)
+  var earlier = Install("1", voice().needs)
   for id in ["a", "b"] {
-    for ability in voice.needs { earlier.grant("1", ability, :session(id)) }
+    for ability in voice().needs { earlier.grant("1", ability, :session(id)) }
   }
 
   var install = copy earlier
-  install.update("2", [each(voice.needs), :camera], [voice], [])
+  install.update("2", [each(voice().needs), :camera], [voice()], [])
   install.grant("2", :camera, :for_good)
   expect install.back_to_voice(["a", "b"]) == earlier
 
@@ -97,9 +99,11 @@ const places: List<Text?> = [none, "a", "b"]  // new sessions, and two open ones
 
 fn random_features(edit rng: random.Rng) -> List<Feature> {
   names: List<Text> = ["commands", "spy"]
-  names
-    .filter(_ => rng.below(4) > 0)
-    .map(name => Feature { name, starts: [], needs: senses.filter(_ => rng.below(2) == 0) })
+  names.filter(_ => rng.below(4) > 0).map(name => Feature {
+    name,
+    starts: Frozen.of([]),
+    needs: senses.filter(_ => rng.below(2) == 0),
+  })
 }
 
 fn needs_of(features: [Feature]) -> List<Ability> {

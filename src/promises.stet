@@ -2,10 +2,10 @@
 // search, so a mistake in what those are claimed to do can't hide here. Nothing calls this code.
 import ./abilities { Ability }
 import ./call_graph { CallGraph }
+import ./engine_list { EnabledMod }
 import ./installs
 import ./manifest { ModManifest, names_one_of }
 import ./permissions { Grant, Install, Undo, abilities_of }
-import ./sessions { EnabledMod }
 import ./state { Libraries, Release, State }
 import ./switches { gains }
 import ./tracing { Feature }

@@ -51,3 +51,7 @@ pub fn version_exists() -> Error {
 pub fn other_version() -> Error {
   error.conflict("that version isn't the one that's installed", code: "other_version")
 }
+
+pub fn busy() -> Error {
+  error.new(503, "the server has no room for that now, and nothing was saved", code: "busy")
+}

@@ -2,11 +2,11 @@
 import json { Json }
 import server/http { Created, Reply, Request, Response, SignedIn }
 import server/private_rows { Private }
+import server/slots
 import server/verbs { Verbs }
-import ./abilities { Ability }
 import ./access { Player }
-import ./manifest { PackageName, Version }
-import ./permissions { Blocked }
+import ./engine_list { Enabled, EnabledMod }
+import ./refusals
 import ./state { database, Session, State }
 import ./tracing { Feature }
 import ./views { Paging }
@@ -19,7 +19,7 @@ pub fn add_routes(edit router: http.Router<Text>) {
   router.read("GET /sessions", list)
   router.write("POST /sessions", start_session)
   router.write("DELETE /sessions/:session", end_session)
-  router.read("GET /sessions/:session/features", list_enabled)
+  router.stream("GET /sessions/:session/features", list_enabled)
 }
 
 data Listed is Json { id: Text, started_at: Moment }
@@ -64,45 +64,30 @@ fn end_session(caller: SignedIn<Text>, request: Request, session: Str) -> Respon
   })
 }
 
-// The features were traced through `version` and `libraries`, so the engine has to load just those.
-pub data EnabledMod is Json {
-  mod: Text,
-  version: Text,
-  libraries: Map<PackageName, Version>,
-  features: List<Feature>,
-  blocked: Map<Text, Blocked>,
-  ungranted: List<Ability>,
-}
-
-data Enabled { mods: List<EnabledMod>, next: Text? }
-Enabled is Json { writes_null = true }
-
-// Whether it has the installed version, its libraries, and just those of its features that the
-// session enables, with the reasons for the others, and what to ask for.
-pub spec fn EnabledMod.is_right(self, state: State, player: Text, session: Text) -> Bool {
-  state.install_of(player, @mod) is some(install)
-    and @version == install.version
-    and state.releases.row((@mod, @version)) is some(release)
-    and identical(@libraries, release.manifest.libraries)
-    and every feature: Feature {
-      @features.has(feature) == any at, traced in release.trace.features {
-        traced == feature and install.enables(feature, at, session)
-      }
-    }
-    and install.explains(@blocked, release.trace.features, session)
-    and every ability: Ability {
-      @ungranted.has(ability) == install.wants(ability, release.trace.features, session)
-    }
-}
-
-fn list_enabled(caller: SignedIn<Text>, request: Request, session: Str, paging: Paging) -> Enabled {
-  claim if succeeds {
+fn list_enabled(
+  caller: SignedIn<Text>,
+  edit out: http.Stream,
+  request: Request,
+  session: Str,
+  paging: Paging,
+) {
+  claim if succeeds { send_page returned _ }
+  claim before send_page(_, sent) {
     any enabled_in(_, player, asked, _) returned enabled {
-      player.id() == caller.id and asked == session and identical(enabled, result)
+      player.id() == caller.id and asked == session and identical(enabled, sent)
     }
   }
 
-  database.read(request, state => enabled_in(state, access.reading(caller), session, paging))
+  page = database.read(request, state => enabled_in(state, access.reading(caller), session, paging))
+  if not page.is_large() { return send_page(edit out, page) }
+  slots.try_run(large_pages, "all", () => send_page(edit out, page)) else fail refusals.busy()
+}
+
+// A caller who stops reading holds a page and a stream, so only this many may be large at once.
+const large_pages = slots.Limit { name: "large pages", max_per_key: 128 }
+
+fn send_page(edit out: http.Stream, page: Enabled) {
+  out.send_with(http.json(200, ""), to => page.write(piece => to.add(piece)))
 }
 
 fn enabled_in(state: State, player: Player, session: Text, paging: Paging) -> Enabled {

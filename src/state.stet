@@ -94,7 +94,7 @@ pub inline fn State.read_features<R: Owned>(
   found else panic("a version stays published")
 }
 
-pub fn State.libraries_of(self, mod: Str, install: Install) -> Map<PackageName, Version> {
+pub fn State.libraries_of(self, mod: Str, install: Install) -> Frozen<Map<PackageName, Version>> {
   libraries = @releases.read((mod, install.version), release => release.manifest.libraries)
   libraries else panic("an installed version stays published")
 }

@@ -223,15 +223,21 @@ test "a session can't end and leave a grant behind, in any mod" {
   expect is_allowed("bo", state => state.sessions.remove(("bo", "bo's")))
 }
 
-const text = Feature { name: "text", starts: [], needs: [:network] }
-const sync = Feature { name: "sync", starts: [], needs: [:network] }
+fn text() -> Feature {
+  Feature { name: "text", starts: Frozen.of([]), needs: [:network] }
+}
+
+fn sync() -> Feature {
+  Feature { name: "sync", starts: Frozen.of([]), needs: [:network] }
+}
+
 const first_feature = SwitchOn { mod: "chat", version: "3", features: BitSet.of([0]) }
 
 // Bo has the install. Chat's version 3 has the feature text, and version 4 has sync and text.
 // Version 5 has no features, and asks for nothing.
 fn state_with(install: Install) -> State {
   var state = sample_state()
-  versions: List<(Version, List<Feature>)> = [("3", [text]), ("4", [sync, text])]
+  versions: List<(Version, List<Feature>)> = [("3", [text()]), ("4", [sync(), text()])]
   for (version, features) in versions {
     var row = release(version)
     row.trace.features = features
@@ -250,7 +256,7 @@ fn stopped(is_held: Bool) -> Install {
   var install = with_network("3")
   if is_held {
     install = with_network("0")
-    install.update("3", [:network], [], [text])
+    install.update("3", [:network], [], [text()])
   } else {
     install.switch_off(BitSet.of([0]))
   }
@@ -300,7 +306,7 @@ test "nobody asks to switch on another player's features" {
 test "an update can't lose a switch or a hold, or leave a new hold out" {
   earlier = stopped(is_held: each(false, true))
   var right = copy earlier
-  right.update("4", [:network], [text], [sync, text])
+  right.update("4", [:network], [text()], [sync(), text()])
   expect rule_broken_in(state_with(earlier), "bo", state => put_install(edit state, "bo", right))
     is none
 
@@ -316,7 +322,7 @@ fn rule_broken_between(earlier: Install, install: Install) -> Text? {
 
 // An install of version 3, after an update to version 5.
 fn emptied(take install: Install) -> Install {
-  install.update("5", [], [text], [])
+  install.update("5", [], [text()], [])
   install
 }
 
@@ -350,7 +356,7 @@ test "between updates, an undo can only lose grants" {
 test "an undo forgets an ability's consent just when a change allows more of it" {
   var updated = Install("3", [:network])
   updated.grant("3", :network, :session("bo's"))
-  updated.update("4", [:network], [text], [sync, text])
+  updated.update("4", [:network], [text()], [sync(), text()])
   var widened = copy updated
   widened.grant("4", :network, :for_good)
   before = state_with(updated)
@@ -358,7 +364,7 @@ test "an undo forgets an ability's consent just when a change allows more of it"
 
   // This has the same grant, but had it before the update.
   var unnoticed = with_network("3")
-  unnoticed.update("4", [:network], [text], [sync, text])
+  unnoticed.update("4", [:network], [text()], [sync(), text()])
   expect rule_broken_in(before, "bo", state => put_granted(edit state, "bo", unnoticed))
     == true_undo
   expect rule_broken_between(unnoticed, widened) == true_undo
@@ -386,7 +392,7 @@ test "an undo can't bring back the grant of a session that has ended" {
 
 test "an undo can't lose a switch or a hold" {
   updated = emptied(stopped(is_held: each(false, true)))
-  right = updated.undone(updated.undo else panic("it was updated"), [:network], [], [text], [])
+  right = updated.undone(updated.undo else panic("it was updated"), [:network], [], [text()], [])
   expect rule_broken_between(updated, right) is none
   expect rule_broken_between(updated, with_network("3"))
     == "an undo restores the switches, and holds what gets an ability back without consent"

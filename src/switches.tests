@@ -1,4 +1,6 @@
-fn feature(name: Text, needs: List<Ability>) -> Feature { Feature { name, starts: [], needs } }
+fn feature(name: Text, needs: List<Ability>) -> Feature {
+  Feature { name, starts: Frozen.of([]), needs }
+}
 
 test "a hold follows its feature through updates, for as long as that needs the ability" {
   first = [feature("menu", []), feature("photo", [:network])]

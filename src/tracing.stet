@@ -5,8 +5,9 @@ import ./call_graph { CallGraph, Routes }
 import ./manifest { ModManifest, full_name, names_one_of }
 import ./quotas
 
-// `starts` has the full names of the functions that start it.
-pub data Feature is Json { name: Text, starts: List<Text>, needs: List<Ability> }
+// `starts` has the full names of the functions that start it. They may take megabytes, so the
+// engine's list shares them with the saved trace.
+pub data Feature is Json { name: Text, starts: Frozen<List<Text>>, needs: List<Ability> }
 
 // What a player is asked for. `chain` goes from a start of `feature` to the ability's function.
 pub data AbilityRequest { ability: Ability, feature: Text, chain: List<Text> }
@@ -96,7 +97,7 @@ pub fn trace_mod(mod: ModManifest, graph: CallGraph) -> Trace {
   }
 
   listed = mod.features.map((name, written) => {
-    Feature { name, starts: full_names(mod.name, written), needs: [] }
+    Feature { name, starts: Frozen.of(full_names(mod.name, written)), needs: [] }
   })
 
   prove every i in 0..listed.size { listed[i].is_listed_in(mod) }

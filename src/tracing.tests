@@ -29,8 +29,9 @@ test "every feature that enters a circle needs all that the circle reaches" {
 
 test "a feature needs what any of its starts reaches" {
   found = traced(`{"a":["engine/screen"],"b":["engine/clipboard"]}`, `{"share":["a","b"]}`)
-  expect found.features
-    == [Feature { name: "share", starts: ["mod/a", "mod/b"], needs: [:clipboard, :screen] }]
+  expect found.features == [
+    Feature { name: "share", starts: Frozen.of(["mod/a", "mod/b"]), needs: [:clipboard, :screen] },
+  ]
 }
 
 test "nobody is asked for an ability that no feature reaches" {

@@ -1,6 +1,9 @@
 #!/usr/bin/env python3
 """Has engines fetch a list that's as large as it can be in each way, from a full server with 1 GiB."""
 from concurrent.futures import ThreadPoolExecutor
+import http.client
+import os
+import socket
 
 from room import fill_catalog
 from serving import ABILITIES, MOST_FEATURES, Server
@@ -50,6 +53,32 @@ def check_withdrawal(ability, feature):
             assert large == expected and small["blocked"][feature]["lacks"] == [ability]
 
 
+def stall(session):
+    """Asks for the first page, and reads no more than its headers."""
+    connection = http.client.HTTPConnection("127.0.0.1", int(os.environ["PORT"]), timeout=60)
+    connection.connect()
+    connection.sock.setsockopt(socket.SOL_SOCKET, socket.SO_RCVBUF, 4_096)
+    connection.request("GET", f"/sessions/{session}/features", None, {"Authorization": "Bearer " + server.token})
+    return connection.getresponse(), connection
+
+
+def only_128_large_pages_can_stall():
+    stalled = []
+    for n in range(10):
+        server.token = server.join(f"stranger{n}")
+        session = call(201, "POST", "/sessions")["id"]
+        call(200, "PUT", f"/installs/a{0:063}", V1)
+        stalled += [stall(session) for _ in range(15)]
+    assert [reply.status for reply, _ in stalled] == [200] * 128 + [503] * 22
+
+    call(204, "DELETE", f"/installs/a{0:063}")
+    call(200, "PUT", "/installs/small", V1)
+    assert [mod["mod"] for mod in server.engine_list(session)] == ["small"]
+    for reply, connection in stalled:
+        reply.close()
+        connection.close()
+
+
 with server:
     server.token = server.join("bo")
     with ThreadPoolExecutor(8) as pool:
@@ -64,6 +93,7 @@ with server:
     *expected, _ = server.engine_list(sessions[0])
     assert len(expected) == 89
 
+    only_128_large_pages_can_stall()
     fill_memory()
     server.token = ann
     check_withdrawal("camera", "photo")
