@@ -1,0 +1,82 @@
+#!/usr/bin/env python3
+"""Sends many of the heaviest manifests at once to a server with 1 GiB, while a player carries on."""
+from concurrent.futures import ThreadPoolExecutor
+import contextlib
+import json
+import threading
+
+from serving import ABILITIES, Server
+
+V1 = {"version": "1"}
+LIBRARIES = [f"{n:064}" for n in range(14)]
+NAMES = [f"{i:0100}" for i in range(3_560)]
+STARTS = {f"s{i:016}": [f"{LIBRARIES[i % 14]}/{NAMES[0]}"] for i in range(100)}
+HEAVY_MOD = {
+    "libraries": {name: "1" for name in LIBRARIES}, "functions": STARTS,
+    "features": {str(i): [*STARTS] for i in range(1_000)}}
+
+
+def member(name):
+    client = Server()  # It isn't started, so it calls the one that's running.
+    client.token = client.join(name)
+    return client
+
+
+@contextlib.contextmanager
+def server_with_libraries(data):
+    """Yields the server, and a player who has installed a small mod."""
+    with Server(STET_MEMORY="1G", DATA=data) as server:
+        functions = {
+            name: [NAMES[i + 1], *(NAMES[max(i - back, 0)] for back in [1, 2, 3])] for i, name in enumerate(NAMES[:-1])}
+        functions[NAMES[-1]] = ["engine/" + ability for ability in ABILITIES]
+        server.token = server.join("librarian")
+        for name in LIBRARIES:
+            server.call(201, "POST", "/libraries", {"name": name, **V1, "functions": functions})
+
+        player = member("player")
+        player.call(201, "POST", "/mods", {
+            "name": "snap", **V1, "functions": {"a": ["engine/camera"]}, "features": {"photo": ["a"]}})
+        player.call(200, "PUT", "/installs/snap", V1)
+        yield server, player
+
+
+def play(player, is_over):
+    session = player.call(201, "POST", "/sessions")["id"]
+    while not is_over.wait(0.01):
+        player.call(200, "PUT", "/installs/snap/grants/camera", V1)
+        player.call(200, "DELETE", "/installs/snap/grants/camera")
+        player.call(200, "GET", f"/sessions/{session}/features")
+
+
+def publish_at_once(player, path, manifest, names):
+    """Each name's author sends 16 versions. Returns the answers, apart from those that say to try later."""
+    authors = {name: member(name[:20]) for name in names}
+    versions = [(name, str(n)) for name in names for n in range(16)]
+
+    def publish(key):
+        name, version = key
+        status, reply = authors[name].send("POST", path, {"name": name, "version": version, **manifest})
+        return status, json.loads(reply).get("error")
+
+    is_over = threading.Event()
+    with ThreadPoolExecutor(len(versions) + 1) as pool:
+        playing = pool.submit(play, player, is_over)
+        try:
+            answers = dict(zip(versions, pool.map(publish, versions)))
+        finally:
+            is_over.set()
+        playing.result()
+
+    final = {answer for answer in answers.values() if answer[0] not in (503, 429)}
+    assert final <= {(201, None), (409, "over_quota"), (409, "catalog_full")}, final
+    listed = [it for name in names for it in player.call(200, "GET", f"{path}?name={name}")["versions"]]
+    assert {(it["name"], it["version"]) for it in listed} == {key for key in versions if answers[key][0] == 201}
+    return final
+
+
+def one_author_sends_16():
+    with server_with_libraries("fresh") as (_, player):
+        assert (201, None) in publish_at_once(player, "/mods", HEAVY_MOD, ["m" * 64])
+
+
+one_author_sends_16()
