@@ -5,6 +5,7 @@ import contextlib
 import json
 import threading
 
+from room import calls, fill_catalog, idle_functions
 from serving import ABILITIES, Server
 
 V1 = {"version": "1"}
@@ -79,4 +80,36 @@ def one_author_sends_16():
         assert (201, None) in publish_at_once(player, "/mods", HEAVY_MOD, ["m" * 64])
 
 
+def many_authors_send_libraries():
+    names = [f"dense{n}" for n in range(8)]
+    with server_with_libraries("libraries") as (_, player):
+        assert (201, None) in publish_at_once(player, "/libraries", {"functions": {"a" * 7: ["a" * 7] * 200_000}}, names)
+
+
+def the_catalog_is_full():
+    """There's room to trace one mod at a time, but not beside every manifest that's waiting."""
+    with server_with_libraries("full") as (server, player):
+        assert fill_catalog(server, [idle_functions()]) == [(409, "catalog_full")]
+        assert publish_at_once(player, "/mods", HEAVY_MOD, [letter * 64 for letter in "abcdefgh"]) == {
+            (409, "catalog_full")}
+
+
+def there_is_no_room_for_even_one():
+    with server_with_libraries("short") as (server, player):
+        server.kill()
+        server.settings["STET_MEMORY"] = "200M"
+        server.start()
+        assert publish_at_once(player, "/mods", HEAVY_MOD, ["m" * 64]) == set()
+
+
+def small_ones_all_get_through():
+    with server_with_libraries("small") as (_, player):
+        publish_at_once(player, "/libraries", {"functions": calls(1)}, [f"small{n}" for n in range(4)])
+        assert len(player.call(200, "GET", "/libraries?limit=200")["versions"]) == 14 + 64
+
+
 one_author_sends_16()
+many_authors_send_libraries()
+the_catalog_is_full()
+there_is_no_room_for_even_one()
+small_ones_all_get_through()
