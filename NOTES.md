@@ -52,6 +52,8 @@ None is open. The owner has decided these eight:
 - When an author deletes their account, what they published stays, and nobody can take their names.
 - A version weighs the same in the catalog as in its author's quota. Every version counts, including
   a deleted account's. Reaching the limit exactly is allowed.
+- The manifests that are waiting to be published may come to 32 MiB, and one author's to 16 MiB. Each
+  counts as at least 256 KiB.
 - A manifest gets `catalog_full` only if nothing else is wrong with it, and then takes no name.
 - A `CATALOG_MIB` that isn't a usable whole number, even an empty one, stops the server before it
   opens its data. One that's below what's already published only closes publishing.

@@ -21,6 +21,9 @@ take twice its weight in memory, so that leaves a 1 GiB server room for well ove
 with a grant each. To raise it, add 4 MiB of memory for each MiB of catalog and restart, as in
 `CATALOG_MIB=512 STET_MEMORY=2G`.
 
+Publishes go one at a time. One gets 503 `busy`, with nothing saved, if it has waited 10 seconds for
+its turn, if too many are waiting already, or if memory is too short for it. Send it again later.
+
 Two risks remain. Anyone may publish and nothing is removed, so a few accounts, or even one, can use
 up the catalog, and nobody can publish until you raise the limit. And many accounts' own data, such
 as their installs and idempotency keys, can still fill memory. Players can then take abilities
@@ -248,6 +251,8 @@ what a feature needs.
   be previewed, held, switched and brought back at once (test/wide_updates.py).
 - That what's over a limit is refused, which test/largest.py tries through the built server. The
   slowest manifest there takes about two seconds to publish.
+- That publishes at the same time each get a true answer or 503, that one gets through, and that players
+  aren't refused meanwhile (test/publishing_at_once.py).
 - That a full catalog stops nothing but publishing, and that the default one leaves room for 20,000
   installs, with the manifests that we found to take the most memory (test/room.py). They also fit
   if each has 1,000 features off and held, both now and in its undo, which slow/room_for_switches.py

@@ -1,7 +1,9 @@
 // The routes by which authors submit manifests.
 import error
 import json { Json }
-import server/http { Created, Reply, Request, Response, SignedIn }
+import tasks
+import server/http { Body, Created, Later, Reply, Request, Response, SignedIn }
+import server/slots
 import server/verbs { Verbs }
 import ./call_graph { CallGraph }
 import ./linking { Package }
@@ -17,9 +19,64 @@ import ./views { ReleaseView }
 pub fn add_routes(edit router: http.Router<Text>) {
   // Copying the largest trace out of its read takes most of the usual 250 ms.
   router.with(http.Options { max_body: quotas.max_manifest_bytes, cpu: 1s }, group => {
-    group.write("POST /libraries", publish_library)
-    group.write("POST /mods", publish_mod)
+    group.write("POST /libraries", submit_library)
+    group.write("POST /mods", submit_mod)
   })
+}
+
+fn submit_library(
+  caller: SignedIn<Text>,
+  request: Request,
+  body: Body,
+  library: Later<LibraryManifest>,
+) -> Response {
+  in_turn(body, () => publish_library(caller, request, library.read()))
+}
+
+fn submit_mod(
+  caller: SignedIn<Text>,
+  request: Request,
+  body: Body,
+  mod: Later<ModManifest>,
+) -> Response {
+  in_turn(body, () => publish_mod(caller, request, mod.read()))
+}
+
+// The manifests that are waiting may take this much, and one author's half of it. A small one
+// counts as more than its size, so that they can't take all of the server's slots for requests.
+const max_waiting_bytes = 32 << 20
+const min_waiting_bytes = 256 << 10
+
+// One publish may take a fifth of 1 GiB, even if its own manifest is small. So they go one at a
+// time, and those that wait haven't been parsed.
+fn in_turn(body: Body, publish: concurrent fn() -> Response fails error.Error) -> Response {
+  reply = slots.run_when_free_by_size(
+    "waiting to publish",
+    max(body.bytes.size, min_waiting_bytes),
+    max_waiting_bytes,
+    0s,
+    max_per_tenant: max_waiting_bytes / 2,
+    () => slots.run_when_free("publishing", () => 1, 10s, () => unless_out_of_memory(publish))
+      else fail refusals.busy(),
+  )
+
+  reply else fail refusals.busy()
+}
+
+// Other requests may still take the memory that it needs. The library would then say that it's too
+// large, or that it may have been saved.
+fn unless_out_of_memory(publish: concurrent fn() -> Response fails error.Error) -> Response {
+  tasks.isolated(publish) catch tasks.StopReport(stop) {
+    if stop.had_side_effect {
+      fail error.new(500, "it was stopped", code: "unsure").as_partly_done()
+    }
+
+    fail if stop.reason is :panic | :cpu {
+      error.new(500, "it was stopped")
+    } else {
+      refusals.busy()
+    }
+  }
 }
 
 data Published is Json { name: Text, version: Text }

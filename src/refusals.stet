@@ -53,5 +53,5 @@ pub fn other_version() -> Error {
 }
 
 pub fn busy() -> Error {
-  error.new(503, "the server has no room for that now, and nothing was saved", code: "busy")
+  error.new(503, "there's no room for that right now", code: "busy")
 }
