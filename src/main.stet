@@ -24,6 +24,7 @@ import ./promises
 import ./publishing
 import ./quotas { CatalogLimit }
 import ./refusals
+import ./room
 import ./sessions
 import ./state { database }
 import ./switching
@@ -42,6 +43,15 @@ claim never uses state.State.record_switch_on except [switching.switch_on]
 
 // The rules let an undo bring grants back, and only this route makes one.
 claim never uses permissions.Install.undone except [undoing.undo_update]
+
+// Only the routes that take abilities away, and the library's accounts, may use the last of memory.
+claim never uses saved_state.Database.write except [
+  room.write,
+  withdrawals.withdraw,
+  installs.uninstall,
+  sessions.end_session,
+  accounts.add_routes,
+]
 
 fn add_routes(edit router: http.Router<Text>) {
   accounts.add_routes(edit router)
