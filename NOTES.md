@@ -80,6 +80,7 @@ None is open. The owner has decided these eight:
 - A withdrawal covers every session. The engine learns of it when it next fetches its list.
 - A page of the engine's list is large if it has over 250 libraries, starts and blocked features. While
   128 of those are being sent, another gets 503 `busy`.
+- Memory is full once data takes two thirds of it. Accounts can still be made for a while longer.
 - Withdrawing, uninstalling and ending a session work when the server's memory is full. They ignore
   an `idempotency-key`, so a repeat runs again, and is answered for how things stand by then.
 - Any other write that repeats a key isn't done again. It gets the first reply, or 409

@@ -26,9 +26,9 @@ its turn, if too many are waiting already, or if memory is too short for it. Sen
 
 Two risks remain. Anyone may publish and nothing is removed, so a few accounts, or even one, can use
 up the catalog, and nobody can publish until you raise the limit. And many accounts' own data, such
-as their installs and idempotency keys, can still fill memory. Players can then take abilities
-away, but get 507 when they install, grant, switch a feature or start a session, and may when
-they undo an update. The engine still gets its list.
+as their installs and idempotency keys, can still fill the two thirds of memory that data may
+take. Players can then take abilities away, and the engine still gets its list, but they get 507 when
+they install, grant, switch a feature, start a session or undo an update.
 
 ```sh
 URL=http://127.0.0.1:8080
@@ -258,7 +258,8 @@ what a feature needs.
   if each has 1,000 features off and held, both now and in its undo, which slow/room_for_switches.py
   tries outside the gate.
 - That abilities can be taken away when memory is full or an account has its 10,000 idempotency
-  keys, and that large replies aren't kept in memory (test/full.py).
+  keys, and that large replies aren't kept in memory (test/full.py). That also holds while the store
+  rewrites its log (test/full_log.py).
 - That a full server with 1 GiB answers every page of the engine's list, also after a restart, and that
   callers who stop reading can only hold up large pages (test/full_lists.py). slow/full_of_keys.py
   tries one that's full of idempotency keys, outside the gate.

@@ -47,7 +47,7 @@ with Server(STET_MEMORY="1G") as server:
 
     assert fill_catalog(server, [{"f" * 16: ["f" * 16] * 100_000}]) == [(409, "catalog_full")]
 
-    # Accounts with 1,000 keys are refused first, so it's only full when one with fewer is.
+    # Accounts with 1,000 keys may be refused first, so it's only full when one with fewer is.
     with multiprocessing.get_context("fork").Pool(8) as pool:
         for first in itertools.count(step=8):
             if min(pool.map(send_keys, range(first, first + 8))) < 1_000:

@@ -8,6 +8,7 @@ import ./access { Player }
 import ./manifest { PackageName, Version }
 import ./permissions { Grant, Install }
 import ./refusals
+import ./room
 import ./state { database, Consent, State }
 import ./views { GrantsView }
 
@@ -62,7 +63,7 @@ fn grant_for_session(
 }
 
 fn grant(caller: SignedIn<Text>, request: Request, consent: Consent) -> Response {
-  database.write(request, caller, (state, tx) => {
+  room.write(request, caller, (state, tx) => {
     install = save_grant(edit state, access.writing(tx), consent)
     http.json_of(200, GrantsView.of(state, consent.mod, install))
   })

@@ -8,6 +8,7 @@ import ./access { Player }
 import ./manifest { PackageName, Version }
 import ./permissions { Install }
 import ./quotas
+import ./room
 import ./state { database, State }
 import ./views { InstallView, Paging }
 
@@ -49,7 +50,7 @@ fn install_or_update(
   mod: PackageName,
   choice: Choice,
 ) -> Response {
-  database.write(request, caller, (state, tx) => {
+  room.write(request, caller, (state, tx) => {
     install = save_install(edit state, access.writing(tx), mod, choice.version)
     http.json_of(200, InstallView.of(state, mod, install))
   })

@@ -10,6 +10,7 @@ import ./linking { Package }
 import ./manifest { LibraryManifest, ModManifest }
 import ./quotas
 import ./refusals
+import ./room
 import ./state { database, Libraries, Library, Release, State }
 import ./traceable { has_overlong_chains, is_sound, is_within_limits }
 import ./tracing { Trace }
@@ -85,7 +86,7 @@ fn publish_library(caller: SignedIn<Text>, request: Request, library: LibraryMan
   var tally = quotas.Tally()
   tally.add(library.functions)
   library.check_calls() catch call { fail refusals.unknown_call(call) }
-  database.write(request, caller, (state, tx) => {
+  room.write(request, caller, (state, tx) => {
     take_name(edit state, tx.user_id, library.name)
     key: (Text, Text) = (library.name, library.version)
     if state.libraries.has(key) { fail refusals.version_exists() }
@@ -109,7 +110,7 @@ fn publish_mod(caller: SignedIn<Text>, request: Request, mod: ModManifest) -> Re
   // Tracing can be slow, so it's done before the change, which other writers wait for.
   traced = database.read(request, state => trace_in(state, mod))
   weight = quotas.weigh_release(traced.release)
-  database.write(request, caller, (state, tx) => {
+  room.write(request, caller, (state, tx) => {
     take_name(edit state, tx.user_id, traced.release.manifest.name)
     save_release(edit state, traced)
     quotas.charge(edit state, tx.user_id, weight)

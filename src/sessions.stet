@@ -7,6 +7,7 @@ import server/verbs { Verbs }
 import ./access { Player }
 import ./engine_list { Enabled, EnabledMod }
 import ./refusals
+import ./room
 import ./state { database, Session, State }
 import ./tracing { Feature }
 import ./views { Paging }
@@ -42,7 +43,7 @@ data Started { id: Text, ended: Text? }
 Started is Json { writes_null = true }
 
 fn start_session(caller: SignedIn<Text>, request: Request) -> Response {
-  database.write(request, caller, (state, tx) => {
+  room.write(request, caller, (state, tx) => {
     player = access.writing(tx)
     open = player.session_ids(state)
     ended: Text? = if open.size >= max_open_sessions { open[0] } else { none }

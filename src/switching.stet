@@ -9,6 +9,7 @@ import ./manifest { PackageName, Version }
 import ./permissions { Install }
 import ./quotas
 import ./refusals
+import ./room
 import ./state { database, State, SwitchOn }
 import ./switches
 import ./views { GrantsView }
@@ -30,7 +31,7 @@ data On is Json { version: Version, features: List<Text> }
 fn switch_off(caller: SignedIn<Text>, request: Request, mod: PackageName, off: Off) -> Response {
   claim before save_off(_, _, of_mod, names) { of_mod == mod and names == off.features }
 
-  database.write(request, caller, (state, tx) => {
+  room.write(request, caller, (state, tx) => {
     install = save_off(edit state, access.writing(tx), mod, off.features)
     http.json_of(200, GrantsView.of(state, mod, install))
   })
@@ -42,7 +43,7 @@ fn switch_on(caller: SignedIn<Text>, request: Request, mod: PackageName, on: On)
     asked.mod == mod and asked.version == on.version
   }
 
-  database.write(request, caller, (state, tx) => {
+  room.write(request, caller, (state, tx) => {
     install = save_on(edit state, access.writing(tx), mod, on)
     http.json_of(200, GrantsView.of(state, mod, install))
   })

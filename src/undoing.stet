@@ -7,6 +7,7 @@ import ./access { Player }
 import ./manifest { PackageName, Version }
 import ./permissions { Grant, Install }
 import ./refusals
+import ./room
 import ./state { database, State }
 import ./views { InstallView }
 
@@ -25,7 +26,7 @@ fn undo_update(
 ) -> Response {
   claim before save_undo(_, _, of_mod, version) { of_mod == mod and version == installed.version }
 
-  database.write(request, caller, (state, tx) => {
+  room.write(request, caller, (state, tx) => {
     install = save_undo(edit state, access.writing(tx), mod, installed.version)
     http.json_of(200, InstallView.of(state, mod, install))
   })

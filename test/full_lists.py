@@ -11,8 +11,9 @@ from serving import ABILITIES, MOST_FEATURES, Server
 V1 = {"version": "1"}
 LIBRARIES = {f"{n:064}": "1" * 64 for n in range(15_600)}
 
-# The catalog has no limit to speak of, since that's the quickest way to fill memory.
-server = Server(STET_MEMORY="1G", CATALOG_MIB="4000")
+# The catalog has no limit to speak of, since that's the quickest way to fill memory. The server starts
+# with more than 1 GiB, so that it's then as full as an earlier build could leave it.
+server = Server(STET_MEMORY="1200M", CATALOG_MIB="4000")
 call = server.call
 
 
@@ -98,5 +99,6 @@ with server:
     server.token = ann
     check_withdrawal("camera", "photo")
     server.kill()
+    server.settings["STET_MEMORY"] = "1G"
     server.start()
     check_withdrawal("screen", "film")
