@@ -18,6 +18,17 @@ test "a library's version is published once, even across a crash" {
   })
 }
 
+test "a publish that repeats its idempotency key gets the first reply" {
+  with_server(() => {
+    ann = sign_up("ann")
+    for (path, manifest) in [("/libraries", audio_library), ("/mods", chat_mod)] {
+      keyed = ann.with_header("idempotency-key", path)
+      (first, again) = (keyed.post(path, manifest), keyed.post(path, manifest))
+      expect first.status() == 201 and again.status() == 201 and again.body == first.body
+    }
+  })
+}
+
 test "a library's unknown call is refused by name" {
   with_server(() => {
     reply = sign_up("ann").post("/libraries", audio_library.replace("microphone", "mic"))
