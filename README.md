@@ -247,6 +247,8 @@ what a feature needs.
 - That acknowledged changes outlast crashes and disk faults, and that racing requests are safe.
 - That no reply gives away what another player has installed, granted or switched off.
 - Which refusal an undo gets.
+- That over a whole history of grants, withdrawals and switches, an undo starts a feature with what it
+  gets back only if the player still agrees to that. The rule for each step is proved above.
 - That data from before the switches or undos opens (test/old_data.py), and that 1,000 features can
   be previewed, held, switched and brought back at once (test/wide_updates.py).
 - That what's over a limit is refused, which test/largest.py tries through the built server. The
@@ -258,8 +260,8 @@ what a feature needs.
   if each has 1,000 features off and held, both now and in its undo, which slow/room_for_switches.py
   tries outside the gate.
 - That abilities can be taken away when memory is full or an account has its 10,000 idempotency
-  keys, and that large replies aren't kept in memory (test/full.py). That also holds while the store
-  rewrites its log (test/full_log.py).
+  keys, and that large replies aren't kept in memory (test/full.py). Withdrawals also work while a
+  full server's store rewrites its log (test/full_log.py).
 - That a full server with 1 GiB answers every page of the engine's list, also after a restart, and that
   callers who stop reading can only hold up large pages (test/full_lists.py). slow/full_of_keys.py
   tries one that's full of idempotency keys, outside the gate.
