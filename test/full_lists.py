@@ -1,9 +1,6 @@
 #!/usr/bin/env python3
 """Has engines fetch a list that's as large as it can be in each way, from a full server with 1 GiB."""
 from concurrent.futures import ThreadPoolExecutor
-import http.client
-import os
-import socket
 
 from room import fill_catalog
 from serving import ABILITIES, MOST_FEATURES, Server
@@ -54,30 +51,20 @@ def check_withdrawal(ability, feature):
             assert large == expected and small["blocked"][feature]["lacks"] == [ability]
 
 
-def stall(session):
-    """Asks for the first page, and reads no more than its headers."""
-    connection = http.client.HTTPConnection("127.0.0.1", int(os.environ["PORT"]), timeout=60)
-    connection.connect()
-    connection.sock.setsockopt(socket.SOL_SOCKET, socket.SO_RCVBUF, 4_096)
-    connection.request("GET", f"/sessions/{session}/features", None, {"Authorization": "Bearer " + server.token})
-    return connection.getresponse(), connection
-
-
 def only_128_large_pages_can_stall():
     stalled = []
     for n in range(10):
         server.token = server.join(f"stranger{n}")
         session = call(201, "POST", "/sessions")["id"]
         call(200, "PUT", f"/installs/a{0:063}", V1)
-        stalled += [stall(session) for _ in range(15)]
-    assert [reply.status for reply, _ in stalled] == [200] * 128 + [503] * 22
+        stalled += [server.stall("GET", f"/sessions/{session}/features") for _ in range(15)]
+    assert [reply.status for reply in stalled] == [200] * 128 + [503] * 22
 
     call(204, "DELETE", f"/installs/a{0:063}")
     call(200, "PUT", "/installs/small", V1)
     assert [mod["mod"] for mod in server.engine_list(session)] == ["small"]
-    for reply, connection in stalled:
+    for reply in stalled:
         reply.close()
-        connection.close()
 
 
 with server:

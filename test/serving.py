@@ -2,6 +2,7 @@
 import http.client
 import json
 import os
+import socket
 import subprocess
 import time
 
@@ -59,14 +60,26 @@ class Server:
         assert got == status, (method, path, got, data[:300])
         return json.loads(data) if data else None
 
+    def stall(self, method, path, body=None):
+        """Returns a reply of which only the headers have been read. Closing it hangs up."""
+        connection = http.client.HTTPConnection("127.0.0.1", int(os.environ["PORT"]), timeout=60)
+        connection.connect()
+        connection.sock.setsockopt(socket.SOL_SOCKET, socket.SO_RCVBUF, 4_096)
+        headers = {"Content-Type": "application/json", "Authorization": "Bearer " + self.token}
+        connection.request(method, path, None if body is None else json.dumps(body), headers)
+        reply = connection.getresponse()
+        if connection.sock:
+            connection.sock.close()  # The socket stays open for as long as the reply does.
+        return reply
+
     def join(self, name):
         return self.call(200, "POST", "/join", {"name": name, "password": "a long password"})["token"]
 
-    def engine_list(self, session):
+    def engine_list(self, session, limit=200):
         """Yields each mod of each page."""
         cursor = ""
         while cursor is not None:
-            page = self.call(200, "GET", f"/sessions/{session}/features?limit=200&from={cursor}")
+            page = self.call(200, "GET", f"/sessions/{session}/features?limit={limit}&from={cursor}")
             yield from page["mods"]
             cursor = page["next"]
 
