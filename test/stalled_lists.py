@@ -1,14 +1,18 @@
 #!/usr/bin/env python3
 """Has engines fetch their lists from a server with 1 GiB, while strangers stall their own downloads."""
 import json
+import random
 import time
 
 from room import fill_catalog
-from serving import Server
+from serving import ABILITIES, Server
 
 V1 = {"version": "1"}
 HUGE = "h" * 64
 SMALL = [f"m{n:03}" for n in range(400)]
+LIBRARIES = [f"library{n}" for n in range(1_000)]
+ORDINARY_BYTES = 60_000
+rng = random.Random(1)
 
 # The catalog has no limit to speak of, since that's the quickest way to fill memory.
 server = Server(STET_MEMORY="1G", CATALOG_MIB="4000")
@@ -26,8 +30,10 @@ class Player(Server):
         self.list_path = f"/sessions/{self.session}/features"
 
 
-def publish(name, functions, features):
-    server.call(201, "POST", "/mods", {"name": name, **V1, "functions": functions, "features": features})
+def publish(name, functions, features, libraries=()):
+    server.call(201, "POST", "/mods", {
+        "name": name, **V1, "libraries": dict.fromkeys(libraries, "1"), "functions": functions, "features": features})
+    return name
 
 
 def publish_mods():
@@ -35,8 +41,51 @@ def publish_mods():
         publish(name, {"snap": ["engine/camera"], "idle": []},
                 {f"f{i}": ["snap" if i < 4 else "idle"] for i in range(8)})
     for name, function, count in [
-            ("ticks", "on_frame_update", 251), ("tocks", "on_frame_update", 2_400), (HUGE, "s" * 17, 100_000)]:
+            ("ticks", "on_frame_update", 251), ("tocks", "on_frame_update", 2_400), ("long", "s" * 17, 40_000),
+            (HUGE, "s" * 17, 100_000)]:
         publish(name, {function: []}, {"f": [function] * count})
+
+
+def draw_count(most):
+    """Each number of digits is about as likely."""
+    return round(most ** rng.random())
+
+
+def publish_drawn_mod(name):
+    """It may be large by its starts, its features, what's blocked, its libraries or names that JSON doubles."""
+    letter = rng.choice('a"\\')
+    idle, needy = letter * draw_count(100), "needy"
+    functions = {idle: [], needy: ["engine/" + it for it in rng.sample(ABILITIES, draw_count(8))]}
+    count, padding, share_blocked = draw_count(1_000), letter * draw_count(97), rng.choice([0, 0.5, 1])
+    starts = draw_count(max(5_000 // count, 1))
+    features = {f"{padding}{i}": [needy if rng.random() < share_blocked else idle] * starts for i in range(count)}
+    return publish(name, functions, features, LIBRARIES[:draw_count(1_001) - 1])
+
+
+def size_of(entry):
+    return len(json.dumps(entry, separators=(",", ":")))
+
+
+def publish_largest_ordinary_mod(name):
+    entry = {"mod": name, **V1, "libraries": {}, "features": [{"name": "f", "starts": [f"{name}/a"], "needs": []}],
+             "blocked": {}, "ungranted": []}
+    more, padding = divmod(ORDINARY_BYTES - size_of(entry), len(f',"{name}/a"'))
+    return publish(name, {"a": []}, {"f" * (1 + padding): ["a"] * (1 + more)})
+
+
+def drawn_players():
+    """Returns each one with their list. Two have only ordinary mods, and the others may have any."""
+    for name in LIBRARIES:
+        server.call(201, "POST", "/libraries", {"name": name, **V1, "functions": {}})
+    mods = [publish_drawn_mod(f"drawn{n}") for n in range(150)]
+    mods += [publish_largest_ordinary_mod(name) for name in ["a", "b", "z" * 64]]
+    collector = Player("collector", mods)
+    entries = {entry["mod"]: entry for entry in collector.engine_list(collector.session, limit=1)}
+    ordinary = [mod for mod in mods if size_of(entries[mod]) <= ORDINARY_BYTES]
+    assert [size_of(entries[mod]) for mod in mods[-3:]] == [ORDINARY_BYTES] * 3 and len(ordinary) < len(mods)
+
+    choices = [ordinary, rng.sample(ordinary, 20)] + [rng.sample(mods, 10) for _ in range(8)]
+    return [(Player(f"drawn{n}", chosen), [entries[mod] for mod in sorted(chosen)]) for n, chosen in enumerate(choices)]
 
 
 def fill_memory():
@@ -45,12 +94,56 @@ def fill_memory():
 
 
 def stall_lists():
-    return [stranger.stall("GET", stranger.list_path) for stranger in strangers for _ in range(16)]
+    return [stranger.stall("GET", stranger.list_path) for stranger in strangers * 16]
+
+
+def stall_other_downloads():
+    """They take what memory they can, by ever smaller downloads, and then every place for a large page."""
+    paths = [f"/mods/{HUGE}/1", f"/mods/{HUGE}/1/manifest", "/mods/long/1", "/mods/long/1/manifest"]
+    stalled = []
+    for stranger in strangers[:12] * 16:
+        while (reply := stranger.stall("GET", paths[0])).status != 200 and len(paths) > 1:
+            reply.close()
+            del paths[0]
+        stalled.append(reply)
+    return stalled + [stranger.stall("GET", stranger.list_path) for stranger in strangers[12:] * 16]
+
+
+def stall_drawn_lists():
+    return [player.stall("GET", f"{player.list_path}?limit={draw_count(200)}") for player in hoarders * 16]
 
 
 def let_go(stalled):
     for reply in stalled:
         reply.close()
+    time.sleep(1)  # The server has to hear that they've gone.
+
+
+def check_pages(player, entries, limit):
+    """The pages have each entry once, in order. Only one that may have a mod that isn't ordinary may be refused."""
+    cursor = ""
+    while cursor is not None:
+        status, reply = player.send("GET", f"{player.list_path}?limit={limit}&from={cursor}")
+        page = json.loads(reply)
+        if status != 200:
+            assert (status, page["error"]) == (503, "busy"), (status, page)
+            assert any(size_of(entry) > ORDINARY_BYTES for entry in entries[:limit]), "an ordinary page was refused"
+            return
+        count = len(page["mods"])
+        assert 1 <= count <= limit and page["mods"] == entries[:count]
+        entries, cursor = entries[count:], page["next"]
+    assert not entries
+
+
+def no_stall_stops_any_ordinary_list():
+    for stall in [stall_lists, stall_other_downloads, stall_drawn_lists]:
+        stalled = stall()
+        for player, entries in drawn:
+            for limit in [1, draw_count(200), 200]:
+                check_pages(player, entries, limit)
+        let_go(stalled)
+    for player, entries in drawn:
+        assert list(player.engine_list(player.session)) == entries
 
 
 def ordinary_lists_come(withdrawn):
@@ -71,7 +164,6 @@ def ordinary_lists_come(withdrawn):
     status, reply = dee.send("GET", dee.list_path)
     assert status == 200 or (status, json.loads(reply)["error"]) == (503, "busy"), (status, reply)
     let_go(stalled)
-    time.sleep(1)  # The server has to hear that they've gone.
     [huge] = dee.engine_list(dee.session)
     assert huge["features"][0]["starts"] == [f"{HUGE}/{'s' * 17}"] * 100_000
 
@@ -84,7 +176,11 @@ with server:
     for mod in SMALL[:2]:
         ann.call(200, "PUT", f"/installs/{mod}/grants/camera", V1)
     strangers = [Player(f"stranger{n}", [HUGE]) for n in range(20)]
+    drawn = drawn_players()
+    hoarders = [Player(f"hoarder{n}", [f"drawn{i}" for i in rng.sample(range(150), 30)]) for n in range(20)]
 
+    no_stall_stops_any_ordinary_list()
     ordinary_lists_come(withdrawn=0)
     fill_memory()
+    no_stall_stops_any_ordinary_list()
     ordinary_lists_come(withdrawn=1)
