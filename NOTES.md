@@ -44,7 +44,11 @@ None is open. The owner has decided these eight:
 14. An undo changes no other mod.
 15. An undo never starts a feature with an ability that it gets back, unless I agreed to that for that
     feature, and haven't since taken it away.
-16. Whenever my withdrawal is accepted, a full memory doesn't keep the engine from learning of it.
+16. Whenever my withdrawal is accepted, a full memory doesn't keep the engine from learning of it,
+    even if I have the largest mods.
+17. Other accounts' stalled downloads never keep my engine from a list of ordinary mods, as README.md
+    defines them. That's for up to 20 accounts with 16 each, of any size, even when memory is full.
+18. Callers who stop reading can't run the server out of memory.
 
 ## Other rules
 
@@ -78,8 +82,9 @@ None is open. The owner has decided these eight:
   it does in a grant. A feature or an ability that can't exist gets 404 in a switch or a chain, like
   any other.
 - A withdrawal covers every session. The engine learns of it when it next fetches its list.
-- A page of the engine's list is large if it has over 250 libraries, starts and blocked features. While
-  128 of those are being sent, another gets 503 `busy`.
+- A page of the engine's list ends before its mods, with a comma each, would pass 64,000 bytes. A mod
+  that passes that alone has a *large* page to itself. While 128 of those are being sent, another gets
+  503 `busy`.
 - Memory is full once data takes two thirds of it. Accounts can still be made for a while longer.
 - Withdrawing, uninstalling and ending a session work when the server's memory is full. They ignore
   an `idempotency-key`, so a repeat runs again, and is answered for how things stand by then.

@@ -138,7 +138,13 @@ the mod's features lack in that session, counting those that are held, but not t
 install's own `ungranted` won't do, since it leaves out what's granted for any open session, such as
 one that a crashed game left behind.
 
-A list that has a `next` comes in pages: pass that as `?from=`, with a `limit` of up to 200.
+A list that has a `next` comes in pages: pass that as `?from=`, with a `limit` of up to 200. A page
+may end before its `limit`, so follow `next` until it's `null`.
+
+A mod is *ordinary* if its entry in the engine's list is at most 60,000 bytes of JSON, as it's sent.
+If all of a player's mods are ordinary, every page of their list gets 200, even while 20 other accounts
+each stall 16 downloads, and when memory is full. A page with a larger mod may get 503 `busy` while
+others stall, and comes once they let go.
 
 A manifest or a switch may take 2 MiB. A mod may have 1,000 features with 100,000 starts between them, and with
 its libraries 50,000 functions and 200,000 calls. Its chains may take about 8 MiB, and all of an

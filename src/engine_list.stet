@@ -1,5 +1,5 @@
-// One page of the engine's list, and its JSON. A page can come to many megabytes, and a full server
-// has no room for that. So it shares its large parts with the catalog, and is sent in pieces.
+// One page of the engine's list, and its JSON. A mod can come to many megabytes, and a full server
+// has no room for that. So a page shares its large parts with the catalog, and is sent in pieces.
 import json { Encoder, Json }
 import ./abilities { Ability }
 import ./manifest { PackageName, Version }
@@ -17,8 +17,13 @@ pub data EnabledMod is Json {
   ungranted: List<Ability>,
 }
 
-pub data Enabled { mods: List<EnabledMod>, next: Text? }
-pub Enabled is Json { writes_null = true }
+// `bytes` has each mod's `json_bytes`, and one for its comma.
+pub data Enabled { mods: List<EnabledMod> = [], next: Text? = none, bytes: Size = 0 }
+
+pub Enabled is Json {
+  writes_null = true
+  skip bytes
+}
 
 // Whether it has the installed version, its libraries, and just those of its features that the
 // session enables, with the reasons for the others, and what to ask for.
@@ -38,13 +43,33 @@ pub spec fn EnabledMod.is_right(self, state: State, player: Text, session: Text)
     }
 }
 
-// Whether it may be too much to send at once.
-pub fn Enabled.is_large(self) -> Bool {
-  names = @mods.sum(mod => {
-    mod.libraries.size + mod.blocked.size + mod.features.sum(feature => feature.starts.size)
-  })
+// With its `next`, a small page is under 64 KiB. The server library sends that all at once, and
+// has room for it on every connection.
+const small_page_bytes = 64_000
 
-  names > 250
+pub fn Enabled.is_large(self) -> Bool { @bytes > small_page_bytes }
+
+// Returns false if the mod has to wait for the next page. Only the first can make a page large.
+pub fn Enabled.add_if_room(edit self, take mod: EnabledMod) -> Bool {
+  bytes = @bytes + mod.json_bytes() + 1
+  if bytes > small_page_bytes and not @mods.is_empty() { return false }
+
+  @mods.push(mod)
+  @bytes = bytes
+  true
+}
+
+data TooLarge {}
+
+// The size of its JSON. The count stops soon after it has passed a small page's.
+pub fn EnabledMod.json_bytes(self) -> Size {
+  var out = Encoder.new(), bytes = 0
+  write_mod(edit out, self, piece => {
+    bytes += piece.size
+    if bytes > small_page_bytes { fail TooLarge {} }
+  }) catch TooLarge(_) {}
+
+  bytes + out.text.size
 }
 
 // The pieces that it adds make up `json.encode(self)`.

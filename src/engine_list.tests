@@ -26,3 +26,32 @@ test "a large page is written as its JSON too, and no piece is large" {
   expect pieces.flat_map(piece => piece) == json.encode(page).bytes
   expect pieces.all(piece => piece.size < 20_000)
 }
+
+test "a mod is measured as it's sent" (mod: EnabledMod) {
+  expect min(mod.json_bytes(), 64_001) == min(json.encode(mod).size, 64_001)
+}
+
+// Its JSON takes exactly that many bytes.
+fn mod_of_size(bytes: Int) -> EnabledMod {
+  starts: List<Text> = List.filled(bytes / 10 - 20, "m/start")
+  mod = EnabledMod {
+    mod: "m",
+    version: "",
+    libraries: Frozen.of(Map()),
+    features: [Feature { name: "f", starts: Frozen.of(starts), needs: [] }],
+    blocked: Map(),
+    ungranted: [],
+  }
+
+  EnabledMod { ..mod, version: "1".repeat(bytes - json.encode(mod).size) }
+}
+
+test "a page takes mods for as long as it's small, and any first one" {
+  first = each(300, 20_000, 60_000, 63_999, 64_000, 1_000_000)
+  second = each(300, 3_998, 3_999, 43_998, 43_999, 1_000_000)
+  var page = Enabled {}
+  expect page.add_if_room(mod_of_size(first))
+  expect page.add_if_room(mod_of_size(second)) == (first + second + 2 <= 64_000)
+  expect page.is_large() == (first >= 64_000)
+  expect page.is_large() or json.encode(page).size <= 64_030
+}

@@ -3,6 +3,7 @@ import json { Json }
 import server/http { Created, Reply, Request, Response, SignedIn }
 import server/private_rows { Private }
 import server/slots
+import server/store
 import server/verbs { Verbs }
 import ./access { Player }
 import ./engine_list { Enabled, EnabledMod }
@@ -79,6 +80,13 @@ fn list_enabled(
     }
   }
 
+  // Others' downloads can only hold up a page whose one mod isn't ordinary.
+  claim before slots.try_run(_, _, _) {
+    any enabled_in(_, _, _, _) returned enabled {
+      enabled.mods.size == 1 and enabled.mods[0].json_bytes() > 60_000
+    }
+  }
+
   page = database.read(request, state => enabled_in(state, access.reading(caller), session, paging))
   if not page.is_large() { return send_page(edit out, page) }
   slots.try_run(large_pages, "all", () => send_page(edit out, page)) else fail refusals.busy()
@@ -97,14 +105,25 @@ fn enabled_in(state: State, player: Player, session: Text, paging: Paging) -> En
     every listed in result.mods { listed.is_right(state, player.id(), session) }
   }
 
-  player.check_session(state, session)
-  rows = state.installs.all().under(player.id())
-  page = rows.page(paging.from, paging.limit, ((_, mod), _) => {
-    prove state.installs.has((player.id(), mod))
-    enabled_mod(state, player, mod, session)
-  })
+  claim if succeeds and result.is_large() {
+    result.mods.size == 1 and result.mods[0].json_bytes() > 60_000
+  }
 
-  Enabled { mods: page.items, next: page.next }
+  player.check_session(state, session)
+  var page = Enabled {}
+  for mod in installed_mods(state, player, paging.from, paging.limit).items {
+    if not page.add_if_room(enabled_mod(state, player, mod, session)) { break }
+  }
+
+  // The page may have ended early, and only the store can make a cursor for where it did.
+  page.next = installed_mods(state, player, paging.from, page.mods.size).next
+  page
+}
+
+fn installed_mods(state: State, player: Player, from: Str, limit: Int) -> store.Page<Text> {
+  claim every mod in result.items { state.installs.has((player.id(), mod)) }
+
+  state.installs.all().under(player.id()).page(from, limit, ((_, mod), _) => mod)
 }
 
 fn enabled_mod(state: State, player: Player, mod: Text, session: Text) -> EnabledMod {

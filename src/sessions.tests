@@ -1,3 +1,4 @@
+import json
 import server/scenarios { kill, start }
 import ./helpers {
   chat_mod, chat_player, ears_player, enabled, let_listen, new_session, publish_chat, sign_up, v1,
@@ -72,6 +73,35 @@ test "the engine is told what to ask for, though another session has the grant" 
     expect eve.get(path).json_at("mods.0.ungranted") == `["microphone"]`
     expect eve.post("/installs/ears/off", `{"features":["spy"]}`).status() == 200
     expect eve.get(path).json_at("mods.0.ungranted") == "[]"
+  })
+}
+
+test "a page ends where its mods would pass 64,000 bytes, and a larger mod has its own" {
+  with_server(() => {
+    ann = sign_up("ann")
+    function = "f".repeat(95)  // Each start takes 100 bytes in the list.
+    for name, count in Map.of_pairs([("a", 300), ("b", 300), ("c", 300), ("d", 700), ("e", 1)]) {
+      mod = json.object()
+        .put("name", name)
+        .put("version", "1")
+        .object("functions", json.object().put(function, List<Text>()))
+        .object("features", json.object().put("idle", List.filled(count, function)))
+      expect ann.post("/mods", mod.finish()).status() == 201
+      expect ann.put("/installs/{name}", v1).status() == 200
+    }
+
+    path = "/sessions/{new_session(ann)}/features"
+    var pages = List<Text>(), cursor = ""
+    loop {
+      page = ann.get("{path}?from={cursor}")
+      pages.push(
+        List.filled_by(page.int_at("mods.size"), i => page.text_at("mods.{i}.mod")).join("")
+      )
+      if page.json_at("next") == "null" { break }
+      cursor = page.text_at("next")
+    }
+
+    expect pages == ["ab", "c", "d", "e"]
   })
 }
 
