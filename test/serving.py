@@ -63,8 +63,12 @@ class Server:
     def stall(self, method, path, body=None):
         """Returns a reply of which only the headers have been read. Closing it hangs up."""
         connection = http.client.HTTPConnection("127.0.0.1", int(os.environ["PORT"]), timeout=60)
-        connection.connect()
+        connection.sock = socket.socket()
+        connection.sock.settimeout(60)
         connection.sock.setsockopt(socket.SOL_SOCKET, socket.SO_RCVBUF, 4_096)
+        # With loopback's own huge segments, the kernel would take a whole megabyte off the server's hands.
+        connection.sock.setsockopt(socket.IPPROTO_TCP, socket.TCP_MAXSEG, 536)
+        connection.sock.connect((connection.host, connection.port))
         headers = {"Content-Type": "application/json", "Authorization": "Bearer " + self.token}
         connection.request(method, path, None if body is None else json.dumps(body), headers)
         reply = connection.getresponse()
@@ -100,3 +104,21 @@ class Server:
         self.call(200, "POST", f"/installs/{name}/off", {"features": MOST_FEATURES})
         shown = self.call(200, "PUT", f"/installs/{name}", {"version": "3"})
         assert shown["off"] == MOST_FEATURES and list(shown["held"].values()) == [ABILITIES] * 1_000
+
+
+class Player(Server):
+    """An account with a session. It isn't started, so it calls the server that's running."""
+
+    def __init__(self, name, mods):
+        super().__init__()
+        self.token = self.join(name)
+        for mod in mods:
+            self.call(200, "PUT", f"/installs/{mod}", {"version": "1"})
+        self.session = self.call(201, "POST", "/sessions")["id"]
+        self.list_path = f"/sessions/{self.session}/features"
+
+
+def let_go(stalled):
+    for reply in stalled:
+        reply.close()
+    time.sleep(1)  # The server has to hear that they've gone.

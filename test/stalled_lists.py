@@ -2,10 +2,9 @@
 """Has engines fetch their lists from a server with 1 GiB, while strangers stall their own downloads."""
 import json
 import random
-import time
 
 from room import fill_catalog
-from serving import ABILITIES, Server
+from serving import ABILITIES, Player, Server, let_go
 
 V1 = {"version": "1"}
 HUGE = "h" * 64
@@ -16,18 +15,6 @@ rng = random.Random(1)
 
 # The catalog has no limit to speak of, since that's the quickest way to fill memory.
 server = Server(STET_MEMORY="1G", CATALOG_MIB="4000")
-
-
-class Player(Server):
-    """An account with a session. It isn't started, so it calls the server that's running."""
-
-    def __init__(self, name, mods):
-        super().__init__()
-        self.token = self.join(name)
-        for mod in mods:
-            self.call(200, "PUT", f"/installs/{mod}", V1)
-        self.session = self.call(201, "POST", "/sessions")["id"]
-        self.list_path = f"/sessions/{self.session}/features"
 
 
 def publish(name, functions, features, libraries=()):
@@ -111,12 +98,6 @@ def stall_other_downloads():
 
 def stall_drawn_lists():
     return [player.stall("GET", f"{player.list_path}?limit={draw_count(200)}") for player in hoarders * 16]
-
-
-def let_go(stalled):
-    for reply in stalled:
-        reply.close()
-    time.sleep(1)  # The server has to hear that they've gone.
 
 
 def check_pages(player, entries, limit):
