@@ -1,12 +1,12 @@
 #!/usr/bin/env python3
 """Has strangers take all the memory that they can from a full server with 1 GiB, by not reading replies."""
 from room import fill_catalog
-from serving import Player, Server, let_go
+from serving import ABILITIES, Player, Server, let_go
 
 V1 = {"version": "1"}
 
 # The catalog has no limit to speak of, since that's the quickest way to fill memory.
-server = Server(STET_MEMORY="1G", CATALOG_MIB="4000")
+server = Server(STET_MEMORY="900M", CATALOG_MIB="4000")
 
 
 def publish(name, functions, features):
@@ -17,6 +17,30 @@ def publish(name, functions, features):
 def publish_long_mod(starts):
     """Each start takes 85 bytes to show."""
     return publish(f"{starts:064}", {"s" * 17: []}, {"f": ["s" * 17] * starts})
+
+
+def publish_wide_mod(features):
+    """Each feature takes 200 bytes to name, and lacks every ability."""
+    functions = {"a": ["engine/" + ability for ability in ABILITIES]}
+    return publish(f"wide{features}", functions, {"\\" * 96 + f"{i:04}": ["a"] for i in range(features)})
+
+
+def stranger_with_most_sessions(name):
+    """A withdrawal's report names each feature once for each of them."""
+    stranger = Player(name, wide_mods)
+    for _ in range(19):
+        stranger.call(201, "POST", "/sessions")
+    return stranger
+
+
+def fill_memory():
+    assert fill_catalog(server, [{"f" * 16: ["f" * 16] * calls} for calls in [5_000, 0]])[-1] == (507, "memory")
+
+
+def restart(memory):
+    server.kill()
+    server.settings["STET_MEMORY"] = memory
+    server.start()
 
 
 def stall_ever_smaller(requests):
@@ -34,19 +58,61 @@ def views():
     return [lambda _, mod=mod: ("GET", f"/mods/{mod}/1") for mod in long_mods]
 
 
+def installs():
+    return [lambda _, mod=mod: ("PUT", f"/installs/{mod}", V1) for mod in long_mods]
+
+
+def withdrawals():
+    return [lambda _, mod=mod: ("DELETE", f"/installs/{mod}/grants/camera") for mod in wide_mods]
+
+
+def pages():
+    return [lambda stranger: ("GET", stranger.list_path)]
+
+
 def check_engine_during(requests):
     """ann's mods are the ordinary ones that take the most memory to list."""
     stalled = stall_ever_smaller(requests)
+    ann.call(200, "DELETE", "/installs/busy0/grants/camera")
     assert list(ann.engine_list(ann.session)) == expected
+    let_go(stalled)
+    assert len(list(strangers[0].engine_list(strangers[0].session))) >= len(wide_mods)
+
+
+def check_full_server():
+    """The last of each kind's replies are just small enough to be sent at once."""
+    check_engine_during(views())
+    check_engine_during(withdrawals())
+    check_engine_during(views()[:3] + pages() + views()[3:])
+    check_engine_during(views()[:-1] + withdrawals())
+
+
+def reads_leave_room_for_a_large_report():
+    stalled = stall_ever_smaller(views())
+    assert len(bob.call(200, "DELETE", "/installs/wide1000/grants/camera")["in_new_sessions"]["already_off"]) == 1_000
     let_go(stalled)
 
 
 with server:
     server.token = server.join("author")
     long_mods = [publish_long_mod(starts) for starts in [100_000, 25_000, 6_000, 2_000, 900, 750]]
-    strangers = [Player(f"stranger{n}", []) for n in range(20)]
+    wide_mods = [publish_wide_mod(features) for features in [1_000, 250, 60, 20, 15]]
+    strangers = [stranger_with_most_sessions(f"stranger{n}") for n in range(20)]
     ann = Player("ann", [publish(f"busy{n}", {"a": []}, {str(i): ["a"] for i in range(1_000)}) for n in range(3)])
+    bob = Player("bob", ["wide1000"])
     expected = list(ann.engine_list(ann.session))
 
-    assert fill_catalog(server, [{"f" * 16: ["f" * 16] * calls} for calls in [5_000, 0]])[-1] == (507, "memory")
-    check_engine_during(views())
+    # It's nearly full, so it still takes writes.
+    fill_memory()
+    restart("1G")
+    check_engine_during(installs())
+
+    fill_memory()
+    check_full_server()
+    reads_leave_room_for_a_large_report()
+
+    # It's as full as an earlier build could leave it.
+    restart("1200M")
+    fill_memory()
+    restart("1G")
+    check_full_server()
