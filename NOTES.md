@@ -85,6 +85,9 @@ None is open. The owner has decided these eight:
 - A page of the engine's list ends before its mods, with a comma each, would pass 64,000 bytes. A mod
   that passes that alone has a *large* page to itself. While 128 of those are being sent, another gets
   503 `busy`.
+- Replies of over 64 KiB have to leave some memory free. Once 80% is in use, a read with one gets 503
+  `unavailable`, and a large page gets 503 `busy`. Past 83%, a write with one is saved but gets 500
+  `unsure`. Neither applies until requests take a 64th of memory, beyond what data does.
 - Memory is full once data takes two thirds of it. Accounts can still be made for a while longer.
 - Withdrawing, uninstalling and ending a session work when the server's memory is full. They ignore
   an `idempotency-key`, so a repeat runs again, and is answered for how things stand by then.

@@ -30,6 +30,9 @@ as their installs and idempotency keys, can still fill the two thirds of memory 
 take. Players can then take abilities away, and the engine still gets its list, but they get 507 when
 they install, grant, switch a feature, start a session or undo an update.
 
+Callers who stop reading can use up the memory that's set aside for replies of over 64 KiB. Until they
+let go, a read with such a reply gets 503, and a write with one may be saved and get 500 `unsure`.
+
 ```sh
 URL=http://127.0.0.1:8080
 field() { python3 -c "import json, sys; print(json.load(sys.stdin)['$1'])"; }
@@ -194,6 +197,9 @@ and 64 bytes more, or twice that in a feature, and each version as another 4,096
   and `ungranted` has just what the features that aren't off lack in that session.
   The list is refused unless the session is one of the caller's open ones. That its pages leave no
   mod out is only tested.
+- A page of that list is only treated as large, which others can hold up, if it has just one mod, and
+  that was measured at over 60,000 bytes. That the measure is the size that's sent is only tested, and
+  so is that other pages get 200.
 - An install's `ungranted`, `off`, `held` and `undo_to` are true of the install that they're made from.
 - A preview is made from the very install that the update would save from the same data. Its `after`
   shows that install, and its lists have just the features that survive, stop and start. Its
@@ -269,7 +275,10 @@ what a feature needs.
   keys, and that large replies aren't kept in memory (test/full.py). Withdrawals also work while a
   full server's store rewrites its log (test/full_log.py).
 - That a full server with 1 GiB answers every page of the engine's list, also after a restart, and that
-  callers who stop reading can only hold up large pages (test/full_lists.py). slow/full_of_keys.py
-  tries one that's full of idempotency keys, outside the gate.
+  only 128 large pages can stall (test/full_lists.py). slow/full_of_keys.py tries one that's full of
+  idempotency keys, outside the gate.
+- That lists of ordinary mods, of any shape, come whole and in order while strangers stall downloads
+  (test/stalled_lists.py), and that stalled replies of any kind leave a full server the memory for
+  those lists and for withdrawals (test/stalled_replies.py).
 
 Nothing checks that a manifest matches its scripts.

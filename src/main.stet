@@ -18,6 +18,7 @@ import ./catalog
 import ./chains
 import ./grants
 import ./installs
+import ./large_replies
 import ./permissions
 import ./previews
 import ./promises
@@ -100,6 +101,7 @@ fn main() {
         refusals.respond,
         add_routes,
         store: database.upkeep(),
+        order: large_replies.LeavingRoom {},
       )
     })
   }

@@ -7,6 +7,7 @@ import server/store
 import server/verbs { Verbs }
 import ./access { Player }
 import ./engine_list { Enabled, EnabledMod }
+import ./large_replies
 import ./refusals
 import ./room
 import ./state { database, Session, State }
@@ -81,19 +82,21 @@ fn list_enabled(
   }
 
   // Others' downloads can only hold up a page whose one mod isn't ordinary.
-  claim before slots.try_run(_, _, _) {
-    any enabled_in(_, _, _, _) returned enabled {
-      enabled.mods.size == 1 and enabled.mods[0].json_bytes() > 60_000
-    }
+  claim before send_large_page(_, sent) {
+    sent.mods.size == 1 and sent.mods[0].json_bytes() > 60_000
   }
 
   page = database.read(request, state => enabled_in(state, access.reading(caller), session, paging))
-  if not page.is_large() { return send_page(edit out, page) }
-  slots.try_run(large_pages, "all", () => send_page(edit out, page)) else fail refusals.busy()
+  if page.is_large() { send_large_page(edit out, page) } else { send_page(edit out, page) }
 }
 
 // A caller who stops reading holds a page and a stream, so only this many may be large at once.
 const large_pages = slots.Limit { name: "large pages", max_per_key: 128 }
+
+fn send_large_page(edit out: http.Stream, page: Enabled) {
+  if not large_replies.has_room_for_read() { fail refusals.busy() }
+  slots.try_run(large_pages, "all", () => send_page(edit out, page)) else fail refusals.busy()
+}
 
 fn send_page(edit out: http.Stream, page: Enabled) {
   out.send_with(http.json(200, ""), to => page.write(piece => to.add(piece)))

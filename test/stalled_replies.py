@@ -1,5 +1,7 @@
 #!/usr/bin/env python3
 """Has strangers take all the memory that they can from a full server with 1 GiB, by not reading replies."""
+import json
+
 from room import fill_catalog
 from serving import ABILITIES, Player, Server, let_go
 
@@ -93,6 +95,14 @@ def reads_leave_room_for_a_large_report():
     let_go(stalled)
 
 
+def a_withdrawal_counts_even_if_its_report_is_dropped():
+    stalled = stall_ever_smaller(withdrawals())
+    status, reply = bob.send("DELETE", "/installs/wide1000/grants/screen")
+    assert (status, json.loads(reply).get("error")) in [(200, None), (500, "unsure")], (status, reply)
+    let_go(stalled)
+    assert bob.call(200, "GET", "/installs/wide1000")["grants"] == []
+
+
 with server:
     server.token = server.join("author")
     long_mods = [publish_long_mod(starts) for starts in [100_000, 25_000, 6_000, 2_000, 900, 750]]
@@ -100,6 +110,7 @@ with server:
     strangers = [stranger_with_most_sessions(f"stranger{n}") for n in range(20)]
     ann = Player("ann", [publish(f"busy{n}", {"a": []}, {str(i): ["a"] for i in range(1_000)}) for n in range(3)])
     bob = Player("bob", ["wide1000"])
+    bob.call(200, "PUT", "/installs/wide1000/grants/screen", V1)
     expected = list(ann.engine_list(ann.session))
 
     # It's nearly full, so it still takes writes.
@@ -110,6 +121,7 @@ with server:
     fill_memory()
     check_full_server()
     reads_leave_room_for_a_large_report()
+    a_withdrawal_counts_even_if_its_report_is_dropped()
 
     # It's as full as an earlier build could leave it.
     restart("1200M")
