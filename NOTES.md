@@ -2,7 +2,11 @@
 
 ## Open questions about the spec
 
-None is open. The owner has decided these eight:
+- **May other routes refuse a large reply sooner, for the sake of rule 17?** The ticket that added the
+  rule leaves them unchanged, but on a full server their stalled replies can take the memory that the
+  engine's list needs. The rule wins for now: see "Replies of over 64 KiB" below.
+
+The owner has decided these eight:
 
 - **Manifests are taken at their word.** The service never sees a script, so the engine has to stop
   a feature that uses an ability outside its `needs`.

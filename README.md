@@ -32,6 +32,7 @@ they install, grant, switch a feature, start a session or undo an update.
 
 Callers who stop reading can use up the memory that's set aside for replies of over 64 KiB. Until they
 let go, a read with such a reply gets 503, and a write with one may be saved and get 500 `unsure`.
+Thousands of stalled connections at once can make a full server refuse ordinary lists too.
 
 ```sh
 URL=http://127.0.0.1:8080
