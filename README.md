@@ -4,7 +4,7 @@ An HTTP service that lets players control what game mods may do. Authors submit 
 scripts' calls. The service follows those calls through shared libraries to the engine's abilities,
 such as the microphone. Players grant abilities for one session or for good, and the engine fetches
 the features that it may start. Players can preview an update, undo it, and switch each feature on or
-off. NOTES.md has the open questions and the smaller rules.
+off. NOTES.md has the rules that must always hold, and the smaller ones.
 
 ## Running it
 
@@ -109,7 +109,7 @@ Any member may be both an author and a player. All routes need a bearer token, a
 | Route | What it does |
 |-|-|
 | `POST /join`, `/login`, `/logout`, `DELETE /me` | Accounts |
-| `GET /abilities` | Lists the engine's abilities |
+| `GET /abilities` | Lists the engine's eight abilities |
 | `POST /libraries`, `POST /mods` | Publishes a manifest. It's 422 if that can't be traced |
 | `GET /libraries`, `GET /mods` | Lists versions, or those of one `?name=` |
 | `GET /libraries/:name/:version`, `GET /mods/:name/:version/manifest` | Shows a manifest |
@@ -128,14 +128,18 @@ Any member may be both an author and a player. All routes need a bearer token, a
 | `POST /sessions`, `GET /sessions`, `DELETE /sessions/:session` | Starts, lists or ends game sessions |
 | `GET /sessions/:session/features` | The engine's list: each mod's `version`, its `libraries`, the `features` that may start, in `blocked` each other one's `off`, `held_for` and `lacks`, and its `ungranted` in that session |
 
+The engine signs in as the player, so it has to keep its token from the scripts. The service never sees
+a script, so the engine has to stop a feature that uses an ability outside its `needs`. It learns of a
+withdrawal when it next fetches its list.
+
 A trace is only true of the versions that it went through. So the engine has to load each mod at the
 list's `version`, with just the library versions in its `libraries`, such as `{"audio": "1.0"}`, even
 if another mod names different ones. If it can't, it must start none of that mod's features.
 
 An engine that can't get its list, for any reason, must run no feature that needs an ability until it
 can, since the player may have withdrawn that. A page that breaks off counts as one that it didn't get.
-A player's 21st open session ends their oldest, whose list then gets 404, so its engine has to start
-another.
+A session doesn't expire, but a player's 21st open session ends their oldest, whose list then gets 404,
+so its engine has to start another.
 
 The engine has to ask the player for abilities from each mod's `ungranted` in its list. That has what
 the mod's features lack in that session, counting those that are held, but not those that are off. An
