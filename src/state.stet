@@ -1,4 +1,6 @@
 // The stored data, and the rules that every change to it has to follow.
+part state/catalog_totals, state/valid_states
+
 import bitset { BitSet }
 import settings
 import server/private_rows { Private, Reader }
@@ -15,25 +17,6 @@ pub data Library { functions: Functions }
 
 // One version of a mod. Its libraries' versions never change, so its trace is never out of date.
 pub data Release { manifest: ModManifest, trace: Trace }
-
-// The *catalog* is every published version, of a library or a mod. Each table's index totals its
-// rows' weights under one key. The store builds it afresh at each start, so it misses no old row.
-pub data LibraryTotal { bytes: store.Index<Text> }
-pub data ReleaseTotal { bytes: store.Index<Text> }
-
-const all_versions = "all"
-
-pub LibraryTotal is store.Indexes<(Text, Text), Library> {
-  fn add_keys(edit self, _key: (Text, Text), library: Library) {
-    @bytes.add_amount(all_versions, quotas.weigh_library(library))
-  }
-}
-
-pub ReleaseTotal is store.Indexes<(Text, Text), Release> {
-  fn add_keys(edit self, _key: (Text, Text), release: Release) {
-    @bytes.add_amount(all_versions, quotas.weigh_release(release))
-  }
-}
 
 // Both are by name and version.
 pub type Libraries = store.Table<(Text, Text), Library, store.InMemory, LibraryTotal>
@@ -72,10 +55,6 @@ pub State is store.Tables
 pub fn State.new() -> State { State {} }
 
 pub const database = saved_state.Database<State>.new()
-
-pub fn State.catalog_bytes(self) -> Int {
-  @libraries.sum_by(it => it.bytes, all_versions) + @releases.sum_by(it => it.bytes, all_versions)
-}
 
 // The abilities that a mod's version asks for, or none if it isn't published.
 pub fn State.requested_by(self, mod: Str, version: Str) -> List<Ability>? {
@@ -285,43 +264,6 @@ pub State is saved_state.Stored {
       proved require if before.has_true_traces() { after.has_true_traces() }
     }
   }
-}
-
-// What claims call a player's install.
-pub spec fn State.install_of(self, player: Text, mod: Text) -> Install? {
-  @installs.row((player, mod))?.read(private_rows.read_as(player))
-}
-
-pub spec fn State.grants_name_open_sessions(self) -> Bool {
-  every player: Text, mod: Text {
-    if @install_of(player, mod) is some(install) {
-      every grant in install.grants {
-        if grant.scope is :session(id) { @sessions.row((player, id)) is not none }
-      }
-    }
-  }
-}
-
-// Each install is of a published version, and asks for just what that version does.
-pub spec fn State.installs_follow_releases(self) -> Bool {
-  every player: Text, mod: Text {
-    if @installs.row((player, mod)) is not none {
-      @install_of(player, mod) is some(install)
-        and @releases.row((mod, install.version)) is some(release)
-        and install.requested == release.trace.requests.map(request => request.ability)
-    }
-  }
-}
-
-pub spec fn State.has_true_traces(self) -> Bool {
-  every key: (Text, Text) {
-    if @releases.row(key) is some(release) { has_true_trace(release, @libraries) }
-  }
-}
-
-pub proof fn new_state_is_valid() {
-  claim State {}.grants_name_open_sessions() and State {}.has_true_traces()
-  claim State {}.installs_follow_releases()
 }
 
 fn new_grants(earlier: Install?, now: Install?) -> List<Grant> {
