@@ -1,5 +1,5 @@
 // The stored data, and the rules that every change to it has to follow.
-part state/catalog_totals, state/valid_states
+part state/asked, state/catalog_totals, state/valid_states
 
 import bitset { BitSet }
 import settings
@@ -25,16 +25,6 @@ pub type Releases = store.Table<(Text, Text), Release, store.InMemory, ReleaseTo
 // One run of a player's game.
 pub data Session { started_at: Moment }
 
-// What a player said yes to: one ability, in the version of a mod that they were shown.
-pub data Consent { mod: Text, version: Text, grant: Grant }
-
-// `serial` tells a new consent from an earlier one for the same thing.
-data LatestConsent { consent: Consent, serial: Int }
-
-// The features that a player asked to switch on, by their positions in the version that they named.
-pub data SwitchOn { mod: Text, version: Text, features: BitSet }
-data LatestSwitchOn { asked: SwitchOn, serial: Int }
-
 pub type State {
   // Mods and libraries share one set of names.
   pub authors: store.Table<Text, Text> = store.Table(),         // a member's id, by package name
@@ -43,11 +33,8 @@ pub type State {
   pub releases: Releases = store.Table(),
   pub installs: store.Table<(Text, Text), Private<Install>> = store.Table(),  // by player and mod
   pub sessions: store.Table<(Text, Text), Private<Session>> = store.Table(),  // by player and id
-
-  // The rules can't see a request, so these show them which grant a change was asked to add, and
-  // which features to switch on.
-  consents: store.Table<Text, LatestConsent, store.Unsaved> = store.Table(),     // by player
-  switch_ons: store.Table<Text, LatestSwitchOn, store.Unsaved> = store.Table(),  // by player
+  consents: LastAsked<Consent> = store.Table(),
+  switch_ons: LastAsked<SwitchOn> = store.Table(),
 }
 
 pub State is store.Tables
@@ -76,18 +63,6 @@ pub inline fn State.read_features<R: Owned>(
 pub fn State.libraries_of(self, mod: Str, install: Install) -> Frozen<Map<PackageName, Version>> {
   libraries = @releases.read((mod, install.version), release => release.manifest.libraries)
   libraries else panic("an installed version stays published")
-}
-
-// Lets this change add that one grant. main.stet says which routes may call it.
-pub fn State.record_consent(edit self, player: Str, consent: Consent) {
-  serial = (@consents.get(player)?.serial else 0) + 1
-  @consents.put(player, LatestConsent { consent, serial })
-}
-
-// Lets this change switch those features on. main.stet says which route may call it.
-pub fn State.record_switch_on(edit self, player: Str, asked: SwitchOn) {
-  serial = (@switch_ons.get(player)?.serial else 0) + 1
-  @switch_ons.put(player, LatestSwitchOn { asked, serial })
 }
 
 // Deletes a removed member's data. What they published stays, since others depend on it. So do
@@ -187,7 +162,8 @@ pub State is saved_state.Stored {
     have_consent = installs.all_changes(before.installs, ((player, mod), old_row, row) => {
       install = row?.read(reader) else return true
       new_grants(old_row?.read(reader), install).all(grant => {
-        after.consent_since(before, player) == Consent { mod, version: install.version, grant }
+        asked_between(before.consents, consents, player)
+            == Consent { mod, version: install.version, grant }
           or comes_back(grant, old_row?.read(reader), install)
       })
     })
@@ -276,12 +252,6 @@ fn comes_back(grant: Grant, earlier: Install?, install: Install) -> Bool {
   earlier is some(updated) and install.undoes(updated) and updated.has_dropped(grant)
 }
 
-// The consent that was recorded in this very change, if any.
-fn State.consent_since(self, before: State, player: Text) -> Consent? {
-  latest = try @consents.get(player)
-  if latest.serial == before.consents.get(player)?.serial { none } else { latest.consent }
-}
-
 fn State.keeps_switches(
   self,
   before: State,
@@ -301,13 +271,8 @@ fn State.keeps_switches(
 
 // The features of that version that this very change was asked to switch on.
 fn State.switched_on_since(self, before: State, player: Text, mod: Text, version: Text) -> BitSet {
-  LatestSwitchOn { asked, serial } = @switch_ons.get(player) else return BitSet.new()
-  is_new = serial != before.switch_ons.get(player)?.serial
-  if is_new and asked.mod == mod and asked.version == version {
-    asked.features
-  } else {
-    BitSet.new()
-  }
+  asked = asked_between(before.switch_ons, @switch_ons, player) else return BitSet.new()
+  if asked.mod == mod and asked.version == version { asked.features } else { BitSet.new() }
 }
 
 pub fn State.carries_switches(self, mod: Str, earlier: Install, install: Install) -> Bool {
