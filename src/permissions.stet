@@ -4,7 +4,8 @@ import json { Json }
 import server/store
 import ./abilities { Ability }
 import ./call_graph { CallGraph }
-import ./switches { Switches, by_name, names_where, positions }
+import ./feature_lists { by_name, names_where, positions }
+import ./switches { Switches }
 import ./tracing { Feature }
 
 pub type Scope = for_good | session(Text)

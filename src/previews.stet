@@ -4,11 +4,11 @@ import server/http { Request, SignedIn }
 import server/verbs { Verbs }
 import ./abilities { Ability }
 import ./access { Player }
+import ./feature_lists { names_where }
 import ./installs
 import ./manifest { PackageName, Version }
 import ./permissions { Install }
 import ./state { database, State }
-import ./switches { names_where }
 import ./tracing { Feature }
 import ./views { InstallView }
 

@@ -3,6 +3,7 @@
 import ./abilities { Ability }
 import ./call_graph { CallGraph }
 import ./engine_list { EnabledMod }
+import ./feature_lists { have_own_names }
 import ./installs
 import ./manifest { ModManifest, names_one_of }
 import ./permissions { Grant, Install, Undo, abilities_of }
@@ -188,7 +189,7 @@ pub proof fn an_undo_takes_the_update_back(
 // A trace's features have the names in its manifest, which are the keys of a map.
 proof fn names_differ(release: Release, libraries: Libraries) {
   require has_true_trace(release, libraries)
-  claim switches.have_own_names(release.trace.features)
+  claim have_own_names(release.trace.features)
 
   names = release.manifest.features.keys()
   prove release.trace.features.map(feature => feature.name) == names

@@ -1,8 +1,9 @@
-// Which of an installed mod's features are switched off or held. A feature goes by its *position*
-// in the installed version's trace, which never changes.
+// Which of an installed mod's features are switched off or held. A feature goes by its position in
+// the installed version.
 import bitset { BitSet }
 import server/store
 import ./abilities { Ability }
+import ./feature_lists { have_own_names, names_where, positions }
 import ./tracing { Feature }
 
 // The features that gained `ability` in an update while it had a grant.
@@ -228,12 +229,6 @@ fn Switches.holds_of(take self, chosen: BitSet) -> Switches {
   Switches { holds: @holds.filter(hold => not hold.features.is_empty()) }
 }
 
-pub spec fn have_own_names(features: [Feature]) -> Bool {
-  every i in 0..features.size, j in 0..features.size {
-    if features[i].name == features[j].name { i == j }
-  }
-}
-
 pub proof fn undo_reverses_update(
   saved: Switches,
   updated: Switches,
@@ -296,42 +291,4 @@ fn Switches.add_all(edit self, other: Switches) {
 
   @off.add_all(other.off)
   @holds += other.holds
-}
-
-pub fn positions(features: [Feature]) -> List<Size> {
-  claim result.size == features.size and every at in 0..features.size { result[at] == at }
-
-  List.filled_by(features.size, at => at)
-}
-
-// A `filter` would copy each feature's starts, and there may be very many.
-pub fn names_where(features: [Feature], is_wanted: fn(Size) -> Bool) -> List<Text> {
-  positions(features).filter_map(at => if is_wanted(at) { features[at].name } else { none })
-}
-
-// Has an entry for each feature that `describe` has something to say of, in order of name.
-pub fn by_name<T: Copy + Owned>(features: [Feature], describe: fn(Size) -> T?) -> Map<Text, T> {
-  entries: List<(Text, T)> = positions(features).filter_map(at => {
-    description = try describe(at)
-    (features[at].name, description)
-  })
-
-  Map.of_pairs(entries.sorted_by(entry => entry.0[..]))
-}
-
-// Returns none if one of the names isn't a feature's.
-pub fn positions_of(names: [Text], features: [Feature]) -> BitSet? {
-  claim (result is not none) == every name in names {
-    any feature in features { feature.name == name }
-  }
-
-  claim if result is some(chosen) {
-    every at: Int {
-      chosen.has(at) == (0 <= at < features.size and names.has(features[at].name))
-    }
-  }
-
-  (known, named) = (Set.of(features.map(feature => feature.name)), Set.of(names))
-  if not names.all(name => known.has(name)) { return none }
-  BitSet.of(positions(features).filter(at => named.has(features[at].name)))
 }

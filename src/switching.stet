@@ -4,16 +4,16 @@ import error
 import json { Json }
 import server/http { Request, Response, SignedIn }
 import server/verbs { Verbs }
+import ./abilities { Ability }
 import ./access { Player }
+import ./feature_lists { positions_of }
 import ./manifest { PackageName, Version }
 import ./permissions { Install }
 import ./quotas
 import ./refusals
 import ./room
 import ./state { database, State, SwitchOn }
-import ./switches
 import ./views { GrantsView }
-import ./abilities { Ability }
 
 pub fn add_routes(edit router: http.Router<Text>) {
   // However a mod's names are escaped, they all fitted in its manifest.
@@ -128,8 +128,7 @@ fn find_features(state: State, mod: Text, install: Install, names: [Text]) -> Bi
     }
   }
 
-  found =
-    state.read_features(mod, install.version, features => switches.positions_of(names, features))
+  found = state.read_features(mod, install.version, features => positions_of(names, features))
   found
     else fail error.new(404, "the installed version has no such feature", code: "unknown_feature")
 }

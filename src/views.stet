@@ -2,9 +2,9 @@
 import json { Json }
 import server/http
 import ./abilities { Ability }
+import ./feature_lists { by_name, names_where, positions }
 import ./permissions { Grant, Install }
 import ./state { Release, State }
-import ./switches { by_name, names_where, positions }
 import ./tracing { AbilityRequest, Feature }
 
 pub type PageSize = Int where 1 <= it <= 200
