@@ -179,7 +179,7 @@ pub proof fn an_undo_takes_the_update_back(
       back.switches,
       release.trace.features,
       later.trace.features,
-      earlier.grants.map(grant => grant.ability),
+      abilities_of(earlier.grants),
       abilities_of(back.grants),
       undo.agreed,
     )

@@ -127,7 +127,7 @@ pub fn State.carries_switches(self, mod: Str, earlier: Install, install: Install
         install.switches,
         from.trace.features,
         to.trace.features,
-        earlier.grants.map(grant => grant.ability),
+        abilities_of(earlier.grants),
       )
   }
 
