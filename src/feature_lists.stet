@@ -1,7 +1,12 @@
-// Ways to look through one version's features. A feature's *position* is its place in the version's
+// Ways to look through a version's features. A feature's *position* is its place in the version's
 // trace, which never changes.
 import bitset { BitSet }
 import ./tracing { Feature }
+
+// The features of the version that an update or an undo leaves, and of the one that it installs.
+pub data Move { from: [Feature], to: [Feature] }
+
+pub fn Move.reversed(self) -> Move { Move { from: @to, to: @from } }
 
 pub spec fn have_own_names(features: [Feature]) -> Bool {
   every i in 0..features.size, j in 0..features.size {

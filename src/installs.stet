@@ -107,10 +107,7 @@ pub fn updated(state: State, mod: Text, earlier: Install, version: Text) -> Inst
   if version == earlier.version { return earlier }
 
   var install = copy earlier
-  state.read_features(mod, earlier.version, from => {
-    state.read_features(mod, version, to => install.update(version, requested, from, to))
-  })
-
+  state.read_move(mod, earlier.version, version, move => install.update(version, requested, move))
   install
 }
 

@@ -210,10 +210,10 @@ fn Installed.held_for(self, name: Text) -> List<Text> {
   abilities.filter(ability => @held.has((name, ability)))
 }
 
-fn Installed.update(edit self, version: Choice, earlier: Needs, needs: Needs) {
+fn Installed.update(edit self, version: Choice, needed: Needs, needs: Needs) {
   for name, each in needs {
     for ability in each {
-      is_gained = not earlier.has(name) or not earlier[name].has(ability)
+      is_gained = not needed.has(name) or not needed[name].has(ability)
       if is_gained and @granted.any(it => it.0 == ability) { @held.add((name, ability)) }
     }
   }
@@ -230,8 +230,8 @@ type Past { install: Installed, dropped: List<(Text, Choice?)>, widened: Set<Tex
 
 fn Installed.has_grant(self, ability: Text) -> Bool { @granted.any(it => it.0 == ability) }
 
-// `later` is for the installed version, and `needs` for the one that comes back.
-fn Installed.undone(self, past: Past, later: Needs, needs: Needs) -> Installed {
+// `needed` is for the installed version, and `needs` for the one that comes back.
+fn Installed.undone(self, past: Past, needed: Needs, needs: Needs) -> Installed {
   before = past.install
   var undone = Installed {
     version: before.version,
@@ -239,11 +239,11 @@ fn Installed.undone(self, past: Past, later: Needs, needs: Needs) -> Installed {
   }
 
   for name, each in needs {
-    is_off = if later.has(name) { @off.has(name) } else { before.off.has(name) }
+    is_off = if needed.has(name) { @off.has(name) } else { before.off.has(name) }
     if is_off { undone.off.add(name) }
     for ability in each {
       is_doubtful = past.widened.has(ability) or (before.off.has(name) and not is_off)
-      is_held = if later.has(name) and later[name].has(ability) {
+      is_held = if needed.has(name) and needed[name].has(ability) {
         @held.has((name, ability))
       } else {
         before.held.has((name, ability)) or (undone.has_grant(ability) and is_doubtful)
@@ -369,13 +369,13 @@ fn Player.switch(edit self, mod: Side, names: List<Text>, seen: Int?) {
 
 data ShownChange is Json { change: Text, gains: List<Text>, loses: List<Text> }
 
-fn expected_changes(earlier: Needs, needs: Needs) -> Map<Text, ShownChange> {
-  Map.of(feature_names.sorted().filter(name => earlier.get(name) != needs.get(name)), name => {
-    (before, after) = (earlier.get(name) else [], needs.get(name) else [])
+fn expected_changes(needed: Needs, needs: Needs) -> Map<Text, ShownChange> {
+  Map.of(feature_names.sorted().filter(name => needed.get(name) != needs.get(name)), name => {
+    (before, after) = (needed.get(name) else [], needs.get(name) else [])
     (
       name,
       ShownChange {
-        change: if not earlier.has(name) {
+        change: if not needed.has(name) {
           "added"
         } else if needs.has(name) {
           "changed"

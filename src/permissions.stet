@@ -5,7 +5,7 @@ import bitset { BitSet }
 import json { Json }
 import server/store
 import ./abilities { Ability }
-import ./feature_lists { by_name, names_where, positions }
+import ./feature_lists { Move, by_name, names_where, positions }
 import ./switches { Switches }
 import ./tracing { Feature }
 

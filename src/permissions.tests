@@ -45,15 +45,15 @@ test "only what the installed version asks for can be granted" {
 test "an ability that's dropped and comes back is asked for again" {
   offline = Feature { ..voice(), needs: [:microphone] }
   var install = with_network()
-  install.update("2", [:microphone], [voice()], [offline])
-  install.update("3", [:network, :microphone], [offline], [voice()])
+  install.update("2", [:microphone], Move { from: [voice()], to: [offline] })
+  install.update("3", [:network, :microphone], Move { from: [offline], to: [voice()] })
   expect not install.allows(:network, none)
 }
 
 test "an update remembers the grants that it drops, and no others" {
   var install = with_network()
   install.grant("1", :microphone, :session("a"))
-  install.update("2", [:network], [voice()], [])
+  install.update("2", [:network], Move { from: [voice()], to: [] })
   expect install.undo?.agreed == [:network, :microphone]
   expect install.undo?.dropped
     == [Dropped { at: 1, grant: Grant { ability: :microphone, scope: :session("a") } }]
@@ -62,14 +62,15 @@ test "an update remembers the grants that it drops, and no others" {
 test "a withdrawal also covers the grants that the last update dropped" {
   var install = with_network()
   install.grant("1", :microphone, :for_good)
-  install.update("2", [], [voice()], [])
+  install.update("2", [], Move { from: [voice()], to: [] })
   install.withdraw(:network)
   expect not install.has_dropped(Grant { ability: :network, scope: :for_good })
   expect install.has_dropped(Grant { ability: :microphone, scope: :for_good })
 }
 
 fn Install.back_to_voice(self, open_sessions: [Text]) -> Install {
-  @undone(@undo else panic("it was updated"), voice().needs, [], [voice()], open_sessions)
+  undo = @undo else panic("it was updated")
+  @undone(undo, voice().needs, Move { from: [], to: [voice()] }, open_sessions)
 }
 
 test "an undo brings grants back in their order, unless their session has ended" {
@@ -79,7 +80,7 @@ test "an undo brings grants back in their order, unless their session has ended"
   }
 
   var install = copy earlier
-  install.update("2", [each(voice().needs), :camera], [voice()], [])
+  install.update("2", [each(voice().needs), :camera], Move { from: [voice()], to: [] })
   install.grant("2", :camera, :for_good)
   expect install.back_to_voice(["a", "b"]) == earlier
 
@@ -134,20 +135,20 @@ test "an undo starts a feature with what it gets back only if the player still a
 ) {
   var rng = random.new(seed)
   for _ in 0..50 {
-    (features, later) = (random_features(edit rng), random_features(edit rng))
+    (first, second) = (random_features(edit rng), random_features(edit rng))
     var install = Install("0", senses)
     for _ in 0..rng.below(3) { _ = install.take_random_step(edit rng) }
-    install.update("1", needs_of(features), [], features)
+    install.update("1", needs_of(first), Move { from: [], to: first })
     for _ in 0..rng.below(6) { _ = install.take_random_step(edit rng) }
 
     var agreed = List<(Size, Ability, Text?)>()
-    for at in positions(features).filter(it => not install.switches.is_off(it)) {
-      for ability in features[at].needs.filter(it => not install.switches.is_held_for(at, it)) {
+    for at in positions(first).filter(it => not install.switches.is_off(it)) {
+      for ability in first[at].needs.filter(it => not install.switches.is_held_for(at, it)) {
         agreed += places.filter(it => install.allows(ability, it)).map(it => (at, ability, it))
       }
     }
 
-    install.update("2", needs_of(later), features, later)
+    install.update("2", needs_of(second), Move { from: first, to: second })
     for _ in 0..rng.below(6) {
       withdrawn = install.take_random_step(edit rng)
       agreed.retain(((_, ability, place)) => {
@@ -157,9 +158,9 @@ test "an undo starts a feature with what it gets back only if the player still a
     }
 
     undo = install.undo else panic("it was updated")
-    undone = install.undone(undo, needs_of(features), later, features, ["a", "b"])
-    for at, feature in features {
-      kept = needs_of(later.filter(it => it.name == feature.name))
+    undone = install.undone(undo, needs_of(first), Move { from: second, to: first }, ["a", "b"])
+    for at, feature in first {
+      kept = needs_of(second.filter(it => it.name == feature.name))
       for ability in feature.needs.filter(it => not kept.has(it)) {
         for place in places {
           expect not undone.enables(feature, at, place) or agreed.has((at, ability, place))

@@ -4,12 +4,11 @@ import server/http { Request, SignedIn }
 import server/verbs { Verbs }
 import ./abilities { Ability }
 import ./access { Player }
-import ./feature_lists { names_where }
+import ./feature_lists { Move, names_where }
 import ./installs
 import ./manifest { PackageName, Version }
 import ./permissions { Install }
 import ./state { database, State }
-import ./tracing { Feature }
 import ./views { InstallView }
 
 pub fn add_routes(edit router: http.Router<Text>) {
@@ -83,14 +82,10 @@ fn preview_in(state: State, player: Player, mod: Text, version: Text) -> Preview
 
   now = player.install(state, mod)
   next = installs.updated(state, mod, now, version)
-  changes = state.read_features(mod, now.version, earlier => {
-    state.read_features(mod, version, features => changes_between(earlier, features))
-  })
-
   Preview {
     from: now.version,
     to: version,
-    changes,
+    changes: state.read_move(mod, now.version, version, changes_in),
     after: InstallView.of(state, mod, next),
     in_new_sessions: effect_of(state, mod, now, next, none),
     in_open_sessions: Map.of(
@@ -123,9 +118,9 @@ fn enabled_names(state: State, mod: Text, install: Install, session: Text?) -> L
   })
 }
 
-fn changes_between(earlier: [Feature], features: [Feature]) -> Map<Text, Change> {
-  needed: Map<Text, List<Ability>> = Map.of(earlier, feature => (feature.name, feature.needs))
-  needs: Map<Text, List<Ability>> = Map.of(features, feature => (feature.name, feature.needs))
+fn changes_in(move: Move) -> Map<Text, Change> {
+  needed: Map<Text, List<Ability>> = Map.of(move.from, feature => (feature.name, feature.needs))
+  needs: Map<Text, List<Ability>> = Map.of(move.to, feature => (feature.name, feature.needs))
   var changes = Map<Text, Change>()
   for name in Set.of(needed.keys() + needs.keys()).keys().sorted() {
     if change_of(needed.get(name), needs.get(name)) is some(change) { changes[name] = change }

@@ -3,7 +3,7 @@
 import ./abilities { Ability }
 import ./call_graph { CallGraph }
 import ./engine_list { EnabledMod }
-import ./feature_lists { have_own_names }
+import ./feature_lists { Move, have_own_names }
 import ./installs
 import ./manifest { ModManifest, names_one_of }
 import ./permissions { Grant, Install, Undo, abilities_of }
@@ -168,20 +168,18 @@ pub proof fn an_undo_takes_the_update_back(
     earlier.grants.has(grant) == (updated.grants.has(grant) or updated.has_dropped(grant))
   }
 
-  if state.releases.row((mod, earlier.version)) is some(release)
-      and state.releases.row((mod, version)) is some(later)
+  if state.releases.row((mod, earlier.version)) is some(from)
+      and state.releases.row((mod, version)) is some(to)
       and updated.undo is some(undo) {
-    names_differ(release, state.libraries)
-    names_differ(later, state.libraries)
+    names_differ(from, state.libraries)
+    names_differ(to, state.libraries)
     switches.undo_reverses_update(
-      earlier.switches,
+      undo,
       updated.switches,
       back.switches,
-      release.trace.features,
-      later.trace.features,
+      Move { from: from.trace.features, to: to.trace.features },
       abilities_of(earlier.grants),
       abilities_of(back.grants),
-      undo.agreed,
     )
   }
 }
@@ -206,42 +204,43 @@ pub proof fn an_undo_starts_nothing_unseen(
   state: State,
   player: Text,
   mod: Text,
-  updated: Install,
+  earlier: Install,
   undo: Undo,
-  back: Install,
-  later: Release,
-  release: Release,
+  install: Install,
+  from: Release,
+  to: Release,
   at: Size,
 ) {
-  require is_undone(state, player, mod, updated, back) and identical(updated.undo, some(undo))
-  require state.releases.row((mod, updated.version)) is some(row) and identical(row, later)
-  require state.releases.row((mod, back.version)) is some(row) and identical(row, release)
-  require at < release.trace.features.size
+  require is_undone(state, player, mod, earlier, install) and identical(earlier.undo, some(undo))
+  require state.releases.row((mod, earlier.version)) is some(row) and identical(row, from)
+  require state.releases.row((mod, install.version)) is some(row) and identical(row, to)
+  require at < to.trace.features.size
 
   // A feature that gets a granted ability back is held for it, unless it could use it before the
   // update, or is just as off as it was then.
   claim every ability: Ability, session: Text? {
-    if back.allows(ability, session)
-        and gains(release.trace.features[at], ability, later.trace.features) {
-      back.switches.is_held_for(at, ability)
+    if install.allows(ability, session)
+        and gains(to.trace.features[at], ability, from.trace.features) {
+      install.switches.is_held_for(at, ability)
         or could_use(undo, at, ability)
-        or (undo.agreed.has(ability) and undo.switches.is_off(at) and back.switches.is_off(at))
+        or (undo.agreed.has(ability) and undo.switches.is_off(at) and install.switches.is_off(at))
     }
   }
 
   // It adds no hold for what the feature could use.
   claim every ability: Ability {
-    if could_use(undo, at, ability) and back.switches.is_held_for(at, ability) {
-      updated.switches.had_held(later.trace.features, release.trace.features[at].name, ability)
+    if could_use(undo, at, ability) and install.switches.is_held_for(at, ability) {
+      earlier.switches.had_held(from.trace.features, to.trace.features[at].name, ability)
     }
   }
 
   // What's off stays off, and a hold lasts while the feature needs that ability.
-  claim every was, feature in later.trace.features {
-    if feature.name == release.trace.features[at].name {
-      (back.switches.is_off(at) or not updated.switches.is_off(was))
-        and every ability in release.trace.features[at].needs {
-          back.switches.is_held_for(at, ability) or not updated.switches.is_held_for(was, ability)
+  claim every was, feature in from.trace.features {
+    if feature.name == to.trace.features[at].name {
+      (install.switches.is_off(at) or not earlier.switches.is_off(was))
+        and every ability in to.trace.features[at].needs {
+          install.switches.is_held_for(at, ability)
+            or not earlier.switches.is_held_for(was, ability)
         }
     }
   }

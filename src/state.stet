@@ -8,6 +8,7 @@ import server/private_rows { Private, Reader }
 import server/saved_state { Tx }
 import server/store
 import ./abilities { Ability }
+import ./feature_lists { Move }
 import ./manifest { Functions, ModManifest, PackageName, Version }
 import ./permissions { Grant, Install, Scope, abilities_of }
 import ./quotas { CatalogLimit }
@@ -59,6 +60,19 @@ pub inline fn State.read_features<R: Owned>(
 ) -> R {
   found = @releases.read((mod, version), release => look(release.trace.features))
   found else panic("a version stays published")
+}
+
+// The same, for the two versions of an update or an undo.
+pub inline fn State.read_move<R: Owned>(
+  self,
+  mod: Str,
+  from_version: Str,
+  to_version: Str,
+  look: fn(Move) -> R,
+) -> R {
+  @read_features(mod, from_version, from => {
+    @read_features(mod, to_version, to => look(Move { from, to }))
+  })
 }
 
 pub fn State.libraries_of(self, mod: Str, install: Install) -> Frozen<Map<PackageName, Version>> {

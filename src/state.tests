@@ -154,7 +154,7 @@ test "an install or an update brings no grant with it" {
 fn moved_to(version: Text, requested: [Ability]) -> Install {
   if version == "0" { return Install(version, requested) }
   var install = Install("0", [:network])
-  install.update(version, requested, [], [])
+  install.update(version, requested, Move { from: [], to: [] })
   install
 }
 
@@ -256,7 +256,7 @@ fn stopped(is_held: Bool) -> Install {
   var install = with_network("3")
   if is_held {
     install = with_network("0")
-    install.update("3", [:network], [], [text()])
+    install.update("3", [:network], Move { from: [], to: [text()] })
   } else {
     install.switch_off(BitSet.of([0]))
   }
@@ -306,7 +306,7 @@ test "nobody asks to switch on another player's features" {
 test "an update can't lose a switch or a hold, or leave a new hold out" {
   earlier = stopped(is_held: each(false, true))
   var right = copy earlier
-  right.update("4", [:network], [text()], [sync(), text()])
+  right.update("4", [:network], Move { from: [text()], to: [sync(), text()] })
   expect rule_broken_in(state_with(earlier), "bo", state => put_install(edit state, "bo", right))
     is none
 
@@ -322,7 +322,7 @@ fn rule_broken_between(earlier: Install, install: Install) -> Text? {
 
 // An install of version 3, after an update to version 5.
 fn emptied(take install: Install) -> Install {
-  install.update("5", [], [text()], [])
+  install.update("5", [], Move { from: [text()], to: [] })
   install
 }
 
@@ -356,7 +356,7 @@ test "between updates, an undo can only lose grants" {
 test "an undo forgets an ability's consent just when a change allows more of it" {
   var updated = Install("3", [:network])
   updated.grant("3", :network, :session("bo's"))
-  updated.update("4", [:network], [text()], [sync(), text()])
+  updated.update("4", [:network], Move { from: [text()], to: [sync(), text()] })
   var widened = copy updated
   widened.grant("4", :network, :for_good)
   before = state_with(updated)
@@ -364,7 +364,7 @@ test "an undo forgets an ability's consent just when a change allows more of it"
 
   // This has the same grant, but had it before the update.
   var unnoticed = with_network("3")
-  unnoticed.update("4", [:network], [text()], [sync(), text()])
+  unnoticed.update("4", [:network], Move { from: [text()], to: [sync(), text()] })
   expect rule_broken_in(before, "bo", state => put_granted(edit state, "bo", unnoticed))
     == true_undo
   expect rule_broken_between(unnoticed, widened) == true_undo
@@ -392,7 +392,8 @@ test "an undo can't bring back the grant of a session that has ended" {
 
 test "an undo can't lose a switch or a hold" {
   updated = emptied(stopped(is_held: each(false, true)))
-  right = updated.undone(updated.undo else panic("it was updated"), [:network], [], [text()], [])
+  undo = updated.undo else panic("it was updated")
+  right = updated.undone(undo, [:network], Move { from: [], to: [text()] }, [])
   expect rule_broken_between(updated, right) is none
   expect rule_broken_between(updated, with_network("3"))
     == "an undo restores the switches, and holds what gets an ability back without consent"

@@ -3,7 +3,8 @@
 import bitset { BitSet }
 import server/store
 import ./abilities { Ability }
-import ./feature_lists { have_own_names, names_where, positions }
+import ./feature_lists { Move, have_own_names, names_where, positions }
+import ./permissions { Undo }
 import ./tracing { Feature }
 
 // The features that gained `ability` in an update while it had a grant.
@@ -69,30 +70,32 @@ pub fn Switches.switch_on(edit self, chosen: BitSet) {
 }
 
 // Whether the feature is still off if it was, and still held for all that it was.
-pub fn Switches.keeps(self, earlier: Switches, at: Int) -> Bool {
+pub fn Switches.keeps(self, previous: Switches, at: Int) -> Bool {
   claim result
-    == ((@is_off(at) or not earlier.is_off(at)) and every ability: Ability {
-      @is_held_for(at, ability) or not earlier.is_held_for(at, ability)
+    == ((@is_off(at) or not previous.is_off(at)) and every ability: Ability {
+      @is_held_for(at, ability) or not previous.is_held_for(at, ability)
     })
 
-  (@is_off(at) or not earlier.is_off(at))
+  (@is_off(at) or not previous.is_off(at))
     and Ability.all.all(
-      ability => @is_held_for(at, ability) or not earlier.is_held_for(at, ability)
+      ability => @is_held_for(at, ability) or not previous.is_held_for(at, ability)
     )
 }
 
-pub spec fn Switches.had_off(self, earlier: [Feature], name: Text) -> Bool {
-  any at, was in earlier { was.name == name and @is_off(at) }
+// ## Updates
+
+pub spec fn Switches.had_off(self, from: [Feature], name: Text) -> Bool {
+  any at, was in from { was.name == name and @is_off(at) }
 }
 
-pub spec fn Switches.had_held(self, earlier: [Feature], name: Text, ability: Ability) -> Bool {
-  any at, was in earlier { was.name == name and @is_held_for(at, ability) }
+pub spec fn Switches.had_held(self, from: [Feature], name: Text, ability: Ability) -> Bool {
+  any at, was in from { was.name == name and @is_held_for(at, ability) }
 }
 
 // Whether the feature needs the ability, and no feature of that name did before.
-pub spec fn gains(feature: Feature, ability: Ability, earlier: [Feature]) -> Bool {
+pub spec fn gains(feature: Feature, ability: Ability, from: [Feature]) -> Bool {
   feature.needs.has(ability)
-    and not any was in earlier { was.name == feature.name and was.needs.has(ability) }
+    and not any was in from { was.name == feature.name and was.needs.has(ability) }
 }
 
 pub spec fn Switches.holds_after(
@@ -100,121 +103,98 @@ pub spec fn Switches.holds_after(
   feature: Feature,
   ability: Ability,
   has_grant: Bool,
-  earlier: [Feature],
+  from: [Feature],
 ) -> Bool {
-  (has_grant and gains(feature, ability, earlier))
-    or (feature.needs.has(ability) and @had_held(earlier, feature.name, ability))
+  (has_grant and gains(feature, ability, from))
+    or (feature.needs.has(ability) and @had_held(from, feature.name, ability))
 }
 
-// Whether `next` is right after an update from the features `earlier`, at a moment when the
-// abilities `granted` have a grant. A feature is known by its name.
-pub spec fn Switches.updates_to(
-  self,
-  next: Switches,
-  earlier: [Feature],
-  features: [Feature],
-  granted: [Ability],
-) -> Bool {
-  every at, feature in features {
-    next.is_off(at) == @had_off(earlier, feature.name) and every ability: Ability {
-      next.is_held_for(at, ability) == @holds_after(feature, ability, granted.has(ability), earlier)
+// Whether `next` is right after an update, at a moment when the abilities `granted` have a grant. A
+// feature is known by its name.
+pub spec fn Switches.updates_to(self, next: Switches, move: Move, granted: [Ability]) -> Bool {
+  every at, feature in move.to {
+    next.is_off(at) == @had_off(move.from, feature.name) and every ability: Ability {
+      next.is_held_for(at, ability)
+        == @holds_after(feature, ability, granted.has(ability), move.from)
     }
   }
 }
 
-pub fn Switches.updated(
-  self,
-  earlier: [Feature],
-  features: [Feature],
-  granted: [Ability],
-) -> Switches {
-  claim @updates_to(result, earlier, features, granted)
+pub fn Switches.updated(self, move: Move, granted: [Ability]) -> Switches {
+  claim @updates_to(result, move, granted)
 
-  were_off = Set.of(names_where(earlier, was => @is_off(was)))
-  off = positions(features).filter(at => were_off.has(features[at].name))
+  were_off = Set.of(names_where(move.from, was => @is_off(was)))
+  off = positions(move.to).filter(at => were_off.has(move.to[at].name))
   var holds = List<Hold>()
   for done, ability in Ability.all {
-    invariant every at, feature in features {
+    invariant every at, feature in move.to {
       every other: Ability {
         holds.any(hold => hold.ability == other and hold.features.has(at))
-          == (Int(other) < done and @holds_after(feature, other, granted.has(other), earlier))
+          == (Int(other) < done and @holds_after(feature, other, granted.has(other), move.from))
       }
     }
 
-    held = @held_after(ability, granted.has(ability), earlier, features)
+    held = @held_after(move, ability, granted.has(ability))
     if not held.is_empty() { holds.push(Hold { ability, features: BitSet.of(held) }) }
   }
 
   Switches { off: BitSet.of(off), holds }
 }
 
-fn Switches.held_after(
-  self,
-  ability: Ability,
-  has_grant: Bool,
-  earlier: [Feature],
-  features: [Feature],
-) -> List<Size> {
+fn Switches.held_after(self, move: Move, ability: Ability, has_grant: Bool) -> List<Size> {
   claim every at: Size {
     result.has(at)
-      == (at < features.size and @holds_after(features[at], ability, has_grant, earlier))
+      == (at < move.to.size and @holds_after(move.to[at], ability, has_grant, move.from))
   }
 
-  needed_it = Set.of(names_where(earlier, was => earlier[was].needs.has(ability)))
-  were_held = Set.of(names_where(earlier, was => @is_held_for(was, ability)))
-  positions(features).filter(at => {
-    Feature { name, needs, .. } = features[at]
+  needed_it = Set.of(names_where(move.from, was => move.from[was].needs.has(ability)))
+  were_held = Set.of(names_where(move.from, was => @is_held_for(was, ability)))
+  positions(move.to).filter(at => {
+    Feature { name, needs, .. } = move.to[at]
     needs.has(ability) and (were_held.has(name) or (has_grant and not needed_it.has(name)))
   })
 }
+
+// ## Undos
 
 // Whether the feature needs the ability, and so does the one of that name in `others`.
 pub spec fn both_need(feature: Feature, ability: Ability, others: [Feature]) -> Bool {
   feature.needs.has(ability) and not gains(feature, ability, others)
 }
 
-// Whether `next` is right after undoing an update from `features`, which had the switches `saved`,
-// to `later`. `granted` has the abilities that have a grant after the undo, and `agreed` those that
-// had one before the update, and haven't been widened since.
+// Whether `next` is right after an undo, which leaves the abilities `granted` with a grant.
 pub spec fn Switches.undoes_to(
   self,
   next: Switches,
-  saved: Switches,
-  later: [Feature],
-  features: [Feature],
+  undo: Undo,
+  move: Move,
   granted: [Ability],
-  agreed: [Ability],
 ) -> Bool {
-  every at, feature in features {
-    was_kept = any kept in later { kept.name == feature.name }
-    next.is_off(at) == (if was_kept { @had_off(later, feature.name) } else { saved.is_off(at) })
+  every at, feature in move.to {
+    was_kept = any kept in move.from { kept.name == feature.name }
+    was_off = undo.switches.is_off(at)
+    next.is_off(at) == (if was_kept { @had_off(move.from, feature.name) } else { was_off })
       and every ability: Ability {
-        lacks_consent = not agreed.has(ability) or (saved.is_off(at) and not next.is_off(at))
+        lacks_consent = not undo.agreed.has(ability) or (was_off and not next.is_off(at))
         next.is_held_for(at, ability)
-          == (@holds_after(feature, ability, granted.has(ability) and lacks_consent, later)
-            or (saved.is_held_for(at, ability) and not both_need(feature, ability, later)))
+          == (@holds_after(feature, ability, granted.has(ability) and lacks_consent, move.from)
+            or (undo.switches.is_held_for(at, ability)
+              and not both_need(feature, ability, move.from)))
       }
   }
 }
 
 // An undo is an update back that only counts the widened grants, and then puts back what was
 // forgotten. For a feature that has been switched on since, it counts every grant.
-pub fn Switches.undone(
-  self,
-  saved: Switches,
-  later: [Feature],
-  features: [Feature],
-  granted: [Ability],
-  agreed: [Ability],
-) -> Switches {
-  claim @undoes_to(result, saved, later, features, granted, agreed)
+pub fn Switches.undone(self, undo: Undo, move: Move, granted: [Ability]) -> Switches {
+  claim @undoes_to(result, undo, move, granted)
 
-  var next = @updated(later, features, granted.filter(ability => not agreed.has(ability)))
-  next.add_all(saved.forgotten_by_update(features, later))
+  var next = @updated(move, granted.filter(ability => not undo.agreed.has(ability)))
+  next.add_all(undo.switches.forgotten_by(move.reversed()))
 
-  var switched_on = copy saved.off
+  var switched_on = copy undo.switches.off
   switched_on.remove_all(next.off)
-  next.add_all(@updated(later, features, granted).holds_of(switched_on))
+  next.add_all(@updated(move, granted).holds_of(switched_on))
   next
 }
 
@@ -229,53 +209,31 @@ fn Switches.holds_of(take self, chosen: BitSet) -> Switches {
   Switches { holds: @holds.filter(hold => not hold.features.is_empty()) }
 }
 
-pub proof fn undo_reverses_update(
-  saved: Switches,
-  updated: Switches,
-  undone: Switches,
-  features: [Feature],
-  later: [Feature],
-  granted: [Ability],
-  granted_after: [Ability],
-  agreed: [Ability],
-) {
-  require have_own_names(features) and have_own_names(later)
-  require every ability in granted_after { agreed.has(ability) }
-  require saved.updates_to(updated, features, later, granted)
-  require updated.undoes_to(undone, saved, later, features, granted_after, agreed)
-  claim every at in 0..features.size { undone.is_off(at) == saved.is_off(at) }
-  claim every at in 0..features.size {
-    every ability: Ability {
-      undone.is_held_for(at, ability) == saved.is_held_for(at, ability)
-    }
-  }
-}
-
-// The switches and holds that an update from `features` to `later` doesn't carry over.
-fn Switches.forgotten_by_update(self, features: [Feature], later: [Feature]) -> Switches {
-  claim every at, feature in features {
-    result.is_off(at) == (@is_off(at) and not any kept in later { kept.name == feature.name })
+// The switches and holds that the update doesn't carry over.
+fn Switches.forgotten_by(self, update: Move) -> Switches {
+  claim every at, feature in update.from {
+    result.is_off(at) == (@is_off(at) and not any kept in update.to { kept.name == feature.name })
       and every ability: Ability {
         result.is_held_for(at, ability)
-          == (@is_held_for(at, ability) and not both_need(feature, ability, later))
+          == (@is_held_for(at, ability) and not both_need(feature, ability, update.to))
       }
   }
 
-  kept = Set.of(later.map(feature => feature.name))
-  off = positions(features).filter(at => @is_off(at) and not kept.has(features[at].name))
-  holds = @holds.map(hold => hold.lifted_by_update(features, later))
+  kept = Set.of(update.to.map(feature => feature.name))
+  off = positions(update.from).filter(at => @is_off(at) and not kept.has(update.from[at].name))
+  holds = @holds.map(hold => hold.lifted_by(update))
   Switches { off: BitSet.of(off), holds }
 }
 
-fn Hold.lifted_by_update(self, features: [Feature], later: [Feature]) -> Hold {
+fn Hold.lifted_by(self, update: Move) -> Hold {
   claim result.ability == @ability
-  claim every at, feature in features {
-    result.features.has(at) == (@features.has(at) and not both_need(feature, @ability, later))
+  claim every at, feature in update.from {
+    result.features.has(at) == (@features.has(at) and not both_need(feature, @ability, update.to))
   }
 
-  need_it = Set.of(names_where(later, at => later[at].needs.has(@ability)))
-  lifted = positions(features).filter(at => {
-    Feature { name, needs, .. } = features[at]
+  need_it = Set.of(names_where(update.to, at => update.to[at].needs.has(@ability)))
+  lifted = positions(update.from).filter(at => {
+    Feature { name, needs, .. } = update.from[at]
     @features.has(at) and not (needs.has(@ability) and need_it.has(name))
   })
 
@@ -291,4 +249,24 @@ fn Switches.add_all(edit self, other: Switches) {
 
   @off.add_all(other.off)
   @holds += other.holds
+}
+
+pub proof fn undo_reverses_update(
+  undo: Undo,
+  updated: Switches,
+  undone: Switches,
+  update: Move,
+  granted: [Ability],
+  granted_after: [Ability],
+) {
+  require have_own_names(update.from) and have_own_names(update.to)
+  require every ability in granted_after { undo.agreed.has(ability) }
+  require undo.switches.updates_to(updated, update, granted)
+  require updated.undoes_to(undone, undo, update.reversed(), granted_after)
+  claim every at in 0..update.from.size { undone.is_off(at) == undo.switches.is_off(at) }
+  claim every at in 0..update.from.size {
+    every ability: Ability {
+      undone.is_held_for(at, ability) == undo.switches.is_held_for(at, ability)
+    }
+  }
 }

@@ -99,9 +99,12 @@ fn save_on(edit state: State, player: Player, mod: Text, on: On) -> Install {
   var install = player.install(state, mod)
   if on.version != install.version { fail refusals.other_version() }
   features = find_features(state, mod, install, on.features)
-  spec earlier = install.switches
+  spec earlier = install
   install.switch_on(features)
-  prove every at: Int { install.switches.keeps(earlier, at) or features.has(at) }
+  prove every at: Int {
+    install.switches.keeps(earlier.switches, at) or features.has(at)
+  }
+
   state.record_switch_on(player.id(), SwitchOn { mod, version: on.version, features })
   player.save(edit state, mod, install)
   install

@@ -32,33 +32,33 @@ fn undo_update(
   })
 }
 
-// Whether `install` is what an undo makes of the player's `updated`.
+// Whether `install` is what an undo makes of the player's `earlier`.
 pub spec fn is_undone(
   state: State,
   player: Text,
   mod: Text,
-  updated: Install,
+  earlier: Install,
   install: Install,
 ) -> Bool {
-  install.undoes(updated)
-    and state.has_undone_switches(mod, updated, install)
+  install.undoes(earlier)
+    and state.has_undone_switches(mod, earlier, install)
     and state.requested_by(mod, install.version) == install.requested
     and every grant: Grant {
-      comes_back = updated.has_dropped(grant) and state.is_open(player, grant.scope)
+      comes_back = earlier.has_dropped(grant) and state.is_open(player, grant.scope)
       install.grants.has(grant)
-        == (install.requested.has(grant.ability) and (updated.grants.has(grant) or comes_back))
+        == (install.requested.has(grant.ability) and (earlier.grants.has(grant) or comes_back))
     }
 }
 
 // Returns the install as it's saved.
 fn save_undo(edit state: State, player: Player, mod: Text, version: Text) -> Install {
   claim succeeds
-    == ((old state).install_of(player.id(), mod) is some(updated)
-      and updated.version == version
-      and updated.undo is not none)
+    == ((old state).install_of(player.id(), mod) is some(earlier)
+      and earlier.version == version
+      and earlier.undo is not none)
   claim if succeeds {
-    (old state).install_of(player.id(), mod) is some(updated)
-      and is_undone(old state, player.id(), mod, updated, result)
+    (old state).install_of(player.id(), mod) is some(earlier)
+      and is_undone(old state, player.id(), mod, earlier, result)
       and identical(state.install_of(player.id(), mod), some(result))
   }
 
@@ -66,16 +66,14 @@ fn save_undo(edit state: State, player: Player, mod: Text, version: Text) -> Ins
   claim state.installs.differs_only_at(old state.installs, (player.id(), mod))
   claim identical(state.sessions, old state.sessions)
 
-  updated = player.install(state, mod)
-  if version != updated.version { fail refusals.other_version() }
-  undo = updated.undo else fail error.conflict("there's no update to undo", code: "nothing_to_undo")
+  earlier = player.install(state, mod)
+  if version != earlier.version { fail refusals.other_version() }
+  undo = earlier.undo else fail error.conflict("there's no update to undo", code: "nothing_to_undo")
 
   requested = state.requested_by(mod, undo.version) else panic("a version stays published")
   open_sessions = player.session_ids(state)
-  install = state.read_features(mod, version, later => {
-    state.read_features(mod, undo.version, features => {
-      updated.undone(undo, requested, later, features, open_sessions)
-    })
+  install = state.read_move(mod, version, undo.version, move => {
+    earlier.undone(undo, requested, move, open_sessions)
   })
 
   player.save(edit state, mod, install)

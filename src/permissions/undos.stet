@@ -65,21 +65,16 @@ pub fn Install.keeps_undo(self, earlier: Install) -> Bool {
     and (now.dropped == was.dropped or now.dropped.all(it => was.has_dropped(it.grant)))
 }
 
-// What's left once the last update is taken back. The version in `undo` asks for `requested` and
-// has `features`, and the installed one has `later`.
+// What's left once the last update is taken back. The version in `undo` asks for `requested`.
 pub fn Install.undone(
   self,
   undo: Undo,
   requested: [Ability],
-  later: [Feature],
-  features: [Feature],
+  move: Move,
   open_sessions: [Text],
 ) -> Install {
   claim result.version == undo.version and result.requested == requested and result.undo is none
-  claim identical(
-    result.switches,
-    @switches.undone(undo.switches, later, features, abilities_of(result.grants), undo.agreed),
-  )
+  claim identical(result.switches, @switches.undone(undo, move, abilities_of(result.grants)))
   claim every grant: Grant {
     result.grants.has(grant)
       == (requested.has(grant.ability)
@@ -104,7 +99,7 @@ pub fn Install.undone(
     version: undo.version,
     requested,
     grants: kept,
-    switches: @switches.undone(undo.switches, later, features, abilities_of(kept), undo.agreed),
+    switches: @switches.undone(undo, move, abilities_of(kept)),
     undo: none,
   }
 }
@@ -114,27 +109,15 @@ pub fn Install.undoes(self, earlier: Install) -> Bool {
   @undo is none and earlier.undo_to() == @version
 }
 
-// Whether it has the switches that an undo gives `updated`, which had the features `later`.
-pub fn Install.follows_undo(
-  self,
-  updated: Install,
-  undo: Undo,
-  later: [Feature],
-  features: [Feature],
-) -> Bool {
+// Whether it has the switches that an undo gives `earlier`.
+pub fn Install.follows_undo(self, earlier: Install, move: Move) -> Bool {
   claim if result {
-    updated.switches.undoes_to(
-      @switches,
-      undo.switches,
-      later,
-      features,
-      abilities_of(@grants),
-      undo.agreed,
-    )
+    earlier.undo is some(undo)
+      and earlier.switches.undoes_to(@switches, undo, move, abilities_of(@grants))
   }
 
-  expected =
-    updated.switches.undone(undo.switches, later, features, abilities_of(@grants), undo.agreed)
+  undo = earlier.undo else return false
+  expected = earlier.switches.undone(undo, move, abilities_of(@grants))
   prove if @switches == expected {
     every at: Int, ability: Ability {
       @switches.is_off(at) == expected.is_off(at)

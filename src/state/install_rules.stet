@@ -125,40 +125,32 @@ pub fn State.carries_switches(self, mod: Str, earlier: Install, install: Install
       and @releases.row((mod, install.version)) is some(to)
       and earlier.switches.updates_to(
         install.switches,
-        from.trace.features,
-        to.trace.features,
+        Move { from: from.trace.features, to: to.trace.features },
         abilities_of(earlier.grants),
       )
   }
 
   @releases.has((mod, earlier.version))
     and @releases.has((mod, install.version))
-    and @read_features(mod, earlier.version, from => {
-      @read_features(mod, install.version, to => install.follows_update(earlier, from, to))
-    })
+    and @read_move(mod, earlier.version, install.version, it => install.follows_update(earlier, it))
 }
 
-pub spec fn State.has_undone_switches(self, mod: Str, updated: Install, install: Install) -> Bool {
-  updated.undo is some(undo)
-    and @releases.row((mod, updated.version)) is some(later)
-    and @releases.row((mod, install.version)) is some(release)
-    and updated.switches.undoes_to(
+pub spec fn State.has_undone_switches(self, mod: Str, earlier: Install, install: Install) -> Bool {
+  earlier.undo is some(undo)
+    and @releases.row((mod, earlier.version)) is some(from)
+    and @releases.row((mod, install.version)) is some(to)
+    and earlier.switches.undoes_to(
       install.switches,
-      undo.switches,
-      later.trace.features,
-      release.trace.features,
+      undo,
+      Move { from: from.trace.features, to: to.trace.features },
       abilities_of(install.grants),
-      undo.agreed,
     )
 }
 
-fn State.restores_switches(self, mod: Str, updated: Install, install: Install) -> Bool {
-  claim if result { @has_undone_switches(mod, updated, install) }
+fn State.restores_switches(self, mod: Str, earlier: Install, install: Install) -> Bool {
+  claim if result { @has_undone_switches(mod, earlier, install) }
 
-  undo = updated.undo else return false
-  @releases.has((mod, updated.version))
+  @releases.has((mod, earlier.version))
     and @releases.has((mod, install.version))
-    and @read_features(mod, updated.version, later => {
-      @read_features(mod, install.version, to => install.follows_undo(updated, undo, later, to))
-    })
+    and @read_move(mod, earlier.version, install.version, it => install.follows_undo(earlier, it))
 }
