@@ -3,7 +3,6 @@
 import error
 import server/http
 import server/private_rows { Private, Reader }
-import server/rules
 import server/saved_state { Tx }
 import ./permissions { Install }
 import ./state { State }
@@ -22,12 +21,6 @@ pub fn writing(tx: Tx) -> Player {
   claim result.reader.owner == tx.user_id
 
   Player { reader: private_rows.read_as(tx.user_id) }
-}
-
-// The author of a change that only takes abilities away. That's safe to repeat, so it ignores an
-// idempotency key, which the store could refuse.
-pub fn taking_away(caller: http.SignedIn<Text>) -> rules.Actor<Text> {
-  rules.caller(caller).ignore_idempotency_key()
 }
 
 pub fn Player.id(self) -> Str { @reader.owner }

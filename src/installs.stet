@@ -113,8 +113,7 @@ pub fn updated(state: State, mod: Text, earlier: Install, version: Text) -> Inst
 
 // The mod's grants and switches go with it.
 fn uninstall(caller: SignedIn<Text>, request: Request, mod: PackageName) -> Response {
-  database.write(request, access.taking_away(caller), (state, tx) => {
-    tx.allow_when_full()
+  room.take_away(request, caller, (state, tx) => {
     key = access.writing(tx).key(mod)
     if not state.installs.has(key) { fail error.not_found() }
     state.installs.remove(key)

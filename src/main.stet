@@ -18,7 +18,6 @@ import ./catalog
 import ./chains
 import ./grants
 import ./installs
-import ./large_replies
 import ./permissions
 import ./previews
 import ./promises
@@ -46,12 +45,12 @@ claim never uses state.State.record_switch_on except [switching.switch_on]
 claim never uses permissions.Install.undone except [undoing.undo_update]
 
 // Only the routes that take abilities away, and the library's accounts, may use the last of memory.
-claim never uses saved_state.Database.write except [
-  room.write,
+claim never uses saved_state.Database.write except [room.write, room.take_away, accounts.add_routes]
+
+claim never uses room.take_away except [
   withdrawals.withdraw,
   installs.uninstall,
   sessions.end_session,
-  accounts.add_routes,
 ]
 
 fn add_routes(edit router: http.Router<Text>) {
@@ -101,7 +100,7 @@ fn main() {
         refusals.respond,
         add_routes,
         store: database.upkeep(),
-        order: large_replies.LeavingRoom {},
+        order: room.DropLargeReplies {},
       )
     })
   }

@@ -7,7 +7,6 @@ import server/store
 import server/verbs { Verbs }
 import ./access { Player }
 import ./engine_list { Enabled, EnabledMod }
-import ./large_replies
 import ./refusals
 import ./room
 import ./state { database, Session, State }
@@ -58,8 +57,7 @@ fn start_session(caller: SignedIn<Text>, request: Request) -> Response {
 }
 
 fn end_session(caller: SignedIn<Text>, request: Request, session: Str) -> Response {
-  database.write(request, access.taking_away(caller), (state, tx) => {
-    tx.allow_when_full()
+  room.take_away(request, caller, (state, tx) => {
     player = access.writing(tx)
     player.check_session(state, session)
     player.end_session(edit state, session)
@@ -94,7 +92,7 @@ fn list_enabled(
 const large_pages = slots.Limit { name: "large pages", max_per_key: 128 }
 
 fn send_large_page(edit out: http.Stream, page: Enabled) {
-  if not large_replies.has_room_for_read() { fail refusals.busy() }
+  if not room.can_send_large_read() { fail refusals.busy() }
   slots.try_run(large_pages, "all", () => send_page(edit out, page)) else fail refusals.busy()
 }
 

@@ -6,6 +6,7 @@ import ./abilities { Ability }
 import ./access { Player }
 import ./manifest { PackageName }
 import ./permissions { Grant, Install, Outlook }
+import ./room
 import ./state { database, Release, State }
 
 pub fn add_routes(edit router: http.Router<Text>) {
@@ -75,8 +76,7 @@ fn withdraw(
 ) -> Response {
   claim before save_withdrawal(_, _, of_mod, of_ability) { of_mod == mod and of_ability == ability }
 
-  database.write(request, access.taking_away(caller), (state, tx) => {
-    tx.allow_when_full()
+  room.take_away(request, caller, (state, tx) => {
     http.json_of(200, save_withdrawal(edit state, access.writing(tx), mod, ability))
   })
 }
