@@ -16,6 +16,7 @@ import ./access
 import ./accounts
 import ./catalog
 import ./chains
+import ./engine_list
 import ./grants
 import ./installs
 import ./permissions
@@ -62,6 +63,7 @@ fn add_routes(edit router: http.Router<Text>) {
   previews.add_routes(edit router)
   undoing.add_routes(edit router)
   sessions.add_routes(edit router)
+  engine_list.add_routes(edit router)
   grants.add_routes(edit router)
   withdrawals.add_routes(edit router)
   switching.add_routes(edit router)

@@ -2,7 +2,7 @@
 // search, so a mistake in what those are claimed to do can't hide here. Nothing calls this code.
 import ./abilities { Ability }
 import ./call_graph { CallGraph }
-import ./engine_list { EnabledMod }
+import ./engine_list { ListedMod }
 import ./feature_lists { Move, have_own_names }
 import ./installs
 import ./manifest { ModManifest, names_one_of }
@@ -82,7 +82,7 @@ pub proof fn listed_libraries_are_safe_to_load(
   state: State,
   player: Text,
   session: Text,
-  listed: EnabledMod,
+  listed: ListedMod,
   loaded: ModManifest,
   feature: Feature,
   chain: [Text],
@@ -251,7 +251,7 @@ pub proof fn nothing_stopped_is_listed(
   state: State,
   player: Text,
   session: Text,
-  listed: EnabledMod,
+  listed: ListedMod,
 ) {
   require state.has_true_traces() and listed.is_right(state, player, session)
   claim state.install_of(player, listed.mod) is some(install)
