@@ -5,10 +5,9 @@ import server/http { Request, SignedIn }
 import server/verbs { Verbs }
 import ./abilities { Ability }
 import ./manifest { PackageName, Version }
-import ./promises { leads_to }
-import ./publishing
+import ./releases
 import ./state { database, Release, State }
-import ./true_traces { has_true_trace }
+import ./true_traces { has_true_trace, leads_to }
 
 pub fn add_routes(edit router: http.Router<Text>) {
   // Tracing the largest mod takes most of the usual 250 ms.
@@ -44,6 +43,6 @@ fn chain_in(state: State, release: Release, name: Text, ability: Ability) -> Lis
 
   feature = release.trace.features.first_where(it => it.name == name and it.needs.has(ability))
     else fail error.not_found("that version has no such feature that needs that ability")
-  graph = publishing.graph_of(state, release.manifest)
+  graph = releases.graph_of(state, release.manifest)
   feature.chain_to(ability, graph) else panic("a feature reaches all that it needs")
 }

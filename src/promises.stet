@@ -5,29 +5,14 @@ import ./call_graph { CallGraph }
 import ./engine_list { ListedMod }
 import ./feature_lists { Move, have_own_names }
 import ./installs
-import ./manifest { ModManifest, names_one_of }
+import ./manifest { ModManifest }
 import ./permissions { Grant, Install, Undo, abilities_of }
 import ./state { Libraries, Release, State }
 import ./switches { gains }
 import ./tracing { Feature }
-import ./true_traces { has_true_trace, is_graph_of, lists_call }
+import ./true_traces { has_true_trace, is_graph_of, leads_to }
 import ./undoing { is_undone }
 import ./views { ReleaseView }
-
-// Whether the manifests list each call in `chain`, from a start of `feature` to the ability.
-pub spec fn leads_to(
-  chain: [Text],
-  feature: Text,
-  ability: Ability,
-  mod: ModManifest,
-  libraries: Libraries,
-) -> Bool {
-  chain.size > 0
-    and mod.features.get(feature) is some(starts)
-    and names_one_of(chain[0], mod.name, starts)
-    and (every i in 1..chain.size { lists_call(mod, libraries, chain[i - 1], chain[i]) })
-    and chain[chain.size - 1] == ability.function()
-}
 
 pub proof fn every_shown_chain_is_real(view: ReleaseView, release: Release, libraries: Libraries) {
   require has_true_trace(release, libraries) and view.shows(release)

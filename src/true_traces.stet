@@ -1,7 +1,8 @@
 // What it means for a saved trace to be true of the saved manifests. Only claims use this.
+import ./abilities { Ability }
 import ./call_graph { CallGraph }
 import ./linking { Package }
-import ./manifest { ModManifest }
+import ./manifest { ModManifest, names_one_of }
 import ./state { Libraries, Release }
 
 // Whether the mod's manifest lists that call, or a library's does in the version that the mod
@@ -12,6 +13,21 @@ pub spec fn lists_call(mod: ModManifest, libraries: Libraries, caller: Text, cal
       libraries.row((name, version)) is some(library)
         and Package { name, functions: library.functions }.lists_call(caller, callee)
     }
+}
+
+// Whether the manifests list each call in `chain`, from a start of `feature` to the ability.
+pub spec fn leads_to(
+  chain: [Text],
+  feature: Text,
+  ability: Ability,
+  mod: ModManifest,
+  libraries: Libraries,
+) -> Bool {
+  chain.size > 0
+    and mod.features.get(feature) is some(starts)
+    and names_one_of(chain[0], mod.name, starts)
+    and (every i in 1..chain.size { lists_call(mod, libraries, chain[i - 1], chain[i]) })
+    and chain[chain.size - 1] == ability.function()
 }
 
 pub spec fn is_graph_of(graph: CallGraph, mod: ModManifest, libraries: Libraries) -> Bool {
