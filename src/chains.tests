@@ -1,14 +1,14 @@
 import server/scenarios
-import ./helpers { chat_player, rewired_chat_player, sign_up }
+import ./helpers { arena_player, chat_player, sign_up }
 import ./main { with_server }
 
 with scenarios
 
 test "a chain starts in the feature that's asked about, even if another's is shorter" {
   with_server(() => {
-    ann = rewired_chat_player("ann")
-    expect ann.get("/mods/chat/2/chain?feature=scores&ability=microphone").body
-      == `{"chain":["chat/send","chat/talk","engine/microphone"]}`
+    ann = arena_player("ann")
+    expect ann.get("/mods/arena/2/chain?feature=scores&ability=microphone").body
+      == `{"chain":["arena/send","arena/talk","engine/microphone"]}`
   })
 }
 
@@ -23,13 +23,13 @@ test "a chain goes through the library version that the mod names" {
 
 test "there's no chain unless the version has such a feature that needs the ability" {
   with_server(() => {
-    ann = rewired_chat_player("ann")
+    ann = arena_player("ann")
     for path in [
-      "/mods/chat/2/chain?feature=scores&ability=camera",
-      "/mods/chat/2/chain?feature=scores&ability=telepathy",
-      "/mods/chat/2/chain?feature=log&ability=write_files",
-      "/mods/chat/2/chain?feature=no/such&ability=network",
-      "/mods/chat/3/chain?feature=scores&ability=network",
+      "/mods/arena/2/chain?feature=scores&ability=camera",
+      "/mods/arena/2/chain?feature=scores&ability=telepathy",
+      "/mods/arena/2/chain?feature=log&ability=write_files",
+      "/mods/arena/2/chain?feature=no/such&ability=network",
+      "/mods/arena/3/chain?feature=scores&ability=network",
     ] {
       expect ann.get(path).status() == 404
     }

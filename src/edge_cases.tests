@@ -1,7 +1,7 @@
 // Smaller rules that cut across the routes, tried in order on one server.
 import json
 import server/scenarios { Reply, TestClient, anonymous, as_user }
-import ./helpers { new_session, refusal, v1 }
+import ./helpers { install, new_session, refusal }
 import ./main { with_server }
 
 with scenarios
@@ -18,7 +18,7 @@ fn plain_mod(name: Str, version: Str = "1", starts: Size = 1) -> Text {
 
 fn publish_and_install(player: TestClient, name: Str, starts: Size = 1) {
   expect player.post("/mods", plain_mod(name, "1", starts)).status() == 201
-  expect player.put("/installs/{name}", v1).status() == 200
+  expect install(player, name, "1").status() == 200
 }
 
 // That field of each item in the list.

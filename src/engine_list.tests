@@ -1,5 +1,5 @@
 import server/scenarios
-import ./helpers { ears_player, let_listen, new_session, publish_chat, sign_up, v1, v2 }
+import ./helpers { ears_player, grant_all, install, new_session, publish_chat, sign_up, turn_off }
 import ./main { with_server }
 
 test "with no grants, the engine may start only the features that need none" with scenarios {
@@ -9,7 +9,7 @@ test "with no grants, the engine may start only the features that need none" wit
     session = new_session(ann)
     expect ann.get("/sessions/{session}/features").body == `{"mods":[],"next":null}`
 
-    expect ann.put("/installs/chat", `{"version":"1"}`).status() == 200
+    expect install(ann, "chat", "1").status() == 200
     expect ann.get("/sessions/{session}/features").json_at("mods")
       == `[{"mod":"chat","version":"1","libraries":{"audio":"1"},"features":[{"name":"bell","starts":["chat/chime"],"needs":[]}],`
         + `"blocked":{"text":{"off":false,"held_for":[],"lacks":["network"]},`
@@ -37,7 +37,7 @@ test "the engine is told each installed version's libraries, even with no featur
     ann = sign_up("ann")
     for library in libraries { expect ann.post("/libraries", library).status() == 201 }
     for mod in mods { expect ann.post("/mods", mod).status() == 201 }
-    for name in ["chat", "bare"] { expect ann.put("/installs/{name}", v1).status() == 200 }
+    for name in ["chat", "bare"] { expect install(ann, name, "1").status() == 200 }
 
     path = "/sessions/{new_session(ann)}/features"
     listed = ann.get(path)
@@ -49,7 +49,7 @@ test "the engine is told each installed version's libraries, even with no featur
         + `"blocked":{"voice":{"off":false,"held_for":[],"lacks":["microphone"]}},`
         + `"ungranted":["microphone"]}`
 
-    expect ann.put("/installs/chat", v2).status() == 200
+    expect install(ann, "chat", "2").status() == 200
     expect ann.get(path).json_at("mods.1.libraries") == `{"audio":"2.0"}`
   })
 }
@@ -58,15 +58,15 @@ test "the engine is told what to ask for, though another session has the grant" 
   with_server(() => {
     eve = ears_player("eve")
     crashed = new_session(eve)
-    let_listen(eve, v1, crashed)
+    grant_all(eve, "ears", "1", ["microphone"], crashed)
     path = "/sessions/{new_session(eve)}/features"
     expect eve.get(path).json_at("mods.0.ungranted") == `["microphone"]`
     expect eve.get("/sessions/{crashed}/features").json_at("mods.0.ungranted") == "[]"
     expect eve.get("/installs/ears").json_at("ungranted") == "[]"
 
-    expect eve.post("/installs/ears/off", `{"features":["commands"]}`).status() == 200
+    expect turn_off(eve, "ears", ["commands"]).status() == 200
     expect eve.get(path).json_at("mods.0.ungranted") == `["microphone"]`
-    expect eve.post("/installs/ears/off", `{"features":["spy"]}`).status() == 200
+    expect turn_off(eve, "ears", ["spy"]).status() == 200
     expect eve.get(path).json_at("mods.0.ungranted") == "[]"
   })
 }
@@ -83,7 +83,7 @@ test "a page ends where its mods would pass 64,000 bytes, and a larger mod has i
         .object("functions", json.object().put(function, List<Text>()))
         .object("features", json.object().put("idle", List.filled(count, function)))
       expect ann.post("/mods", mod.finish()).status() == 201
-      expect ann.put("/installs/{name}", v1).status() == 200
+      expect install(ann, name, "1").status() == 200
     }
 
     path = "/sessions/{new_session(ann)}/features"

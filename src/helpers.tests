@@ -13,6 +13,81 @@ pub fn log_in(name: Str) -> TestClient {
 
 pub fn refusal(reply: Reply) -> Text { "{reply.status()} {reply.text_at("error")}" }
 
+// ## A player's requests
+
+fn naming(version: Str) -> json.Writer { json.object().put("version", version) }
+
+// This also updates a mod that's already installed.
+pub fn install(player: TestClient, mod: Str, version: Str) -> Reply {
+  player.put("/installs/{mod}", naming(version).finish())
+}
+
+pub fn undo(player: TestClient, mod: Str, version: Str) -> Reply {
+  player.post("/installs/{mod}/undo", naming(version).finish())
+}
+
+// The grant is for good if there's no session.
+pub fn grant_one(
+  player: TestClient,
+  mod: Str,
+  version: Str,
+  ability: Str,
+  session: Text? = none,
+) -> Reply {
+  path = if session is some(id) {
+    "/sessions/{id}/grants/{mod}/{ability}"
+  } else {
+    "/installs/{mod}/grants/{ability}"
+  }
+
+  player.put(path, naming(version).finish())
+}
+
+// Each of the grants has to be accepted.
+pub fn grant_all(
+  player: TestClient,
+  mod: Str,
+  version: Str,
+  abilities: [Text],
+  session: Text? = none,
+) {
+  for ability in abilities {
+    expect grant_one(player, mod, version, ability, session).status() == 200
+  }
+}
+
+pub fn turn_off(player: TestClient, mod: Str, features: List<Text>) -> Reply {
+  player.post("/installs/{mod}/off", json.object().put("features", features).finish())
+}
+
+pub fn turn_on(player: TestClient, mod: Str, version: Str, features: List<Text>) -> Reply {
+  player.post("/installs/{mod}/on", naming(version).put("features", features).finish())
+}
+
+pub fn new_session(player: TestClient) -> Text { player.post("/sessions", "").text_at("id") }
+
+// The names of the features that the engine may start, in the player's first mod.
+pub fn enabled(player: TestClient, session: Str) -> Text {
+  reply = player.get("/sessions/{session}/features")
+  count = reply.int_at("mods.0.features.size")
+  List.filled_by(count, i => reply.text_at("mods.0.features.{i}.name")).join(" ")
+}
+
+// ## Sample mods
+
+fn publish_mods(manifests: [Text]) {
+  author = sign_up("author")
+  for manifest in manifests { expect author.post("/mods", manifest).status() == 201 }
+}
+
+// A new player, who has installed the mod's first version.
+fn player_with(name: Str, mod: Str) -> TestClient {
+  player = sign_up(name)
+  installed = install(player, mod, "1")
+  expect installed.status() == 200 and installed.json_at("undo_to") == "null"
+  player
+}
+
 pub const audio_library = `
   {"name": "audio", "version": "1", "functions": {
     "record": ["open", "wait"], "wait": ["record"], "open": ["engine/microphone"], "beep": []}}
@@ -37,35 +112,21 @@ pub fn publish_chat() {
   expect author.post("/mods", chat_mod.replace(`"1"`, `"2"`)).status() == 201
 }
 
-pub fn new_session(player: TestClient) -> Text { player.post("/sessions", "").text_at("id") }
-
-pub const v1 = `{"version":"1"}`
-pub const v2 = `{"version":"2"}`
-
 // Publishes chat, and returns a player who has installed its first version.
 pub fn chat_player(name: Str) -> TestClient {
   publish_chat()
-  player = sign_up(name)
-  expect player.put("/installs/chat", v1).status() == 200
-  player
+  player_with(name, "chat")
 }
 
-// The names of the features that the engine may start, in the player's first mod.
-pub fn enabled(player: TestClient, session: Str) -> Text {
-  reply = player.get("/sessions/{session}/features")
-  count = reply.int_at("mods.0.features.size")
-  List.filled_by(count, i => reply.text_at("mods.0.features.{i}.name")).join(" ")
-}
-
-const chat_before = `
-  {"name": "chat", "version": "1",
+const arena_1 = `
+  {"name": "arena", "version": "1",
    "functions": {
      "talk": ["engine/microphone"], "send": ["engine/network"], "save": ["engine/write_files"]},
    "features": {"commands": ["talk"], "scores": ["send"], "log": ["save"]}}
   `
 
-const chat_rewired = `
-  {"name": "chat", "version": "2",
+const arena_2 = `
+  {"name": "arena", "version": "2",
    "functions": {
      "talk": ["engine/microphone"], "send": ["engine/network", "talk"], "snap": ["engine/camera"],
      "draw": []},
@@ -73,38 +134,17 @@ const chat_rewired = `
      "commands": ["talk", "snap"], "scores": ["send"], "stats": ["send"], "theme": ["draw"]}}
   `
 
-// Publishes another chat, whose second version adds, drops and changes features. Returns a player
-// who has installed its first.
-pub fn rewired_chat_player(name: Str) -> TestClient {
-  author = sign_up("author")
-  for mod in [chat_before, chat_rewired] { expect author.post("/mods", mod).status() == 201 }
-  player = sign_up(name)
-  expect player.put("/installs/chat", v1).status() == 200
-  player
+// Publishes arena, whose second version adds, drops and changes features. Returns a player who has
+// installed its first.
+pub fn arena_player(name: Str) -> TestClient {
+  publish_mods([arena_1, arena_2])
+  player_with(name, "arena")
 }
 
-// Grants abilities to chat for good.
-pub fn grant_all(player: TestClient, version: Str, abilities: [Text]) {
-  for ability in abilities {
-    expect player.put("/installs/chat/grants/{ability}", version).status() == 200
-  }
-}
-
-pub fn turn_off(player: TestClient, features: List<Text>) -> Reply {
-  player.post("/installs/chat/off", json.object().put("features", features).finish())
-}
-
-pub fn turn_on(player: TestClient, version: Str, features: List<Text>) -> Reply {
-  player.post(
-    "/installs/chat/on",
-    json.object().put("version", version).put("features", features).finish(),
-  )
-}
-
-// A player who has granted all that the first version asks for, for good.
-pub fn trusting_player(name: Str) -> TestClient {
-  player = rewired_chat_player(name)
-  grant_all(player, v1, ["microphone", "network", "write_files"])
+// The same, with all that the first version asks for granted for good.
+pub fn trusting_arena_player(name: Str) -> TestClient {
+  player = arena_player(name)
+  grant_all(player, "arena", "1", ["microphone", "network", "write_files"])
   player
 }
 
@@ -130,15 +170,10 @@ const radio_3 = `
    "features": {"commands": ["talk"], "scores": ["send"]}}
   `
 
-pub const v3 = `{"version":"3"}`
-
 // Publishes three versions of radio, and returns a player who has installed the first.
 pub fn radio_player(name: Str) -> TestClient {
-  author = sign_up("author")
-  for mod in [radio_1, radio_2, radio_3] { expect author.post("/mods", mod).status() == 201 }
-  player = sign_up(name)
-  expect player.put("/installs/radio", v1).json_at("undo_to") == "null"
-  player
+  publish_mods([radio_1, radio_2, radio_3])
+  player_with(name, "radio")
 }
 
 // Publishes four versions of ears, and returns a player who has installed the first. `talk` uses
@@ -151,25 +186,10 @@ pub fn ears_player(name: Str) -> TestClient {
     `{"commands":["idle"],"spy":["idle"]}`,
   ]
 
-  author = sign_up("author")
-  for at, features in versions {
-    mod = `{"name":"ears","functions":{"talk":["engine/microphone"],"idle":[]},`
-      + "\"version\":\"{at + 1}\",\"features\":{features}}"
-    expect author.post("/mods", mod).status() == 201
-  }
+  publish_mods(List.filled_by(versions.size, at => {
+    `{"name":"ears","functions":{"talk":["engine/microphone"],"idle":[]},`
+      + "\"version\":\"{at + 1}\",\"features\":{versions[at]}}"
+  }))
 
-  player = sign_up(name)
-  expect player.put("/installs/ears", v1).status() == 200
-  player
-}
-
-// Grants ears the microphone, for good if there's no session.
-pub fn let_listen(player: TestClient, version: Str, session: Text? = none) {
-  path = if session is some(id) {
-    "/sessions/{id}/grants/ears/microphone"
-  } else {
-    "/installs/ears/grants/microphone"
-  }
-
-  expect player.put(path, version).status() == 200
+  player_with(name, "ears")
 }

@@ -3,7 +3,10 @@ import server/access_test { Customer }
 import server/request_search
 import server/scenarios { anonymous, day, wait }
 import server/two_worlds
-import ./helpers { audio_library, chat_mod, log_in, new_session, sign_up, v1, v2 }
+import ./helpers {
+  audio_library, chat_mod, grant_one, install, log_in, new_session, sign_up, turn_off, turn_on,
+  undo,
+}
 
 with scenarios
 
@@ -17,35 +20,30 @@ fn set_up_customer(name: Str) -> Customer {
     expect owner.post("/libraries", audio_library.replace("audio", library)).status() == 201
   }
 
-  mod = chat_mod
+  mod = "{name}-chat"
+  first_version = chat_mod
     .replace(`"audio": "1"`, `"audio": "1", "spare": "1"`)
     .replace("spare", "{name}-spare")
     .replace("audio", "{name}-audio")
-    .replace("chat", "{name}-chat")
-  other_version = small_mod.replace("chat", "{name}-chat").replace(`"1"`, `"2"`)
-  for manifest in [mod, other_version] { expect owner.post("/mods", manifest).status() == 201 }
+    .replace("chat", mod)
+  other_version = small_mod.replace("chat", mod).replace(`"1"`, `"2"`)
+  for manifest in [first_version, other_version] {
+    expect owner.post("/mods", manifest).status() == 201
+  }
 
   // The last update is left, so that a copy of the undo has something to take back.
-  for version in [v2, v1] {
-    expect owner.put("/installs/{name}-chat", version).status() == 200
-  }
+  for version in ["2", "1"] { expect install(owner, mod, version).status() == 200 }
 
-  expect owner.post("/installs/{name}-chat/undo", v1).status() == 200
-  expect owner.put("/installs/{name}-chat", v1).status() == 200
+  expect undo(owner, mod, "1").status() == 200
+  expect install(owner, mod, "1").status() == 200
   session = new_session(owner)
-  expect owner.put("/installs/{name}-chat/grants/network", v1).status() == 200
-  expect owner.put("/sessions/{session}/grants/{name}-chat/microphone", v1).status() == 200
+  expect grant_one(owner, mod, "1", "network").status() == 200
+  expect grant_one(owner, mod, "1", "microphone", session).status() == 200
 
   // Each switch is partly undone, so that a copy of it has something to change.
-  switches: List<(Text, Text)> = [
-    ("off", `{"features":["bell"]}`),
-    ("on", `{"version":"1","features":["text","bell"]}`),
-    ("off", `{"features":["text"]}`),
-  ]
-
-  for (way, body) in switches {
-    expect owner.post("/installs/{name}-chat/{way}", body).status() == 200
-  }
+  expect turn_off(owner, mod, ["bell"]).status() == 200
+  expect turn_on(owner, mod, "1", ["text", "bell"]).status() == 200
+  expect turn_off(owner, mod, ["text"]).status() == 200
 
   Customer { people: [owner], leavers: [(spare, spare.new_request("POST", "/logout", ""))] }
 }
@@ -79,14 +77,14 @@ test "nobody else can tell what Ann has installed, updated, granted or switched 
     (ann, bo) = (sign_up("ann"), sign_up("bo"))
     expect bo.post("/mods", small_mod).status() == 201
     expect bo.post("/mods", small_mod.replace(`"1"`, `"2"`)).status() == 201
-    for version in [v1, v2] { expect bo.put("/installs/chat", version).status() == 200 }
-    expect bo.post("/installs/chat/undo", v2).status() == 200
-    expect bo.put("/installs/chat/grants/network", v1).status() == 200
-    expect bo.put("/sessions/{new_session(bo)}/grants/chat/network", v1).status() == 200
+    for version in ["1", "2"] { expect install(bo, "chat", version).status() == 200 }
+    expect undo(bo, "chat", "2").status() == 200
+    expect grant_one(bo, "chat", "1", "network").status() == 200
+    expect grant_one(bo, "chat", "1", "network", new_session(bo)).status() == 200
     _ = worlds.secretly(owner: ann, outsiders: [bo, anonymous()], () => {
-      for version in [v2, v1] { expect ann.put("/installs/chat", version).status() == 200 }
-      expect ann.post("/installs/chat/off", `{"features":["a"]}`).status() == 200
-      ann.put("/sessions/{new_session(ann)}/grants/chat/network", v1)
+      for version in ["2", "1"] { expect install(ann, "chat", version).status() == 200 }
+      expect turn_off(ann, "chat", ["a"]).status() == 200
+      grant_one(ann, "chat", "1", "network", new_session(ann))
     })
   })
 }

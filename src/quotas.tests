@@ -3,7 +3,7 @@ import json
 import tasks
 import server/private_rows { Private }
 import server/scenarios { start, stored_rows, wait }
-import ./helpers { enabled, new_session, refusal, sign_up, v1 }
+import ./helpers { enabled, grant_one, install, new_session, refusal, sign_up }
 import ./main { with_server }
 import ./permissions { Install }
 
@@ -137,9 +137,9 @@ test "a catalog that's over its limit closes publishing, and nothing else" with 
     expect refusal(ann.post("/libraries", library_of("one", "1", 0))) == "409 catalog_full"
 
     bob = sign_up("bob")
-    expect bob.put("/installs/snap", v1).status() == 200
+    expect install(bob, "snap", "1").status() == 200
     session = new_session(bob)
-    expect bob.put("/installs/snap/grants/camera", v1).status() == 200
+    expect grant_one(bob, "snap", "1", "camera").status() == 200
     expect enabled(bob, session) == "photo"
     expect bob.delete("/installs/snap/grants/camera").status() == 200
     expect enabled(bob, session) == ""

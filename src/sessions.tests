@@ -1,5 +1,5 @@
 import server/scenarios { kill, start }
-import ./helpers { chat_mod, chat_player, enabled, new_session, sign_up, v1 }
+import ./helpers { chat_mod, chat_player, enabled, grant_one, install, new_session, sign_up }
 import ./main { with_server }
 
 with scenarios
@@ -35,12 +35,12 @@ test "the session that makes room for a 21st loses its grants in every mod, and 
   with_server(() => {
     ann = chat_player("ann")
     expect ann.post("/mods", chat_mod.replace("chat", "twin")).status() == 201
-    expect ann.put("/installs/twin", v1).status() == 200
+    expect install(ann, "twin", "1").status() == 200
     sessions = List.filled_by(20, _ => new_session(ann))
     for mod in ["chat", "twin"] {
-      expect ann.put("/installs/{mod}/grants/network", v1).status() == 200
+      expect grant_one(ann, mod, "1", "network").status() == 200
       for id in sessions[..2] {
-        expect ann.put("/sessions/{id}/grants/{mod}/microphone", v1).status() == 200
+        expect grant_one(ann, mod, "1", "microphone", id).status() == 200
       }
     }
 

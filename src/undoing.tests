@@ -1,27 +1,18 @@
 import tasks
 import server/scenarios { Reply, TestClient, kill, start }
 import ./helpers {
-  ears_player, enabled, let_listen, new_session, radio_player, refusal, sign_up, v1, v2, v3,
+  ears_player, enabled, grant_all, grant_one, install, new_session, radio_player, refusal, sign_up,
+  turn_off, turn_on, undo,
 }
 import ./main { with_server }
 
 with scenarios
 
-fn undo(player: TestClient, version: Str) -> Reply { player.post("/installs/radio/undo", version) }
-
-fn update(player: TestClient, version: Str) -> Reply { player.put("/installs/radio", version) }
-
-fn grant(player: TestClient, version: Str, abilities: [Text]) {
-  for ability in abilities {
-    expect player.put("/installs/radio/grants/{ability}", version).status() == 200
-  }
-}
-
 // Has installed radio's first version, granted it everything for good, and switched banner off.
 fn listener(name: Str) -> TestClient {
   player = radio_player(name)
-  grant(player, v1, ["microphone", "write_files", "network"])
-  expect player.post("/installs/radio/off", `{"features":["banner"]}`).status() == 200
+  grant_all(player, "radio", "1", ["microphone", "write_files", "network"])
+  expect turn_off(player, "radio", ["banner"]).status() == 200
   player
 }
 
@@ -30,18 +21,18 @@ test "an undo takes an update back, once" {
     ann = listener("ann")
     session = new_session(ann)
     before = ann.get("/installs/radio")
-    updated = update(ann, v2)
+    updated = install(ann, "radio", "2")
     expect updated.text_at("undo_to") == "1" and updated.json_at("off") == "[]"
     expect updated.json_at("held") == `{"scores":["microphone"]}`
 
-    for other in [v1, v3, `{"version":"9"}`] {
-      expect refusal(undo(ann, other)) == "409 other_version"
+    for other in ["1", "3", "9"] {
+      expect refusal(undo(ann, "radio", other)) == "409 other_version"
     }
 
-    expect undo(ann, `{"version":""}`).status() == 400
+    expect undo(ann, "radio", "").status() == 400
     expect ann.get("/installs/radio").body == updated.body
 
-    undone = undo(ann, v2)
+    undone = undo(ann, "radio", "2")
     expect undone.status() == 200 and undone.body == before.body
     expect undone.text_at("mod.version") == "1" and undone.json_at("undo_to") == "null"
     expect undone.json_at("grants")
@@ -51,9 +42,9 @@ test "an undo takes an update back, once" {
     expect undone.json_at("off") == `["banner"]`
     expect enabled(ann, session) == "commands memo scores"
 
-    expect refusal(undo(ann, v1)) == "409 nothing_to_undo"
-    expect refusal(undo(ann, v2)) == "409 other_version"
-    expect refusal(undo(sign_up("bo"), v1)) == "404 not_found"
+    expect refusal(undo(ann, "radio", "1")) == "409 nothing_to_undo"
+    expect refusal(undo(ann, "radio", "2")) == "409 other_version"
+    expect refusal(undo(sign_up("bo"), "radio", "1")) == "404 not_found"
     expect ann.get("/installs/radio").body == before.body
   })
 }
@@ -61,8 +52,8 @@ test "an undo takes an update back, once" {
 test "going back by PUT is an ordinary update" {
   with_server(() => {
     bob = listener("bob")
-    expect update(bob, v2).status() == 200
-    back = update(bob, v1)
+    expect install(bob, "radio", "2").status() == 200
+    back = install(bob, "radio", "1")
     expect back.json_at("ungranted") == `["write_files"]` and back.json_at("off") == "[]"
     expect back.json_at("held") == `{"memo":["microphone"]}` and back.text_at("undo_to") == "2"
   })
@@ -71,14 +62,14 @@ test "going back by PUT is an ordinary update" {
 test "a hold that the update lifted returns, even after a restart" {
   with_server(() => {
     cy = radio_player("cy")
-    grant(cy, v1, ["microphone", "network"])
-    expect update(cy, v2).status() == 200
-    for _ in 0..2 { expect update(cy, v3).json_at("held") == `{}` }
+    grant_all(cy, "radio", "1", ["microphone", "network"])
+    expect install(cy, "radio", "2").status() == 200
+    for _ in 0..2 { expect install(cy, "radio", "3").json_at("held") == `{}` }
     kill()
     start([])
     expect cy.get("/installs/radio").text_at("undo_to") == "2"
 
-    undone = undo(cy, v3)
+    undone = undo(cy, "radio", "3")
     expect undone.text_at("mod.version") == "2" and undone.json_at("undo_to") == "null"
     expect undone.json_at("held") == `{"scores":["microphone"]}`
     expect undone.json_at("ungranted") == `["camera"]`
@@ -89,11 +80,11 @@ test "an undo keeps the later grants that the earlier version asks for" {
   with_server(() => {
     dee = radio_player("dee")
     session = new_session(dee)
-    expect dee.put("/sessions/{session}/grants/radio/write_files", v1).status() == 200
-    expect update(dee, v2).json_at("grants") == "[]"
-    grant(dee, v2, ["camera", "network"])
+    expect grant_one(dee, "radio", "1", "write_files", session).status() == 200
+    expect install(dee, "radio", "2").json_at("grants") == "[]"
+    grant_all(dee, "radio", "2", ["camera", "network"])
 
-    undone = undo(dee, v2)
+    undone = undo(dee, "radio", "2")
     expect undone.json_at("grants")
       == `[{"ability":"write_files","session":"`
         + session
@@ -106,10 +97,10 @@ test "an undo keeps the later grants that the earlier version asks for" {
 test "uninstalling leaves nothing to undo" {
   with_server(() => {
     eve = radio_player("eve")
-    expect update(eve, v2).status() == 200
+    expect install(eve, "radio", "2").status() == 200
     expect eve.delete("/installs/radio").status() == 204
-    expect update(eve, v2).json_at("undo_to") == "null"
-    expect refusal(undo(eve, v2)) == "409 nothing_to_undo"
+    expect install(eve, "radio", "2").json_at("undo_to") == "null"
+    expect refusal(undo(eve, "radio", "2")) == "409 nothing_to_undo"
   })
 }
 
@@ -118,9 +109,9 @@ test "an undo doesn't bring back what was withdrawn after the update" {
   withdrawn = each("microphone", "write_files")
   with_server(() => {
     ann = listener("ann")
-    expect update(ann, v2).status() == 200
+    expect install(ann, "radio", "2").status() == 200
     expect ann.delete("/installs/radio/grants/{withdrawn}").status() == 200
-    undone = undo(ann, v2)
+    undone = undo(ann, "radio", "2")
     expect undone.json_at("ungranted") == "[\"{withdrawn}\"]" and undone.int_at("grants.size") == 2
     expect not enabled(ann, new_session(ann)).contains("memo")
   })
@@ -132,17 +123,17 @@ test "an undo doesn't bring back the grant of a session that has ended" {
     ann = radio_player("ann")
     (first, second) = (new_session(ann), new_session(ann))
     for id in [first, second] {
-      expect ann.put("/sessions/{id}/grants/radio/write_files", v1).status() == 200
+      expect grant_one(ann, "radio", "1", "write_files", id).status() == 200
     }
 
-    expect update(ann, v2).status() == 200
+    expect install(ann, "radio", "2").status() == 200
     if is_pushed_out {
       for _ in 2..21 { _ = new_session(ann) }
     } else {
       expect ann.delete("/sessions/{first}").status() == 204
     }
 
-    expect undo(ann, v2).json_at("grants")
+    expect undo(ann, "radio", "2").json_at("grants")
       == `[{"ability":"write_files","session":"` + second + `"}]`
   })
 }
@@ -150,11 +141,11 @@ test "an undo doesn't bring back the grant of a session that has ended" {
 test "an undo keeps what was switched off or on after the update" {
   with_server(() => {
     ann = listener("ann")
-    expect ann.post("/installs/radio/off", `{"features":["scores"]}`).status() == 200
-    expect update(ann, v2).status() == 200
-    expect ann.post("/installs/radio/on", `{"version":"2","features":["scores"]}`).status() == 200
-    expect ann.post("/installs/radio/off", `{"features":["commands"]}`).status() == 200
-    expect undo(ann, v2).json_at("off") == `["banner","commands"]`
+    expect turn_off(ann, "radio", ["scores"]).status() == 200
+    expect install(ann, "radio", "2").status() == 200
+    expect turn_on(ann, "radio", "2", ["scores"]).status() == 200
+    expect turn_off(ann, "radio", ["commands"]).status() == 200
+    expect undo(ann, "radio", "2").json_at("off") == `["banner","commands"]`
     expect enabled(ann, new_session(ann)) == "memo scores"
   })
 }
@@ -162,10 +153,10 @@ test "an undo keeps what was switched off or on after the update" {
 test "a grant from after the update doesn't start a feature that the undo brings back" {
   with_server(() => {
     ann = radio_player("ann")
-    grant(ann, v1, ["write_files"])
-    expect update(ann, v2).status() == 200
-    grant(ann, v2, ["microphone"])
-    expect undo(ann, v2).json_at("held") == `{"memo":["microphone"]}`
+    grant_all(ann, "radio", "1", ["write_files"])
+    expect install(ann, "radio", "2").status() == 200
+    grant_all(ann, "radio", "2", ["microphone"])
+    expect undo(ann, "radio", "2").json_at("held") == `{"memo":["microphone"]}`
     expect enabled(ann, new_session(ann)) == "commands banner"
   })
 }
@@ -175,11 +166,11 @@ test "whatever fails, an undo is whole, and loses to a withdrawal or a session's
   with_server(() => {
     ann = listener("ann")
     session = new_session(ann)
-    expect ann.put("/sessions/{session}/grants/radio/write_files", v1).status() == 200
-    expect update(ann, v2).status() == 200
+    expect grant_one(ann, "radio", "1", "write_files", session).status() == 200
+    expect install(ann, "radio", "2").status() == 200
     take_away = each("/installs/radio/grants/write_files", "/sessions/{session}")
     replies = simulate(() => tasks.map_index(3, i => {
-      if i == 0 { ann.delete(take_away) } else { undo(ann, v2) }
+      if i == 0 { ann.delete(take_away) } else { undo(ann, "radio", "2") }
     }))
 
     shown = ann.get("/installs/radio")
@@ -188,7 +179,7 @@ test "whatever fails, an undo is whole, and loses to a withdrawal or a session's
     expect shown.json_at("undo_to") == if is_undone { "null" } else { `"1"` }
     expect replies[1..].count(reply => reply.end is :status(200)) <= if is_undone { 1 } else { 0 }
 
-    if not is_undone { expect undo(ann, v2).status() == 200 }
+    if not is_undone { expect undo(ann, "radio", "2").status() == 200 }
     if replies[0].end is :status(200 | 204) {
       expect ann.get("/installs/radio").json_at("ungranted") == `["write_files"]`
     }
@@ -199,25 +190,21 @@ test "whatever fails, an undo is whole, and loses to a withdrawal or a session's
 
 const spy_is_held = `{"spy":["microphone"]}`
 
-fn undo_ears(player: TestClient, version: Str) -> Reply {
-  player.post("/installs/ears/undo", version)
-}
-
 test "a grant that was widened after the update doesn't start a feature that the undo brings back" {
   (ends_first, is_for_good) = (each(true, false), each(true, false))
   with_server(() => {
     ann = ears_player("ann")
     first = new_session(ann)
-    let_listen(ann, v1, first)
-    expect ann.put("/installs/ears", v2).status() == 200
+    grant_all(ann, "ears", "1", ["microphone"], first)
+    expect install(ann, "ears", "2").status() == 200
     if ends_first { expect ann.delete("/sessions/{first}").status() == 204 }
     second = new_session(ann)
-    let_listen(ann, v2, if is_for_good { none } else { second })
+    grant_all(ann, "ears", "2", ["microphone"], if is_for_good { none } else { second })
 
-    expect undo_ears(ann, v2).json_at("held") == spy_is_held
+    expect undo(ann, "ears", "2").json_at("held") == spy_is_held
     session = if is_for_good { new_session(ann) } else { second }
     expect enabled(ann, session) == "commands"
-    expect ann.post("/installs/ears/on", `{"version":"1","features":["spy"]}`).status() == 200
+    expect turn_on(ann, "ears", "1", ["spy"]).status() == 200
     expect enabled(ann, session) == "commands spy"
   })
 }
@@ -226,14 +213,14 @@ test "nor does one that was withdrawn and given again, even after a restart" {
   grants_again = each(true, false)
   with_server(() => {
     bob = ears_player("bob")
-    let_listen(bob, v1)
-    expect bob.put("/installs/ears", v3).status() == 200
+    grant_all(bob, "ears", "1", ["microphone"])
+    expect install(bob, "ears", "3").status() == 200
     expect bob.delete("/installs/ears/grants/microphone").status() == 200
-    if grants_again { let_listen(bob, v3) }
+    if grants_again { grant_all(bob, "ears", "3", ["microphone"]) }
     kill()
     start([])
 
-    undone = undo_ears(bob, v3)
+    undone = undo(bob, "ears", "3")
     expect undone.json_at("held") == if grants_again { spy_is_held } else { `{}` }
     expect undone.json_at("ungranted") == if grants_again { "[]" } else { `["microphone"]` }
   })
@@ -243,14 +230,14 @@ test "repeating or narrowing a grant holds nothing, but widening it again does" 
   widens_again = each(false, true)
   with_server(() => {
     cy = ears_player("cy")
-    let_listen(cy, v1)
-    expect cy.put("/installs/ears", v2).status() == 200
+    grant_all(cy, "ears", "1", ["microphone"])
+    expect install(cy, "ears", "2").status() == 200
     session = new_session(cy)
-    let_listen(cy, v2)
-    for _ in 0..2 { let_listen(cy, v2, session) }
-    if widens_again { let_listen(cy, v2) }
+    grant_all(cy, "ears", "2", ["microphone"])
+    for _ in 0..2 { grant_all(cy, "ears", "2", ["microphone"], session) }
+    if widens_again { grant_all(cy, "ears", "2", ["microphone"]) }
 
-    expect undo_ears(cy, v2).json_at("held") == if widens_again { spy_is_held } else { `{}` }
+    expect undo(cy, "ears", "2").json_at("held") == if widens_again { spy_is_held } else { `{}` }
     expect enabled(cy, session) == if widens_again { "commands" } else { "commands spy" }
   })
 }
@@ -260,16 +247,14 @@ test "a feature that was off, and was switched on while harmless, is held for wh
   (version, switches_on) = (each("3", "4"), each(true, false))
   with_server(() => {
     dee = ears_player("dee")
-    expect dee.post("/installs/ears/off", `{"features":["spy"]}`).status() == 200
-    let_listen(dee, v1)
-    installed = v1.replace("1", version)
-    expect dee.put("/installs/ears", installed).status() == 200
+    expect turn_off(dee, "ears", ["spy"]).status() == 200
+    grant_all(dee, "ears", "1", ["microphone"])
+    expect install(dee, "ears", version).status() == 200
     if switches_on {
-      on = `{"version":"1","features":["spy"]}`.replace("1", version)
-      expect dee.post("/installs/ears/on", on).status() == 200
+      expect turn_on(dee, "ears", version, ["spy"]).status() == 200
     }
 
-    undone = undo_ears(dee, installed)
+    undone = undo(dee, "ears", version)
     expect undone.json_at("off") == if switches_on { "[]" } else { `["spy"]` }
     expect undone.json_at("held") == if switches_on { spy_is_held } else { `{}` }
     expect enabled(dee, new_session(dee)) == "commands"

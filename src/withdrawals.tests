@@ -1,6 +1,6 @@
 import tasks
 import server/scenarios
-import ./helpers { chat_player, enabled, new_session, sign_up, v1, v2 }
+import ./helpers { chat_player, enabled, grant_one, install, new_session, sign_up }
 import ./main { with_server }
 
 with scenarios
@@ -9,8 +9,8 @@ test "a preview changes nothing, and the withdrawal does what it said" {
   with_server(() => {
     ann = chat_player("ann")
     session = new_session(ann)
-    expect ann.put("/installs/chat/grants/network", v1).status() == 200
-    expect ann.put("/sessions/{session}/grants/chat/microphone", v1).status() == 200
+    expect grant_one(ann, "chat", "1", "network").status() == 200
+    expect grant_one(ann, "chat", "1", "microphone", session).status() == 200
 
     previewed = ann.get("/installs/chat/grants/microphone/withdrawal")
     expect previewed.json_at("in_new_sessions")
@@ -29,7 +29,7 @@ test "a withdrawal reaches every session, and may be repeated" {
     ann = chat_player("ann")
     sessions = [new_session(ann), new_session(ann)]
     for id in sessions {
-      expect ann.put("/sessions/{id}/grants/chat/network", v1).status() == 200
+      expect grant_one(ann, "chat", "1", "network", id).status() == 200
     }
 
     for stopping in [`["text"]`, "[]"] {
@@ -59,10 +59,8 @@ test "each ability can be withdrawn, and stops only the feature that reaches it"
   with_server(() => {
     ann = sign_up("ann")
     expect ann.post("/mods", mod).status() == 201
-    expect ann.put("/installs/all", v1).status() == 200
-    for name in names {
-      expect ann.put("/installs/all/grants/{name}", v1).status() == 200
-    }
+    expect install(ann, "all", "1").status() == 200
+    for name in names { expect grant_one(ann, "all", "1", name).status() == 200 }
 
     report = ann.delete("/installs/all/grants/{withdrawn}")
     expect report.text_at("ability") == withdrawn
@@ -80,7 +78,7 @@ test "no idempotency key stands in the way of taking an ability away, by any rou
     ann = chat_player("ann")
     session = new_session(ann)
     with_key = ann.with_header("idempotency-key", "the-same-for-each-request")
-    expect with_key.put("/sessions/{session}/grants/chat/network", v1).status() == 200
+    expect grant_one(with_key, "chat", "1", "network", session).status() == 200
     expect enabled(ann, session) == "text bell"
 
     expect with_key.delete(route.replace(":id", session)).status() == status
@@ -97,11 +95,11 @@ test "whatever fails, a withdrawal that was acknowledged holds, even against an 
   with_server(() => {
     ann = chat_player("ann")
     session = new_session(ann)
-    expect ann.put("/installs/chat/grants/network", v1).status() == 200
+    expect grant_one(ann, "chat", "1", "network").status() == 200
     replies = simulate(() => tasks.map_index(3, i => match i {
       0 => ann.delete("/installs/chat/grants/network")
-      1 => ann.put("/installs/chat", v2)
-      else => ann.put("/installs/chat/grants/microphone", v1)
+      1 => install(ann, "chat", "2")
+      else => grant_one(ann, "chat", "1", "microphone")
     }))
 
     if replies[0].end is :status(200) { expect enabled(ann, session) == "bell" }

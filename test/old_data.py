@@ -15,8 +15,8 @@ def ann_in(name):
         yield server
 
 
-# ann installed version 1 of `rewired_chat_player`'s chat, granted its three abilities for good, and
-# updated to version 2.
+# ann installed version 1 of arena, which was then called chat, granted its three abilities for good,
+# and updated to version 2.
 with ann_in("before_switches") as server:
     install = server.call(200, "GET", "/installs/chat")
     assert (install["mod"]["version"], install["off"], install["held"]) == ("2", [], {})
