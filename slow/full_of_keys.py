@@ -10,7 +10,7 @@ import pathlib
 import sys
 
 sys.path.insert(0, str(pathlib.Path(__file__).parent.parent / "test"))
-from room import fill_catalog
+from filling import calls_that_grow, fill_catalog
 from serving import MOST_FEATURES, Server
 
 V1 = {"version": "1"}
@@ -45,7 +45,7 @@ with Server(STET_MEMORY="1G") as server:
     server.call(200, "PUT", "/installs/ears/grants/microphone", V1)
     session = server.call(201, "POST", "/sessions")["id"]
 
-    assert fill_catalog(server, [{"f" * 16: ["f" * 16] * 100_000}]) == [(409, "catalog_full")]
+    fill_catalog(server, [calls_that_grow(100_000)])
 
     # Accounts with 1,000 keys may be refused first, so it's only full when one with fewer is.
     with multiprocessing.get_context("fork").Pool(8) as pool:

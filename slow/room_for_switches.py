@@ -10,7 +10,7 @@ import pathlib
 import sys
 
 sys.path.insert(0, str(pathlib.Path(__file__).parent.parent / "test"))
-from room import calls, fill_catalog, idle_functions
+from filling import calls, fill_catalog, idle_functions
 from serving import Server
 
 MODS = [f"{n:064}" for n in range(100)]
@@ -29,7 +29,7 @@ with Server(STET_MEMORY="1G") as server:
     server.token = server.join("modder")
     for name in MODS:
         server.publish_growing_mod(name)
-    assert fill_catalog(server, [idle_functions(), calls(0)]) == [(409, "catalog_full")] * 2
+    fill_catalog(server, [idle_functions(), calls(0)])
 
     tokens = [server.join(f"player{n}") for n in range(200)]
     with multiprocessing.get_context("fork").Pool(4) as pool:

@@ -1,11 +1,14 @@
 #!/usr/bin/env python3
 """Runs the built server out of memory or idempotency keys, for clients that send those."""
-import itertools
 import uuid
 
+from filling import calls, fill_memory
 from serving import MOST_FEATURES, Server
 
 V1 = {"version": "1"}
+
+# Room is counted in libraries, so they're all of one size. A much larger one would get 503, and not 507.
+FILLER = [calls(5_000)]
 
 
 def new_key():
@@ -17,17 +20,6 @@ def publish_mod(server, name, starts=1):
         "name": name, "version": "1", "functions": {"a": ["engine/camera"]}, "features": {"photo": ["a"] * starts}})
 
 
-def fill_memory(server):
-    """Publishes libraries until there's no room, and returns how many fit."""
-    for count in itertools.count():
-        # A full server turns away a request that needs a few MB with 503, before the store sees it.
-        library = {"name": "filler", "version": str(count), "functions": {"a": ["a"] * 5_000}}
-        status, _ = server.send("POST", "/libraries", library)
-        if status != 201:
-            assert status == 507, status
-            return count
-
-
 def taking_away_needs_no_room():
     with Server(STET_MEMORY="200M", DATA="withdrawals") as server:
         server.token = server.join("ann")
@@ -37,7 +29,7 @@ def taking_away_needs_no_room():
         for _ in range(1_000):  # A full server takes no more keys from a member who has this many.
             server.call(200, "PUT", "/installs/snap/grants/camera", V1, new_key())
 
-        fill_memory(server)
+        fill_memory(server, FILLER)
         server.call(200, "DELETE", "/installs/snap/grants/camera", key=new_key())
         assert server.call(200, "GET", "/installs/snap")["grants"] == []
         server.call(204, "DELETE", f"/sessions/{session}", key=new_key())
@@ -52,8 +44,7 @@ def room_after_installs(count):
         for _ in range(count):
             server.call(200, "PUT", "/installs/wide", V1, new_key())
 
-        server.token = server.join("ann")
-        return fill_memory(server)
+        return fill_memory(server, FILLER)
 
 
 def replies_leave_room_for_others():
@@ -74,7 +65,7 @@ def room_after_switches(players):
             for mod in mods:
                 server.install_with_most_switches(mod, session)
 
-        room = fill_memory(server)
+        room = fill_memory(server, FILLER)
         report = server.call(200, "DELETE", f"/installs/{mods[0]}/grants/camera")
         assert report["in_open_sessions"][session]["already_off"] == MOST_FEATURES
         server.call(204, "DELETE", f"/sessions/{session}")

@@ -2,7 +2,7 @@
 """Has engines fetch a list that's as large as it can be in each way, from a full server with 1 GiB."""
 from concurrent.futures import ThreadPoolExecutor
 
-from room import fill_catalog
+from filling import fill_memory
 from serving import ABILITIES, MOST_FEATURES, Server
 
 V1 = {"version": "1"}
@@ -35,12 +35,6 @@ def install_largest_mods():
     for n in range(40):
         install(f"d{n}", {"a": []}, {name: ["a"] for name in MOST_FEATURES})
         install(f"e{n}", {"a": ["engine/" + it for it in ABILITIES]}, {name: ["a"] for name in doubled})
-
-
-def fill_memory():
-    """These take more memory after a restart. One that only just misses gets 503, so smaller ones follow."""
-    refusals = fill_catalog(server, [{"f" * 16: ["f" * 16] * calls} for calls in [5_000, 100, 0, 0]])
-    assert refusals[-1] == (507, "memory"), refusals
 
 
 def check_withdrawal(ability, feature):
@@ -82,7 +76,7 @@ with server:
     assert len(expected) == 89
 
     only_128_large_pages_can_stall()
-    fill_memory()
+    fill_memory(server)
     server.token = ann
     check_withdrawal("camera", "photo")
     server.kill()

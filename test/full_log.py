@@ -3,7 +3,7 @@
 in the course of whichever writes come, and needs room for a copy of its largest row."""
 import pathlib
 
-from room import calls, fill_catalog, idle_functions
+from filling import calls, fill_memory, idle_functions
 from serving import ABILITIES, Server
 
 V1 = {"version": "1"}
@@ -30,7 +30,7 @@ def publish_heaviest_rows(server):
 
 # The catalog has no limit to speak of, since that's the quickest way to fill memory.
 with Server(STET_MEMORY="1G", CATALOG_MIB="4000") as server:
-    ann = server.token = server.join("ann")
+    server.token = server.join("ann")
     publish_heaviest_rows(server)
     server.call(201, "POST", "/mods", {
         "name": "all", **V1, "functions": {"a": ["engine/" + it for it in ABILITIES]}, "features": {"a": ["a"]}})
@@ -40,8 +40,7 @@ with Server(STET_MEMORY="1G", CATALOG_MIB="4000") as server:
         for ability in ABILITIES:
             server.call(200, "PUT", f"/sessions/{session}/grants/all/{ability}", V1)
 
-    assert fill_catalog(server, [idle_functions(), calls(100), calls(0), calls(0)])[-1] == (507, "memory")
-    server.token = ann
+    fill_memory(server, [idle_functions(), calls(100), calls(0), calls(0)])
     before = rewrites()
     for _ in range(50):
         for _ in range(1_000):

@@ -5,7 +5,7 @@ import contextlib
 import json
 import threading
 
-from room import calls, fill_catalog, idle_functions
+from filling import calls, fill_catalog, idle_functions
 from serving import ABILITIES, Server
 
 V1 = {"version": "1"}
@@ -89,7 +89,7 @@ def many_authors_send_libraries():
 def the_catalog_is_full():
     """There's room to trace one mod at a time, but not beside every manifest that's waiting."""
     with server_with_libraries("full") as (server, player):
-        assert fill_catalog(server, [idle_functions()]) == [(409, "catalog_full")]
+        fill_catalog(server, [idle_functions()])
         assert publish_at_once(player, "/mods", HEAVY_MOD, [letter * 64 for letter in "abcdefgh"]) == {
             (409, "catalog_full")}
 

@@ -3,7 +3,7 @@
 import json
 import random
 
-from room import fill_catalog
+from filling import fill_memory
 from serving import ABILITIES, Player, Server, let_go
 
 V1 = {"version": "1"}
@@ -73,11 +73,6 @@ def drawn_players():
 
     choices = [ordinary, rng.sample(ordinary, 20)] + [rng.sample(mods, 10) for _ in range(8)]
     return [(Player(f"drawn{n}", chosen), [entries[mod] for mod in sorted(chosen)]) for n, chosen in enumerate(choices)]
-
-
-def fill_memory():
-    refusals = fill_catalog(server, [{"f" * 16: ["f" * 16] * calls} for calls in [5_000, 100, 0]])
-    assert refusals[-1] == (507, "memory"), refusals
 
 
 def stall_lists():
@@ -162,6 +157,6 @@ with server:
 
     no_stall_stops_any_ordinary_list()
     ordinary_lists_come(withdrawn=0)
-    fill_memory()
+    fill_memory(server)
     no_stall_stops_any_ordinary_list()
     ordinary_lists_come(withdrawn=1)

@@ -2,7 +2,7 @@
 """Has strangers take all the memory that they can from a full server with 1 GiB, by not reading replies."""
 import json
 
-from room import fill_catalog
+from filling import fill_memory
 from serving import ABILITIES, Player, Server, let_go
 
 V1 = {"version": "1"}
@@ -33,10 +33,6 @@ def stranger_with_most_sessions(name):
     for _ in range(19):
         stranger.call(201, "POST", "/sessions")
     return stranger
-
-
-def fill_memory():
-    assert fill_catalog(server, [{"f" * 16: ["f" * 16] * calls} for calls in [5_000, 0]])[-1] == (507, "memory")
 
 
 def restart(memory):
@@ -114,17 +110,17 @@ with server:
     expected = list(ann.engine_list(ann.session))
 
     # It's nearly full, so it still takes writes.
-    fill_memory()
+    fill_memory(server)
     restart("1G")
     check_engine_during(installs())
 
-    fill_memory()
+    fill_memory(server)
     check_full_server()
     reads_leave_room_for_a_large_report()
     a_withdrawal_counts_even_if_its_report_is_dropped()
 
     # It's as full as an earlier build could leave it.
     restart("1200M")
-    fill_memory()
+    fill_memory(server)
     restart("1G")
     check_full_server()
