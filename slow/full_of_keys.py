@@ -11,17 +11,16 @@ import sys
 
 sys.path.insert(0, str(pathlib.Path(__file__).parent.parent / "test"))
 from filling import calls_that_grow, fill_catalog
-from serving import MOST_FEATURES, Server
+from samples import MOST_FEATURES
+from serving import V1, Client, Server
 
-V1 = {"version": "1"}
 LARGE = "m" * 64
 PADDING = MOST_FEATURES[:18]  # A reply that lists these is nearly 2,000 bytes.
 
 
 def send_keys(account):
     """Returns how many of them a new account could send."""
-    player = Server()  # It isn't started, so it calls the one that's running.
-    player.token = player.join(f"filler{account}")
+    player = Client(f"filler{account}")
     if player.send("PUT", "/installs/padding", V1)[0] == 507:
         return 0
     for count in range(10_000):
@@ -33,19 +32,19 @@ def send_keys(account):
 
 
 with Server(STET_MEMORY="1G") as server:
-    fay = server.token = server.join("fay")
+    fay = Client("fay")
     starts = {f"s{i:016}": [] for i in range(100)}
     for name, functions, features in [
             ("ears", {"talk": ["engine/microphone"], "idle": []}, {"commands": ["talk"], "spy": ["talk"]}),
             (LARGE, starts, {str(i): [*starts] for i in range(1_000)}),
             ("padding", {"a": []}, {name: ["a"] for name in PADDING})]:
-        server.call(201, "POST", "/mods", {"name": name, **V1, "functions": functions, "features": features})
+        fay.publish_mod(name, functions, features)
     for name in ["ears", LARGE]:
-        server.call(200, "PUT", f"/installs/{name}", V1)
-    server.call(200, "PUT", "/installs/ears/grants/microphone", V1)
-    session = server.call(201, "POST", "/sessions")["id"]
+        fay.install(name)
+    fay.grant("ears", "microphone")
+    session = fay.start_session()
 
-    fill_catalog(server, [calls_that_grow(100_000)])
+    fill_catalog([calls_that_grow(100_000)])
 
     # Accounts with 1,000 keys may be refused first, so it's only full when one with fewer is.
     with multiprocessing.get_context("fork").Pool(8) as pool:
@@ -53,11 +52,9 @@ with Server(STET_MEMORY="1G") as server:
             if min(pool.map(send_keys, range(first, first + 8))) < 1_000:
                 break
 
-    server.kill()
-    server.start()
-    server.token = fay
-    server.call(200, "DELETE", "/installs/ears/grants/microphone")
+    server.restart()
+    fay.withdraw("ears", "microphone")
     for _ in range(10):
-        ears, large = server.engine_list(session)
+        ears, large = fay.engine_list(session)
         assert (ears["features"], [*ears["blocked"]]) == ([], ["commands", "spy"])
         assert len(large["features"]) == 1_000

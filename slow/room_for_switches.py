@@ -11,36 +11,34 @@ import sys
 
 sys.path.insert(0, str(pathlib.Path(__file__).parent.parent / "test"))
 from filling import calls, fill_catalog, idle_functions
-from serving import Server
+from samples import install_with_most_switches, publish_growing_mod
+from serving import Client, Server
 
 MODS = [f"{n:064}" for n in range(100)]
 
 
-def install_all(token):
-    player = Server()  # It isn't started, so it calls the one that's running.
-    player.token = token
-    session = player.call(201, "POST", "/sessions")["id"]
+def install_all(player):
+    session = player.start_session()
     for mod in MODS:
-        player.install_with_most_switches(mod, session)
+        install_with_most_switches(player, mod)
     return session
 
 
 with Server(STET_MEMORY="1G") as server:
-    server.token = server.join("modder")
+    modder = Client("modder")
     for name in MODS:
-        server.publish_growing_mod(name)
-    fill_catalog(server, [idle_functions(), calls(0)])
+        publish_growing_mod(modder, name)
+    fill_catalog([idle_functions(), calls(0)])
 
-    tokens = [server.join(f"player{n}") for n in range(200)]
+    players = [Client(f"player{n}") for n in range(200)]
     with multiprocessing.get_context("fork").Pool(4) as pool:
-        sessions = pool.map(install_all, tokens)
+        sessions = pool.map(install_all, players)
 
-    server.kill()
-    server.start()
-    server.token = tokens[0]
-    assert [len(mod["blocked"]) for mod in server.engine_list(sessions[0])] == [1_000] * len(MODS)
-    server.call(200, "GET", f"/installs/{MODS[0]}/update?version=1")
-    assert len(server.call(200, "POST", f"/installs/{MODS[0]}/undo", {"version": "3"})["held"]) == 1_000
-    server.call(201, "POST", "/sessions")
-    server.call(200, "DELETE", f"/installs/{MODS[0]}/grants/camera")
-    server.call(204, "DELETE", f"/sessions/{sessions[0]}")
+    server.restart()
+    player = players[0]
+    assert [len(mod["blocked"]) for mod in player.engine_list(sessions[0])] == [1_000] * len(MODS)
+    player.call(200, "GET", f"/installs/{MODS[0]}/update?version=1")
+    assert len(player.undo(MODS[0], "3")["held"]) == 1_000
+    player.start_session()
+    player.withdraw(MODS[0], "camera")
+    player.call(204, "DELETE", f"/sessions/{sessions[0]}")

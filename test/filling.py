@@ -3,6 +3,8 @@ import itertools
 import json
 import string
 
+from serving import V1, Client
+
 numbers = itertools.count()
 
 
@@ -22,27 +24,26 @@ def idle_functions():
     return {name: [] for name in itertools.islice(names, 4_097)}
 
 
-def publish_until_refused(server, libraries):
+def publish_until_refused(libraries):
     """Publishes copies of each library in turn. Returns how many were taken, and each one's refusal."""
-    count, refusals, token = 0, [], server.token
-    server.token = server.join(f"author{next(numbers)}")
+    count, refusals = 0, []
+    author = Client(f"author{next(numbers)}")
     for functions in libraries:
         while True:
-            library = {"name": f"filler{next(numbers)}", "version": "1", "functions": functions}
-            status, reply = server.send("POST", "/libraries", library)
+            library = {"name": f"filler{next(numbers)}", **V1, "functions": functions}
+            status, reply = author.send("POST", "/libraries", library)
             if status == 201:
                 count += 1
             elif (code := json.loads(reply)["error"]) == "over_quota":
-                server.token = server.join(f"author{next(numbers)}")
+                author = Client(f"author{next(numbers)}")
             else:
                 refusals.append((status, code))
                 break
-    server.token = token
     return count, refusals
 
 
-def fill_catalog(server, libraries):
-    _, refusals = publish_until_refused(server, libraries)
+def fill_catalog(libraries):
+    _, refusals = publish_until_refused(libraries)
     assert refusals == [(409, "catalog_full")] * len(libraries), refusals
 
 
@@ -50,8 +51,8 @@ def fill_catalog(server, libraries):
 EVER_SMALLER = [calls_that_grow(count) for count in [5_000, 100, 0, 0]]
 
 
-def fill_memory(server, libraries=EVER_SMALLER):
+def fill_memory(libraries=EVER_SMALLER):
     """Returns how many libraries fit. With 1 GiB, the server needs a CATALOG_MIB that they can't reach."""
-    count, refusals = publish_until_refused(server, libraries)
+    count, refusals = publish_until_refused(libraries)
     assert refusals[-1] == (507, "memory"), refusals
     return count

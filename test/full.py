@@ -3,9 +3,8 @@
 import uuid
 
 from filling import calls, fill_memory
-from serving import MOST_FEATURES, Server
-
-V1 = {"version": "1"}
+from samples import MOST_FEATURES, install_with_most_switches, publish_camera_mod, publish_growing_mod
+from serving import Client, Server
 
 # Room is counted in libraries, so they're all of one size. A much larger one would get 503, and not 507.
 FILLER = [calls(5_000)]
@@ -15,36 +14,31 @@ def new_key():
     return str(uuid.uuid4())
 
 
-def publish_mod(server, name, starts=1):
-    server.call(201, "POST", "/mods", {
-        "name": name, "version": "1", "functions": {"a": ["engine/camera"]}, "features": {"photo": ["a"] * starts}})
-
-
 def taking_away_needs_no_room():
-    with Server(STET_MEMORY="200M", DATA="withdrawals") as server:
-        server.token = server.join("ann")
-        publish_mod(server, "snap")
-        server.call(200, "PUT", "/installs/snap", V1)
-        session = server.call(201, "POST", "/sessions")["id"]
+    with Server(STET_MEMORY="200M", DATA="withdrawals"):
+        ann = Client("ann")
+        publish_camera_mod(ann, "snap")
+        ann.install("snap")
+        session = ann.start_session()
         for _ in range(1_000):  # A full server takes no more keys from a member who has this many.
-            server.call(200, "PUT", "/installs/snap/grants/camera", V1, new_key())
+            ann.grant("snap", "camera", key=new_key())
 
-        fill_memory(server, FILLER)
-        server.call(200, "DELETE", "/installs/snap/grants/camera", key=new_key())
-        assert server.call(200, "GET", "/installs/snap")["grants"] == []
-        server.call(204, "DELETE", f"/sessions/{session}", key=new_key())
-        server.call(204, "DELETE", "/installs/snap", key=new_key())
+        fill_memory(FILLER)
+        ann.withdraw("snap", "camera", key=new_key())
+        assert ann.call(200, "GET", "/installs/snap")["grants"] == []
+        ann.call(204, "DELETE", f"/sessions/{session}", key=new_key())
+        ann.call(204, "DELETE", "/installs/snap", key=new_key())
 
 
 def room_after_installs(count):
     """Each install is a few bytes to send, and its reply is nearly 1 MiB."""
-    with Server(STET_MEMORY="200M", DATA=f"installs-{count}") as server:
-        server.token = server.join("bo")
-        publish_mod(server, "wide", starts=100_000)
+    with Server(STET_MEMORY="200M", DATA=f"installs-{count}"):
+        bo = Client("bo")
+        publish_camera_mod(bo, "wide", starts=100_000)
         for _ in range(count):
-            server.call(200, "PUT", "/installs/wide", V1, new_key())
+            bo.install("wide", key=new_key())
 
-        return fill_memory(server, FILLER)
+        return fill_memory(FILLER)
 
 
 def replies_leave_room_for_others():
@@ -54,22 +48,22 @@ def replies_leave_room_for_others():
 
 def room_after_switches(players):
     """Each player has 20 mods with all features off and held, and withdraws once memory is full."""
-    with Server(STET_MEMORY="200M", DATA=f"switches-{players}") as server:
-        server.token = server.join("bo")
+    with Server(STET_MEMORY="200M", DATA=f"switches-{players}"):
+        bo = Client("bo")
         mods = [f"mod{n}" for n in range(20)]
         for mod in mods:
-            server.publish_growing_mod(mod)
+            publish_growing_mod(bo, mod)
         for n in range(players):
-            server.token = server.join(f"player{n}")
-            session = server.call(201, "POST", "/sessions")["id"]
+            player = Client(f"player{n}")
+            session = player.start_session()
             for mod in mods:
-                server.install_with_most_switches(mod, session)
+                install_with_most_switches(player, mod)
 
-        room = fill_memory(server, FILLER)
-        report = server.call(200, "DELETE", f"/installs/{mods[0]}/grants/camera")
+        room = fill_memory(FILLER)
+        report = player.withdraw(mods[0], "camera")
         assert report["in_open_sessions"][session]["already_off"] == MOST_FEATURES
-        server.call(204, "DELETE", f"/sessions/{session}")
-        server.call(204, "DELETE", f"/installs/{mods[0]}")
+        player.call(204, "DELETE", f"/sessions/{session}")
+        player.call(204, "DELETE", f"/installs/{mods[0]}")
         return room
 
 
@@ -79,27 +73,25 @@ def switches_leave_room_for_others():
 
 
 def an_account_has_10_000_keys():
-    with Server(DATA="keys") as server:
-        ann, bo = server.join("ann"), server.join("bo")
-        server.token = ann
-        publish_mod(server, "snap")
-        server.call(200, "PUT", "/installs/snap", V1)
-        session = server.call(201, "POST", "/sessions")["id"]
+    with Server(DATA="keys"):
+        ann, bo = Client("ann"), Client("bo")
+        publish_camera_mod(ann, "snap")
+        ann.install("snap")
+        session = ann.start_session()
         keys = [new_key() for _ in range(10_000)]
         for key in keys:
-            server.call(200, "PUT", "/installs/snap/grants/camera", V1, key)
-        server.call(429, "PUT", "/installs/snap/grants/camera", V1, new_key())
-        server.call(200, "PUT", "/installs/snap/grants/camera", V1, keys[0])
-        server.call(200, "PUT", "/installs/snap/grants/camera", V1)
+            ann.grant("snap", "camera", key=key)
+        ann.grant("snap", "camera", key=new_key(), status=429)
+        ann.grant("snap", "camera", key=keys[0])
+        ann.grant("snap", "camera")
 
-        server.call(200, "DELETE", "/installs/snap/grants/camera", key=new_key())
-        assert server.call(200, "GET", "/installs/snap")["grants"] == []
-        server.call(204, "DELETE", f"/sessions/{session}", key=new_key())
-        server.call(204, "DELETE", "/installs/snap", key=new_key())
-        server.call(204, "DELETE", "/me")
+        ann.withdraw("snap", "camera", key=new_key())
+        assert ann.call(200, "GET", "/installs/snap")["grants"] == []
+        ann.call(204, "DELETE", f"/sessions/{session}", key=new_key())
+        ann.call(204, "DELETE", "/installs/snap", key=new_key())
+        ann.call(204, "DELETE", "/me")
 
-        server.token = bo
-        server.call(201, "POST", "/sessions", key=new_key())
+        bo.start_session(key=new_key())
 
 
 an_account_has_10_000_keys()

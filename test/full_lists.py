@@ -3,25 +3,19 @@
 from concurrent.futures import ThreadPoolExecutor
 
 from filling import fill_memory
-from serving import ABILITIES, MOST_FEATURES, Server
+from samples import ENGINE, MOST_FEATURES
+from serving import Client, Server, player_with
 
-V1 = {"version": "1"}
 LIBRARIES = {f"{n:064}": "1" * 64 for n in range(15_600)}
 
 # The catalog has no limit to speak of, since that's the quickest way to fill memory. The server starts
 # with more than 1 GiB, so that it's then as full as an earlier build could leave it.
 server = Server(STET_MEMORY="1200M", CATALOG_MIB="4000")
-call = server.call
 
 
-def install(name, functions, features, libraries=None):
-    call(201, "POST", "/mods", {
-        "name": name, **V1, "libraries": libraries or {}, "functions": functions, "features": features})
-    call(200, "PUT", f"/installs/{name}", V1)
-
-
-def publish_library(name):
-    call(201, "POST", "/libraries", {"name": name, "version": LIBRARIES[name], "functions": {}})
+def install(name, functions, features, libraries=()):
+    ann.publish_mod(name, functions, features, libraries)
+    ann.install(name)
 
 
 def install_largest_mods():
@@ -34,52 +28,47 @@ def install_largest_mods():
         install(f"c{n}", {}, {}, LIBRARIES)
     for n in range(40):
         install(f"d{n}", {"a": []}, {name: ["a"] for name in MOST_FEATURES})
-        install(f"e{n}", {"a": ["engine/" + it for it in ABILITIES]}, {name: ["a"] for name in doubled})
+        install(f"e{n}", {"a": ENGINE}, {name: ["a"] for name in doubled})
 
 
 def check_withdrawal(ability, feature):
     """Four engines fetch the list at once, and only the small mod has changed."""
-    call(200, "DELETE", f"/installs/small/grants/{ability}")
+    ann.withdraw("small", ability)
     with ThreadPoolExecutor(4) as pool:
-        for *large, small in pool.map(lambda session: list(server.engine_list(session)), sessions):
+        for *large, small in pool.map(lambda session: list(ann.engine_list(session)), sessions):
             assert large == expected and small["blocked"][feature]["lacks"] == [ability]
 
 
 def only_128_large_pages_can_stall():
     stalled = []
     for n in range(10):
-        server.token = server.join(f"stranger{n}")
-        session = call(201, "POST", "/sessions")["id"]
-        call(200, "PUT", f"/installs/a{0:063}", V1)
-        stalled += [server.stall("GET", f"/sessions/{session}/features") for _ in range(15)]
+        stranger = player_with(f"stranger{n}", [f"a{0:063}"])
+        stalled += [stranger.stall("GET", stranger.list_path()) for _ in range(15)]
     assert [reply.status for reply in stalled] == [200] * 128 + [503] * 22
 
-    call(204, "DELETE", f"/installs/a{0:063}")
-    call(200, "PUT", "/installs/small", V1)
-    assert [mod["mod"] for mod in server.engine_list(session)] == ["small"]
+    stranger.call(204, "DELETE", f"/installs/a{0:063}")
+    stranger.install("small")
+    assert [mod["mod"] for mod in stranger.engine_list()] == ["small"]
     for reply in stalled:
         reply.close()
 
 
 with server:
-    server.token = server.join("bo")
+    bo = Client("bo")
     with ThreadPoolExecutor(8) as pool:
-        list(pool.map(publish_library, LIBRARIES))
+        list(pool.map(lambda name: bo.publish_library(name, {}, LIBRARIES[name]), LIBRARIES))
 
-    ann = server.token = server.join("ann")
+    ann = Client("ann")
     install_largest_mods()
     install("small", {"a": ["engine/camera"], "b": ["engine/screen"]}, {"photo": ["a"], "film": ["b"]})
     for ability in ["camera", "screen"]:
-        call(200, "PUT", f"/installs/small/grants/{ability}", V1)
-    sessions = [call(201, "POST", "/sessions")["id"] for _ in range(4)]
-    *expected, _ = server.engine_list(sessions[0])
+        ann.grant("small", ability)
+    sessions = [ann.start_session() for _ in range(4)]
+    *expected, _ = ann.engine_list(sessions[0])
     assert len(expected) == 89
 
     only_128_large_pages_can_stall()
-    fill_memory(server)
-    server.token = ann
+    fill_memory()
     check_withdrawal("camera", "photo")
-    server.kill()
-    server.settings["STET_MEMORY"] = "1G"
-    server.start()
+    server.restart(STET_MEMORY="1G")
     check_withdrawal("screen", "film")

@@ -2,27 +2,20 @@
 """Pages through mods that each name enough libraries to fill a manifest. No reply could hold them all."""
 from concurrent.futures import ThreadPoolExecutor
 
-from serving import Server
+from serving import Client, Server
 
 LIBRARIES = {f"{n:064}": "1" * 64 for n in range(15_600)}
 MODS = [f"mod{n:02}" for n in range(60)]
-server = Server(STET_MEMORY="1G", CATALOG_MIB="300")
 
-
-def publish_library(name):
-    server.call(201, "POST", "/libraries", {"name": name, "version": LIBRARIES[name], "functions": {}})
-
-
-with server:
-    server.token = server.join("ann")
+with Server(STET_MEMORY="1G", CATALOG_MIB="300"):
+    ann = Client("ann")
     with ThreadPoolExecutor(8) as pool:
-        list(pool.map(publish_library, LIBRARIES))
+        list(pool.map(lambda name: ann.publish_library(name, {}, LIBRARIES[name]), LIBRARIES))
 
-    server.token = server.join("bo")
+    bo = Client("bo")
     for mod in MODS:
-        server.call(201, "POST", "/mods", {
-            "name": mod, "version": "1", "libraries": LIBRARIES, "functions": {}, "features": {}})
-        server.call(200, "PUT", f"/installs/{mod}", {"version": "1"})
+        bo.publish_mod(mod, {}, {}, LIBRARIES)
+        bo.install(mod)
 
-    listed = server.engine_list(server.call(201, "POST", "/sessions")["id"])
+    listed = bo.engine_list(bo.start_session())
     assert [(it["mod"], it["libraries"] == LIBRARIES) for it in listed] == [(mod, True) for mod in MODS]

@@ -6,9 +6,9 @@ import json
 import threading
 
 from filling import calls, fill_catalog, idle_functions
-from serving import ABILITIES, Server
+from samples import ENGINE, publish_camera_mod
+from serving import Client, Server
 
-V1 = {"version": "1"}
 LIBRARIES = [f"{n:064}" for n in range(14)]
 NAMES = [f"{i:0100}" for i in range(3_560)]
 STARTS = {f"s{i:016}": [f"{LIBRARIES[i % 14]}/{NAMES[0]}"] for i in range(100)}
@@ -17,44 +17,37 @@ HEAVY_MOD = {
     "features": {str(i): [*STARTS] for i in range(1_000)}}
 
 
-def member(name):
-    client = Server()  # It isn't started, so it calls the one that's running.
-    client.token = client.join(name)
-    return client
-
-
 @contextlib.contextmanager
 def server_with_libraries(data):
     """Yields the server, and a player who has installed a small mod."""
     with Server(STET_MEMORY="1G", DATA=data) as server:
         functions = {
             name: [NAMES[i + 1], *(NAMES[max(i - back, 0)] for back in [1, 2, 3])] for i, name in enumerate(NAMES[:-1])}
-        functions[NAMES[-1]] = ["engine/" + ability for ability in ABILITIES]
-        server.token = server.join("librarian")
+        functions[NAMES[-1]] = ENGINE
+        librarian = Client("librarian")
         for name in LIBRARIES:
-            server.call(201, "POST", "/libraries", {"name": name, **V1, "functions": functions})
+            librarian.publish_library(name, functions)
 
-        player = member("player")
-        player.call(201, "POST", "/mods", {
-            "name": "snap", **V1, "functions": {"a": ["engine/camera"]}, "features": {"photo": ["a"]}})
-        player.call(200, "PUT", "/installs/snap", V1)
+        player = Client("player")
+        publish_camera_mod(player, "snap")
+        player.install("snap")
         yield server, player
 
 
 def play(player, is_over):
-    session = player.call(201, "POST", "/sessions")["id"]
+    session = player.start_session()
     while not is_over.wait(0.01):
-        player.call(200, "PUT", "/installs/snap/grants/camera", V1)
-        player.call(200, "DELETE", "/installs/snap/grants/camera")
+        player.grant("snap", "camera")
+        player.withdraw("snap", "camera")
         player.call(200, "GET", f"/sessions/{session}/features")
 
 
 def publish_at_once(player, path, manifest, names):
     """Each name's author sends 16 versions. Returns the answers, apart from those that say to try later."""
-    authors = {name: member(name[:20]) for name in names}
+    authors = {name: Client(name[:20]) for name in names}
     versions = [(name, str(n)) for name in names for n in range(16)]
 
-    def publish(key):
+    def send_version(key):
         name, version = key
         status, reply = authors[name].send("POST", path, {"name": name, "version": version, **manifest})
         return status, json.loads(reply).get("error")
@@ -63,7 +56,7 @@ def publish_at_once(player, path, manifest, names):
     with ThreadPoolExecutor(len(versions) + 1) as pool:
         playing = pool.submit(play, player, is_over)
         try:
-            answers = dict(zip(versions, pool.map(publish, versions)))
+            answers = dict(zip(versions, pool.map(send_version, versions)))
         finally:
             is_over.set()
         playing.result()
@@ -83,22 +76,20 @@ def one_author_sends_16():
 def many_authors_send_libraries():
     names = [f"dense{n}" for n in range(8)]
     with server_with_libraries("libraries") as (_, player):
-        assert (201, None) in publish_at_once(player, "/libraries", {"functions": {"a" * 7: ["a" * 7] * 200_000}}, names)
+        assert (201, None) in publish_at_once(player, "/libraries", {"functions": calls(200_000, "a" * 7)}, names)
 
 
 def the_catalog_is_full():
     """There's room to trace one mod at a time, but not beside every manifest that's waiting."""
-    with server_with_libraries("full") as (server, player):
-        fill_catalog(server, [idle_functions()])
+    with server_with_libraries("full") as (_, player):
+        fill_catalog([idle_functions()])
         assert publish_at_once(player, "/mods", HEAVY_MOD, [letter * 64 for letter in "abcdefgh"]) == {
             (409, "catalog_full")}
 
 
 def there_is_no_room_for_even_one():
     with server_with_libraries("short") as (server, player):
-        server.kill()
-        server.settings["STET_MEMORY"] = "200M"
-        server.start()
+        server.restart(STET_MEMORY="200M")
         assert publish_at_once(player, "/mods", HEAVY_MOD, ["m" * 64]) == set()
 
 

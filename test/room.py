@@ -6,53 +6,43 @@ import subprocess
 import uuid
 
 from filling import calls, fill_catalog, idle_functions
-from serving import Server
-
-V1 = {"version": "1"}
-
-
-def publish_mod(server, name, feature="photo"):
-    server.call(201, "POST", "/mods", {
-        "name": name, "version": "1", "functions": {"a": ["engine/camera"]}, "features": {feature: ["a"]}})
+from samples import publish_camera_mod
+from serving import Client, Server
 
 
 def publishing_locks_nobody_out():
-    with Server(STET_MEMORY="1G", DATA="calls") as server:
-        server.token = server.join("player")
-        publish_mod(server, "snap")
-        server.call(200, "PUT", "/installs/snap", V1)
-        fill_catalog(server, [calls(200_000), calls(5_000), calls(0)])
+    with Server(STET_MEMORY="1G", DATA="calls"):
+        player = Client("player")
+        publish_camera_mod(player, "snap")
+        player.install("snap")
+        fill_catalog([calls(200_000), calls(5_000), calls(0)])
 
-        server.call(201, "POST", "/sessions")
-        server.call(200, "PUT", "/installs/snap/grants/camera", V1)
+        player.start_session()
+        player.grant("snap", "camera")
 
 
-def install_and_grant(token, mods):
-    player = Server()  # It isn't started, so it calls the one that's running.
-    player.token = token
-    session = player.call(201, "POST", "/sessions")["id"]
+def install_and_grant(player, mods):
+    session = player.start_session()
     for mod in mods:
-        player.call(200, "PUT", f"/installs/{mod}", V1, str(uuid.uuid4()))
-        player.call(200, "PUT", f"/sessions/{session}/grants/{mod}/camera", V1, str(uuid.uuid4()))
+        player.install(mod, key=str(uuid.uuid4()))
+        player.grant(mod, "camera", session, key=str(uuid.uuid4()))
 
 
 def worst_catalog_has_room_for_20_000_installs():
     with Server(STET_MEMORY="1G", DATA="functions") as server:
-        server.token = server.join("modder")
+        modder = Client("modder")
         mods = [f"{n:064}" for n in range(1_000)]
         for mod in mods:
-            publish_mod(server, mod, feature="f" * 100)
-        fill_catalog(server, [idle_functions(), calls(0)])
+            publish_camera_mod(modder, mod, feature="f" * 100)
+        fill_catalog([idle_functions(), calls(0)])
 
-        tokens = [server.join(f"player{n}") for n in range(20)]
+        players = [Client(f"player{n}") for n in range(20)]
         with multiprocessing.get_context("fork").Pool(10) as pool:
-            pool.starmap(install_and_grant, [(token, mods) for token in tokens])
+            pool.starmap(install_and_grant, [(player, mods) for player in players])
 
-        server.kill()
-        server.start()
-        server.token = tokens[0]
-        server.call(201, "POST", "/sessions")
-        server.call(200, "DELETE", f"/installs/{mods[0]}/grants/camera")
+        server.restart()
+        players[0].start_session()
+        players[0].withdraw(mods[0], "camera")
 
 
 def unusable_limit_stops_the_server():

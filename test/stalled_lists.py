@@ -4,33 +4,24 @@ import json
 import random
 
 from filling import fill_memory
-from serving import ABILITIES, Player, Server, let_go
+from samples import ABILITIES
+from serving import V1, Client, Server, let_go, player_with
 
-V1 = {"version": "1"}
 HUGE = "h" * 64
 SMALL = [f"m{n:03}" for n in range(400)]
 LIBRARIES = [f"library{n}" for n in range(1_000)]
 ORDINARY_BYTES = 60_000
 rng = random.Random(1)
 
-# The catalog has no limit to speak of, since that's the quickest way to fill memory.
-server = Server(STET_MEMORY="1G", CATALOG_MIB="4000")
-
-
-def publish(name, functions, features, libraries=()):
-    server.call(201, "POST", "/mods", {
-        "name": name, **V1, "libraries": dict.fromkeys(libraries, "1"), "functions": functions, "features": features})
-    return name
-
 
 def publish_mods():
     for name in SMALL:
-        publish(name, {"snap": ["engine/camera"], "idle": []},
-                {f"f{i}": ["snap" if i < 4 else "idle"] for i in range(8)})
+        author.publish_mod(name, {"snap": ["engine/camera"], "idle": []},
+                           {f"f{i}": ["snap" if i < 4 else "idle"] for i in range(8)})
     for name, function, count in [
             ("ticks", "on_frame_update", 251), ("tocks", "on_frame_update", 2_400), ("long", "s" * 17, 40_000),
             (HUGE, "s" * 17, 100_000)]:
-        publish(name, {function: []}, {"f": [function] * count})
+        author.publish_mod(name, {function: []}, {"f": [function] * count})
 
 
 def draw_count(most):
@@ -46,7 +37,8 @@ def publish_drawn_mod(name):
     count, padding, share_blocked = draw_count(1_000), letter * draw_count(97), rng.choice([0, 0.5, 1])
     starts = draw_count(max(5_000 // count, 1))
     features = {f"{padding}{i}": [needy if rng.random() < share_blocked else idle] * starts for i in range(count)}
-    return publish(name, functions, features, LIBRARIES[:draw_count(1_001) - 1])
+    author.publish_mod(name, functions, features, LIBRARIES[:draw_count(1_001) - 1])
+    return name
 
 
 def size_of(entry):
@@ -57,26 +49,28 @@ def publish_largest_ordinary_mod(name):
     entry = {"mod": name, **V1, "libraries": {}, "features": [{"name": "f", "starts": [f"{name}/a"], "needs": []}],
              "blocked": {}, "ungranted": []}
     more, padding = divmod(ORDINARY_BYTES - size_of(entry), len(f',"{name}/a"'))
-    return publish(name, {"a": []}, {"f" * (1 + padding): ["a"] * (1 + more)})
+    author.publish_mod(name, {"a": []}, {"f" * (1 + padding): ["a"] * (1 + more)})
+    return name
 
 
 def drawn_players():
     """Returns each one with their list. Two have only ordinary mods, and the others may have any."""
     for name in LIBRARIES:
-        server.call(201, "POST", "/libraries", {"name": name, **V1, "functions": {}})
+        author.publish_library(name, {})
     mods = [publish_drawn_mod(f"drawn{n}") for n in range(150)]
     mods += [publish_largest_ordinary_mod(name) for name in ["a", "b", "z" * 64]]
-    collector = Player("collector", mods)
-    entries = {entry["mod"]: entry for entry in collector.engine_list(collector.session, limit=1)}
+    collector = player_with("collector", mods)
+    entries = {entry["mod"]: entry for entry in collector.engine_list(limit=1)}
     ordinary = [mod for mod in mods if size_of(entries[mod]) <= ORDINARY_BYTES]
     assert [size_of(entries[mod]) for mod in mods[-3:]] == [ORDINARY_BYTES] * 3 and len(ordinary) < len(mods)
 
     choices = [ordinary, rng.sample(ordinary, 20)] + [rng.sample(mods, 10) for _ in range(8)]
-    return [(Player(f"drawn{n}", chosen), [entries[mod] for mod in sorted(chosen)]) for n, chosen in enumerate(choices)]
+    return [(player_with(f"drawn{n}", chosen), [entries[mod] for mod in sorted(chosen)])
+            for n, chosen in enumerate(choices)]
 
 
 def stall_lists():
-    return [stranger.stall("GET", stranger.list_path) for stranger in strangers * 16]
+    return [stranger.stall("GET", stranger.list_path()) for stranger in strangers * 16]
 
 
 def stall_other_downloads():
@@ -88,18 +82,18 @@ def stall_other_downloads():
             reply.close()
             del paths[0]
         stalled.append(reply)
-    return stalled + [stranger.stall("GET", stranger.list_path) for stranger in strangers[12:] * 16]
+    return stalled + [stranger.stall("GET", stranger.list_path()) for stranger in strangers[12:] * 16]
 
 
 def stall_drawn_lists():
-    return [player.stall("GET", f"{player.list_path}?limit={draw_count(200)}") for player in hoarders * 16]
+    return [player.stall("GET", f"{player.list_path()}?limit={draw_count(200)}") for player in hoarders * 16]
 
 
 def check_pages(player, entries, limit):
     """The pages have each entry once, in order. Only one that may have a mod that isn't ordinary may be refused."""
     cursor = ""
     while cursor is not None:
-        status, reply = player.send("GET", f"{player.list_path}?limit={limit}&from={cursor}")
+        status, reply = player.send("GET", f"{player.list_path()}?limit={limit}&from={cursor}")
         page = json.loads(reply)
         if status != 200:
             assert (status, page["error"]) == (503, "busy"), (status, page)
@@ -119,44 +113,45 @@ def no_stall_stops_any_ordinary_list():
                 check_pages(player, entries, limit)
         let_go(stalled)
     for player, entries in drawn:
-        assert list(player.engine_list(player.session)) == entries
+        assert list(player.engine_list()) == entries
 
 
 def ordinary_lists_come(withdrawn):
     """ann withdraws the camera from that mod meanwhile."""
-    before = ann.call(200, "GET", ann.list_path)
+    before = ann.call(200, "GET", ann.list_path())
     assert [mod["mod"] for mod in before["mods"]] == SMALL[:50]
     assert before["mods"][withdrawn]["blocked"] == {}
 
     stalled = stall_lists()
-    assert ann.call(200, "GET", ann.list_path) == before
-    ann.call(200, "DELETE", f"/installs/{SMALL[withdrawn]}/grants/camera")
-    assert [*ann.call(200, "GET", ann.list_path)["mods"][withdrawn]["blocked"]] == ["f0", "f1", "f2", "f3"]
+    assert ann.call(200, "GET", ann.list_path()) == before
+    ann.withdraw(SMALL[withdrawn], "camera")
+    assert [*ann.call(200, "GET", ann.list_path())["mods"][withdrawn]["blocked"]] == ["f0", "f1", "f2", "f3"]
     for limit in [1, 50, 200]:
-        assert [mod["mod"] for mod in bob.engine_list(bob.session, limit)] == SMALL
+        assert [mod["mod"] for mod in bob.engine_list(limit=limit)] == SMALL
     for limit in [1, 50]:
-        assert [len(mod["features"][0]["starts"]) for mod in cy.engine_list(cy.session, limit)] == [251, 2_400]
+        assert [len(mod["features"][0]["starts"]) for mod in cy.engine_list(limit=limit)] == [251, 2_400]
 
-    status, reply = dee.send("GET", dee.list_path)
+    status, reply = dee.send("GET", dee.list_path())
     assert status == 200 or (status, json.loads(reply)["error"]) == (503, "busy"), (status, reply)
     let_go(stalled)
-    [huge] = dee.engine_list(dee.session)
+    [huge] = dee.engine_list()
     assert huge["features"][0]["starts"] == [f"{HUGE}/{'s' * 17}"] * 100_000
 
 
-with server:
-    server.token = server.join("author")
+# The catalog has no limit to speak of, since that's the quickest way to fill memory.
+with Server(STET_MEMORY="1G", CATALOG_MIB="4000"):
+    author = Client("author")
     publish_mods()
-    ann, bob, cy, dee = (
-        Player("ann", SMALL[:50]), Player("bob", SMALL), Player("cy", ["ticks", "tocks"]), Player("dee", [HUGE]))
+    ann, bob = player_with("ann", SMALL[:50]), player_with("bob", SMALL)
+    cy, dee = player_with("cy", ["ticks", "tocks"]), player_with("dee", [HUGE])
     for mod in SMALL[:2]:
-        ann.call(200, "PUT", f"/installs/{mod}/grants/camera", V1)
-    strangers = [Player(f"stranger{n}", [HUGE]) for n in range(20)]
+        ann.grant(mod, "camera")
+    strangers = [player_with(f"stranger{n}", [HUGE]) for n in range(20)]
     drawn = drawn_players()
-    hoarders = [Player(f"hoarder{n}", [f"drawn{i}" for i in rng.sample(range(150), 30)]) for n in range(20)]
+    hoarders = [player_with(f"hoarder{n}", [f"drawn{i}" for i in rng.sample(range(150), 30)]) for n in range(20)]
 
     no_stall_stops_any_ordinary_list()
     ordinary_lists_come(withdrawn=0)
-    fill_memory(server)
+    fill_memory()
     no_stall_stops_any_ordinary_list()
     ordinary_lists_come(withdrawn=1)

@@ -3,42 +3,31 @@
 import json
 
 from filling import fill_memory
-from serving import ABILITIES, Player, Server, let_go
-
-V1 = {"version": "1"}
-
-# The catalog has no limit to speak of, since that's the quickest way to fill memory.
-server = Server(STET_MEMORY="900M", CATALOG_MIB="4000")
-
-
-def publish(name, functions, features):
-    server.call(201, "POST", "/mods", {"name": name, **V1, "functions": functions, "features": features})
-    return name
+from samples import ENGINE
+from serving import V1, Client, Server, let_go, player_with
 
 
 def publish_long_mod(starts):
     """Each start takes 85 bytes to show."""
-    return publish(f"{starts:064}", {"s" * 17: []}, {"f": ["s" * 17] * starts})
+    return author.publish_mod(f"{starts:064}", {"s" * 17: []}, {"f": ["s" * 17] * starts})["name"]
 
 
-def publish_wide_mod(features):
+def publish_wide_mod(count):
     """Each feature takes 200 bytes to name, and lacks every ability."""
-    functions = {"a": ["engine/" + ability for ability in ABILITIES]}
-    return publish(f"wide{features}", functions, {"\\" * 96 + f"{i:04}": ["a"] for i in range(features)})
+    features = {"\\" * 96 + f"{i:04}": ["a"] for i in range(count)}
+    return author.publish_mod(f"wide{count}", {"a": ENGINE}, features)["name"]
+
+
+def publish_busy_mod(name):
+    return author.publish_mod(name, {"a": []}, {str(i): ["a"] for i in range(1_000)})["name"]
 
 
 def stranger_with_most_sessions(name):
     """A withdrawal's report names each feature once for each of them."""
-    stranger = Player(name, wide_mods)
+    stranger = player_with(name, wide_mods)
     for _ in range(19):
-        stranger.call(201, "POST", "/sessions")
+        stranger.start_session()
     return stranger
-
-
-def restart(memory):
-    server.kill()
-    server.settings["STET_MEMORY"] = memory
-    server.start()
 
 
 def stall_ever_smaller(requests):
@@ -65,16 +54,16 @@ def withdrawals():
 
 
 def pages():
-    return [lambda stranger: ("GET", stranger.list_path)]
+    return [lambda stranger: ("GET", stranger.list_path())]
 
 
 def check_engine_during(requests):
     """ann's mods are the ordinary ones that take the most memory to list."""
     stalled = stall_ever_smaller(requests)
-    ann.call(200, "DELETE", "/installs/busy0/grants/camera")
-    assert list(ann.engine_list(ann.session)) == expected
+    ann.withdraw("busy0", "camera")
+    assert list(ann.engine_list()) == expected
     let_go(stalled)
-    assert len(list(strangers[0].engine_list(strangers[0].session))) >= len(wide_mods)
+    assert len(list(strangers[0].engine_list())) >= len(wide_mods)
 
 
 def check_full_server():
@@ -87,7 +76,7 @@ def check_full_server():
 
 def reads_leave_room_for_a_large_report():
     stalled = stall_ever_smaller(views())
-    assert len(bob.call(200, "DELETE", "/installs/wide1000/grants/camera")["in_new_sessions"]["already_off"]) == 1_000
+    assert len(bob.withdraw("wide1000", "camera")["in_new_sessions"]["already_off"]) == 1_000
     let_go(stalled)
 
 
@@ -99,28 +88,29 @@ def a_withdrawal_counts_even_if_its_report_is_dropped():
     assert bob.call(200, "GET", "/installs/wide1000")["grants"] == []
 
 
-with server:
-    server.token = server.join("author")
+# The catalog has no limit to speak of, since that's the quickest way to fill memory.
+with Server(STET_MEMORY="900M", CATALOG_MIB="4000") as server:
+    author = Client("author")
     long_mods = [publish_long_mod(starts) for starts in [100_000, 25_000, 6_000, 2_000, 900, 750]]
     wide_mods = [publish_wide_mod(features) for features in [1_000, 250, 60, 20, 15]]
     strangers = [stranger_with_most_sessions(f"stranger{n}") for n in range(20)]
-    ann = Player("ann", [publish(f"busy{n}", {"a": []}, {str(i): ["a"] for i in range(1_000)}) for n in range(3)])
-    bob = Player("bob", ["wide1000"])
-    bob.call(200, "PUT", "/installs/wide1000/grants/screen", V1)
-    expected = list(ann.engine_list(ann.session))
+    ann = player_with("ann", [publish_busy_mod(f"busy{n}") for n in range(3)])
+    bob = player_with("bob", ["wide1000"])
+    bob.grant("wide1000", "screen")
+    expected = list(ann.engine_list())
 
     # It's nearly full, so it still takes writes.
-    fill_memory(server)
-    restart("1G")
+    fill_memory()
+    server.restart(STET_MEMORY="1G")
     check_engine_during(installs())
 
-    fill_memory(server)
+    fill_memory()
     check_full_server()
     reads_leave_room_for_a_large_report()
     a_withdrawal_counts_even_if_its_report_is_dropped()
 
     # It's as full as an earlier build could leave it.
-    restart("1200M")
-    fill_memory(server)
-    restart("1G")
+    server.restart(STET_MEMORY="1200M")
+    fill_memory()
+    server.restart(STET_MEMORY="1G")
     check_full_server()
