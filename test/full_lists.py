@@ -3,14 +3,8 @@
 from concurrent.futures import ThreadPoolExecutor
 
 from filling import fill_memory
-from samples import ENGINE, MOST_FEATURES
+from samples import ENGINE, MOST_FEATURES, publish_most_libraries
 from serving import Client, Server, player_with
-
-LIBRARIES = {f"{n:064}": "1" * 64 for n in range(15_600)}
-
-# The catalog has no limit to speak of, since that's the quickest way to fill memory. The server starts
-# with more than 1 GiB, so that it's then as full as an earlier build could leave it.
-server = Server(STET_MEMORY="1200M", CATALOG_MIB="4000")
 
 
 def install(name, functions, features, libraries=()):
@@ -25,7 +19,7 @@ def install_largest_mods():
     for n in range(3):
         install(f"a{n:063}", {start: []}, {"all": [start] * 100_000})
         install(f"b{n:063}", {start: []}, {str(i): [start] * 100 for i in range(1_000)})
-        install(f"c{n}", {}, {}, LIBRARIES)
+        install(f"c{n}", {}, {}, most_libraries)
     for n in range(40):
         install(f"d{n}", {"a": []}, {name: ["a"] for name in MOST_FEATURES})
         install(f"e{n}", {"a": ENGINE}, {name: ["a"] for name in doubled})
@@ -53,11 +47,10 @@ def only_128_large_pages_can_stall():
         reply.close()
 
 
-with server:
-    bo = Client("bo")
-    with ThreadPoolExecutor(8) as pool:
-        list(pool.map(lambda name: bo.publish_library(name, {}, LIBRARIES[name]), LIBRARIES))
-
+# The catalog has no limit to speak of, since that's the quickest way to fill memory. The server starts
+# with more than 1 GiB, so that it's then as full as an earlier build could leave it.
+with Server(STET_MEMORY="1200M", CATALOG_MIB="4000") as server:
+    most_libraries = publish_most_libraries(Client("bo"))
     ann = Client("ann")
     install_largest_mods()
     install("small", {"a": ["engine/camera"], "b": ["engine/screen"]}, {"photo": ["a"], "film": ["b"]})

@@ -1,4 +1,5 @@
 """The mods and libraries that several scripts use."""
+from concurrent.futures import ThreadPoolExecutor
 
 ABILITIES = ["read_files", "write_files", "network", "microphone", "camera", "clipboard", "screen",
              "run_programs"]
@@ -8,6 +9,14 @@ MOST_FEATURES = [f"{i:0100}" for i in range(1_000)]
 
 def publish_camera_mod(author, name, feature="photo", starts=1):
     author.publish_mod(name, {"a": ["engine/camera"]}, {feature: ["a"] * starts})
+
+
+def publish_most_libraries(author):
+    """Returns their versions, which are enough to fill a mod's manifest."""
+    versions = {f"{n:064}": "1" * 64 for n in range(15_600)}
+    with ThreadPoolExecutor(8) as pool:
+        list(pool.map(lambda name: author.publish_library(name, {}, versions[name]), versions))
+    return versions
 
 
 def publish_growing_mod(author, name):

@@ -138,9 +138,3 @@ def player_with(name, mods):
 def print_slowest():
     for route, seconds in slowest.items():
         print(f"{route}: {seconds:.2f} s at most")
-
-
-def let_go(stalled):
-    for reply in stalled:
-        reply.close()
-    time.sleep(1)  # The server has to hear that they've gone.

@@ -5,7 +5,8 @@ import random
 
 from filling import fill_memory
 from samples import ABILITIES
-from serving import V1, Client, Server, let_go, player_with
+from serving import V1, Client, Server, player_with
+from stalling import fixed, let_go, own_list, stall_ever_smaller
 
 HUGE = "h" * 64
 SMALL = [f"m{n:03}" for n in range(400)]
@@ -70,19 +71,14 @@ def drawn_players():
 
 
 def stall_lists():
-    return [stranger.stall("GET", stranger.list_path()) for stranger in strangers * 16]
+    return stall_ever_smaller(strangers, [own_list])
 
 
 def stall_other_downloads():
     """They take what memory they can, by ever smaller downloads, and then every place for a large page."""
     paths = [f"/mods/{HUGE}/1", f"/mods/{HUGE}/1/manifest", "/mods/long/1", "/mods/long/1/manifest"]
-    stalled = []
-    for stranger in strangers[:12] * 16:
-        while (reply := stranger.stall("GET", paths[0])).status != 200 and len(paths) > 1:
-            reply.close()
-            del paths[0]
-        stalled.append(reply)
-    return stalled + [stranger.stall("GET", stranger.list_path()) for stranger in strangers[12:] * 16]
+    downloads = stall_ever_smaller(strangers[:12], [fixed("GET", path) for path in paths])
+    return downloads + stall_ever_smaller(strangers[12:], [own_list])
 
 
 def stall_drawn_lists():

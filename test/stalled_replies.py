@@ -4,7 +4,8 @@ import json
 
 from filling import fill_memory
 from samples import ENGINE
-from serving import V1, Client, Server, let_go, player_with
+from serving import V1, Client, Server, player_with
+from stalling import fixed, let_go, own_list, stall_ever_smaller
 
 
 def publish_long_mod(starts):
@@ -30,36 +31,21 @@ def stranger_with_most_sessions(name):
     return stranger
 
 
-def stall_ever_smaller(requests):
-    """Each of the strangers' 320 calls is the first request that hasn't been refused yet."""
-    stalled = []
-    for stranger in strangers * 16:
-        while (reply := stranger.stall(*requests[0](stranger))).status != 200 and len(requests) > 1:
-            reply.close()
-            requests = requests[1:]
-        stalled.append(reply)
-    return stalled
-
-
 def views():
-    return [lambda _, mod=mod: ("GET", f"/mods/{mod}/1") for mod in long_mods]
+    return [fixed("GET", f"/mods/{mod}/1") for mod in long_mods]
 
 
 def installs():
-    return [lambda _, mod=mod: ("PUT", f"/installs/{mod}", V1) for mod in long_mods]
+    return [fixed("PUT", f"/installs/{mod}", V1) for mod in long_mods]
 
 
 def withdrawals():
-    return [lambda _, mod=mod: ("DELETE", f"/installs/{mod}/grants/camera") for mod in wide_mods]
-
-
-def pages():
-    return [lambda stranger: ("GET", stranger.list_path())]
+    return [fixed("DELETE", f"/installs/{mod}/grants/camera") for mod in wide_mods]
 
 
 def check_engine_during(requests):
     """ann's mods are the ordinary ones that take the most memory to list."""
-    stalled = stall_ever_smaller(requests)
+    stalled = stall_ever_smaller(strangers, requests)
     ann.withdraw("busy0", "camera")
     assert list(ann.engine_list()) == expected
     let_go(stalled)
@@ -70,18 +56,18 @@ def check_full_server():
     """The last of each kind's replies are just small enough to be sent at once."""
     check_engine_during(views())
     check_engine_during(withdrawals())
-    check_engine_during(views()[:3] + pages() + views()[3:])
+    check_engine_during(views()[:3] + [own_list] + views()[3:])
     check_engine_during(views()[:-1] + withdrawals())
 
 
 def reads_leave_room_for_a_large_report():
-    stalled = stall_ever_smaller(views())
+    stalled = stall_ever_smaller(strangers, views())
     assert len(bob.withdraw("wide1000", "camera")["in_new_sessions"]["already_off"]) == 1_000
     let_go(stalled)
 
 
 def a_withdrawal_counts_even_if_its_report_is_dropped():
-    stalled = stall_ever_smaller(withdrawals())
+    stalled = stall_ever_smaller(strangers, withdrawals())
     status, reply = bob.send("DELETE", "/installs/wide1000/grants/screen")
     assert (status, json.loads(reply).get("error")) in [(200, None), (500, "unsure")], (status, reply)
     let_go(stalled)
