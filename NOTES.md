@@ -39,19 +39,26 @@
   Reaching the limit exactly is allowed.
 - A `CATALOG_MIB` that isn't a usable whole number, even an empty one, stops the server before it
   opens its data. One that's below what's already published only closes publishing.
-- The manifests that are waiting to be published may come to 32 MiB, and one author's to 16 MiB. Each
+- Publishes go one at a time. One gets 503 `busy`, with nothing saved, if it has waited 10 seconds for
+  its turn, if too many are waiting already, or if memory is too short for it. It can be sent again.
+  The manifests that are waiting to be published may come to 32 MiB, and one author's to 16 MiB. Each
   counts as at least 256 KiB.
 - A request shows one chain, the shortest from any feature, and lists every feature that needs it.
 
 ### Grants, switches and undos
 
 - The latest answer counts: a grant for a session replaces one for good, and the other way around.
+- Installing the version that's already installed leaves it as it was, and going back to an older one
+  by `PUT` is an ordinary update.
 - An ability that an update stops using loses its grant, and is asked for again if it comes back.
 - A switch may name a feature twice, or name none. One that's already as asked stays so.
-- A feature that's off is still held for what it gains.
+- A feature that's off is still held for what it gains. A withdrawal counts held and switched-off
+  features as `already_off`.
 - An undo doesn't bring back the grant of an ability that was withdrawn after the update, even while
   the installed version didn't ask for it. It does bring back a hold that the update lifted, even if
   the feature has been switched on since, as the player wasn't shown that ability then.
+- Data from before there were switches opens with nothing off or held, and data from before undos
+  with nothing to undo.
 - In data from before undos kept track of widening, a grant that was widened since the update doesn't
   count as widened, unless the ability had no grant before the update. Later grants do count.
 
@@ -77,8 +84,7 @@
 
 ### Memory
 
-- Memory is full once data takes two thirds of it. Withdrawing, uninstalling and ending a session
-  still work then. Joining and logging in work for a while longer, and then get 507 too.
+- Joining and logging in work for a while after memory is full, and then get 507 too.
 - If data takes over two thirds of memory, as after lowering `STET_MEMORY`, a withdrawal may get 500,
   and should be sent again.
 - On every route, replies of over 64 KiB have to leave some memory free. Once 80% is in use, a read
