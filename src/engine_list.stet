@@ -71,7 +71,9 @@ fn list_mods(
   }
 
   // Others' downloads can only hold up a page whose one mod isn't ordinary.
-  claim before send_large_page(_, sent) { sent.is_one_outsized_mod() }
+  claim before send_large_page(_, sent) {
+    sent.mods.size == 1 and sent.mods[0].json_bytes_up_to(small_page_bytes) > max_ordinary_bytes
+  }
 
   page = database.read(request, state => page_in(state, access.reading(caller), session, paging))
   if page.is_large() { send_large_page(edit out, page) } else { send_page(edit out, page) }
@@ -95,7 +97,9 @@ fn page_in(state: State, player: Player, session: Text, paging: Paging) -> Page 
     every listed in result.mods { listed.is_right(state, player.id(), session) }
   }
 
-  claim if succeeds and result.is_large() { result.is_one_outsized_mod() }
+  claim if succeeds and result.is_large() {
+    result.mods.size == 1 and result.mods[0].json_bytes_up_to(small_page_bytes) > max_ordinary_bytes
+  }
 
   player.check_session(state, session)
   var page = Page {}
@@ -136,10 +140,6 @@ fn listed_mod(state: State, player: Player, mod: Text, session: Text) -> ListedM
 
 // README.md promises that others' downloads never hold up a mod whose JSON is no larger.
 const max_ordinary_bytes = 60_000
-
-spec fn Page.is_one_outsized_mod(self) -> Bool {
-  @mods.size == 1 and @mods[0].json_bytes_up_to(small_page_bytes) > max_ordinary_bytes
-}
 
 // With its `next`, a small page is under 64 KiB. The server library sends that all at once, and
 // has room for it on every connection.
