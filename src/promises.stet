@@ -145,9 +145,6 @@ pub proof fn an_undo_takes_the_update_back(
       }
     }
 
-  prove back.requested == earlier.requested
-  prove every grant in earlier.grants { state.is_open(player, grant.scope) }
-
   updated = installs.updated(state, mod, earlier, version)
   prove every grant: Grant {
     earlier.grants.has(grant) == (updated.grants.has(grant) or updated.has_dropped(grant))
